@@ -1,0 +1,65 @@
+// Reads /proc/PID/maps.
+import ./identity { Device, FileId }
+
+// How a file is mapped. The dynamic loader maps code privately, while a JIT compiler shares a
+// scratch file between a writable mapping and an executable one.
+pub type Access = not_executable | shared_code | private_code
+
+// A file that's mapped at least once. `name` is as the kernel prints it, so it may end in
+// " (deleted)". `link` is the name in /proc/PID/map_files of one of its mappings.
+pub data MappedFile { id: FileId, name: Text, access: Access, link: Text }
+
+pub data Malformed {}
+
+// Returns each mapped file once for each of its names, with the most that any mapping allows.
+pub fn parse(text: Str) -> List<MappedFile> {
+  var files = Map<(FileId, Text), MappedFile>()
+
+  // Not `lines`, which would drop a carriage return from the end of a name.
+  for line in text.split('\n') {
+    if line.is_empty() { continue }
+    mapping = parse_line(line) else fail Malformed {}
+
+    // Anonymous memory has no name, or one such as [heap].
+    if not mapping.name.starts_with("/") { continue }
+    edit file = files.get_or_insert((mapping.id, mapping.name), mapping)
+    if Int(mapping.access) > Int(file.access) { file.access = mapping.access }
+  }
+
+  files.values()
+}
+
+// Reads "START-END PERMISSIONS OFFSET DEVICE INODE   NAME". Only the name may contain spaces.
+fn parse_line(line: Str) -> MappedFile? {
+  (range, some(after_range)) = line.cut(' ') else return none
+  (permissions, some(after_permissions)) = after_range.cut(' ') else return none
+  (_, some(after_offset)) = after_permissions.cut(' ') else return none
+  (device, some(after_device)) = after_offset.cut(' ') else return none
+  (inode, name) = after_device.cut(' ')
+  (start, some(end)) = range.cut('-') else return none
+
+  MappedFile {
+    id: FileId { device: try Device.parse(device, 16), inode: try parse_inode(inode) },
+    name: (name else "").trim_start(),
+    access: try parse_access(permissions),
+    link: "{without_padding(start)}-{without_padding(end)}",
+  }
+}
+
+// An inode number may use all 64 bits, and `stat` gives those same bits in an Int.
+fn parse_inode(digits: Str) -> Int? { Int.wrap(try digits.to_u64()) }
+
+fn parse_access(permissions: Str) -> Access? {
+  match permissions.bytes {
+    [_, _, 'x', 'p'] => :private_code
+    [_, _, 'x', 's'] => :shared_code
+    [_, _, '-', _] => :not_executable
+    else => none
+  }
+}
+
+// Addresses are padded to eight digits here, but map_files only accepts them without the zeros.
+fn without_padding(address: Str) -> Str {
+  digits = address[address.skip(0, "0")..]
+  if digits.is_empty() { "0" } else { digits }
+}
