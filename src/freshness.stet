@@ -1,0 +1,69 @@
+// Decides whether a file that a process holds is still the one on disk.
+import ./identity { FileId }
+
+// What a path leads to now.
+pub type Sighting = found(FileId) | missing | unreadable
+
+// What's known about one held file.
+//
+// - `links` is none if the file itself couldn't be examined, which takes root for a library. Its
+//   `id` is then the memory map's.
+// - `at_path` is what's at its likely path, and `elsewhere` at any other that its name may mean.
+pub data Evidence {
+  id: FileId,
+  links: Int?,
+  is_marked_deleted: Bool,
+  at_path: Sighting,
+  elsewhere: List<Sighting> = [],
+}
+
+pub type Freshness = current | replaced | deleted | unverified
+
+pub fn Evidence.freshness(self) -> Freshness {
+  // A file is current if, and only if, it was found on disk, whatever its name says.
+  claim (result is :current) == was_found(self)
+
+  // A file with no links left is out of date, even if its folder can't be searched.
+  claim if not was_found(self) and @links == 0 { result is :replaced | :deleted }
+
+  // So is one that lost its name to another file, even if it's still linked elsewhere.
+  claim if not was_found(self) and @is_marked_deleted and @at_path is :found(_) {
+    result is :replaced or @elsewhere.has(:unreadable)
+  }
+
+  // A name that ends in "(deleted)" isn't believed while a file of that name may exist.
+  claim if @links != 0 and @elsewhere.has(:unreadable) { result is :current | :unverified }
+
+  if @is_same_file(@at_path) or @elsewhere.any(other => @is_same_file(other)) { return :current }
+
+  is_taken = @at_path is :found(_)
+  if @links == 0 {
+    return if is_taken { :replaced } else { :deleted }
+  }
+
+  if @at_path is :unreadable or @elsewhere.has(:unreadable) { return :unverified }
+  if @is_marked_deleted {
+    return if is_taken { :replaced } else { :deleted }
+  }
+
+  // The kernel says that the name is intact, yet it leads somewhere else. Another file has been
+  // mounted over it, unless the map's numbers are misleading or we can't see the process's disk.
+  if is_taken and @links is not none { :replaced } else { :unverified }
+}
+
+// On btrfs and overlayfs, a memory map and `stat` give different devices for one file. Those have
+// no hardware behind them, so their major number is 0, and only the inodes can be compared.
+fn Evidence.is_same_file(self, sighting: Sighting) -> Bool {
+  :found(other) = sighting else return false
+  other == @id or (@links is none and other.device.major == 0 and other.inode == @id.inode)
+}
+
+spec fn was_found(evidence: Evidence) -> Bool {
+  shows(evidence, evidence.at_path) or any other in evidence.elsewhere { shows(evidence, other) }
+}
+
+spec fn shows(evidence: Evidence, sighting: Sighting) -> Bool {
+  :found(id) = sighting else return false
+  can_compare_devices = evidence.links is not none or id.device.major != 0
+  id.inode == evidence.id.inode and (id.device == evidence.id.device or not can_compare_devices)
+}
