@@ -1,0 +1,77 @@
+// Works out how much space deleted files hold.
+import ./identity { FileId }
+
+const block_bytes = 512  // `stat` counts in these on every file system.
+
+// What closing a deleted file would free.
+pub type Space = unknown | bytes(Size) | still_linked
+
+// A file on a tmpfs takes memory, and no disk space.
+pub type Medium = disk | memory
+
+pub data DeletedFile { id: FileId, path: Text, medium: Medium, space: Space }
+
+// `unknown_files` have sizes that couldn't be read, so the sums may be too low.
+pub data Total { disk_bytes: Int, memory_bytes: Int, unknown_files: Int }
+
+// Holes have no blocks, which is why this isn't given the file's length.
+pub fn measure(links: Int, blocks: Int) -> Space {
+  claim (result is :still_linked) == (links != 0)
+  claim if result is :bytes(bytes) { bytes == blocks * 512 }
+  claim if links == 0 and 0 <= blocks <= 1 << 40 { result is :bytes(_) }
+
+  if links != 0 { return :still_linked }
+  product = blocks.checked_mul(block_bytes) else return :unknown
+  :bytes(Size.of(product) else return :unknown)
+}
+
+// Keeps the most telling sighting of each file. One process may show a size that another hides.
+pub fn distinct(sightings: [DeletedFile]) -> Map<FileId, DeletedFile> {
+  // Nothing is made up, and each file is under its own id, so none can appear twice.
+  claim every id, file in result { file.id == id and sightings.has(file) }
+
+  // Nothing is left out.
+  claim every seen in sightings { result.has(seen.id) }
+
+  // A size is unknown only if nobody could read it, and a link that anyone saw takes away the
+  // credit.
+  claim every seen in sightings {
+    (seen.space is :unknown or result[seen.id].space is not :unknown)
+      and (seen.space is not :still_linked or result[seen.id].space is :still_linked)
+  }
+
+  var files = Map<FileId, DeletedFile>()
+  for seen in sightings {
+    if files.get(seen.id) is some(kept) and weight(kept.space) >= weight(seen.space) { continue }
+    files[seen.id] = seen
+  }
+
+  files
+}
+
+table weight(space: Space) -> Int {
+  :unknown      => 0
+  :bytes(_)     => 1
+  :still_linked => 2
+}
+
+pub fn total(sightings: [DeletedFile]) -> Total {
+  claim result.disk_bytes == distinct(sightings).values().sum(file => freed(file, :disk))
+  claim result.memory_bytes == distinct(sightings).values().sum(file => freed(file, :memory))
+  claim result.unknown_files == distinct(sightings).values().count(file => file.space is :unknown)
+
+  files = distinct(sightings).values()
+  Total {
+    disk_bytes: files.sum(file => if file.medium is :disk { file.known_bytes() } else { 0 }),
+    memory_bytes: files.sum(file => if file.medium is :memory { file.known_bytes() } else { 0 }),
+    unknown_files: files.count(file => file.space is :unknown),
+  }
+}
+
+pub fn DeletedFile.known_bytes(self) -> Int {
+  if @space is :bytes(bytes) { bytes } else { 0 }
+}
+
+spec fn freed(file: DeletedFile, medium: Medium) -> Int {
+  if file.medium == medium and file.space is :bytes(bytes) { bytes } else { 0 }
+}
