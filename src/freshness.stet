@@ -17,7 +17,12 @@ pub data Evidence {
   elsewhere: List<Sighting> = [],
 }
 
-pub type Freshness = current | replaced | deleted | unverified
+pub table Freshness | is_outdated: Bool {
+  current           | false
+  replaced          | true
+  deleted           | true
+  unverified        | false
+}
 
 pub fn Evidence.freshness(self) -> Freshness {
   // A file is current if, and only if, it was found on disk, whatever its name says.

@@ -1,0 +1,59 @@
+// What was found out about a process, and the verdict that follows from it.
+import system { FsError }
+import ./freshness { Freshness }
+
+// Linux allows no more than 2^22, but any number that fits a pid_t is a fair question.
+pub type Pid = Int where 1 <= it <= 0x7fff_ffff
+
+pub type Role = program | library
+
+pub data CodeFile { role: Role, path: Text, freshness: Freshness }
+
+// A reason why a process couldn't be inspected in full.
+pub type Gap =
+  | no_such_process
+  | vanished
+  | zombie
+  | kernel_thread
+  | kept_changing
+  | program_not_on_disk
+  | unreadable(path: Text, reason: FsError)
+  | malformed(path: Text)
+
+pub data Findings { code: List<CodeFile> = [], gaps: List<Gap> = [] }
+
+// In the order that they're reported.
+pub type Verdict = restart | unknown | current
+
+pub fn Findings.verdict(self) -> Verdict {
+  // One outdated file is enough for a restart, even if there are gaps, and nothing else causes one.
+  claim (result is :restart) == any file in @code { file.freshness is :replaced | :deleted }
+
+  // A process is current only if its program was checked, and nothing was left in doubt.
+  claim (result is :current)
+    == (@gaps.is_empty()
+      and (any file in @code { file.role is :program })
+      and (every file in @code { file.freshness is :current }))
+
+  if @code.any(file => file.freshness.is_outdated) { return :restart }
+  if not @gaps.is_empty() or not @code.any(file => file.role is :program) { return :unknown }
+  if @code.all(file => file.freshness is :current) { :current } else { :unknown }
+}
+
+fn code_file(role: Role, freshness: Freshness) -> CodeFile {
+  CodeFile { role, path: "/a", freshness }
+}
+
+test "a library's state decides when the program is current" {
+  (freshness, expected) = each(
+    (Freshness.current, Verdict.current),
+    (Freshness.replaced, Verdict.restart),
+    (Freshness.deleted, Verdict.restart),
+    (Freshness.unverified, Verdict.unknown),
+  )
+  code: List<CodeFile> = [code_file(:program, :current), code_file(:library, freshness)]
+  expect Findings { code }.verdict() == expected
+}
+
+expect Findings {}.verdict() == :unknown
+expect Findings { code: [code_file(:program, :current)], gaps: [:vanished] }.verdict() == :unknown
