@@ -1,0 +1,79 @@
+// Compares the files that a process holds with what's on disk.
+import ./findings { CodeFile, Findings, Gap, Pid, Role }
+import ./freshness { Evidence, Sighting }
+import ./host { FileStat, Host }
+import ./identity { FileId }
+import ./maps { MappedFile }
+import ./names
+
+// The files that a process has in memory at one moment.
+pub type Image { program: FileStat, files: List<MappedFile> }
+
+pub fn Image.read(pid: Pid) -> Image {
+  maps_path = "/proc/{pid}/maps"
+  text = host.read(maps_path)
+  files = maps.parse(text) catch _ { fail Gap.malformed(maps_path) }
+
+  program_path = "/proc/{pid}/exe"
+  program = host.stat(program_path) else fail Gap.unreadable(program_path, :missing)
+  Image { program, files }
+}
+
+pub fn Image.has_same_code(self, other: Image) -> Bool {
+  @program.id == other.program.id and @loaded_code() == other.loaded_code()
+}
+
+fn Image.loaded_code(self) -> Set<(FileId, Text)> {
+  Set.of(@files.filter(file => file.access is :private_code).map(file => (file.id, file.name)))
+}
+
+// On btrfs and overlayfs, the memory map may give the program another device than `stat` does.
+fn Image.find_program(self) -> Int? {
+  @files.find_where(file => file.id == @program.id)
+    else @files.find_where(file => file.id.inode == @program.id.inode)
+}
+
+pub fn all_files(pid: Pid, image: Image) -> Findings {
+  var found = Findings {}
+  program_index = image.find_program()
+  if program_index is none { found.gaps.push(:program_not_on_disk) }
+
+  for index, file in image.files {
+    role: Role = if index == program_index { :program } else { :library }
+    if role is :library and file.access is :not_executable { continue }
+
+    held = if role is :program { image.program } else { stat_mapping(pid, file) }
+    freshness = gather_evidence(file, held).freshness()
+
+    // A JIT compiler's scratch file is executable too, but nothing takes its place on disk.
+    if role is :library and file.access is :shared_code and freshness is :deleted { continue }
+    found.code.push(CodeFile { role, path: names.likely_path(file.name), freshness })
+  }
+
+  found
+}
+
+// Returns none if the mapped file can't be examined. The kernel only lets root do so, and the
+// addresses may belong to another file by now. The memory map's own numbers stand in for it then.
+fn stat_mapping(pid: Pid, file: MappedFile) -> FileStat? {
+  :ok(held) = Host.stat("/proc/{pid}/map_files/{file.link}") else return none
+  if held.id.inode == file.id.inode { held } else { none }
+}
+
+fn gather_evidence(file: MappedFile, held: FileStat?) -> Evidence {
+  Evidence {
+    id: held?.id else file.id,
+    links: held?.links,
+    is_marked_deleted: names.is_marked_deleted(file.name),
+    at_path: look_at(names.likely_path(file.name)),
+    elsewhere: names.other_paths(file.name).map(path => look_at(path)),
+  }
+}
+
+fn look_at(path: Str) -> Sighting {
+  match Host.stat(path) {
+    :ok(found) => :found(found.id)
+    :failed(:missing) => :missing
+    :failed(_) => :unreadable
+  }
+}

@@ -1,0 +1,123 @@
+// A machine in memory, with just enough of /proc. Its one process starts as /bin/app, with
+// /lib/libc.so loaded.
+import system { FsError }
+import ./host { FileStat, Host }
+import ./identity { Device, FileId }
+
+pub const pid = 7
+pub const app = 1  // These are inode numbers.
+pub const libc = 2
+
+pub const disk = Device { major: 8, minor: 1 }
+
+// `id` is what `stat` gives, and `mapped_device` what a memory map does.
+data File { id: FileId, mapped_device: Device, name: Text, is_unlinked: Bool = false }
+
+pub type Event = exit | turn_zombie | reuse_pid | exec(path: Text) | replace(path: Text)
+
+pub data FakeHost {
+  files: Map<Int, File> = Map(),
+  paths: Map<Text, Int> = Map(),
+  mappings: List<(Int, Text)> = [],  // Each is an inode and its permissions.
+  program: Int = app,
+  state: Text? = "S",
+  start_ticks: Int = 500,
+  is_root: Bool = true,
+  failures: Map<Text, FsError> = Map(),
+
+  // Each event happens just before the call with that number.
+  events: Map<Int, Event> = Map(),
+  call_count: Int = 0,
+}
+
+pub fn FakeHost.new(device: Device = disk, mapped_device: Device = disk) -> FakeHost {
+  var fake = FakeHost {}
+  for path in ["/bin/app", "/lib/libc.so"] {
+    inode = fake.create(path, device)
+    fake.files[inode].mapped_device = mapped_device
+    fake.mappings.push((inode, "r-xp"))
+  }
+
+  fake
+}
+
+// Puts a new file at the path, in place of any that's there, and returns its inode.
+pub fn FakeHost.create(edit self, path: Str, device: Device = disk) -> Int {
+  @remove(path)
+  inode = @files.size + 1
+  @files[inode] = File { id: FileId { device, inode }, mapped_device: device, name: path }
+  @paths[path] = inode
+  inode
+}
+
+pub fn FakeHost.remove(edit self, path: Str) {
+  inode = @paths.swap_remove(path) else return
+  if @files[inode].name == path { @files[inode].is_unlinked = true }
+}
+
+// Creates a file and maps it.
+pub fn FakeHost.load(edit self, path: Str, permissions: Str = "r-xp", device: Device = disk) {
+  inode = @create(path, device)
+  @mappings.push((inode, permissions))
+}
+
+fn FakeHost.tick(edit self) {
+  @call_count += 1
+  match @events.swap_remove(@call_count) else return {
+    :exit => @state = none
+    :turn_zombie => @state = "Z"
+    :reuse_pid => @start_ticks += 1
+    :replace(path) => _ = @create(path)
+    :exec(path) => {
+      @program = @paths[path]
+      @mappings = [(@program, "r-xp")]
+    }
+  }
+}
+
+fn FakeHost.kernel_name(self, inode: Int) -> Text {
+  file = @files[inode]
+  if file.is_unlinked { "{file.name} (deleted)" } else { file.name }
+}
+
+fn FakeHost.maps_text(self) -> Text {
+  var text = ""
+  for index, (inode, permissions) in @mappings {
+    device = @files[inode].mapped_device
+    text.add("{index + 1}000-{index + 2}000 {permissions} 0 ")
+    text.add("{device.major.hex(2)}:{device.minor.hex(2)} {inode}    ")
+    text.add("{@kernel_name(inode).replace("\n", `\012`)}\n")
+  }
+
+  text
+}
+
+fn FakeHost.resolve(self, path: Str) -> Int? {
+  entry = path.strip_prefix("/proc/{pid}/") else return @paths.get(path)
+  if @state != "S" { return none }
+  if entry == "exe" { return @program }
+  (start, _) = (try entry.strip_prefix("map_files/")).cut('-')
+  (try @mappings.get((try start.to_int()) / 1000 - 1)).0
+}
+
+pub FakeHost is Host {
+  fn read(edit self, path: Str) -> Host.read {
+    @tick()
+    if @failures.get(path) is some(reason) { return :failed(reason) }
+    state = @state else return :failed(:missing)
+    match path.strip_prefix("/proc/{pid}/") else "" {
+      "stat" => :ok("{pid} (app) {state} 1 7 7 0 -1 0 0 0 0 0 0 0 0 0 20 0 1 0 {@start_ticks} 0\n")
+      "maps" => :ok(if state == "S" { @maps_text() } else { "" })
+      else => :failed(:missing)
+    }
+  }
+
+  fn stat(edit self, path: Str) -> Host.stat {
+    @tick()
+    if @failures.get(path) is some(reason) { return :failed(reason) }
+    if path.contains("/map_files/") and not @is_root { return :failed(:denied) }
+    inode = @resolve(path) else return :failed(:missing)
+    links = @paths.count((_, linked) => linked == inode)
+    :ok(FileStat { id: @files[inode].id, is_regular: true, links, blocks: 8 })
+  }
+}

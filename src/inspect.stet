@@ -1,0 +1,64 @@
+// Inspects one process, which may exit, or load other code, while we look.
+import ./findings { Findings, Gap, Pid }
+import ./examine { Image }
+import ./host
+import ./status { Status }
+
+// How many times to start again on a process whose code changes under us.
+const max_attempts = 3
+
+pub data Process { pid: Pid, command: Text?, findings: Findings }
+
+pub fn inspect(pid: Pid) -> Process {
+  // Unless the same process was still running after it had been examined, nothing is said of it.
+  claim if result.findings.verdict() is not :unknown { last is_still_running(pid, _) returned true }
+
+  before = read_status(pid) catch e {
+    gap: Gap = if e is :unreadable(_, :missing) { :no_such_process } else { e }
+    return Process { pid, command: none, findings: Findings { gaps: [gap] } }
+  }
+
+  Process { pid, command: before.command, findings: examine_live(pid, before) }
+}
+
+fn examine_live(pid: Pid, before: Status) -> Findings {
+  if before.is_zombie { return Findings { gaps: [:zombie] } }
+  if before.is_kernel_thread { return Findings { gaps: [:kernel_thread] } }
+
+  found = examine_settled(pid) catch e { Findings { gaps: [e] } }
+  is_running = is_still_running(pid, before) catch e { return Findings { gaps: [e] } }
+  if is_running { found } else { Findings { gaps: [:vanished] } }
+}
+
+fn is_still_running(pid: Pid, before: Status) -> Bool {
+  claim if succeeds and result {
+    any read_status(asked) returned now {
+      asked == pid and now.start_ticks == before.start_ticks and not now.is_zombie
+    }
+  }
+
+  after = read_status(pid) catch e {
+    if e is :unreadable(_, :missing) { return false }
+    fail e
+  }
+
+  after.start_ticks == before.start_ticks and not after.is_zombie
+}
+
+fn read_status(pid: Pid) -> Status {
+  path = "/proc/{pid}/stat"
+  status.parse(host.read(path)) else fail Gap.malformed(path)
+}
+
+// An exec, a dlopen or an upgrade partway through would leave findings that were never all true.
+fn examine_settled(pid: Pid) -> Findings {
+  var image = Image.read(pid)
+  for _ in 0..max_attempts {
+    found = examine.all_files(pid, image)
+    later = Image.read(pid)
+    if later.has_same_code(image) { return found }
+    image = later
+  }
+
+  fail Gap.kept_changing
+}

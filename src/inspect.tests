@@ -1,0 +1,116 @@
+import ./fake_host { FakeHost, libc, pid }
+import ./findings { CodeFile, Verdict }
+import ./host { Host }
+import ./identity { Device }
+
+with Host = FakeHost.new()
+
+fn verdict() -> Verdict { inspect(pid).findings.verdict() }
+
+// The files that aren't current, as in "library replaced /lib/libc.so".
+fn suspects() -> List<Text> {
+  inspect(pid).findings.code
+    .filter(file => file.freshness is not :current)
+    .map(file => "{file.role.name} {file.freshness.name} {file.path}")
+}
+
+test "an untouched process is current" {
+  Host.is_root = each(true, false)
+  expect verdict() == :current
+  expect inspect(pid).command == "app"
+}
+
+test "a replaced program and a deleted library are both shown" {
+  Host.is_root = each(true, false)
+  _ = Host.create("/bin/app")
+  Host.remove("/lib/libc.so")
+  expect verdict() == :restart
+  expect suspects() == ["program replaced /bin/app", "library deleted /lib/libc.so"]
+}
+
+test "a hard link elsewhere doesn't hide a replacement" {
+  Host.is_root = each(true, false)
+  Host.paths["/backup/libc.so"] = libc
+  _ = Host.create("/lib/libc.so")
+  expect suspects() == ["library replaced /lib/libc.so"]
+}
+
+test "odd names are current until their files are replaced" {
+  Host.is_root = each(true, false)
+  path = each("/lib/a (deleted)", "/lib/a (deleted) (deleted)", "/lib/a\nb", `/lib/a\012b`)
+  _ = Host.create("/lib/a")
+  Host.load(path)
+  expect verdict() == :current
+  _ = Host.create(path)
+  expect verdict() == :restart
+}
+
+test "deleted data and a JIT compiler's scratch file need no restart" {
+  Host.is_root = each(true, false)
+  Host.load("/tmp/scratch", each("r--p", "rw-s", "r-xs"))
+  Host.remove("/tmp/scratch")
+  expect verdict() == :current
+}
+
+test "code that's mapped shared is outdated once it's replaced" {
+  Host.load("/lib/plugin", "r-xs")
+  _ = Host.create("/lib/plugin")
+  expect suspects() == ["library replaced /lib/plugin"]
+}
+
+test "btrfs's two device numbers don't look like a replacement"
+    with Host = FakeHost.new(Device { major: 0, minor: 41 }, Device { major: 0, minor: 33 }) {
+  Host.is_root = each(true, false)
+  expect verdict() == :current
+}
+
+test "a process that can't be inspected isn't current" {
+  path = each("/proc/7/stat", "/proc/7/maps", "/proc/7/exe", "/bin/app", "/lib/libc.so")
+  Host.failures[path] = each(:denied, :other, :missing)
+  expect verdict() == :unknown
+}
+
+test "says why there's nothing to inspect" {
+  expect inspect(8).findings.gaps == [:no_such_process]
+  Host.state = "Z"
+  expect inspect(pid).findings.gaps == [:zombie]
+}
+
+// Each call that the next inspection will make, apart from its first and its last few.
+fn each_later_call(spared_calls: Int = 0) -> Int {
+  start = Host.call_count
+  _ = inspect(pid)
+  calls_per_inspection = Host.call_count - start
+  Host.call_count + each(2..=calls_per_inspection - spared_calls)
+}
+
+test "a process that vanishes at any point is reported as vanished" {
+  call = each_later_call()
+  Host.events[call] = each(:exit, :turn_zombie, :reuse_pid)
+  expect inspect(pid).findings == Findings { gaps: [:vanished] }
+}
+
+test "an upgrade partway through is noticed" {
+  Host.is_root = each(true, false)
+  call = each_later_call(spared_calls: 2)
+  Host.events[call] = :replace("/lib/libc.so")
+  expect suspects() == ["library replaced /lib/libc.so"]
+}
+
+test "after an exec partway through, the new program is the one that's judged" {
+  _ = Host.create("/bin/next")
+  Host.remove("/bin/app")
+  call = each_later_call(spared_calls: 1)
+  Host.events[call] = :exec("/bin/next")
+  expect inspect(pid).findings.code
+    == [CodeFile { role: :program, path: "/bin/next", freshness: :current }]
+}
+
+test "a process that never holds still isn't current" {
+  for call in 2..100 {
+    _ = Host.create("/bin/{call}")
+    Host.events[call] = :exec("/bin/{call}")
+  }
+
+  expect inspect(pid).findings == Findings { gaps: [:kept_changing] }
+}
