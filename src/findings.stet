@@ -22,6 +22,8 @@ pub type Gap =
 
 pub data Findings { code: List<CodeFile> = [], gaps: List<Gap> = [] }
 
+pub data Process { pid: Pid, command: Text?, findings: Findings }
+
 // In the order that they're reported.
 pub type Verdict = restart | unknown | current
 

@@ -1,13 +1,11 @@
 // Inspects one process, which may exit, or load other code, while we look.
-import ./findings { Findings, Gap, Pid }
+import ./findings { Findings, Gap, Pid, Process }
 import ./examine { Image }
 import ./host
 import ./status { Status }
 
 // How many times to start again on a process whose code changes under us.
 const max_attempts = 3
-
-pub data Process { pid: Pid, command: Text?, findings: Findings }
 
 pub fn inspect(pid: Pid) -> Process {
   // Unless the same process was still running after it had been examined, nothing is said of it.

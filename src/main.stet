@@ -1,17 +1,45 @@
-// Lists the files that a process has mapped.
+// Tells which of the given processes are running old code.
 import cli
 import io
-import system
-import ./maps
+import ./findings { Pid, Process }
+import ./host { Host, Linux }
+import ./inspect
+import ./report
 
-// Lists the files that a process has mapped.
-data Options { pid: Size }
+// The tool only looks. It can't change a file, send a signal or use the network.
+claim never uses files except [files.read]
+claim never uses programs
+claim never uses network
 
-Options is cli.Cli { pid as "PID" }
+// Tells which processes need a restart because their program or a library was replaced.
+//
+// Exits with 0 if all are current, 1 if any needs a restart, and 3 if none is known to but some
+// couldn't be inspected.
+data Options { pids: Pids }
+
+type Pids = List<Pid> where it.size > 0, "name at least one process"
+
+Options is cli.Cli { pids as "PID" }
+
+const output_lost: u8 = 4
+
+fn exit_code(processes: [Process]) -> u8 {
+  // A script sees success only if every process is current, and never misses a restart.
+  claim (result == 0) == every process in processes { process.findings.verdict() is :current }
+  claim (result == 1) == any process in processes { process.findings.verdict() is :restart }
+
+  if processes.any(process => process.findings.verdict() is :restart) { return 1 }
+  if processes.any(process => process.findings.verdict() is :unknown) { 3 } else { 0 }
+}
 
 fn main() -> u8 {
   options = cli.read<Options>("what-needs-restarting") catch e { return cli.report(e) }
-  text = system.decode_file_name(io.read("/proc/{options.pid}/maps"))
-  for file in maps.parse(text) { Console.print(file.name) }
-  0
+  with Host = Linux {} {
+    processes = Set.of(options.pids).map(pid => inspect.inspect(pid))
+    io.write_stdout(report.render(processes)) catch e {
+      return io.report(output_lost, "what-needs-restarting: the report was lost: {e}")
+    }
+
+    exit_code(processes)
+  }
 }

@@ -1,0 +1,74 @@
+"""Starts real processes, and runs the built tool on them. Each test gets a folder of its own."""
+import os
+import shutil
+import subprocess
+import tempfile
+import unittest
+from pathlib import Path
+
+PROGRAM = os.environ["PROGRAM"]
+HOLDER = Path("holder").resolve()
+LIBRARY = Path("library.so").resolve()
+
+subprocess.run(["cc", "-o", HOLDER, Path(__file__).with_name("holder.c"), "-ldl"], check=True)
+subprocess.run(["cc", "-shared", "-o", LIBRARY, "-xc", "-"], input=b"int f() { return 1; }", check=True)
+
+# Only a privileged user may examine a file through its mapping.
+PRIVILEGED = all(os.path.exists(link) for link in list(Path("/proc/self/map_files").iterdir())[:1])
+
+
+def without(*capabilities):
+    """A prefix for a command that makes it give up some of root's capabilities."""
+    dropped = ",".join("-" + name for name in capabilities)
+    return ["setpriv", f"--bounding-set={dropped}", f"--inh-caps={dropped}"] if PRIVILEGED else []
+
+
+UNPRIVILEGED = without("sys_admin", "checkpoint_restore")
+
+
+def check(*processes, prefix=()):
+    """Returns the tool's exit code and the lines of its report."""
+    result = subprocess.run([*prefix, PROGRAM, *map(str, processes)], capture_output=True, text=True)
+    assert result.stderr == "", result.stderr
+    return result.returncode, result.stdout.splitlines()
+
+
+def replace(path):
+    """Replaces a file as a package manager does. Even the bytes and the times stay the same."""
+    shutil.copy2(path, path.with_name("upgrade"))
+    os.rename(path.with_name("upgrade"), path)
+
+
+class Case(unittest.TestCase):
+    maxDiff = None
+
+    def setUp(self):
+        self.folder = Path(tempfile.mkdtemp(dir=".")).resolve()
+        self.addCleanup(shutil.rmtree, self.folder)
+        self.app = self.install(HOLDER, "app")
+
+    def install(self, source, name):
+        return Path(shutil.copy(source, self.folder / name))
+
+    def scratch(self, name, size):
+        path = self.folder / name
+        with open(path, "wb") as file:
+            file.write(os.urandom(size))
+            file.flush()
+            os.fsync(file.fileno())
+        return path
+
+    def start(self, *actions, program=None):
+        process = subprocess.Popen(
+            [program or self.app, *actions],
+            stdin=subprocess.PIPE, stdout=subprocess.PIPE, stderr=subprocess.STDOUT,
+        )
+        self.addCleanup(process.communicate)
+        self.assertEqual(process.stdout.readline(), b"ready\n")
+        return process.pid
+
+    def assert_verdict(self, pid, code, *lines):
+        """Checks a process's section of the report, with root's privileges and without."""
+        for prefix in [], UNPRIVILEGED:
+            actual_code, report = check(pid, prefix=prefix)
+            self.assertEqual((actual_code, report[:report.index("")]), (code, list(lines)))

@@ -1,0 +1,34 @@
+// A process to inspect. It holds what its arguments say, prints "ready", and waits for its standard
+// input to close. Each action is a word followed by a path.
+#define _GNU_SOURCE
+#include <dlfcn.h>
+#include <fcntl.h>
+#include <stdio.h>
+#include <string.h>
+#include <sys/mman.h>
+#include <unistd.h>
+
+static int map(int fd, int protection) {
+  return mmap(NULL, 4096, protection, MAP_SHARED, fd, 0) != MAP_FAILED && close(fd) == 0;
+}
+
+static int hold(const char *action, const char *path) {
+  if (strcmp(action, "load") == 0) return dlopen(path, RTLD_NOW) != NULL;
+  if (strcmp(action, "open") == 0) return open(path, O_RDONLY) >= 0;
+  if (strcmp(action, "map") == 0) return map(open(path, O_RDONLY), PROT_READ);
+  if (strcmp(action, "jit") == 0) return map(open(path, O_RDONLY), PROT_READ | PROT_EXEC);
+  return 0;
+}
+
+int main(int count, char **arguments) {
+  for (int at = 1; at + 1 < count; at += 2) {
+    if (!hold(arguments[at], arguments[at + 1])) {
+      perror(arguments[at + 1]);
+      return 1;
+    }
+  }
+
+  puts("ready");
+  fflush(stdout);
+  return getchar() != EOF;
+}

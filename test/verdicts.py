@@ -1,0 +1,81 @@
+#!/usr/bin/env -S python3 -B
+"""Upgrades files under real processes, and checks the verdicts."""
+import os
+import subprocess
+import unittest
+
+from harness import HOLDER, LIBRARY, PRIVILEGED, Case, check, replace, without
+
+
+class Verdicts(Case):
+    def test_replaced_program(self):
+        pid = self.start()
+        self.assert_verdict(pid, 0, f"CURRENT  {pid}  app")
+        replace(self.app)
+        self.assert_verdict(pid, 1, f"RESTART  {pid}  app", f"  program replaced: {self.app}")
+        restarted = self.start()
+        self.assert_verdict(restarted, 0, f"CURRENT  {restarted}  app")
+
+    def test_library_that_is_linked_elsewhere(self):
+        library = self.install(LIBRARY, "lib.so")
+        pid = self.start("load", library)
+        os.link(library, self.folder / "kept")
+        replace(library)
+        self.assert_verdict(pid, 1, f"RESTART  {pid}  app", f"  library replaced: {library}")
+        library.unlink()
+        self.assert_verdict(pid, 1, f"RESTART  {pid}  app", f"  library deleted: {library}")
+        os.link(self.folder / "kept", library)
+        self.assert_verdict(pid, 0, f"CURRENT  {pid}  app")
+
+    def test_real_names_that_end_in_deleted(self):
+        program = self.install(HOLDER, "app (deleted)")
+        library = self.install(LIBRARY, "lib.so (deleted)")
+        self.install(LIBRARY, "lib.so")
+        pid = self.start("load", library, program=program)
+        self.assert_verdict(pid, 0, f"CURRENT  {pid}  app (deleted)")
+        replace(library)
+        self.assert_verdict(pid, 1, f"RESTART  {pid}  app (deleted)", f"  library replaced: {library}")
+
+    def test_decoy_named_deleted(self):
+        library = self.install(LIBRARY, "lib.so")
+        pid = self.start("load", library)
+        library.unlink()
+        self.install(LIBRARY, "lib.so (deleted)")
+        self.assert_verdict(pid, 1, f"RESTART  {pid}  app", f"  library deleted: {library}")
+
+    def test_hostile_names(self):
+        program = self.install(HOLDER, "a) Z\n(b")
+        library = self.install(LIBRARY, os.fsdecode(b"lib\n\x1b\xff \r"))
+        pid = self.start("load", library, "load", self.install(LIBRARY, r"lib\012"), program=program)
+        self.assert_verdict(pid, 0, rf"CURRENT  {pid}  a) Z\x0a(b")
+        replace(library)
+        self.assert_verdict(
+            pid, 1, rf"RESTART  {pid}  a) Z\x0a(b",
+            rf"  library replaced: {self.folder}/lib\x0a\x1b\xff \x0d",
+        )
+
+    def test_deleted_scratch_files(self):
+        paths = [self.scratch(name, 4096) for name in "abc"]
+        pid = self.start("open", paths[0], "map", paths[1], "jit", paths[2])
+        for path in paths:
+            path.unlink()
+        self.assert_verdict(pid, 0, f"CURRENT  {pid}  app")
+
+    def test_exited_process(self):
+        process = subprocess.Popen(["true"])
+        pid = process.pid
+        os.waitid(os.P_PID, pid, os.WEXITED | os.WNOWAIT)
+        self.assert_verdict(pid, 3, f"UNKNOWN  {pid}  true", "  its main thread has exited (a zombie)")
+        process.wait()
+        self.assert_verdict(pid, 3, f"UNKNOWN  {pid}", "  no such process")
+
+    @unittest.skipUnless(PRIVILEGED, "it takes a process with more rights than the tool")
+    def test_forbidden_process(self):
+        pid = self.start()
+        code, report = check(pid, prefix=without("sys_ptrace", "sys_admin", "perfmon"))
+        self.assertEqual((code, report[:2]), (3, [
+            f"UNKNOWN  {pid}  app", f"  couldn't read /proc/{pid}/maps: access is denied",
+        ]))
+
+
+unittest.main()
