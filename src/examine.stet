@@ -1,10 +1,10 @@
 // Compares the files that a process holds with what's on disk.
 import ./findings { CodeFile, Findings, Gap, Pid, Role }
-import ./freshness { Evidence, Sighting }
 import ./host { FileStat, Host }
 import ./identity { FileId }
 import ./maps { MappedFile }
 import ./names
+import ./view { View }
 
 // The files that a process has in memory at one moment.
 pub type Image { program: FileStat, files: List<MappedFile> }
@@ -34,22 +34,24 @@ fn Image.find_program(self) -> Int? {
 }
 
 pub fn all_files(pid: Pid, image: Image) -> Findings {
-  var found = Findings {}
+  view = View.read(pid)
   program_index = image.find_program()
-  if program_index is none { found.gaps.push(:program_not_on_disk) }
 
+  var found = Findings {}
   for index, file in image.files {
+    if view.mounts.is_shared_memory(file.id.device, file.name) { continue }
     role: Role = if index == program_index { :program } else { :library }
     if role is :library and file.access is :not_executable { continue }
 
     held = if role is :program { image.program } else { stat_mapping(pid, file) }
-    freshness = gather_evidence(file, held).freshness()
+    freshness = view.gather_evidence(file, held).freshness()
 
     // A JIT compiler's scratch file is executable too, but nothing takes its place on disk.
     if role is :library and file.access is :shared_code and freshness is :deleted { continue }
     found.code.push(CodeFile { role, path: names.likely_path(file.name), freshness })
   }
 
+  if not found.code.any(file => file.role is :program) { found.gaps.push(:program_not_on_disk) }
   found
 }
 
@@ -58,22 +60,4 @@ pub fn all_files(pid: Pid, image: Image) -> Findings {
 fn stat_mapping(pid: Pid, file: MappedFile) -> FileStat? {
   :ok(held) = Host.stat("/proc/{pid}/map_files/{file.link}") else return none
   if held.id.inode == file.id.inode { held } else { none }
-}
-
-fn gather_evidence(file: MappedFile, held: FileStat?) -> Evidence {
-  Evidence {
-    id: held?.id else file.id,
-    links: held?.links,
-    is_marked_deleted: names.is_marked_deleted(file.name),
-    at_path: look_at(names.likely_path(file.name)),
-    elsewhere: names.other_paths(file.name).map(path => look_at(path)),
-  }
-}
-
-fn look_at(path: Str) -> Sighting {
-  match Host.stat(path) {
-    :ok(found) => :found(found.id)
-    :failed(:missing) => :missing
-    :failed(_) => :unreadable
-  }
 }

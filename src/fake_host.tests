@@ -9,6 +9,10 @@ pub const app = 1  // These are inode numbers.
 pub const libc = 2
 
 pub const disk = Device { major: 8, minor: 1 }
+pub const tmpfs = Device { major: 0, minor: 27 }
+pub const kernel_memory = Device { major: 0, minor: 1 }
+
+const mount_table = "1 0 8:1 / / rw - ext4 /dev/sda1 rw\n2 1 0:27 / /run rw - tmpfs tmpfs rw\n"
 
 // `id` is what `stat` gives, and `mapped_device` what a memory map does.
 data File { id: FileId, mapped_device: Device, name: Text, is_unlinked: Bool = false }
@@ -23,6 +27,7 @@ pub data FakeHost {
   state: Text? = "S",
   start_ticks: Int = 500,
   is_root: Bool = true,
+  container: Text? = none,  // The folder that the process has as its root, in a mount namespace.
   failures: Map<Text, FsError> = Map(),
 
   // Each event happens just before the call with that number.
@@ -77,7 +82,8 @@ fn FakeHost.tick(edit self) {
 
 fn FakeHost.kernel_name(self, inode: Int) -> Text {
   file = @files[inode]
-  if file.is_unlinked { "{file.name} (deleted)" } else { file.name }
+  name = file.name.trim_prefix(@container else "")
+  if file.is_unlinked { "{name} (deleted)" } else { name }
 }
 
 fn FakeHost.maps_text(self) -> Text {
@@ -95,6 +101,10 @@ fn FakeHost.maps_text(self) -> Text {
 fn FakeHost.resolve(self, path: Str) -> Int? {
   entry = path.strip_prefix("/proc/{pid}/") else return @paths.get(path)
   if @state != "S" { return none }
+  if entry.strip_prefix("root") is some(inside) {
+    return @paths.get("{@container else ""}{inside}")
+  }
+
   if entry == "exe" { return @program }
   (start, _) = (try entry.strip_prefix("map_files/")).cut('-')
   (try @mappings.get((try start.to_int()) / 1000 - 1)).0
@@ -104,6 +114,7 @@ pub FakeHost is Host {
   fn read(edit self, path: Str) -> Host.read {
     @tick()
     if @failures.get(path) is some(reason) { return :failed(reason) }
+    if path.ends_with("/mountinfo") { return :ok(mount_table) }
     state = @state else return :failed(:missing)
     match path.strip_prefix("/proc/{pid}/") else "" {
       "stat" => :ok("{pid} (app) {state} 1 7 7 0 -1 0 0 0 0 0 0 0 0 0 20 0 1 0 {@start_ticks} 0\n")
@@ -116,6 +127,12 @@ pub FakeHost is Host {
     @tick()
     if @failures.get(path) is some(reason) { return :failed(reason) }
     if path.contains("/map_files/") and not @is_root { return :failed(:denied) }
+    if path.ends_with("/ns/mnt") {
+      namespace = if @container is none or path.contains("self") { 1 } else { 2 }
+      id = FileId { device: Device { major: 0, minor: 4 }, inode: namespace }
+      return :ok(FileStat { id, is_regular: true, links: 1, blocks: 0 })
+    }
+
     inode = @resolve(path) else return :failed(:missing)
     links = @paths.count((_, linked) => linked == inode)
     :ok(FileStat { id: @files[inode].id, is_regular: true, links, blocks: 8 })

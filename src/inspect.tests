@@ -1,4 +1,4 @@
-import ./fake_host { FakeHost, libc, pid }
+import ./fake_host { FakeHost, kernel_memory, libc, pid }
 import ./findings { CodeFile, Verdict }
 import ./host { Host }
 import ./identity { Device }
@@ -62,6 +62,47 @@ test "btrfs's two device numbers don't look like a replacement"
     with Host = FakeHost.new(Device { major: 0, minor: 41 }, Device { major: 0, minor: 33 }) {
   Host.is_root = each(true, false)
   expect verdict() == :current
+}
+
+test "executable shared memory isn't a library" {
+  Host.load("/memfd:jit", "r-xp", kernel_memory)
+  Host.remove("/memfd:jit")
+  expect verdict() == :current
+}
+
+test "a program that runs from memory can't be compared with anything" {
+  Host.program = Host.create("/memfd:app", kernel_memory)
+  Host.mappings = [(Host.program, "r-xp")]
+  Host.remove("/memfd:app")
+  expect inspect(pid).findings == Findings { gaps: [:program_not_on_disk] }
+}
+
+test "a container's files are compared with the container's, and not with ours" {
+  Host.is_root = each(true, false)
+  Host.container = "/box"
+  Host.program = Host.create("/box/bin/app")
+  Host.mappings = [(Host.program, "r-xp")]
+  Host.load("/box/lib/libc.so")
+  _ = Host.create("/lib/libc.so")
+  expect verdict() == :current
+  _ = Host.create("/box/lib/libc.so")
+  expect suspects() == ["library replaced /lib/libc.so"]
+}
+
+test "a link outside a container doesn't hide a replacement inside" {
+  Host.container = "/box"
+  Host.load("/box/lib/plugin.so")
+  Host.paths["/lib/plugin.so"] = Host.paths["/box/lib/plugin.so"]
+  _ = Host.create("/box/lib/plugin.so")
+  expect suspects() == ["library replaced /lib/plugin.so"]
+}
+
+test "a service that loads our libraries, and then enters a jail, is current" {
+  Host.container = "/jail"
+  _ = Host.create("/jail/lib/libc.so")
+  expect verdict() == :current
+  Host.remove("/bin/app")
+  expect suspects() == ["program deleted /bin/app"]
 }
 
 test "a process that can't be inspected isn't current" {

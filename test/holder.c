@@ -6,10 +6,22 @@
 #include <stdio.h>
 #include <string.h>
 #include <sys/mman.h>
+#include <sys/shm.h>
 #include <unistd.h>
 
 static int map(int fd, int protection) {
   return mmap(NULL, 4096, protection, MAP_SHARED, fd, 0) != MAP_FAILED && close(fd) == 0;
+}
+
+// Shared memory of each kind that /proc presents as a deleted file.
+static int hold_memory(const char *name) {
+  int fd = memfd_create(name, 0);
+  int segment = shmget(IPC_PRIVATE, 4096, 0600);
+  return write(fd, "data", 4) == 4
+    && mmap(NULL, 4096, PROT_READ | PROT_EXEC, MAP_PRIVATE, fd, 0) != MAP_FAILED
+    && mmap(NULL, 4096, PROT_READ | PROT_EXEC, MAP_SHARED | MAP_ANONYMOUS, -1, 0) != MAP_FAILED
+    && shmat(segment, NULL, 0) != (void *)-1
+    && shmctl(segment, IPC_RMID, NULL) == 0;
 }
 
 static int hold(const char *action, const char *path) {
@@ -17,6 +29,7 @@ static int hold(const char *action, const char *path) {
   if (strcmp(action, "open") == 0) return open(path, O_RDONLY) >= 0;
   if (strcmp(action, "map") == 0) return map(open(path, O_RDONLY), PROT_READ);
   if (strcmp(action, "jit") == 0) return map(open(path, O_RDONLY), PROT_READ | PROT_EXEC);
+  if (strcmp(action, "memory") == 0) return hold_memory(path);
   return 0;
 }
 

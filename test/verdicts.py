@@ -61,6 +61,10 @@ class Verdicts(Case):
             path.unlink()
         self.assert_verdict(pid, 0, f"CURRENT  {pid}  app")
 
+    def test_executable_shared_memory(self):
+        pid = self.start("memory", "jit")
+        self.assert_verdict(pid, 0, f"CURRENT  {pid}  app")
+
     def test_exited_process(self):
         process = subprocess.Popen(["true"])
         pid = process.pid

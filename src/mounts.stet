@@ -1,0 +1,41 @@
+// Reads /proc/PID/mountinfo, to tell what kind of space a deleted file holds.
+import ./identity { Device }
+import ./space { Medium }
+
+const memory_file_systems: List<Text> = ["tmpfs", "devtmpfs", "ramfs", "hugetlbfs"]
+
+// The kernel presents shared memory as deleted files with names that begin like this.
+const shared_memory_prefixes: List<Text> = [
+  "/memfd:", "/SYSV", "/dev/zero", "/[aio]", "/anon_hugepage", "/secretmem", "/drm mm object",
+  "/i915",
+]
+
+pub type Mounts { media: Map<Device, Medium> }
+
+// Each line is "ID PARENT MAJOR:MINOR ROOT PLACE OPTIONS [TAG...] - TYPE SOURCE OPTIONS".
+pub fn parse(text: Str) -> Mounts? {
+  var media = Map<Device, Medium>()
+  for line in text.split('\n') {
+    if line.is_empty() { continue }
+    (mount, some(source)) = line.cut_text(" - ") else return none
+    device = try Device.parse(try mount.split(' ').get(2), 10)
+    (file_system, _) = source.cut(' ')
+    media[device] = if memory_file_systems.has(file_system) { :memory } else { :disk }
+  }
+
+  Mounts { media }
+}
+
+// A device that isn't listed may be a btrfs subvolume, or a disk that was unmounted while in use.
+pub fn Mounts.medium(self, device: Device) -> Medium { @media.get(device) else :disk }
+
+// Whether the device may be one that the kernel keeps for itself, and never mounts.
+pub fn Mounts.may_be_internal(self, device: Device) -> Bool {
+  device.major == 0 and not @media.has(device)
+}
+
+// Shared memory never was a file that anyone could upgrade or delete. The name alone isn't enough
+// to go by, since a real file may have it too.
+pub fn Mounts.is_shared_memory(self, device: Device, name: Str) -> Bool {
+  @may_be_internal(device) and shared_memory_prefixes.any(prefix => name.starts_with(prefix))
+}

@@ -1,0 +1,23 @@
+const table_text = """
+  32 2 254:0 / / rw,relatime shared:1 - ext4 /dev/vda rw,discard
+  30 32 0:27 / /dev/shm rw,relatime - tmpfs tmpfs rw,size=24679664k
+  33 32 0:33 /home /my\\040-\\040tmpfs rw - btrfs tmpfs rw
+  """
+
+fn sample() -> Mounts { parse(table_text) else panic("the sample is valid") }
+
+fn virtual(minor: Int) -> Device { Device { major: 0, minor } }
+
+expect sample().medium(Device { major: 254, minor: 0 }) == :disk
+expect sample().medium(virtual(27)) == :memory
+expect sample().medium(virtual(33)) == :disk
+expect sample().medium(virtual(41)) == :disk
+
+test "shared memory takes both the name and the device" {
+  expect sample().is_shared_memory(virtual(1), each("/memfd:jit (deleted)", "/dev/zero (deleted)"))
+  expect not sample().is_shared_memory(virtual(33), "/memfd:jit (deleted)")
+  expect not sample().is_shared_memory(virtual(41), "/big.log (deleted)")
+}
+
+expect parse("32 2 254:0 / / rw") is none
+expect parse("32 2 - ext4") is none

@@ -1,0 +1,55 @@
+// The file system as one process sees it, which in a container isn't as we do.
+import ./findings { Gap, Pid }
+import ./freshness { Evidence, Sighting }
+import ./host { FileStat, Host }
+import ./maps { MappedFile }
+import ./mounts { Mounts }
+import ./names
+
+// `root` is the way into the process's mount namespace, or none if that's ours. The kernel's names
+// start at our own root then, even if the process has changed its root with chroot.
+pub type View { root: Text?, pub readonly mounts: Mounts }
+
+pub fn View.read(pid: Pid) -> View {
+  // A kernel without mount namespaces gives none for both.
+  shares_mounts = host.stat("/proc/{pid}/ns/mnt")?.id == host.stat("/proc/self/ns/mnt")?.id
+
+  // A process's own table leaves out whatever is outside its root, where it may still hold files.
+  path = "/proc/{pid}/mountinfo"
+  both_tables = host.read(path) + host.read("/proc/self/mountinfo")
+
+  View {
+    root: if shares_mounts { none } else { "/proc/{pid}/root" },
+    mounts: mounts.parse(both_tables) else fail Gap.malformed(path),
+  }
+}
+
+// `held` describes the mapped file itself, if that could be examined.
+pub fn View.gather_evidence(self, file: MappedFile, held: FileStat?) -> Evidence {
+  path = names.likely_path(file.name)
+  is_marked_deleted = names.is_marked_deleted(file.name)
+  var elsewhere = names.other_paths(file.name).map(other => @look_at(other))
+
+  // A service with private mounts may also have changed its root after it loaded our libraries.
+  if @root is not none and not is_marked_deleted and sight(path) is :found(id) {
+    elsewhere.push(:found(id))
+  }
+
+  Evidence {
+    id: held?.id else file.id,
+    links: held?.links,
+    is_marked_deleted,
+    at_path: @look_at(path),
+    elsewhere,
+  }
+}
+
+fn View.look_at(self, path: Str) -> Sighting { sight("{@root else ""}{path}") }
+
+fn sight(path: Str) -> Sighting {
+  match Host.stat(path) {
+    :ok(found) => :found(found.id)
+    :failed(:missing) => :missing
+    :failed(_) => :unreadable
+  }
+}
