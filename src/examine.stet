@@ -1,9 +1,11 @@
 // Compares the files that a process holds with what's on disk.
 import ./findings { CodeFile, Findings, Gap, Pid, Role }
+import ./freshness { Freshness }
 import ./host { FileStat, Host }
 import ./identity { FileId }
-import ./maps { MappedFile }
+import ./maps { Access, MappedFile }
 import ./names
+import ./space { DeletedFile }
 import ./view { View }
 
 // The files that a process has in memory at one moment.
@@ -41,18 +43,37 @@ pub fn all_files(pid: Pid, image: Image) -> Findings {
   for index, file in image.files {
     if view.mounts.is_shared_memory(file.id.device, file.name) { continue }
     role: Role = if index == program_index { :program } else { :library }
-    if role is :library and file.access is :not_executable { continue }
+    is_marked_deleted = names.is_marked_deleted(file.name)
+    if role is :library and file.access is :not_executable and not is_marked_deleted { continue }
 
     held = if role is :program { image.program } else { stat_mapping(pid, file) }
-    freshness = view.gather_evidence(file, held).freshness()
+    evidence = view.gather_evidence(file, held)
+    freshness = evidence.freshness()
+    path = names.likely_path(file.name)
+    if role is :program or is_library(file.access, freshness) {
+      found.code.push(CodeFile { role, path, freshness })
+    }
 
-    // A JIT compiler's scratch file is executable too, but nothing takes its place on disk.
-    if role is :library and file.access is :shared_code and freshness is :deleted { continue }
-    found.code.push(CodeFile { role, path: names.likely_path(file.name), freshness })
+    if is_marked_deleted and freshness is not :current and held?.is_regular != false {
+      found.deleted.push(DeletedFile {
+        id: evidence.id,
+        path,
+        medium: view.mounts.medium(file.id.device),
+        space: if held is some(stat) { space.measure(stat.links, stat.blocks) } else { :unknown },
+      })
+    }
   }
 
   if not found.code.any(file => file.role is :program) { found.gaps.push(:program_not_on_disk) }
   found
+}
+
+// A JIT compiler's scratch file is executable too, but it's shared, and nothing takes its place.
+table is_library(access: Access, freshness: Freshness) -> Bool {
+  :not_executable | _        => false
+  :shared_code    | :deleted => false
+  :shared_code    | _        => true
+  :private_code   | _        => true
 }
 
 // Returns none if the mapped file can't be examined. The kernel only lets root do so, and the

@@ -1,6 +1,7 @@
 // What was found out about a process, and the verdict that follows from it.
 import system { FsError }
 import ./freshness { Freshness }
+import ./space { DeletedFile }
 
 // Linux allows no more than 2^22, but any number that fits a pid_t is a fair question.
 pub type Pid = Int where 1 <= it <= 0x7fff_ffff
@@ -20,7 +21,11 @@ pub type Gap =
   | unreadable(path: Text, reason: FsError)
   | malformed(path: Text)
 
-pub data Findings { code: List<CodeFile> = [], gaps: List<Gap> = [] }
+pub data Findings {
+  code: List<CodeFile> = [],
+  deleted: List<DeletedFile> = [],
+  gaps: List<Gap> = [],
+}
 
 pub data Process { pid: Pid, command: Text?, findings: Findings }
 

@@ -1,7 +1,8 @@
-import ./fake_host { FakeHost, kernel_memory, libc, pid }
+import ./fake_host { FakeHost, kernel_memory, libc, pid, tmpfs }
 import ./findings { CodeFile, Verdict }
 import ./host { Host }
 import ./identity { Device }
+import ./space { Space }
 
 with Host = FakeHost.new()
 
@@ -12,6 +13,10 @@ fn suspects() -> List<Text> {
   inspect(pid).findings.code
     .filter(file => file.freshness is not :current)
     .map(file => "{file.role.name} {file.freshness.name} {file.path}")
+}
+
+fn held_space() -> List<(Text, Space)> {
+  inspect(pid).findings.deleted.map(file => (file.path, file.space))
 }
 
 test "an untouched process is current" {
@@ -41,6 +46,7 @@ test "odd names are current until their files are replaced" {
   _ = Host.create("/lib/a")
   Host.load(path)
   expect verdict() == :current
+  expect held_space().is_empty()
   _ = Host.create(path)
   expect verdict() == :restart
 }
@@ -68,6 +74,7 @@ test "executable shared memory isn't a library" {
   Host.load("/memfd:jit", "r-xp", kernel_memory)
   Host.remove("/memfd:jit")
   expect verdict() == :current
+  expect held_space().is_empty()
 }
 
 test "a program that runs from memory can't be compared with anything" {
@@ -115,6 +122,25 @@ test "says why there's nothing to inspect" {
   expect inspect(8).findings.gaps == [:no_such_process]
   Host.state = "Z"
   expect inspect(pid).findings.gaps == [:zombie]
+}
+
+test "deleted mappings hold space, unless they're linked elsewhere" {
+  Host.paths["/backup/libc.so"] = libc
+  Host.load("/data", "r--p")
+  for path in ["/bin/app", "/lib/libc.so", "/data"] { Host.remove(path) }
+  expect held_space()
+    == [("/bin/app", :bytes(4096)), ("/lib/libc.so", :still_linked), ("/data", :bytes(4096))]
+
+  // Only the program can be measured without root.
+  Host.is_root = false
+  expect held_space()
+    == [("/bin/app", :bytes(4096)), ("/lib/libc.so", :unknown), ("/data", :unknown)]
+}
+
+test "a deleted file on a tmpfs holds memory" {
+  Host.load("/run/data", "rw-s", tmpfs)
+  Host.remove("/run/data")
+  expect inspect(pid).findings.deleted.map(file => file.medium) == [:memory]
 }
 
 // Each call that the next inspection will make, apart from its first and its last few.

@@ -7,6 +7,7 @@ fn with_tool(scene: fn()) { scenarios.run(main, autostart: false, scene) }
 test "a missing process is unknown, and is listed once" with scenarios {
   with_tool(() => {
     stdout = "UNKNOWN  7\n  no such process\n\n0 to restart, 1 unknown, 0 current.\n"
+      + "Deleted files hold at least 0 B of disk space.\n"
     expect run_command("7 7") == CommandResult { exit_code: 3, stdout }
   })
 }

@@ -1,14 +1,24 @@
 // Ranks the findings, and words them for the operator.
+import printf
 import system
-import ./findings { CodeFile, Gap, Process, Verdict }
+import unicode
+import ./findings { CodeFile, Gap, Pid, Process, Verdict }
+import ./identity { FileId }
+import ./space { DeletedFile }
 
 pub fn render(processes: [Process]) -> Text {
-  ranked = processes.sorted_by(process => (Int(process.findings.verdict()), process.pid))
+  ranked = processes.sorted_by(process => rank(process))
 
   var text = ""
   for process in ranked { text.add(describe_process(process)) }
-  text.add("\n{summarize(processes)}\n")
+  text.add(list_deleted_files(processes))
+  text.add("\n{count_verdicts(processes)}\n{summarize_space(processes)}")
   text
+}
+
+// Within each verdict, the process that holds the most disk space comes first.
+fn rank(process: Process) -> (Int, Int, Pid) {
+  (Int(process.findings.verdict()), -space.total(process.findings.deleted).disk_bytes, process.pid)
 }
 
 fn describe_process(process: Process) -> Text {
@@ -51,7 +61,65 @@ fn describe_gap(gap: Gap) -> Text {
   }
 }
 
-fn summarize(processes: [Process]) -> Text {
+// Lists each file once, largest first, with all of the processes that hold it.
+fn list_deleted_files(processes: [Process]) -> Text {
+  files = space.distinct(all_deleted(processes)).values()
+  if files.is_empty() { return "" }
+
+  var holders = Map<FileId, Set<Pid>>()
+  for process in processes {
+    for file in process.findings.deleted { holders.get_or_insert(file.id, Set()).add(process.pid) }
+  }
+
+  var rows: List<List<Text>> = [["SPACE", "DELETED FILE", "HELD BY"]]
+  for file in files.sorted_by(file => (-file.known_bytes(), file.path[..])) {
+    pids = holders[file.id].keys().sorted().map(pid => "{pid}")
+    rows.push([describe_space(file), printable(file.path), pids.join(" ")])
+  }
+
+  "\n{unicode.format_table(rows, [:right])}"
+}
+
+fn describe_space(file: DeletedFile) -> Text {
+  // A size that couldn't be read is never shown as a number.
+  claim if file.space is :unknown { result == "unknown" }
+
+  match file.space {
+    :unknown => "unknown"
+    :still_linked => "none (still linked)"
+    :bytes(bytes) if file.medium is :memory => "{printf.format_size(bytes, :binary)} (memory)"
+    :bytes(bytes) => printf.format_size(bytes, :binary)
+  }
+}
+
+fn summarize_space(processes: [Process]) -> Text {
+  total = space.total(all_deleted(processes))
+  uninspected = processes.count(process => not process.findings.gaps.is_empty())
+  bound = if total.unknown_files > 0 or uninspected > 0 { "at least " } else { "" }
+
+  var text = "Deleted files hold {bound}{describe_bytes(total.disk_bytes)} of disk space"
+  if total.memory_bytes > 0 {
+    text.add(", and {describe_bytes(total.memory_bytes)} of memory")
+  }
+
+  text.add(".\n")
+  if total.unknown_files > 0 {
+    text.add("That leaves out {total.unknown_files.with_noun("file", "files")} of unknown size.\n")
+  }
+
+  text
+}
+
+fn all_deleted(processes: [Process]) -> List<DeletedFile> {
+  processes.flat_map(process => process.findings.deleted)
+}
+
+fn describe_bytes(bytes: Int) -> Text {
+  rounded = printf.format_size(bytes, :binary)
+  if bytes < 1024 { rounded } else { "{rounded} ({bytes.with_commas()} bytes)" }
+}
+
+fn count_verdicts(processes: [Process]) -> Text {
   "{count(processes, :restart)} to restart, {count(processes, :unknown)} unknown, "
     + "{count(processes, :current)} current."
 }

@@ -1,5 +1,7 @@
-import ./findings { Findings, Pid }
+import ./findings { Findings }
 import ./freshness { Freshness }
+import ./identity { Device }
+import ./space { Medium, Space }
 
 fn running(pid: Pid, program: Freshness, libraries: [(Str, Freshness)] = []) -> Process {
   var code = libraries.map(((path, freshness)) => CodeFile { role: :library, path, freshness })
@@ -26,6 +28,42 @@ test "restarts come first, with the files that prove them" {
     CURRENT  1  app
 
     1 to restart, 2 unknown, 1 current.
+    Deleted files hold at least 0 B of disk space.
+
+    """
+}
+
+fn deleted(inode: Int, space: Space, medium: Medium = :disk) -> DeletedFile {
+  id = FileId { device: Device { major: 8, minor: 1 }, inode }
+  DeletedFile { id, path: "/tmp/{inode}", medium, space }
+}
+
+fn holding(pid: Pid, files: [DeletedFile]) -> Process {
+  var process = running(pid, :current)
+  process.findings.deleted = copy files
+  process
+}
+
+test "each deleted file is listed and counted once, and the largest holder comes first" {
+  shared_file = deleted(1, :bytes(4096))
+  processes = [
+    holding(1, [shared_file, shared_file, deleted(2, :unknown), deleted(3, :bytes(512), :memory)]),
+    holding(2, [shared_file, deleted(4, :bytes(1 << 20)), deleted(5, :still_linked)]),
+  ]
+  expect render(processes) == """
+    CURRENT  2  app
+    CURRENT  1  app
+
+                  SPACE  DELETED FILE  HELD BY
+                1.0 MiB  /tmp/4        2
+                4.0 KiB  /tmp/1        1 2
+         512 B (memory)  /tmp/3        1
+                unknown  /tmp/2        1
+    none (still linked)  /tmp/5        2
+
+    0 to restart, 0 unknown, 2 current.
+    Deleted files hold at least 1.0 MiB (1,052,672 bytes) of disk space, and 512 B of memory.
+    That leaves out 1 file of unknown size.
 
     """
 }
