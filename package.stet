@@ -3,4 +3,5 @@ stet 55 sha384:26ddffcae810c9e652173bd82c143449b901fbec22662ef3d37be99e9c436ea6b
 // All that this program may access. A process's files may be anywhere, so reading isn't limited.
 limits src/main.stet
   may read anything
-  only src/host may use files, system.any_path
+  may run readlink -z -- *
+  only src/host may use files, programs, system.any_path, exec.any_argument

@@ -5,6 +5,7 @@ import ./host { FileStat, Host }
 import ./identity { FileId }
 import ./maps { Access, MappedFile }
 import ./names
+import ./open_files
 import ./space { DeletedFile }
 import ./view { View }
 
@@ -37,6 +38,12 @@ fn Image.find_program(self) -> Int? {
 
 pub fn all_files(pid: Pid, image: Image) -> Findings {
   view = View.read(pid)
+  var found = mapped_files(pid, image, view)
+  open_files.examine(pid, view.mounts, edit found)
+  found
+}
+
+fn mapped_files(pid: Pid, image: Image, view: View) -> Findings {
   program_index = image.find_program()
 
   var found = Findings {}

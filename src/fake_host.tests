@@ -23,10 +23,12 @@ pub data FakeHost {
   files: Map<Int, File> = Map(),
   paths: Map<Text, Int> = Map(),
   mappings: List<(Int, Text)> = [],  // Each is an inode and its permissions.
+  descriptors: List<Int> = [],
   program: Int = app,
   state: Text? = "S",
   start_ticks: Int = 500,
   is_root: Bool = true,
+  has_readlink: Bool = true,
   container: Text? = none,  // The folder that the process has as its root, in a mount namespace.
   failures: Map<Text, FsError> = Map(),
 
@@ -64,6 +66,12 @@ pub fn FakeHost.remove(edit self, path: Str) {
 pub fn FakeHost.load(edit self, path: Str, permissions: Str = "r-xp", device: Device = disk) {
   inode = @create(path, device)
   @mappings.push((inode, permissions))
+}
+
+// Creates a file and opens it.
+pub fn FakeHost.open(edit self, path: Str, device: Device = disk) {
+  inode = @create(path, device)
+  @descriptors.push(inode)
 }
 
 fn FakeHost.tick(edit self) {
@@ -106,6 +114,7 @@ fn FakeHost.resolve(self, path: Str) -> Int? {
   }
 
   if entry == "exe" { return @program }
+  if entry.strip_prefix("fd/") is some(number) { return @descriptors.get(try number.to_int()) }
   (start, _) = (try entry.strip_prefix("map_files/")).cut('-')
   (try @mappings.get((try start.to_int()) / 1000 - 1)).0
 }
@@ -121,6 +130,19 @@ pub FakeHost is Host {
       "maps" => :ok(if state == "S" { @maps_text() } else { "" })
       else => :failed(:missing)
     }
+  }
+
+  fn list(edit self, folder: Str) -> Host.list {
+    @tick()
+    if @failures.get(folder) is some(reason) { return :failed(reason) }
+    if @state is none { return :failed(:missing) }
+    :ok(List.filled_by(@descriptors.size, number => "{number}"))
+  }
+
+  fn read_links(edit self, links: [Text]) -> Host.read_links {
+    @tick()
+    targets = links.filter_map(link => @kernel_name(try @resolve(link)))
+    if @has_readlink and targets.size == links.size { :ok(targets) } else { :failed }
   }
 
   fn stat(edit self, path: Str) -> Host.stat {

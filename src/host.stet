@@ -1,17 +1,22 @@
 // All that the tool asks of the machine. Tests stand a fake in for it, since no fake disk has
 // /proc's links to files that have lost their names.
+import exec
 import file_details
 import io
 import system { FsError }
 import ./findings { Gap }
 import ./identity { Device, FileId }
 
+const links_per_command = 1000  // This keeps well within the kernel's limit on arguments.
+
 pub data FileStat { id: FileId, is_regular: Bool, links: Int, blocks: Int }
 
 // Text is decoded as file names are, so bytes that aren't UTF-8 survive.
 pub port Host {
   read(path: Str) within forever -> ok(Text) | failed(FsError)
-  stat(path: Str) -> ok(FileStat) | failed(FsError)  // This follows links.
+  list(folder: Str) within forever -> ok(List<Text>) | failed(FsError)
+  read_links(links: [Text]) within forever -> ok(List<Text>) | failed  // It reads all or none.
+  stat(path: Str) -> ok(FileStat) | failed(FsError)                    // This follows links.
 }
 
 pub fn read(path: Str) -> Text {
@@ -20,6 +25,31 @@ pub fn read(path: Str) -> Text {
     :failed(reason) => fail Gap.unreadable(path, reason)
     :timed_out | :canceled | :malformed => fail Gap.unreadable(path, :canceled)
   }
+}
+
+pub fn list(folder: Str) -> List<Text> {
+  match Host.list(folder) {
+    :ok(names) => names
+    :failed(reason) => fail Gap.unreadable(folder, reason)
+    :timed_out | :canceled | :malformed => fail Gap.unreadable(folder, :canceled)
+  }
+}
+
+// Returns each link's target, or none if it can't be read.
+pub fn link_targets(links: [Text]) -> List<Text?> {
+  var targets = List<Text?>()
+  for batch in links.chunks(links_per_command) {
+    if Host.read_links(batch) is :ok(names) {
+      for name in names { targets.push(name) }
+    } else {
+      // One descriptor that has just been closed shouldn't cost the others their names.
+      for link in batch {
+        targets.push(if Host.read_links([link]) is :ok([name]) { name } else { none })
+      }
+    }
+  }
+
+  targets
 }
 
 // Returns none if there's nothing at the path.
@@ -38,6 +68,18 @@ pub Linux is Host {
     :ok(system.decode_file_name(io.read(to_path(path)) catch e { return :failed(e.reason) }))
   }
 
+  fn list(self, folder: Str) -> Host.list {
+    :ok(io.list_names(to_path(folder)) catch e { return :failed(e.reason) })
+  }
+
+  fn read_links(self, links: [Text]) -> Host.read_links {
+    output = run_readlink(links) else return :failed
+    targets = output.split(0).map(target => system.decode_file_name(target))
+
+    // Each target ends in a zero byte, so there's an empty part after the last.
+    if targets.size == links.size + 1 { :ok(targets[..links.size]) } else { :failed }
+  }
+
   fn stat(self, path: Str) -> Host.stat {
     metadata = file_details.metadata(to_path(path), follow: true) catch e {
       return :failed(e.reason)
@@ -51,6 +93,13 @@ pub Linux is Host {
       blocks: found.blocks,
     })
   }
+}
+
+// `file_details.link_target` doesn't work in /proc. Only the names of deleted open files come from
+// here, so the tool still gives its verdicts on a machine that has no readlink.
+fn run_readlink(links: [Text]) -> List<u8>? {
+  result = exec.run("readlink -z -- {exec.any_argument(links)}") catch _ { return none }
+  copy result.output_if_ok()
 }
 
 // A process may hold a file anywhere. Such a path is only passed to `stat`, and never opened.

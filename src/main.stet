@@ -6,10 +6,10 @@ import ./host { Host, Linux }
 import ./inspect
 import ./report
 
-// The tool only looks. It can't change a file, send a signal or use the network.
-claim never uses files except [files.read]
-claim never uses programs
-claim never uses network
+// The tool only looks. It can't change a file or use the network, and it runs nothing but readlink.
+claim never uses files except [files.read, host.run_readlink]
+claim never uses programs except [host.run_readlink]
+claim never uses network except [host.run_readlink]  // Its output comes through a pipe.
 
 // Tells which processes need a restart because their program or a library was replaced.
 //

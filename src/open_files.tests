@@ -1,0 +1,57 @@
+import ./fake_host { FakeHost, kernel_memory, pid }
+import ./host { Host }
+import ./inspect
+import ./space { Space }
+
+with Host = FakeHost.new()
+
+fn found() -> Findings { inspect.inspect(pid).findings }
+
+fn held_space() -> List<(Text, Space)> { found().deleted.map(file => (file.path, file.space)) }
+
+test "a deleted open file holds space once, and needs no restart" {
+  Host.is_root = each(true, false)
+  Host.open("/tmp/scratch")
+  Host.descriptors.push(Host.paths["/tmp/scratch"])
+  Host.remove("/tmp/scratch")
+  expect held_space() == [("/tmp/scratch", :bytes(4096))]
+  expect found().verdict() == :current
+}
+
+test "a file with any name left holds nothing" {
+  Host.open("/tmp/real (deleted)")
+  Host.open("/tmp/linked")
+  Host.paths["/tmp/kept"] = Host.paths["/tmp/linked"]
+  Host.remove("/tmp/linked")
+  expect held_space().is_empty()
+}
+
+test "without names, a file is shown by its descriptor, and shared memory isn't taken for disk" {
+  Host.open("/tmp/scratch")
+  Host.open("/memfd:buffer", kernel_memory)
+  for path in ["/tmp/scratch", "/memfd:buffer"] { Host.remove(path) }
+  expect held_space() == [("/tmp/scratch", :bytes(4096))]
+  Host.has_readlink = false
+  expect held_space() == [("/proc/7/fd/0", :bytes(4096)), ("/proc/7/fd/1", :unknown)]
+}
+
+test "a descriptor that's closed meanwhile is no gap" {
+  Host.open("/tmp/scratch")
+  Host.failures["/proc/7/fd/0"] = :missing
+  expect found().verdict() == :current
+}
+
+test "descriptors that can't be read leave the verdict unknown, but don't hide old code" {
+  Host.open("/tmp/scratch")
+  path = each("/proc/7/fd", "/proc/7/fd/0")
+  Host.failures[path] = :denied
+  expect found().gaps == [:unreadable(path, :denied)]
+  expect found().verdict() == :unknown
+  Host.remove("/lib/libc.so")
+  expect found().verdict() == :restart
+}
+
+test "one link that can't be read doesn't shift the others' names" {
+  Host.open("/tmp/scratch")
+  expect host.link_targets(["/proc/7/fd/9", "/proc/7/fd/0"]) == [none, "/tmp/scratch"]
+}
