@@ -36,8 +36,8 @@ fn Image.find_program(self) -> Int? {
     else @files.find_where(file => file.id.inode == @program.id.inode)
 }
 
-pub fn all_files(pid: Pid, image: Image) -> Findings {
-  view = View.read(pid)
+pub fn all_files(pid: Pid, started: Moment, image: Image) -> Findings {
+  view = View.read(pid, started)
   var found = mapped_files(pid, image, view)
   open_files.examine(pid, view.mounts, edit found)
   found
@@ -58,7 +58,7 @@ fn mapped_files(pid: Pid, image: Image, view: View) -> Findings {
     freshness = evidence.freshness()
     path = names.likely_path(file.name)
     if role is :program or is_library(file.access, freshness) {
-      found.code.push(CodeFile { role, path, freshness })
+      found.code.push(CodeFile { role, path, freshness, has_changed: evidence.has_changed })
     }
 
     if is_marked_deleted and freshness is not :current and held?.is_regular != false {

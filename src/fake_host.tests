@@ -15,7 +15,13 @@ pub const kernel_memory = Device { major: 0, minor: 1 }
 const mount_table = "1 0 8:1 / / rw - ext4 /dev/sda1 rw\n2 1 0:27 / /run rw - tmpfs tmpfs rw\n"
 
 // `id` is what `stat` gives, and `mapped_device` what a memory map does.
-data File { id: FileId, mapped_device: Device, name: Text, is_unlinked: Bool = false }
+data File {
+  id: FileId,
+  mapped_device: Device,
+  name: Text,
+  is_unlinked: Bool = false,
+  changed: Moment = Moment.epoch(),
+}
 
 pub type Event = exit | turn_zombie | reuse_pid | exec(path: Text) | replace(path: Text)
 
@@ -60,6 +66,11 @@ pub fn FakeHost.create(edit self, path: Str, device: Device = disk) -> Int {
 pub fn FakeHost.remove(edit self, path: Str) {
   inode = @paths.swap_remove(path) else return
   if @files[inode].name == path { @files[inode].is_unlinked = true }
+}
+
+// The machine boots at the epoch, and the process starts 5 s later.
+pub fn FakeHost.overwrite(edit self, path: Str, after_boot: Duration = 1m) {
+  @files[@paths[path]].changed = Moment.epoch() + after_boot
 }
 
 // Creates a file and maps it.
@@ -132,6 +143,8 @@ pub FakeHost is Host {
     }
   }
 
+  fn boot_time(self) -> Moment { Moment.epoch() }
+
   fn list(edit self, folder: Str) -> Host.list {
     @tick()
     if @failures.get(folder) is some(reason) { return :failed(reason) }
@@ -152,11 +165,12 @@ pub FakeHost is Host {
     if path.ends_with("/ns/mnt") {
       namespace = if @container is none or path.contains("self") { 1 } else { 2 }
       id = FileId { device: Device { major: 0, minor: 4 }, inode: namespace }
-      return :ok(FileStat { id, is_regular: true, links: 1, blocks: 0 })
+      return :ok(FileStat { id, is_regular: true, links: 1, blocks: 0, changed: Moment.epoch() })
     }
 
     inode = @resolve(path) else return :failed(:missing)
     links = @paths.count((_, linked) => linked == inode)
-    :ok(FileStat { id: @files[inode].id, is_regular: true, links, blocks: 8 })
+    file = @files[inode]
+    :ok(FileStat { id: file.id, is_regular: true, links, blocks: 8, changed: file.changed })
   }
 }

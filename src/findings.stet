@@ -8,7 +8,8 @@ pub type Pid = Int where 1 <= it <= 0x7fff_ffff
 
 pub type Role = program | library
 
-pub data CodeFile { role: Role, path: Text, freshness: Freshness }
+// `has_changed` is true if the file was written or renamed after the process started.
+pub data CodeFile { role: Role, path: Text, freshness: Freshness, has_changed: Bool = false }
 
 // A reason why a process couldn't be inspected in full.
 pub type Gap =

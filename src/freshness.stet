@@ -9,12 +9,14 @@ pub type Sighting = found(FileId) | missing | unreadable
 // - `links` is none if the file itself couldn't be examined, which takes root for a library. Its
 //   `id` is then the memory map's.
 // - `at_path` is what's at its likely path, and `elsewhere` at any other that its name may mean.
+// - `has_changed` is true if its inode has changed since the process started.
 pub data Evidence {
   id: FileId,
   links: Int?,
   is_marked_deleted: Bool,
   at_path: Sighting,
   elsewhere: List<Sighting> = [],
+  has_changed: Bool = false,
 }
 
 pub table Freshness | is_outdated: Bool {

@@ -4,16 +4,19 @@ import exec
 import file_details
 import io
 import system { FsError }
+import unix { Process }
 import ./findings { Gap }
 import ./identity { Device, FileId }
 
 const links_per_command = 1000  // This keeps well within the kernel's limit on arguments.
 
-pub data FileStat { id: FileId, is_regular: Bool, links: Int, blocks: Int }
+// `changed` is the ctime, which a write or a rename moves on, and which nobody can put back.
+pub data FileStat { id: FileId, is_regular: Bool, links: Int, blocks: Int, changed: Moment }
 
 // Text is decoded as file names are, so bytes that aren't UTF-8 survive.
 pub port Host {
   read(path: Str) within forever -> ok(Text) | failed(FsError)
+  boot_time() -> Moment
   list(folder: Str) within forever -> ok(List<Text>) | failed(FsError)
   read_links(links: [Text]) within forever -> ok(List<Text>) | failed  // It reads all or none.
   stat(path: Str) -> ok(FileStat) | failed(FsError)                    // This follows links.
@@ -68,6 +71,11 @@ pub Linux is Host {
     :ok(system.decode_file_name(io.read(to_path(path)) catch e { return :failed(e.reason) }))
   }
 
+  fn boot_time(self) -> Moment {
+    uptime = 1us * (Process.read_clock(:since_boot) / 1000)
+    Clock.now() - uptime
+  }
+
   fn list(self, folder: Str) -> Host.list {
     :ok(io.list_names(to_path(folder)) catch e { return :failed(e.reason) })
   }
@@ -91,6 +99,7 @@ pub Linux is Host {
       is_regular: found.kind is :file,
       links: found.links,
       blocks: found.blocks,
+      changed: found.changed.moment(),
     })
   }
 }

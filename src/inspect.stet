@@ -1,7 +1,7 @@
 // Inspects one process, which may exit, or load other code, while we look.
 import ./findings { Findings, Gap, Pid, Process }
 import ./examine { Image }
-import ./host
+import ./host { Host }
 import ./status { Status }
 
 // How many times to start again on a process whose code changes under us.
@@ -23,7 +23,10 @@ fn examine_live(pid: Pid, before: Status) -> Findings {
   if before.is_zombie { return Findings { gaps: [:zombie] } }
   if before.is_kernel_thread { return Findings { gaps: [:kernel_thread] } }
 
-  found = examine_settled(pid) catch e { Findings { gaps: [e] } }
+  found = examine_settled(pid, before.started_by(Host.boot_time())) catch e {
+    Findings { gaps: [e] }
+  }
+
   is_running = is_still_running(pid, before) catch e { return Findings { gaps: [e] } }
   if is_running { found } else { Findings { gaps: [:vanished] } }
 }
@@ -49,10 +52,10 @@ fn read_status(pid: Pid) -> Status {
 }
 
 // An exec, a dlopen or an upgrade partway through would leave findings that were never all true.
-fn examine_settled(pid: Pid) -> Findings {
+fn examine_settled(pid: Pid, started: Moment) -> Findings {
   var image = Image.read(pid)
   for _ in 0..max_attempts {
-    found = examine.all_files(pid, image)
+    found = examine.all_files(pid, started, image)
     later = Image.read(pid)
     if later.has_same_code(image) { return found }
     image = later

@@ -40,6 +40,14 @@ test "a hard link elsewhere doesn't hide a replacement" {
   expect suspects() == ["library replaced /lib/libc.so"]
 }
 
+test "a library that's overwritten in place is current, with a caution" {
+  Host.is_root = each(true, false)
+  (after_boot, has_changed) = each((5009ms, false), (5011ms, true))
+  Host.overwrite("/lib/libc.so", after_boot)
+  expect verdict() == :current
+  expect inspect(pid).findings.code.map(file => file.has_changed) == [false, has_changed]
+}
+
 test "odd names are current until their files are replaced" {
   Host.is_root = each(true, false)
   path = each("/lib/a (deleted)", "/lib/a (deleted) (deleted)", "/lib/a\nb", `/lib/a\012b`)

@@ -39,6 +39,7 @@ fn describe_code(file: CodeFile) -> Text? {
   claim file.freshness is :current or result is not none
 
   state = match file.freshness {
+    :current if file.has_changed => "is the same file, but changed after the process started"
     :current => return none
     :replaced => "replaced"
     :deleted => "deleted"

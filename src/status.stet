@@ -1,6 +1,7 @@
 // Reads /proc/PID/stat.
 
 const kernel_thread_flag = 0x20_0000  // PF_KTHREAD
+const tick = 10ms                     // USER_HZ
 
 // The positions of the fields that follow the command's name.
 const state_field = 0
@@ -9,6 +10,12 @@ const start_field = 19
 
 // `start_ticks` counts from boot. It tells a process from a later one that's given the same id.
 pub data Status { command: Text, is_zombie: Bool, is_kernel_thread: Bool, start_ticks: Int }
+
+// The kernel rounds down, so this adds a tick. A file that's newer is surely newer than the
+// process.
+pub fn Status.started_by(self, boot_time: Moment) -> Moment {
+  boot_time + tick * @start_ticks + tick
+}
 
 // A process chooses its own name, which may contain spaces, parentheses and line feeds.
 pub fn parse(text: Str) -> Status? {

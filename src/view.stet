@@ -8,9 +8,9 @@ import ./names
 
 // `root` is the way into the process's mount namespace, or none if that's ours. The kernel's names
 // start at our own root then, even if the process has changed its root with chroot.
-pub type View { root: Text?, pub readonly mounts: Mounts }
+pub type View { root: Text?, started: Moment, pub readonly mounts: Mounts }
 
-pub fn View.read(pid: Pid) -> View {
+pub fn View.read(pid: Pid, started: Moment) -> View {
   // A kernel without mount namespaces gives none for both.
   shares_mounts = host.stat("/proc/{pid}/ns/mnt")?.id == host.stat("/proc/self/ns/mnt")?.id
 
@@ -20,6 +20,7 @@ pub fn View.read(pid: Pid) -> View {
 
   View {
     root: if shares_mounts { none } else { "/proc/{pid}/root" },
+    started,
     mounts: mounts.parse(both_tables) else fail Gap.malformed(path),
   }
 }
@@ -41,10 +42,22 @@ pub fn View.gather_evidence(self, file: MappedFile, held: FileStat?) -> Evidence
     is_marked_deleted,
     at_path: @look_at(path),
     elsewhere,
+    has_changed: (held else @stat_by_name(file)) is some(stat) and stat.changed > @started,
   }
 }
 
-fn View.look_at(self, path: Str) -> Sighting { sight("{@root else ""}{path}") }
+// Without root, a mapped file can only be examined while it has its name.
+fn View.stat_by_name(self, file: MappedFile) -> FileStat? {
+  for path in [names.likely_path(file.name)] + names.other_paths(file.name) {
+    if Host.stat(@locate(path)) is :ok(found) and found.id.inode == file.id.inode { return found }
+  }
+
+  none
+}
+
+fn View.look_at(self, path: Str) -> Sighting { sight(@locate(path)) }
+
+fn View.locate(self, path: Str) -> Text { "{@root else ""}{path}" }
 
 fn sight(path: Str) -> Sighting {
   match Host.stat(path) {

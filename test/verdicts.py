@@ -2,9 +2,17 @@
 """Upgrades files under real processes, and checks the verdicts."""
 import os
 import subprocess
+import time
 import unittest
 
 from harness import HOLDER, LIBRARY, PRIVILEGED, Case, check, replace, without
+
+CAUTION = "is the same file, but changed after the process started"
+
+
+def outlast_clock_tick():
+    """A process's start is only known to 10 ms, and a file's times are nearly as coarse."""
+    time.sleep(0.05)
 
 
 class Verdicts(Case):
@@ -24,8 +32,17 @@ class Verdicts(Case):
         self.assert_verdict(pid, 1, f"RESTART  {pid}  app", f"  library replaced: {library}")
         library.unlink()
         self.assert_verdict(pid, 1, f"RESTART  {pid}  app", f"  library deleted: {library}")
+        outlast_clock_tick()
         os.link(self.folder / "kept", library)
-        self.assert_verdict(pid, 0, f"CURRENT  {pid}  app")
+        self.assert_verdict(pid, 0, f"CURRENT  {pid}  app", f"  library {CAUTION}: {library}")
+
+    def test_library_overwritten_in_place(self):
+        library = self.install(LIBRARY, "lib.so")
+        pid = self.start("load", library)
+        outlast_clock_tick()
+        with open(library, "r+b") as file:
+            file.write(LIBRARY.read_bytes())
+        self.assert_verdict(pid, 0, f"CURRENT  {pid}  app", f"  library {CAUTION}: {library}")
 
     def test_real_names_that_end_in_deleted(self):
         program = self.install(HOLDER, "app (deleted)")
