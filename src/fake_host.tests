@@ -73,6 +73,13 @@ pub fn FakeHost.overwrite(edit self, path: Str, after_boot: Duration = 1m) {
   @files[@paths[path]].changed = Moment.epoch() + after_boot
 }
 
+pub fn FakeHost.rename(edit self, from: Str, to: Str) {
+  @overwrite(from)
+  inode = @paths.swap_remove(from) else panic("there's no such file")
+  @paths[to] = inode
+  @files[inode].name = to
+}
+
 // Creates a file and maps it.
 pub fn FakeHost.load(edit self, path: Str, permissions: Str = "r-xp", device: Device = disk) {
   inode = @create(path, device)

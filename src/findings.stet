@@ -35,7 +35,8 @@ pub type Verdict = restart | unknown | current
 
 pub fn Findings.verdict(self) -> Verdict {
   // One outdated file is enough for a restart, even if there are gaps, and nothing else causes one.
-  claim (result is :restart) == any file in @code { file.freshness is :replaced | :deleted }
+  claim (result is :restart)
+    == any file in @code { file.freshness is :replaced | :deleted | :moved_aside }
 
   // A process is current only if its program was checked, and nothing was left in doubt.
   claim (result is :current)
@@ -57,6 +58,7 @@ test "a library's state decides when the program is current" {
     (Freshness.current, Verdict.current),
     (Freshness.replaced, Verdict.restart),
     (Freshness.deleted, Verdict.restart),
+    (Freshness.moved_aside, Verdict.restart),
     (Freshness.unverified, Verdict.unknown),
   )
   code: List<CodeFile> = [code_file(:program, :current), code_file(:library, freshness)]

@@ -10,6 +10,7 @@ pub type Sighting = found(FileId) | missing | unreadable
 //   `id` is then the memory map's.
 // - `at_path` is what's at its likely path, and `elsewhere` at any other that its name may mean.
 // - `has_changed` is true if its inode has changed since the process started.
+// - `at_former_path` is what's at X, if its name is a backup's, such as X.old.
 pub data Evidence {
   id: FileId,
   links: Int?,
@@ -17,18 +18,28 @@ pub data Evidence {
   at_path: Sighting,
   elsewhere: List<Sighting> = [],
   has_changed: Bool = false,
+  at_former_path: Sighting = :missing,
 }
 
 pub table Freshness | is_outdated: Bool {
   current           | false
   replaced          | true
   deleted           | true
+  moved_aside       | true
   unverified        | false
 }
 
 pub fn Evidence.freshness(self) -> Freshness {
-  // A file is current if, and only if, it was found on disk, whatever its name says.
-  claim (result is :current) == was_found(self)
+  // Whatever its name says, a file that's on disk isn't called replaced, deleted or unverified, and
+  // one that isn't is never current.
+  claim (result is :current | :moved_aside) == was_found(self)
+
+  // A backup's name alone isn't held against a file. Another has to have taken its place.
+  claim (result is :moved_aside)
+    == (was_found(self)
+      and @has_changed
+      and @at_former_path is :found(_)
+      and not shows(self, @at_former_path))
 
   // A file with no links left is out of date, even if its folder can't be searched.
   claim if not was_found(self) and @links == 0 { result is :replaced | :deleted }
@@ -39,9 +50,14 @@ pub fn Evidence.freshness(self) -> Freshness {
   }
 
   // A name that ends in "(deleted)" isn't believed while a file of that name may exist.
-  claim if @links != 0 and @elsewhere.has(:unreadable) { result is :current | :unverified }
+  claim if @links != 0 and @elsewhere.has(:unreadable) {
+    result is not :replaced and result is not :deleted
+  }
 
-  if @is_same_file(@at_path) or @elsewhere.any(other => @is_same_file(other)) { return :current }
+  if @is_same_file(@at_path) or @elsewhere.any(other => @is_same_file(other)) {
+    has_successor = @at_former_path is :found(_) and not @is_same_file(@at_former_path)
+    return if @has_changed and has_successor { :moved_aside } else { :current }
+  }
 
   is_taken = @at_path is :found(_)
   if @links == 0 {

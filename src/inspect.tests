@@ -48,6 +48,20 @@ test "a library that's overwritten in place is current, with a caution" {
   expect inspect(pid).findings.code.map(file => file.has_changed) == [false, has_changed]
 }
 
+test "a library that's renamed to a backup is outdated once another takes its name" {
+  Host.is_root = each(true, false)
+  Host.rename("/lib/libc.so", "/lib/libc.so.old")
+  expect verdict() == :current
+  _ = Host.create("/lib/libc.so")
+  expect suspects() == ["library moved_aside /lib/libc.so.old"]
+  expect held_space().is_empty()
+}
+
+test "a backup that was loaded on purpose is current" {
+  Host.load("/lib/libc.so.old")
+  expect verdict() == :current
+}
+
 test "odd names are current until their files are replaced" {
   Host.is_root = each(true, false)
   path = each("/lib/a (deleted)", "/lib/a (deleted) (deleted)", "/lib/a\nb", `/lib/a\012b`)

@@ -4,6 +4,7 @@
 
 const deleted_mark = " (deleted)"
 const escaped_line_feed = `\012`
+const backup_suffixes: List<Text> = [".old", ".bak", ".orig", ".prev", "~"]
 
 pub fn is_marked_deleted(name: Str) -> Bool { name.ends_with(deleted_mark) }
 
@@ -21,6 +22,13 @@ pub fn other_paths(name: Str) -> List<Text> {
   paths.split_off(1)
 }
 
+// The kernel follows a rename, and forgets the first name. A backup's name gives it away.
+pub fn path_before_backup(name: Str) -> Text? {
+  suffix = try backup_suffixes.first_where(ending => name.ends_with(ending))
+  path = name.trim_suffix(suffix)
+  if path.ends_with("/") { none } else { path }
+}
+
 expect likely_path("/lib/a.so") == "/lib/a.so"
 expect likely_path("/lib/a.so (deleted)") == "/lib/a.so"
 expect likely_path("/a (deleted) (deleted)") == "/a (deleted)"
@@ -29,3 +37,7 @@ expect likely_path(`/a\012b`) == "/a\nb"
 expect other_paths("/lib/a.so").is_empty()
 expect other_paths("/a (deleted)") == ["/a (deleted)"]
 expect other_paths(`/a\012b (deleted)`) == [`/a\012b`, "/a\nb (deleted)", `/a\012b (deleted)`]
+
+expect path_before_backup("/lib/a.so.old") == "/lib/a.so"
+expect path_before_backup("/lib/a.so") is none
+expect path_before_backup("/lib/.old") is none

@@ -43,6 +43,7 @@ fn describe_code(file: CodeFile) -> Text? {
     :current => return none
     :replaced => "replaced"
     :deleted => "deleted"
+    :moved_aside => "moved aside for a newer one"
     :unverified => "couldn't be compared with the disk"
   }
 

@@ -43,6 +43,8 @@ pub fn View.gather_evidence(self, file: MappedFile, held: FileStat?) -> Evidence
     at_path: @look_at(path),
     elsewhere,
     has_changed: (held else @stat_by_name(file)) is some(stat) and stat.changed > @started,
+    at_former_path: names.path_before_backup(file.name).map(former => @look_at(former))
+      else :missing,
   }
 }
 

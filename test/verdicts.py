@@ -44,6 +44,17 @@ class Verdicts(Case):
             file.write(LIBRARY.read_bytes())
         self.assert_verdict(pid, 0, f"CURRENT  {pid}  app", f"  library {CAUTION}: {library}")
 
+    def test_program_moved_aside(self):
+        pid = self.start()
+        outlast_clock_tick()
+        backup = self.app.rename(self.folder / "app.old")
+        self.install(HOLDER, "app")
+        self.assert_verdict(
+            pid, 1, f"RESTART  {pid}  app", f"  program moved aside for a newer one: {backup}",
+        )
+        rolled_back = self.start(program=backup)
+        self.assert_verdict(rolled_back, 0, f"CURRENT  {rolled_back}  app.old")
+
     def test_real_names_that_end_in_deleted(self):
         program = self.install(HOLDER, "app (deleted)")
         library = self.install(LIBRARY, "lib.so (deleted)")
