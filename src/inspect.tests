@@ -203,3 +203,43 @@ test "a process that never holds still isn't current" {
 
   expect inspect(pid).findings == Findings { gaps: [:kept_changing] }
 }
+
+table Name     | path: Str {
+  plain        | "/lib/a"
+  marked       | "/lib/a (deleted)"
+  marked_twice | "/lib/a (deleted) (deleted)"
+  two_lines    | "/lib/a\nb"
+}
+
+type Step = load(Name) | open(Name) | install(Name) | remove(Name) | back_up(Name)
+
+test "matches a model that remembers the path each library came from" (
+  steps: List<Step>,
+  is_root: Bool,
+) {
+  Host.is_root = is_root
+  var libraries = List<(Text, Int)>(), held = List<Int>()
+  for index, step in steps {
+    match step {
+      :load(name) => {
+        Host.load(name.path)
+        libraries.push((name.path, Host.paths[name.path]))
+        if is_root { held.push(Host.paths[name.path]) }
+      }
+      :open(name) => {
+        Host.open(name.path)
+        held.push(Host.paths[name.path])
+      }
+      :install(name) => _ = Host.create(name.path)
+      :remove(name) => Host.remove(name.path)
+      :back_up(name) => if Host.paths.get(name.path) is some(inode) {
+        Host.paths["/backup/{index}"] = inode
+      }
+    }
+  }
+
+  is_outdated = libraries.any(((path, inode)) => Host.paths.get(path) != inode)
+  expect verdict() == if is_outdated { :restart } else { :current }
+  unlinked = held.count(inode => not Host.paths.values().has(inode))
+  expect space.total(inspect(pid).findings.deleted).disk_bytes == 4096 * unlinked
+}
