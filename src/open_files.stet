@@ -6,6 +6,8 @@ import ./mounts { Mounts }
 import ./names
 import ./space { DeletedFile }
 
+const max_retries = 8
+
 // `link` is the descriptor's path in /proc.
 type Descriptor { link: Text, stat: FileStat }
 
@@ -30,7 +32,7 @@ fn find_deleted(pid: Pid, edit gaps: List<Gap>) -> List<Descriptor> {
   var deleted = Map<FileId, Descriptor>()
   for number in numbers {
     link = "{folder}/{number}"
-    open_file = host.stat(link) catch gap {
+    open_file = stat_descriptor(link) catch gap {
       gaps.push(gap)
       continue
     }
@@ -40,6 +42,16 @@ fn find_deleted(pid: Pid, edit gaps: List<Gap>) -> List<Descriptor> {
   }
 
   deleted.values()
+}
+
+// If a descriptor is closed while its link is being followed, the runtime says that access is
+// denied. A busy server does that all the time, so only a refusal that lasts counts.
+fn stat_descriptor(link: Str) -> FileStat? {
+  for _ in 0..max_retries {
+    return host.stat(link) catch _ { continue }
+  }
+
+  host.stat(link)
 }
 
 // Returns none for shared memory.

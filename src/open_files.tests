@@ -41,6 +41,11 @@ test "a descriptor that's closed meanwhile is no gap" {
   expect found().verdict() == :current
 }
 
+test "nor is one that's closed at the very moment that it's followed" {
+  Host.stat.answer_next(:failed(:denied))
+  expect stat_descriptor("/proc/7/fd/0") is none
+}
+
 test "descriptors that can't be read leave the verdict unknown, but don't hide old code" {
   Host.open("/tmp/scratch")
   path = each("/proc/7/fd", "/proc/7/fd/0")

@@ -60,7 +60,7 @@ class Case(unittest.TestCase):
 
     def start(self, *actions, program=None):
         process = subprocess.Popen(
-            [program or self.app, *actions],
+            [program or self.app, *actions], cwd=self.folder,
             stdin=subprocess.PIPE, stdout=subprocess.PIPE, stderr=subprocess.STDOUT,
         )
         self.addCleanup(process.communicate)
