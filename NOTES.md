@@ -17,3 +17,27 @@
    nothing, and so does a file that's still linked elsewhere.
 5. A size that couldn't be read is shown as unknown, and never passed off as zero.
 6. The tool never signals my processes or changes a file.
+
+## Other rules
+- Processes are named by id. One that's named twice is reported once.
+- A library is any file that's mapped private and executable. If it's deleted, that calls for a
+  restart even when nothing takes its name, as after an upgrade from libfoo.so.1.2 to libfoo.so.1.3.
+- A file that's mapped shared and executable is taken for a JIT compiler's scratch file if it's just
+  deleted, and for a library if it's replaced.
+- Mapped data, such as a locale archive, never calls for a restart.
+- Code is "moved aside" if it changed after the process started, its name is now X.old, X.bak,
+  X.orig, X.prev or X~, and another file is at X. The kernel forgets a file's first name, so any
+  other rename only gets the caution. That includes a rename or a link to "X (deleted)", which can't
+  be told from a file that always had that name.
+- The caution, "is the same file, but changed after the process started", follows the inode's ctime,
+  so a chmod brings it too. It affects neither the verdict nor the exit code.
+- One outdated file is enough for RESTART, even if the rest of the process couldn't be inspected.
+- Zombies, kernel threads and programs that run from a memfd are UNKNOWN. So is a process whose code
+  changes during each of three inspections.
+- Shared memory (memfd, System V or anonymous) is neither code nor a deleted file.
+- A process in a container is compared with the container's files.
+- Without root, a library on btrfs, overlayfs or another virtual device is matched by inode alone,
+  since the memory map's device may not be the one that `stat` gives.
+- An open file that's still linked elsewhere isn't listed. A mapped one is, as "none (still linked)".
+- The total says "at least" if a size is unknown, or if part of a process couldn't be read.
+- In a name, control characters and bytes that aren't UTF-8 are shown as \xNN, and \ as \\.

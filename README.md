@@ -1,3 +1,65 @@
 # What Needs Restarting
 
-Tells which running processes need a restart after an upgrade. SPEC.md describes it.
+After an upgrade, this tells you which of the Linux processes that you name are running old code,
+shows the files that prove it, and adds up the space that their deleted files hold. It compares
+files by device and inode, and not by name. It never signals a process or changes a file.
+
+    stet build -o tmp/what-needs-restarting
+    tmp/what-needs-restarting $(pidof bash)
+
+To see it find something:
+
+    cp /bin/sleep /tmp/demo
+    head -c 3000000 /dev/urandom > /tmp/demo.log
+    /tmp/demo 10 3< /tmp/demo.log &
+    sleep 1; rm /tmp/demo /tmp/demo.log; cp /bin/sleep /tmp/demo
+    tmp/what-needs-restarting $! $$
+
+```
+RESTART  8253  demo
+  program replaced: /tmp/demo
+CURRENT  1526  bash
+
+   SPACE  DELETED FILE   HELD BY
+ 2.9 MiB  /tmp/demo.log  8253
+44.0 KiB  /tmp/demo      8253
+
+1 to restart, 0 unknown, 1 current.
+Deleted files hold 2.9 MiB (3,047,424 bytes) of disk space.
+```
+
+| Verdict | Meaning | Exit code |
+|-|-|-|
+| RESTART | Its program or a library was replaced, deleted or moved aside | 1 if there's any |
+| UNKNOWN | It's gone, or couldn't be inspected in full. The reason follows | otherwise 3 if there's any |
+| CURRENT | All of its code is what's on disk, though it may hold deleted files | otherwise 0 |
+
+The report is in that order, and then by disk space held. A wrong command line exits with 2, and a
+report that couldn't be written with 4.
+
+Without root you can check your own processes, but the size of a file that's only mapped, such as a
+library, is unknown. The names of deleted open files come from GNU `readlink`, and without that
+they're shown as /proc/PID/fd/N. Space comes back only when every holder lets go, including any
+process that you didn't name.
+
+It can't see scripts that an interpreter has read and closed, or an upgrade that leaves the old file
+in place and only switches a symbolic link or renames a folder.
+
+## How sure it is
+**Proved,** given what was read from /proc and the disk:
+- A file whose identity was found on disk is never called replaced or deleted, whatever its name. A
+  file that wasn't found is never current. One that has no links left either is out of date.
+- A process is told to restart exactly when some of its code was judged out of date. It's current
+  only if its program was checked, all of its code is current, and no failure was recorded.
+- It gets either verdict only if a last check found a live process with the same id and start time.
+- The total counts each file that was found once, by its allocated blocks, with nothing for one that
+  was seen to have links. A size that nobody could read is counted and worded as unknown.
+- The exit code is 0 exactly when every process is current, and 1 exactly when one needs a restart.
+
+**Checked by the compiler:** apart from running `readlink`, it only reads files. It starts or signals
+no other program, and uses no network.
+
+**Only tested:** reading /proc, choosing which paths to look at and which mappings are code, finding
+the deleted files, and laying out the report. The scripts in test/ try real processes, with root's
+access to mappings and without, and need `cc`, `python3` and `setpriv`. Containers, btrfs and reused
+process ids are tested only against a fake /proc.
