@@ -1,10 +1,13 @@
 // The file system as one process sees it, which in a container isn't as we do.
+import system
 import ./findings { Gap, Pid }
 import ./freshness { Evidence, Sighting }
 import ./host { FileStat, Host }
 import ./maps { MappedFile }
 import ./mounts { Mounts }
 import ./names
+
+const max_name_bytes = 255  // NAME_MAX
 
 // `root` is the way into the process's mount namespace, or none if that's ours. The kernel's names
 // start at our own root then, even if the process has changed its root with chroot.
@@ -65,6 +68,12 @@ fn sight(path: Str) -> Sighting {
   match Host.stat(path) {
     :ok(found) => :found(found.id)
     :failed(:missing) => :missing
+    :failed(:invalid) if has_overlong_name(path) => :missing
     :failed(_) => :unreadable
   }
+}
+
+// The kernel's " (deleted)" can make a name longer than any real file's.
+fn has_overlong_name(path: Str) -> Bool {
+  system.raw_name_bytes(path).split('/').any(name => name.size > max_name_bytes)
 }

@@ -71,6 +71,12 @@ class Verdicts(Case):
         self.install(LIBRARY, "lib.so (deleted)")
         self.assert_verdict(pid, 1, f"RESTART  {pid}  app", f"  library deleted: {library}")
 
+    def test_longest_name(self):
+        library = self.install(LIBRARY, "x" * 255)
+        pid = self.start("load", library)
+        replace(library)
+        self.assert_verdict(pid, 1, f"RESTART  {pid}  app", f"  library replaced: {library}")
+
     def test_hostile_names(self):
         program = self.install(HOLDER, "a) Z\n(b")
         library = self.install(LIBRARY, os.fsdecode(b"lib\n\x1b\xff \r"))
