@@ -27,8 +27,9 @@
 - Mapped data, such as a locale archive, never calls for a restart.
 - Code is "moved aside" if it changed after the process started, its name is now X.old, X.bak,
   X.orig, X.prev or X~, and another file is at X. The kernel forgets a file's first name, so any
-  other rename only gets the caution. That includes a rename or a link to "X (deleted)", which can't
-  be told from a file that always had that name.
+  other rename only gets the caution.
+- Code that's now at "X (deleted)", and changed after the process started, gives UNKNOWN if another
+  file is at X. Nothing tells whether it was moved there from X or always had that name.
 - The caution, "is the same file, but changed after the process started", follows the inode's ctime,
   so a chmod brings it too. It affects neither the verdict nor the exit code.
 - One outdated file is enough for RESTART, even if the rest of the process couldn't be inspected.

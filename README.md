@@ -49,6 +49,7 @@ in place and only switches a symbolic link or renames a folder.
 **Proved,** given what was read from /proc and the disk:
 - A file whose identity was found on disk is never called replaced or deleted, whatever its name. A
   file that wasn't found is never current. One that has no links left either is out of date.
+  (Without root, identity on btrfs, overlayfs and the like is the inode alone.)
 - A process is told to restart exactly when some of its code was judged out of date. It's current
   only if its program was checked, all of its code is current, and no failure was recorded.
 - It gets either verdict only if a last check found a live process with the same id and start time.

@@ -30,13 +30,15 @@ pub table Freshness | is_outdated: Bool {
 }
 
 pub fn Evidence.freshness(self) -> Freshness {
-  // Whatever its name says, a file that's on disk isn't called replaced, deleted or unverified, and
-  // one that isn't is never current.
-  claim (result is :current | :moved_aside) == was_found(self)
+  // Whatever its name says, a file that's on disk isn't called replaced or deleted, and one that
+  // isn't is never current.
+  claim if was_found(self) { result is not :replaced and result is not :deleted }
+  claim (result is :current | :moved_aside) == (was_found(self) and not may_be_disguised(self))
 
   // A backup's name alone isn't held against a file. Another has to have taken its place.
   claim (result is :moved_aside)
     == (was_found(self)
+      and not may_be_disguised(self)
       and @has_changed
       and @at_former_path is :found(_)
       and not shows(self, @at_former_path))
@@ -55,6 +57,10 @@ pub fn Evidence.freshness(self) -> Freshness {
   }
 
   if @is_same_file(@at_path) or @elsewhere.any(other => @is_same_file(other)) {
+    // It's at "X (deleted)", and another file is at X. It may have been moved there from X.
+    has_rival = @at_path is :found(_) and not @is_same_file(@at_path)
+    if @is_marked_deleted and has_rival and @has_changed { return :unverified }
+
     has_successor = @at_former_path is :found(_) and not @is_same_file(@at_former_path)
     return if @has_changed and has_successor { :moved_aside } else { :current }
   }
@@ -83,6 +89,13 @@ fn Evidence.is_same_file(self, sighting: Sighting) -> Bool {
 
 spec fn was_found(evidence: Evidence) -> Bool {
   shows(evidence, evidence.at_path) or any other in evidence.elsewhere { shows(evidence, other) }
+}
+
+spec fn may_be_disguised(evidence: Evidence) -> Bool {
+  evidence.is_marked_deleted
+    and evidence.has_changed
+    and evidence.at_path is :found(_)
+    and not shows(evidence, evidence.at_path)
 }
 
 spec fn shows(evidence: Evidence, sighting: Sighting) -> Bool {

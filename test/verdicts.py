@@ -71,6 +71,16 @@ class Verdicts(Case):
         self.install(LIBRARY, "lib.so (deleted)")
         self.assert_verdict(pid, 1, f"RESTART  {pid}  app", f"  library deleted: {library}")
 
+    def test_old_library_linked_to_the_name_deleted(self):
+        library = self.install(LIBRARY, "lib.so")
+        pid = self.start("load", library)
+        outlast_clock_tick()
+        os.link(library, self.folder / "lib.so (deleted)")
+        replace(library)
+        self.assert_verdict(
+            pid, 3, f"UNKNOWN  {pid}  app", f"  library couldn't be compared with the disk: {library}",
+        )
+
     def test_longest_name(self):
         library = self.install(LIBRARY, "x" * 255)
         pid = self.start("load", library)
