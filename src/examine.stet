@@ -86,6 +86,8 @@ table is_library(access: Access, freshness: Freshness) -> Bool {
 // Returns none if the mapped file can't be examined. The kernel only lets root do so, and the
 // addresses may belong to another file by now. The memory map's own numbers stand in for it then.
 fn stat_mapping(pid: Pid, file: MappedFile) -> FileStat? {
+  claim if result is some(held) { held.id.inode == file.id.inode }
+
   :ok(held) = Host.stat("/proc/{pid}/map_files/{file.link}") else return none
   if held.id.inode == file.id.inode { held } else { none }
 }

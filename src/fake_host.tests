@@ -23,7 +23,13 @@ data File {
   changed: Moment = Moment.epoch(),
 }
 
-pub type Event = exit | turn_zombie | reuse_pid | exec(path: Text) | replace(path: Text)
+pub type Event =
+  | exit
+  | turn_zombie
+  | reuse_pid
+  | swap_addresses  // The same files stay mapped, in the opposite order.
+  | exec(path: Text)
+  | replace(path: Text)
 
 pub data FakeHost {
   files: Map<Int, File> = Map(),
@@ -98,6 +104,7 @@ fn FakeHost.tick(edit self) {
     :exit => @state = none
     :turn_zombie => @state = "Z"
     :reuse_pid => @start_ticks += 1
+    :swap_addresses => @mappings.reverse()
     :replace(path) => _ = @create(path)
     :exec(path) => {
       @program = @paths[path]

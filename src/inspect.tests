@@ -50,11 +50,20 @@ test "a library that's overwritten in place is current, with a caution" {
 
 test "a library that's renamed to a backup is outdated once another takes its name" {
   Host.is_root = each(true, false)
-  Host.rename("/lib/libc.so", "/lib/libc.so.old")
+  backup = "/lib/libc.so" + each(".old", ".bak", ".orig", ".prev", "~")
+  Host.rename("/lib/libc.so", backup)
   expect verdict() == :current
   _ = Host.create("/lib/libc.so")
-  expect suspects() == ["library moved_aside /lib/libc.so.old"]
+  expect suspects() == ["library moved_aside {backup}"]
   expect held_space().is_empty()
+}
+
+test "any other rename only gets the caution" {
+  Host.is_root = each(true, false)
+  Host.rename("/lib/libc.so", "/lib/libc.so" + each(".1", ".older", "old", ".old.1"))
+  _ = Host.create("/lib/libc.so")
+  expect verdict() == :current
+  expect inspect(pid).findings.code.map(file => file.has_changed) == [false, true]
 }
 
 test "a backup that was loaded on purpose is current" {
@@ -71,6 +80,23 @@ test "odd names are current until their files are replaced" {
   expect held_space().is_empty()
   _ = Host.create(path)
   expect verdict() == :restart
+}
+
+test "a real name that ends in (deleted) isn't believed just because it can't be looked up" {
+  Host.is_root = each(true, false)
+  Host.load("/lib/a (deleted)")
+  Host.failures["/lib/a (deleted)"] = each(:denied, :other, :invalid)
+  expect suspects() == ["library unverified /lib/a"]
+}
+
+test "a name that's too long with the kernel's mark is known to be missing" {
+  Host.is_root = false
+  (size, expected) = each((245, Verdict.unknown), (246, Verdict.restart))
+  path = "/lib/" + "x".repeat(size)
+  Host.load(path)
+  Host.remove(path)
+  Host.failures["{path} (deleted)"] = :invalid
+  expect verdict() == expected
 }
 
 test "deleted data and a JIT compiler's scratch file need no restart" {
@@ -184,6 +210,12 @@ test "an upgrade partway through is noticed" {
   call = each_later_call(spared_calls: 2)
   Host.events[call] = :replace("/lib/libc.so")
   expect suspects() == ["library replaced /lib/libc.so"]
+}
+
+test "a library isn't confused with a file that takes over its addresses" {
+  call = each_later_call()
+  Host.events[call] = :swap_addresses
+  expect verdict() == :current
 }
 
 test "after an exec partway through, the new program is the one that's judged" {

@@ -65,6 +65,14 @@ fn View.look_at(self, path: Str) -> Sighting { sight(@locate(path)) }
 fn View.locate(self, path: Str) -> Text { "{@root else ""}{path}" }
 
 fn sight(path: Str) -> Sighting {
+  // A path is only said to be missing if the kernel said so, or if no file can have its name.
+  claim match result {
+    :found(id) => last Host.stat(path) returned :ok(found) and found.id == id
+    :missing => last Host.stat(path) returned :failed(:missing)
+      or (last Host.stat(path) returned :failed(:invalid) and has_overlong_name(path))
+    :unreadable => last Host.stat(path) returned :failed(reason) and reason is not :missing
+  }
+
   match Host.stat(path) {
     :ok(found) => :found(found.id)
     :failed(:missing) => :missing

@@ -55,6 +55,17 @@ class Verdicts(Case):
         rolled_back = self.start(program=backup)
         self.assert_verdict(rolled_back, 0, f"CURRENT  {rolled_back}  app.old")
 
+    def test_each_kind_of_backup(self):
+        for suffix in ".old", ".bak", ".orig", ".prev", "~":
+            library = self.install(LIBRARY, "lib.so")
+            pid = self.start("load", library)
+            outlast_clock_tick()
+            backup = library.rename(f"{library}{suffix}")
+            self.install(LIBRARY, "lib.so")
+            self.assert_verdict(
+                pid, 1, f"RESTART  {pid}  app", f"  library moved aside for a newer one: {backup}",
+            )
+
     def test_real_names_that_end_in_deleted(self):
         program = self.install(HOLDER, "app (deleted)")
         library = self.install(LIBRARY, "lib.so (deleted)")
