@@ -30,6 +30,8 @@
   other rename only gets the caution.
 - Code that's now at "X (deleted)", and changed after the process started, gives UNKNOWN if another
   file is at X. Nothing tells whether it was moved there from X or always had that name.
+- If X can't be looked up, each of the last two rules gives UNKNOWN. So does a deleted file that's
+  mapped shared and executable, if its name can't be looked up.
 - The caution, "is the same file, but changed after the process started", follows the inode's ctime,
   so a chmod brings it too. It affects neither the verdict nor the exit code.
 - One outdated file is enough for RESTART, even if the rest of the process couldn't be inspected.

@@ -1,6 +1,6 @@
 // Compares the files that a process holds with what's on disk.
 import ./findings { CodeFile, Findings, Gap, Pid, Role }
-import ./freshness { Freshness }
+import ./freshness { Evidence, Freshness }
 import ./host { FileStat, Host }
 import ./identity { FileId }
 import ./maps { Access, MappedFile }
@@ -57,8 +57,9 @@ fn mapped_files(pid: Pid, image: Image, view: View) -> Findings {
     evidence = view.gather_evidence(file, held)
     freshness = evidence.freshness()
     path = names.likely_path(file.name)
-    if role is :program or is_library(file.access, freshness) {
-      found.code.push(CodeFile { role, path, freshness, has_changed: evidence.has_changed })
+    as_code = if role is :program { freshness } else { judge_library(file.access, evidence) }
+    if as_code is some(judged) {
+      found.code.push(CodeFile { role, path, freshness: judged, has_changed: evidence.has_changed })
     }
 
     if is_marked_deleted and freshness is not :current and held?.is_regular != false {
@@ -75,12 +76,21 @@ fn mapped_files(pid: Pid, image: Image, view: View) -> Findings {
   found
 }
 
-// A JIT compiler's scratch file is executable too, but it's shared, and nothing takes its place.
-table is_library(access: Access, freshness: Freshness) -> Bool {
-  :not_executable | _        => false
-  :shared_code    | :deleted => false
-  :shared_code    | _        => true
-  :private_code   | _        => true
+// Returns none if the file isn't a library.
+fn judge_library(access: Access, evidence: Evidence) -> Freshness? {
+  freshness = evidence.freshness()
+  match access {
+    :not_executable => none
+
+    // A JIT compiler's scratch file is executable too, but it's shared, and nothing takes its
+    // place.
+    :shared_code if freshness is :deleted => if evidence.at_path is :missing {
+      none
+    } else {
+      :unverified
+    }
+    :shared_code | :private_code => freshness
+  }
 }
 
 // Returns none if the mapped file can't be examined. The kernel only lets root do so, and the

@@ -33,12 +33,18 @@ pub fn Evidence.freshness(self) -> Freshness {
   // Whatever its name says, a file that's on disk isn't called replaced or deleted, and one that
   // isn't is never current.
   claim if was_found(self) { result is not :replaced and result is not :deleted }
-  claim (result is :current | :moved_aside) == (was_found(self) and not may_be_disguised(self))
+  claim (result is :current | :moved_aside) == (was_found(self) and not is_in_doubt(self))
+
+  // A file that may have been renamed is current only if its former name could be looked up, and
+  // leads to no other file.
+  claim if result is :current and @has_changed {
+    is_not_taken(self, @at_former_path) and (not @is_marked_deleted or is_not_taken(self, @at_path))
+  }
 
   // A backup's name alone isn't held against a file. Another has to have taken its place.
   claim (result is :moved_aside)
     == (was_found(self)
-      and not may_be_disguised(self)
+      and not is_in_doubt(self)
       and @has_changed
       and @at_former_path is :found(_)
       and not shows(self, @at_former_path))
@@ -57,12 +63,17 @@ pub fn Evidence.freshness(self) -> Freshness {
   }
 
   if @is_same_file(@at_path) or @elsewhere.any(other => @is_same_file(other)) {
-    // It's at "X (deleted)", and another file is at X. It may have been moved there from X.
-    has_rival = @at_path is :found(_) and not @is_same_file(@at_path)
-    if @is_marked_deleted and has_rival and @has_changed { return :unverified }
+    if not @has_changed { return :current }
 
-    has_successor = @at_former_path is :found(_) and not @is_same_file(@at_former_path)
-    return if @has_changed and has_successor { :moved_aside } else { :current }
+    // It's at "X (deleted)", and another file may be at X. It may have been moved there from X.
+    may_have_rival = @at_path is not :missing and not @is_same_file(@at_path)
+    if @is_marked_deleted and may_have_rival { return :unverified }
+
+    return match @at_former_path {
+      :found(_) if not @is_same_file(@at_former_path) => :moved_aside
+      :found(_) | :missing => :current
+      :unreadable => :unverified
+    }
   }
 
   is_taken = @at_path is :found(_)
@@ -91,11 +102,14 @@ spec fn was_found(evidence: Evidence) -> Bool {
   shows(evidence, evidence.at_path) or any other in evidence.elsewhere { shows(evidence, other) }
 }
 
-spec fn may_be_disguised(evidence: Evidence) -> Bool {
-  evidence.is_marked_deleted
-    and evidence.has_changed
-    and evidence.at_path is :found(_)
-    and not shows(evidence, evidence.at_path)
+// Nothing tells whether the file was moved aside for another.
+spec fn is_in_doubt(evidence: Evidence) -> Bool {
+  may_be_disguised = evidence.is_marked_deleted and not is_not_taken(evidence, evidence.at_path)
+  evidence.has_changed and (may_be_disguised or evidence.at_former_path is :unreadable)
+}
+
+spec fn is_not_taken(evidence: Evidence, sighting: Sighting) -> Bool {
+  sighting is :missing or shows(evidence, sighting)
 }
 
 spec fn shows(evidence: Evidence, sighting: Sighting) -> Bool {

@@ -66,6 +66,14 @@ test "any other rename only gets the caution" {
   expect inspect(pid).findings.code.map(file => file.has_changed) == [false, true]
 }
 
+test "a renamed library isn't current if its former name can't be looked up" {
+  Host.is_root = each(true, false)
+  Host.rename("/lib/libc.so", "/lib/libc.so" + each(".old", " (deleted)"))
+  _ = Host.create("/lib/libc.so")
+  Host.failures["/lib/libc.so"] = each(:denied, :other, :invalid)
+  expect verdict() == :unknown
+}
+
 test "a backup that was loaded on purpose is current" {
   Host.load("/lib/libc.so.old")
   expect verdict() == :current
@@ -110,6 +118,14 @@ test "code that's mapped shared is outdated once it's replaced" {
   Host.load("/lib/plugin", "r-xs")
   _ = Host.create("/lib/plugin")
   expect suspects() == ["library replaced /lib/plugin"]
+}
+
+test "shared code isn't taken for a scratch file if its name can't be looked up" {
+  Host.is_root = each(true, false)
+  Host.load("/lib/plugin", "r-xs")
+  _ = Host.create("/lib/plugin")
+  Host.failures["/lib/plugin"] = :other
+  expect suspects() == ["library unverified /lib/plugin"]
 }
 
 test "btrfs's two device numbers don't look like a replacement"

@@ -66,6 +66,16 @@ class Verdicts(Case):
                 pid, 1, f"RESTART  {pid}  app", f"  library moved aside for a newer one: {backup}",
             )
 
+    def test_successor_that_cannot_be_looked_up(self):
+        library = self.install(LIBRARY, "lib.so")
+        pid = self.start("load", library)
+        outlast_clock_tick()
+        backup = library.rename(self.folder / "lib.so.old")
+        library.symlink_to(library.name)
+        self.assert_verdict(
+            pid, 3, f"UNKNOWN  {pid}  app", f"  library couldn't be compared with the disk: {backup}",
+        )
+
     def test_real_names_that_end_in_deleted(self):
         program = self.install(HOLDER, "app (deleted)")
         library = self.install(LIBRARY, "lib.so (deleted)")
