@@ -38,7 +38,8 @@
 - Zombies, kernel threads and programs that run from a memfd are UNKNOWN. So is a process whose code
   changes during each of three inspections.
 - Shared memory (memfd, System V or anonymous) is neither code nor a deleted file.
-- A process in a container is compared with the container's files.
+- A process in a container is compared with the container's files. Code that isn't there, but still
+  has its name outside, was loaded before the process changed its root, and is judged outside.
 - Without root, a library on btrfs, overlayfs or another virtual device is matched by inode alone,
   since the memory map's device may not be the one that `stat` gives.
 - An open file that's still linked elsewhere isn't listed. A mapped one is, as "none (still linked)".

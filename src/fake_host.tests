@@ -28,6 +28,7 @@ pub type Event =
   | turn_zombie
   | reuse_pid
   | swap_addresses  // The same files stay mapped, in the opposite order.
+  | fail_once       // The call fails, as on a disk that's failing.
   | exec(path: Text)
   | replace(path: Text)
 
@@ -98,9 +99,11 @@ pub fn FakeHost.open(edit self, path: Str, device: Device = disk) {
   @descriptors.push(inode)
 }
 
-fn FakeHost.tick(edit self) {
+// Begins a call, and returns the reason if it's to fail.
+fn FakeHost.begin_call(edit self, asked: Str) -> FsError? {
   @call_count += 1
-  match @events.swap_remove(@call_count) else return {
+  match @events.swap_remove(@call_count) else return @failures.get(asked) {
+    :fail_once => return :other
     :exit => @state = none
     :turn_zombie => @state = "Z"
     :reuse_pid => @start_ticks += 1
@@ -111,6 +114,8 @@ fn FakeHost.tick(edit self) {
       @mappings = [(@program, "r-xp")]
     }
   }
+
+  @failures.get(asked)
 }
 
 fn FakeHost.kernel_name(self, inode: Int) -> Text {
@@ -146,8 +151,7 @@ fn FakeHost.resolve(self, path: Str) -> Int? {
 
 pub FakeHost is Host {
   fn read(edit self, path: Str) -> Host.read {
-    @tick()
-    if @failures.get(path) is some(reason) { return :failed(reason) }
+    if @begin_call(path) is some(reason) { return :failed(reason) }
     if path.ends_with("/mountinfo") { return :ok(mount_table) }
     state = @state else return :failed(:missing)
     match path.strip_prefix("/proc/{pid}/") else "" {
@@ -160,21 +164,19 @@ pub FakeHost is Host {
   fn boot_time(self) -> Moment { Moment.epoch() }
 
   fn list(edit self, folder: Str) -> Host.list {
-    @tick()
-    if @failures.get(folder) is some(reason) { return :failed(reason) }
+    if @begin_call(folder) is some(reason) { return :failed(reason) }
     if @state is none { return :failed(:missing) }
     :ok(List.filled_by(@descriptors.size, number => "{number}"))
   }
 
   fn read_links(edit self, links: [Text]) -> Host.read_links {
-    @tick()
+    if @begin_call("readlink") is not none { return :failed }
     targets = links.filter_map(link => @kernel_name(try @resolve(link)))
     if @has_readlink and targets.size == links.size { :ok(targets) } else { :failed }
   }
 
   fn stat(edit self, path: Str) -> Host.stat {
-    @tick()
-    if @failures.get(path) is some(reason) { return :failed(reason) }
+    if @begin_call(path) is some(reason) { return :failed(reason) }
     if path.contains("/map_files/") and not @is_root { return :failed(:denied) }
     if path.ends_with("/ns/mnt") {
       namespace = if @container is none or path.contains("self") { 1 } else { 2 }

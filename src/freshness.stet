@@ -10,7 +10,7 @@ pub type Sighting = found(FileId) | missing | unreadable
 //   `id` is then the memory map's.
 // - `at_path` is what's at its likely path, and `elsewhere` at any other that its name may mean.
 // - `has_changed` is true if its inode has changed since the process started.
-// - `at_former_path` is what's at X, if its name is a backup's, such as X.old.
+// - `at_former_path` is what's at X, if it was found under a backup's name, such as X.old.
 pub data Evidence {
   id: FileId,
   links: Int?,
@@ -62,7 +62,7 @@ pub fn Evidence.freshness(self) -> Freshness {
     result is not :replaced and result is not :deleted
   }
 
-  if @is_same_file(@at_path) or @elsewhere.any(other => @is_same_file(other)) {
+  if @is_on_disk() {
     if not @has_changed { return :current }
 
     // It's at "X (deleted)", and another file may be at X. It may have been moved there from X.
@@ -91,9 +91,13 @@ pub fn Evidence.freshness(self) -> Freshness {
   if is_taken and @links is not none { :replaced } else { :unverified }
 }
 
+pub fn Evidence.is_on_disk(self) -> Bool {
+  @is_same_file(@at_path) or @elsewhere.any(other => @is_same_file(other))
+}
+
 // On btrfs and overlayfs, a memory map and `stat` give different devices for one file. Those have
 // no hardware behind them, so their major number is 0, and only the inodes can be compared.
-fn Evidence.is_same_file(self, sighting: Sighting) -> Bool {
+pub fn Evidence.is_same_file(self, sighting: Sighting) -> Bool {
   :found(other) = sighting else return false
   other == @id or (@links is none and other.device.major == 0 and other.inode == @id.inode)
 }

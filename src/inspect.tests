@@ -58,6 +58,15 @@ test "a library that's renamed to a backup is outdated once another takes its na
   expect held_space().is_empty()
 }
 
+test "so is one that has an odd name" {
+  Host.is_root = each(true, false)
+  path = each("/lib/a\nb", `/lib/a\012b`, "/lib/a (deleted)")
+  Host.load(path)
+  Host.rename(path, "{path}.old")
+  _ = Host.create(path)
+  expect verdict() == :restart
+}
+
 test "any other rename only gets the caution" {
   Host.is_root = each(true, false)
   Host.rename("/lib/libc.so", "/lib/libc.so" + each(".1", ".older", "old", ".old.1"))
@@ -176,6 +185,21 @@ test "a service that loads our libraries, and then enters a jail, is current" {
   expect suspects() == ["program deleted /bin/app"]
 }
 
+test "a jailed service's library is outdated once it's moved aside outside the jail" {
+  Host.is_root = each(true, false)
+  Host.container = "/jail"
+  Host.rename("/lib/libc.so", "/lib/libc.so.old")
+  _ = Host.create("/lib/libc.so")
+  expect suspects() == ["library moved_aside /lib/libc.so.old"]
+}
+
+test "a real name that ends in (deleted) fools nobody outside a jail either" {
+  Host.is_root = each(true, false)
+  Host.container = "/jail"
+  Host.load("/lib/a (deleted)")
+  expect verdict() == :current
+}
+
 test "a process that can't be inspected isn't current" {
   path = each("/proc/7/stat", "/proc/7/maps", "/proc/7/exe", "/bin/app", "/lib/libc.so")
   Host.failures[path] = each(:denied, :other, :missing)
@@ -219,6 +243,15 @@ test "a process that vanishes at any point is reported as vanished" {
   call = each_later_call()
   Host.events[call] = each(:exit, :turn_zombie, :reuse_pid)
   expect inspect(pid).findings == Findings { gaps: [:vanished] }
+}
+
+test "no single call that fails makes old code look current" {
+  Host.is_root = each(true, false)
+  Host.rename("/lib/libc.so", "/lib/libc.so.old")
+  _ = Host.create("/lib/libc.so")
+  call = each_later_call()
+  Host.events[call] = :fail_once
+  expect verdict() != :current
 }
 
 test "an upgrade partway through is noticed" {

@@ -13,6 +13,9 @@ const max_name_bytes = 255  // NAME_MAX
 // start at our own root then, even if the process has changed its root with chroot.
 pub type View { root: Text?, started: Moment, pub readonly mounts: Mounts }
 
+// What's at a path, and when that last changed.
+type Lookup { path: Text, sighting: Sighting, changed: Moment? = none }
+
 pub fn View.read(pid: Pid, started: Moment) -> View {
   // A kernel without mount namespaces gives none for both.
   shares_mounts = host.stat("/proc/{pid}/ns/mnt")?.id == host.stat("/proc/self/ns/mnt")?.id
@@ -30,43 +33,42 @@ pub fn View.read(pid: Pid, started: Moment) -> View {
 
 // `held` describes the mapped file itself, if that could be examined.
 pub fn View.gather_evidence(self, file: MappedFile, held: FileStat?) -> Evidence {
-  path = names.likely_path(file.name)
-  is_marked_deleted = names.is_marked_deleted(file.name)
-  var elsewhere = names.other_paths(file.name).map(other => @look_at(other))
+  inside = @search_below(@root else "", file, held)
+  if @root is none or inside.is_on_disk() { return inside }
 
   // A service with private mounts may also have changed its root after it loaded our libraries.
-  if @root is not none and not is_marked_deleted and sight(path) is :found(id) {
-    elsewhere.push(:found(id))
-  }
+  // But if a file has lost its name in a container, a link of ours by that name doesn't count.
+  outside = @search_below("", file, held)
+  is_only_linked = outside.is_marked_deleted and outside.is_same_file(outside.at_path)
+  if outside.is_on_disk() and not is_only_linked { outside } else { inside }
+}
 
-  Evidence {
+// Each path is looked up just once, so that no failure can leave the evidence at odds with itself.
+fn View.search_below(self, root: Str, file: MappedFile, held: FileStat?) -> Evidence {
+  likely = sight("{root}{names.likely_path(file.name)}")
+  others = names.other_paths(file.name).map(path => sight("{root}{path}"))
+  evidence = Evidence {
     id: held?.id else file.id,
     links: held?.links,
-    is_marked_deleted,
-    at_path: @look_at(path),
-    elsewhere,
-    has_changed: (held else @stat_by_name(file)) is some(stat) and stat.changed > @started,
-    at_former_path: names.path_before_backup(file.name).map(former => @look_at(former))
-      else :missing,
+    is_marked_deleted: names.is_marked_deleted(file.name),
+    at_path: likely.sighting,
+    elsewhere: others.map(other => other.sighting),
+  }
+
+  // Without root, a mapped file can only be examined where it's found.
+  lookups = [likely] + others
+  home = lookups.first_where(lookup => evidence.is_same_file(lookup.sighting))
+  former_path = if home is some(found) { names.path_before_backup(found.path) } else { none }
+  Evidence {
+    ..evidence,
+    has_changed: (held?.changed else home?.changed) is some(changed) and changed > @started,
+    at_former_path: if former_path is some(path) { sight(path).sighting } else { :missing },
   }
 }
 
-// Without root, a mapped file can only be examined while it has its name.
-fn View.stat_by_name(self, file: MappedFile) -> FileStat? {
-  for path in [names.likely_path(file.name)] + names.other_paths(file.name) {
-    if Host.stat(@locate(path)) is :ok(found) and found.id.inode == file.id.inode { return found }
-  }
-
-  none
-}
-
-fn View.look_at(self, path: Str) -> Sighting { sight(@locate(path)) }
-
-fn View.locate(self, path: Str) -> Text { "{@root else ""}{path}" }
-
-fn sight(path: Str) -> Sighting {
+fn sight(path: Str) -> Lookup {
   // A path is only said to be missing if the kernel said so, or if no file can have its name.
-  claim match result {
+  claim match result.sighting {
     :found(id) => last Host.stat(path) returned :ok(found) and found.id == id
     :missing => last Host.stat(path) returned :failed(:missing)
       or (last Host.stat(path) returned :failed(:invalid) and has_overlong_name(path))
@@ -74,10 +76,10 @@ fn sight(path: Str) -> Sighting {
   }
 
   match Host.stat(path) {
-    :ok(found) => :found(found.id)
-    :failed(:missing) => :missing
-    :failed(:invalid) if has_overlong_name(path) => :missing
-    :failed(_) => :unreadable
+    :ok(found) => Lookup { path, sighting: :found(found.id), changed: found.changed }
+    :failed(:missing) => Lookup { path, sighting: :missing }
+    :failed(:invalid) if has_overlong_name(path) => Lookup { path, sighting: :missing }
+    :failed(_) => Lookup { path, sighting: :unreadable }
   }
 }
 

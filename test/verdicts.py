@@ -66,6 +66,17 @@ class Verdicts(Case):
                 pid, 1, f"RESTART  {pid}  app", f"  library moved aside for a newer one: {backup}",
             )
 
+    def test_backup_with_a_line_feed_in_its_name(self):
+        library = self.install(LIBRARY, "a\nb")
+        pid = self.start("load", library)
+        outlast_clock_tick()
+        library.rename(f"{library}.old")
+        self.install(LIBRARY, library.name)
+        self.assert_verdict(
+            pid, 1, f"RESTART  {pid}  app",
+            rf"  library moved aside for a newer one: {self.folder}/a\x0ab.old",
+        )
+
     def test_successor_that_cannot_be_looked_up(self):
         library = self.install(LIBRARY, "lib.so")
         pid = self.start("load", library)
