@@ -1,5 +1,5 @@
-// A machine in memory, with just enough of /proc. Its one process starts as /bin/app, with
-// /lib/libc.so loaded.
+// A machine in memory, with just enough of /proc. It starts with one process, `pid`, which runs
+// /bin/app and has /lib/libc.so loaded.
 import system { FsError }
 import ./host { FileStat, Host }
 import ./identity { Device, FileId }
@@ -20,9 +20,20 @@ data File {
   mapped_device: Device,
   name: Text,
   is_unlinked: Bool = false,
+  blocks: Int = 8,
   changed: Moment = Moment.epoch(),
 }
 
+pub data FakeProcess {
+  program: Int,
+  mappings: List<(Int, Text)> = [],  // Each is an inode and its permissions.
+  descriptors: List<Int> = [],
+  state: Text = "S",
+  start_ticks: Int = 500,
+  container: Text? = none,  // The folder that it has as its root, in a mount namespace.
+}
+
+// Those that happen to a process happen to `pid`.
 pub type Event =
   | exit
   | turn_zombie
@@ -35,14 +46,9 @@ pub type Event =
 pub data FakeHost {
   files: Map<Int, File> = Map(),
   paths: Map<Text, Int> = Map(),
-  mappings: List<(Int, Text)> = [],  // Each is an inode and its permissions.
-  descriptors: List<Int> = [],
-  program: Int = app,
-  state: Text? = "S",
-  start_ticks: Int = 500,
+  processes: Map<Int, FakeProcess> = Map(),
   is_root: Bool = true,
   has_readlink: Bool = true,
-  container: Text? = none,  // The folder that the process has as its root, in a mount namespace.
   failures: Map<Text, FsError> = Map(),
 
   // Each event happens just before the call with that number.
@@ -52,10 +58,11 @@ pub data FakeHost {
 
 pub fn FakeHost.new(device: Device = disk, mapped_device: Device = disk) -> FakeHost {
   var fake = FakeHost {}
+  fake.processes[pid] = FakeProcess { program: app }
   for path in ["/bin/app", "/lib/libc.so"] {
     inode = fake.create(path, device)
     fake.files[inode].mapped_device = mapped_device
-    fake.mappings.push((inode, "r-xp"))
+    fake.processes[pid].mappings.push((inode, "r-xp"))
   }
 
   fake
@@ -82,6 +89,7 @@ pub fn FakeHost.overwrite(edit self, path: Str, after_boot: Duration = 1m) {
 
 pub fn FakeHost.rename(edit self, from: Str, to: Str) {
   @overwrite(from)
+  @remove(to)
   inode = @paths.swap_remove(from) else panic("there's no such file")
   @paths[to] = inode
   @files[inode].name = to
@@ -90,13 +98,21 @@ pub fn FakeHost.rename(edit self, from: Str, to: Str) {
 // Creates a file and maps it.
 pub fn FakeHost.load(edit self, path: Str, permissions: Str = "r-xp", device: Device = disk) {
   inode = @create(path, device)
-  @mappings.push((inode, permissions))
+  @processes[pid].mappings.push((inode, permissions))
 }
 
 // Creates a file and opens it.
 pub fn FakeHost.open(edit self, path: Str, device: Device = disk) {
   inode = @create(path, device)
-  @descriptors.push(inode)
+  @processes[pid].descriptors.push(inode)
+}
+
+// Has a process run the file at the path, and starts that process if there's none.
+pub fn FakeHost.exec(edit self, path: Str, process_id: Int = pid) {
+  program = @paths[path]
+  edit process = @processes.get_or_insert(process_id, FakeProcess { program })
+  process.program = program
+  process.mappings = [(program, "r-xp")]
 }
 
 // Begins a call, and returns the reason if it's to fail.
@@ -104,59 +120,67 @@ fn FakeHost.begin_call(edit self, asked: Str) -> FsError? {
   @call_count += 1
   match @events.swap_remove(@call_count) else return @failures.get(asked) {
     :fail_once => return :other
-    :exit => @state = none
-    :turn_zombie => @state = "Z"
-    :reuse_pid => @start_ticks += 1
-    :swap_addresses => @mappings.reverse()
+    :exit => _ = @processes.swap_remove(pid)
+    :turn_zombie => @processes[pid].state = "Z"
+    :reuse_pid => @processes[pid].start_ticks += 1
+    :swap_addresses => @processes[pid].mappings.reverse()
     :replace(path) => _ = @create(path)
-    :exec(path) => {
-      @program = @paths[path]
-      @mappings = [(@program, "r-xp")]
-    }
+    :exec(path) => @exec(path)
   }
 
   @failures.get(asked)
 }
 
-fn FakeHost.kernel_name(self, inode: Int) -> Text {
+// Splits /proc/PID/ENTRY, if there's such a process.
+fn FakeHost.find_entry(self, path: Str) -> (FakeProcess, Text)? {
+  (number, entry) = (try path.strip_prefix("/proc/")).cut('/')
+  (try @processes.get(try number.to_int()), try entry)
+}
+
+fn FakeHost.kernel_name(self, process: FakeProcess, inode: Int) -> Text {
   file = @files[inode]
-  name = file.name.trim_prefix(@container else "")
+  name = file.name.trim_prefix(process.container else "")
   if file.is_unlinked { "{name} (deleted)" } else { name }
 }
 
-fn FakeHost.maps_text(self) -> Text {
+fn FakeHost.maps_text(self, process: FakeProcess) -> Text {
   var text = ""
-  for index, (inode, permissions) in @mappings {
+  for index, (inode, permissions) in process.mappings {
     device = @files[inode].mapped_device
     text.add("{index + 1}000-{index + 2}000 {permissions} 0 ")
-    text.add("{device.major.hex(2)}:{device.minor.hex(2)} {inode}    ")
-    text.add("{@kernel_name(inode).replace("\n", `\012`)}\n")
+    text.add("{device.major.hex(2)}:{device.minor.hex(2)} {@files[inode].id.inode}    ")
+    text.add("{@kernel_name(process, inode).replace("\n", `\012`)}\n")
   }
 
   text
 }
 
 fn FakeHost.resolve(self, path: Str) -> Int? {
-  entry = path.strip_prefix("/proc/{pid}/") else return @paths.get(path)
-  if @state != "S" { return none }
+  (process, entry) = @find_entry(path) else return @paths.get(path)
+  if process.state != "S" { return none }
   if entry.strip_prefix("root") is some(inside) {
-    return @paths.get("{@container else ""}{inside}")
+    return @paths.get("{process.container else ""}{inside}")
   }
 
-  if entry == "exe" { return @program }
-  if entry.strip_prefix("fd/") is some(number) { return @descriptors.get(try number.to_int()) }
+  if entry == "exe" { return process.program }
+  if entry.strip_prefix("fd/") is some(number) {
+    return process.descriptors.get(try number.to_int())
+  }
+
   (start, _) = (try entry.strip_prefix("map_files/")).cut('-')
-  (try @mappings.get((try start.to_int()) / 1000 - 1)).0
+  (try process.mappings.get((try start.to_int()) / 1000 - 1)).0
 }
 
 pub FakeHost is Host {
   fn read(edit self, path: Str) -> Host.read {
     if @begin_call(path) is some(reason) { return :failed(reason) }
     if path.ends_with("/mountinfo") { return :ok(mount_table) }
-    state = @state else return :failed(:missing)
-    match path.strip_prefix("/proc/{pid}/") else "" {
-      "stat" => :ok("{pid} (app) {state} 1 7 7 0 -1 0 0 0 0 0 0 0 0 0 20 0 1 0 {@start_ticks} 0\n")
-      "maps" => :ok(if state == "S" { @maps_text() } else { "" })
+    (process, entry) = @find_entry(path) else return :failed(:missing)
+    match entry[..] {
+      "stat" => :ok(
+        "7 (app) {process.state} 1 7 7 0 -1 0 0 0 0 0 0 0 0 0 20 0 1 0 {process.start_ticks} 0\n"
+      )
+      "maps" => :ok(if process.state == "S" { @maps_text(process) } else { "" })
       else => :failed(:missing)
     }
   }
@@ -165,13 +189,13 @@ pub FakeHost is Host {
 
   fn list(edit self, folder: Str) -> Host.list {
     if @begin_call(folder) is some(reason) { return :failed(reason) }
-    if @state is none { return :failed(:missing) }
-    :ok(List.filled_by(@descriptors.size, number => "{number}"))
+    (process, _) = @find_entry(folder) else return :failed(:missing)
+    :ok(List.filled_by(process.descriptors.size, number => "{number}"))
   }
 
   fn read_links(edit self, links: [Text]) -> Host.read_links {
     if @begin_call("readlink") is not none { return :failed }
-    targets = links.filter_map(link => @kernel_name(try @resolve(link)))
+    targets = links.filter_map(link => @kernel_name((try @find_entry(link)).0, try @resolve(link)))
     if @has_readlink and targets.size == links.size { :ok(targets) } else { :failed }
   }
 
@@ -179,14 +203,20 @@ pub FakeHost is Host {
     if @begin_call(path) is some(reason) { return :failed(reason) }
     if path.contains("/map_files/") and not @is_root { return :failed(:denied) }
     if path.ends_with("/ns/mnt") {
-      namespace = if @container is none or path.contains("self") { 1 } else { 2 }
-      id = FileId { device: Device { major: 0, minor: 4 }, inode: namespace }
+      is_contained = @find_entry(path) is some((process, _)) and process.container is not none
+      id = FileId { device: Device { major: 0, minor: 4 }, inode: if is_contained { 2 } else { 1 } }
       return :ok(FileStat { id, is_regular: true, links: 1, blocks: 0, changed: Moment.epoch() })
     }
 
     inode = @resolve(path) else return :failed(:missing)
     links = @paths.count((_, linked) => linked == inode)
     file = @files[inode]
-    :ok(FileStat { id: file.id, is_regular: true, links, blocks: 8, changed: file.changed })
+    :ok(FileStat {
+      id: file.id,
+      is_regular: true,
+      links,
+      blocks: file.blocks,
+      changed: file.changed,
+    })
   }
 }

@@ -33,6 +33,14 @@ test "a replaced program and a deleted library are both shown" {
   expect suspects() == ["program replaced /bin/app", "library deleted /lib/libc.so"]
 }
 
+test "a process that starts after an upgrade is current, beside one that started before" {
+  Host.is_root = each(true, false)
+  _ = Host.create("/bin/app")
+  Host.exec("/bin/app", 8)
+  expect verdict() == :restart
+  expect inspect(8).findings.verdict() == :current
+}
+
 test "a hard link elsewhere doesn't hide a replacement" {
   Host.is_root = each(true, false)
   Host.paths["/backup/libc.so"] = libc
@@ -151,17 +159,17 @@ test "executable shared memory isn't a library" {
 }
 
 test "a program that runs from memory can't be compared with anything" {
-  Host.program = Host.create("/memfd:app", kernel_memory)
-  Host.mappings = [(Host.program, "r-xp")]
+  _ = Host.create("/memfd:app", kernel_memory)
+  Host.exec("/memfd:app")
   Host.remove("/memfd:app")
   expect inspect(pid).findings == Findings { gaps: [:program_not_on_disk] }
 }
 
 test "a container's files are compared with the container's, and not with ours" {
   Host.is_root = each(true, false)
-  Host.container = "/box"
-  Host.program = Host.create("/box/bin/app")
-  Host.mappings = [(Host.program, "r-xp")]
+  Host.processes[pid].container = "/box"
+  _ = Host.create("/box/bin/app")
+  Host.exec("/box/bin/app")
   Host.load("/box/lib/libc.so")
   _ = Host.create("/lib/libc.so")
   expect verdict() == :current
@@ -170,7 +178,7 @@ test "a container's files are compared with the container's, and not with ours" 
 }
 
 test "a link outside a container doesn't hide a replacement inside" {
-  Host.container = "/box"
+  Host.processes[pid].container = "/box"
   Host.load("/box/lib/plugin.so")
   Host.paths["/lib/plugin.so"] = Host.paths["/box/lib/plugin.so"]
   _ = Host.create("/box/lib/plugin.so")
@@ -178,7 +186,7 @@ test "a link outside a container doesn't hide a replacement inside" {
 }
 
 test "a service that loads our libraries, and then enters a jail, is current" {
-  Host.container = "/jail"
+  Host.processes[pid].container = "/jail"
   _ = Host.create("/jail/lib/libc.so")
   expect verdict() == :current
   Host.remove("/bin/app")
@@ -187,7 +195,7 @@ test "a service that loads our libraries, and then enters a jail, is current" {
 
 test "a jailed service's library is outdated once it's moved aside outside the jail" {
   Host.is_root = each(true, false)
-  Host.container = "/jail"
+  Host.processes[pid].container = "/jail"
   Host.rename("/lib/libc.so", "/lib/libc.so.old")
   _ = Host.create("/lib/libc.so")
   expect suspects() == ["library moved_aside /lib/libc.so.old"]
@@ -195,7 +203,7 @@ test "a jailed service's library is outdated once it's moved aside outside the j
 
 test "a real name that ends in (deleted) fools nobody outside a jail either" {
   Host.is_root = each(true, false)
-  Host.container = "/jail"
+  Host.processes[pid].container = "/jail"
   Host.load("/lib/a (deleted)")
   expect verdict() == :current
 }
@@ -208,7 +216,7 @@ test "a process that can't be inspected isn't current" {
 
 test "says why there's nothing to inspect" {
   expect inspect(8).findings.gaps == [:no_such_process]
-  Host.state = "Z"
+  Host.processes[pid].state = "Z"
   expect inspect(pid).findings.gaps == [:zombie]
 }
 

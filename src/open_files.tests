@@ -12,7 +12,7 @@ fn held_space() -> List<(Text, Space)> { found().deleted.map(file => (file.path,
 test "a deleted open file holds space once, and needs no restart" {
   Host.is_root = each(true, false)
   Host.open("/tmp/scratch")
-  Host.descriptors.push(Host.paths["/tmp/scratch"])
+  Host.processes[pid].descriptors.push(Host.paths["/tmp/scratch"])
   Host.remove("/tmp/scratch")
   expect held_space() == [("/tmp/scratch", :bytes(4096))]
   expect found().verdict() == :current
