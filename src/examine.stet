@@ -62,7 +62,7 @@ fn mapped_files(pid: Pid, image: Image, view: View) -> Findings {
       found.code.push(CodeFile { role, path, freshness: judged, has_changed: evidence.has_changed })
     }
 
-    if is_marked_deleted and freshness is not :current and held?.is_regular != false {
+    if is_marked_deleted and not evidence.is_on_disk() and held?.is_regular != false {
       found.deleted.push(DeletedFile {
         id: evidence.id,
         path,

@@ -15,7 +15,7 @@ pub const kernel_memory = Device { major: 0, minor: 1 }
 const mount_table = "1 0 8:1 / / rw - ext4 /dev/sda1 rw\n2 1 0:27 / /run rw - tmpfs tmpfs rw\n"
 
 // `id` is what `stat` gives, and `mapped_device` what a memory map does.
-data File {
+pub data File {
   id: FileId,
   mapped_device: Device,
   name: Text,

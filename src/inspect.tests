@@ -233,6 +233,13 @@ test "deleted mappings hold space, unless they're linked elsewhere" {
     == [("/bin/app", :bytes(4096)), ("/lib/libc.so", :unknown), ("/data", :unknown)]
 }
 
+test "a file that's on disk isn't listed as deleted, even if its name is in doubt" {
+  Host.is_root = each(true, false)
+  Host.load("/lib/libc.so (deleted)", each("r--p", "r-xp"))
+  Host.overwrite("/lib/libc.so (deleted)")
+  expect held_space().is_empty()
+}
+
 test "a deleted file on a tmpfs holds memory" {
   Host.load("/run/data", "rw-s", tmpfs)
   Host.remove("/run/data")

@@ -1,0 +1,304 @@
+// Plays drawn histories of several processes on the fake machine, and compares what's found with a
+// model. The model follows SPEC.md and NOTES.md, and calls none of the tool's code. It remembers
+// what happened to each file, so it never has to decode the kernel's names.
+import ./fake_host { FakeHost, disk, tmpfs }
+import ./findings { Pid, Process, Verdict }
+import ./freshness { Freshness }
+import ./host { Host }
+import ./inspect
+import ./report
+import ./space { Space }
+
+table Who | pid: Pid {
+  first   | 7
+  second  | 8
+  third   | 9
+}
+
+// A history's names share one stem, so that its steps often meet.
+table Stem  | path: Str {
+  plain     | "/lib/a"
+  two_lines | "/lib/a\nb"
+}
+
+type Name = stem | backup | marked | marked_twice | on_tmpfs
+
+table Mapping | permissions: Str {
+  as_data     | "r--p"
+  shared_code | "r-xs"
+  library     | "r-xp"
+}
+
+type Step =
+  | restart(Who, Name)
+  | exec(Who, Name)
+  | map(Who, Name, Mapping)
+  | open(Who, Name)
+  | exit(Who)
+  | install(Name)
+  | remove(Name)
+  | rename(Name, Name)
+  | move_aside
+  | overwrite(Name)
+  | link_elsewhere(Name)
+
+type Steps = List<Step> where it.size <= 30
+
+// `path` is the last name that it had. Times count the steps.
+data ModelFile { path: Text, changed: Int, is_in_memory: Bool, is_linked_elsewhere: Bool = false }
+
+data ModelProcess {
+  started: Int,
+  program: Int,
+  mapped: Map<Int, Mapping> = Map(),  // The most that any mapping of each inode allows.
+  open: Set<Int> = Set(),
+}
+
+// `machine` is the fake that goes through the same history.
+data Model {
+  stem: Stem,
+  machine: FakeHost,
+  now: Int = 0,
+  files: Map<Int, ModelFile> = Map(),
+  paths: Map<Text, Int> = Map(),
+  processes: Map<Pid, ModelProcess> = Map(),
+}
+
+fn Model.path(self, name: Name) -> Text {
+  match name {
+    :stem => @stem.path
+    :backup => "{@stem.path}.old"
+    :marked => "{@stem.path} (deleted)"
+    :marked_twice => "{@stem.path} (deleted) (deleted)"
+    :on_tmpfs => "/run/b"
+  }
+}
+
+// No two sets of files have the same total size.
+fn blocks(inode: Int) -> Int { 1 << inode }
+
+// Every process starts out busy, so that even a short history matters to it.
+fn play(stem: Stem, is_root: Bool, steps: [Step]) -> Model {
+  var model = Model { stem, machine: FakeHost { is_root } }
+  opening: List<Step> = [
+    :install(:stem),
+    :install(:marked),
+    :install(:on_tmpfs),
+    :restart(:first, :stem),
+    :open(:first, :marked),
+    :restart(:second, :on_tmpfs),
+    :map(:second, :stem, :library),
+    :restart(:third, :marked),
+    :map(:third, :stem, :shared_code),
+    :open(:third, :on_tmpfs),
+  ]
+  for step in opening + steps { model.apply(step) }
+  model
+}
+
+// Takes the step both in the model and on the fake machine. It does nothing if it can't be taken.
+fn Model.apply(edit self, step: Step) {
+  @now += 1
+  match step {
+    :restart(who, name) => {
+      program = @paths.get(@path(name)) else return
+      @apply(:exit(who))
+      @processes[who.pid] = ModelProcess { started: @now, program }
+      @apply(:exec(who, name))
+      @machine.processes[who.pid].start_ticks = 100 * @processes[who.pid].started
+    }
+    :exec(who, name) => {
+      path = @path(name)
+      inode = @paths.get(path) else return
+      edit process = @processes.get(who.pid) else return
+      process.program = inode
+      process.mapped = Map.of_pairs([(inode, Mapping.library)])
+      @machine.exec(path, who.pid)
+    }
+    :map(who, name, mapping) => {
+      inode = @paths.get(@path(name)) else return
+      edit process = @processes.get(who.pid) else return
+      edit most = process.mapped.get_or_insert(inode, mapping)
+      if Int(mapping) > Int(most) { most = mapping }
+      @machine.processes[who.pid].mappings.insert(0, (inode, mapping.permissions))
+    }
+    :open(who, name) => {
+      inode = @paths.get(@path(name)) else return
+      edit process = @processes.get(who.pid) else return
+      process.open.add(inode)
+      @machine.processes[who.pid].descriptors.push(inode)
+    }
+    :exit(who) => {
+      _ = @processes.swap_remove(who.pid)
+      _ = @machine.processes.swap_remove(who.pid)
+    }
+    :install(name) => {
+      path = @path(name)
+      inode = @machine.create(path, if name is :on_tmpfs { tmpfs } else { disk })
+      @machine.files[inode].blocks = blocks(inode)
+      @files[inode] = ModelFile { path, changed: @now, is_in_memory: name is :on_tmpfs }
+      @paths[path] = inode
+      @apply(:overwrite(name))
+    }
+    :remove(name) => {
+      _ = @paths.swap_remove(@path(name))
+      @machine.remove(@path(name))
+    }
+    :rename(from, to) => {
+      if from == to or from is :on_tmpfs or to is :on_tmpfs { return }
+      inode = @paths.swap_remove(@path(from)) else return
+      @paths[@path(to)] = inode
+      @files[inode].path = @path(to)
+      @machine.rename(@path(from), @path(to))
+      @apply(:overwrite(to))
+    }
+    :move_aside => {
+      @apply(:rename(:stem, :backup))
+      @apply(:install(:stem))
+    }
+    :overwrite(name) => {
+      inode = @paths.get(@path(name)) else return
+      @files[inode].changed = @now
+      @machine.overwrite(@path(name), 1s * @now)
+    }
+    :link_elsewhere(name) => {
+      inode = @paths.get(@path(name)) else return
+      @files[inode].is_linked_elsewhere = true
+      @machine.paths["/backup/{inode}"] = inode
+      @apply(:overwrite(name))
+    }
+  }
+}
+
+fn Model.has_its_name(self, inode: Int) -> Bool { @paths.get(@files[inode].path) == inode }
+
+fn Model.freshness(self, inode: Int, started: Int) -> Freshness {
+  file = @files[inode]
+  if not @has_its_name(inode) {
+    return if @paths.has(file.path) { :replaced } else { :deleted }
+  }
+
+  if file.changed < started { return :current }
+  if file.path.strip_suffix(".old") is some(former) and @paths.has(former) { return :moved_aside }
+  if file.path.strip_suffix(" (deleted)") is some(former) and @paths.has(former) {
+    return :unverified
+  }
+
+  :current
+}
+
+// Whether each piece of code is the program, and its state.
+fn Model.code(self, pid: Pid) -> List<(Bool, Freshness, Int)> {
+  process = @processes.get(pid) else return []
+  process.mapped.filter_map((inode, mapping) => {
+    state = @freshness(inode, process.started)
+    is_scratch = mapping is :as_data or (mapping is :shared_code and state is :deleted)
+    if is_scratch { none } else { (inode == process.program, state, inode) }
+  })
+}
+
+fn Model.verdict(self, pid: Pid) -> Verdict {
+  states = @code(pid).map(((_, state, _)) => state)
+  if states.any(state => state is :replaced | :deleted | :moved_aside) { return :restart }
+  if states.is_empty() or states.has(:unverified) { :unknown } else { :current }
+}
+
+// What one process shows of a file's space, or none if it doesn't hold that as a deleted file.
+fn Model.space(self, pid: Pid, inode: Int) -> Space? {
+  process = try @processes.get(pid)
+  if @has_its_name(inode) { return none }
+  is_linked = @files[inode].is_linked_elsewhere
+  if process.open.has(inode) and not is_linked { return :bytes(512 * blocks(inode)) }
+  if not process.mapped.has(inode) { return none }
+  if not @machine.is_root and inode != process.program { return :unknown }
+  if is_linked { :still_linked } else { :bytes(512 * blocks(inode)) }
+}
+
+// The bytes that these processes can be seen to hold.
+fn Model.held_bytes(self, pids: [Pid], is_in_memory: Bool) -> Int {
+  @files.keys()
+    .filter(inode => @files[inode].is_in_memory == is_in_memory)
+    .filter(inode => pids.any(pid => @space(pid, inode) is some(:bytes(_))))
+    .sum(inode => 512 * blocks(inode))
+}
+
+fn shown(path: Str) -> Text { path.replace("\n", `\x0a`) }
+
+fn all_pids() -> List<Pid> { Who.all.map(who => who.pid) }
+
+fn inspect_all(take machine: FakeHost) -> List<Process> {
+  with Host = take machine { all_pids().map(pid => inspect.inspect(pid)) }
+}
+
+test "each process's code is judged as the model says" (stem: Stem, is_root: Bool, steps: Steps) {
+  model = play(stem, is_root, steps)
+  for process in inspect_all(model.machine) {
+    found =
+      process.findings.code.map(file => (file.role is :program, Int(file.freshness), file.path))
+    expected = model.code(process.pid).map(((is_program, state, inode)) => {
+      // A file that's on disk is shown without a real " (deleted)" at its end.
+      path = model.files[inode].path
+      is_named = model.has_its_name(inode)
+      (is_program, Int(state), copy if is_named { path.trim_suffix(" (deleted)") } else { path })
+    })
+
+    expect found.sorted() == expected.sorted()
+    expect process.findings.verdict() == model.verdict(process.pid)
+  }
+}
+
+test "the report lists and counts the deleted files that the model does" (
+  stem: Stem,
+  is_root: Bool,
+  steps: Steps,
+) {
+  model = play(stem, is_root, steps)
+  var expected = List<(Bool, Text, Text)>()
+  for inode, file in model.files {
+    holders = all_pids().filter(pid => model.space(pid, inode) is not none)
+    if holders.is_empty() { continue }
+    is_unknown = holders.all(pid => model.space(pid, inode) == :unknown)
+    expected.push((is_unknown, shown(file.path), holders.map(pid => "{pid}").join(" ")))
+  }
+
+  text = report.render(inspect_all(model.machine))
+  rows = text.lines().filter(line => line.contains("  /")).map(row => {
+    cells = row.split_text("  ").map(cell => cell.trim()).filter(cell => not cell.is_empty())
+    (cells[0] == "unknown", "{cells[1]}", "{cells[2]}")
+  })
+
+  expect rows.sorted() == expected.sorted()
+
+  is_partial = expected.any(((is_unknown, _, _)) => is_unknown) or model.processes.size < 3
+  expect text.contains("at least") == is_partial
+  expect text.contains(ending(model.held_bytes(all_pids(), false), "disk space"))
+  in_memory = model.held_bytes(all_pids(), true)
+  expect text.contains(ending(in_memory, "memory")) == (in_memory > 0)
+}
+
+// How the report ends an amount.
+fn ending(bytes: Int, medium: Str) -> Text {
+  if bytes == 0 { " 0 B of {medium}" } else { "({bytes.with_commas()} bytes) of {medium}" }
+}
+
+test "a call that fails never brings a wrong verdict, or a wrong total that looks exact" (
+  stem: Stem,
+  is_root: Bool,
+  steps: Steps,
+  who: Who,
+) {
+  model = play(stem, is_root, steps)
+  held_bytes = model.held_bytes([who.pid], false)
+  for call in 1..1000 {
+    var machine = copy model.machine
+    machine.events[call] = :fail_once
+    process = with Host = edit machine { inspect.inspect(who.pid) }
+    if machine.call_count < call { break }
+
+    expect [model.verdict(who.pid), :unknown].has(process.findings.verdict())
+
+    counted = space.total(process.findings.deleted).disk_bytes
+    expect counted <= held_bytes
+    expect counted == held_bytes or report.render([process]).contains("at least")
+  }
+}
