@@ -30,10 +30,14 @@ fn Image.loaded_code(self) -> Set<(FileId, Text)> {
   Set.of(@files.filter(file => file.access is :private_code).map(file => (file.id, file.name)))
 }
 
-// On btrfs and overlayfs, the memory map may give the program another device than `stat` does.
+// On btrfs and overlayfs, the memory map may give the program another device than `stat` does. Data
+// on a third device may have the same inode number, so a mapping of code comes first.
 fn Image.find_program(self) -> Int? {
-  @files.find_where(file => file.id == @program.id)
-    else @files.find_where(file => file.id.inode == @program.id.inode)
+  best = try @files.find_min_by(file => {
+    (file.id.inode != @program.id.inode, file.id != @program.id, file.access is not :private_code)
+  })
+
+  if @files[best].id.inode == @program.id.inode { best } else { none }
 }
 
 pub fn all_files(pid: Pid, started: Moment, image: Image) -> Findings {

@@ -8,7 +8,7 @@ pub type Sighting = found(FileId) | missing | unreadable
 //
 // - `links` is none if the file itself couldn't be examined, which takes root for a library. Its
 //   `id` is then the memory map's.
-// - `at_path` is what's at its likely path, and `elsewhere` at any other that its name may mean.
+// - `at_path` is what's at its likely path, and `elsewhere` at any that its name may mean.
 // - `has_changed` is true if its inode has changed since the process started.
 // - `at_former_path` is what's at X, if it was found under a backup's name, such as X.old.
 pub data Evidence {

@@ -1,4 +1,4 @@
-import ./fake_host { FakeHost, kernel_memory, libc, pid, tmpfs }
+import ./fake_host { FakeHost, app, kernel_memory, libc, pid, tmpfs }
 import ./findings { CodeFile, Verdict }
 import ./host { Host }
 import ./identity { Device }
@@ -98,13 +98,26 @@ test "a backup that was loaded on purpose is current" {
 
 test "odd names are current until their files are replaced" {
   Host.is_root = each(true, false)
-  path = each("/lib/a (deleted)", "/lib/a (deleted) (deleted)", "/lib/a\nb", `/lib/a\012b`)
+  path = each(
+    "/lib/a (deleted)",
+    "/lib/a (deleted) (deleted)",
+    "/lib/a\nb",
+    `/lib/a\012b`,
+    "/lib/a\nb\\012c",
+    "/lib/a\\012b\nc (deleted)",
+  )
   _ = Host.create("/lib/a")
   Host.load(path)
   expect verdict() == :current
   expect held_space().is_empty()
   _ = Host.create(path)
   expect verdict() == :restart
+}
+
+test "a name with too many spellings to try isn't believed either" {
+  Host.is_root = each(true, false)
+  Host.load("/lib/" + "\n".repeat(6) + `\012 (deleted)`)
+  expect verdict() == :unknown
 }
 
 test "a real name that ends in (deleted) isn't believed just because it can't be looked up" {
@@ -137,6 +150,12 @@ test "code that's mapped shared is outdated once it's replaced" {
   expect suspects() == ["library replaced /lib/plugin"]
 }
 
+test "even if its name looks like it has a line feed" {
+  Host.load(`/lib/a\012b`, "r-xs")
+  _ = Host.create(`/lib/a\012b`)
+  expect verdict() == :restart
+}
+
 test "shared code isn't taken for a scratch file if its name can't be looked up" {
   Host.is_root = each(true, false)
   Host.load("/lib/plugin", "r-xs")
@@ -149,6 +168,30 @@ test "btrfs's two device numbers don't look like a replacement"
     with Host = FakeHost.new(Device { major: 0, minor: 41 }, Device { major: 0, minor: 33 }) {
   Host.is_root = each(true, false)
   expect verdict() == :current
+}
+
+test "on btrfs, a scratch file with the program's inode number isn't taken for the program"
+    with Host = FakeHost.new(Device { major: 0, minor: 41 }, Device { major: 0, minor: 33 }) {
+  Host.is_root = each(true, false)
+  Host.load("/run/scratch", "rw-s", tmpfs)
+  Host.files[Host.paths["/run/scratch"]].id.inode = app
+  Host.processes[pid].mappings.reverse()
+  Host.remove("/run/scratch")
+  expect verdict() == :current
+}
+
+test "a program whose code was moved to huge pages is still found" {
+  Host.processes[pid].mappings[0] = (app, "r--p")
+  expect verdict() == :current
+  _ = Host.create("/bin/app")
+  expect suspects() == ["program replaced /bin/app"]
+}
+
+test "a library on an unlisted device isn't shared memory because of how its name begins" {
+  path = each("/i915-tools/a.so", "/SYSVtools/a.so", "/dev/zero.so", "/secretmem.so")
+  Host.load(path, "r-xp", Device { major: 0, minor: 41 })
+  Host.remove(path)
+  expect suspects() == ["library deleted {path}"]
 }
 
 test "executable shared memory isn't a library" {

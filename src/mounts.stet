@@ -1,13 +1,13 @@
 // Reads /proc/PID/mountinfo, to tell what kind of space a deleted file holds.
 import ./identity { Device }
+import ./names
 import ./space { Medium }
 
 const memory_file_systems: List<Text> = ["tmpfs", "devtmpfs", "ramfs", "hugetlbfs"]
 
-// The kernel presents shared memory as deleted files with names that begin like this.
-const shared_memory_prefixes: List<Text> = [
-  "/memfd:", "/SYSV", "/dev/zero", "/[aio]", "/anon_hugepage", "/secretmem", "/drm mm object",
-  "/i915",
+// The kernel presents shared memory as deleted files with these names, or a memfd's or System V's.
+const shared_memory_names: List<Text> = [
+  "/dev/zero", "/[aio]", "/anon_hugepage", "/secretmem", "/drm mm object", "/i915",
 ]
 
 pub type Mounts { media: Map<Device, Medium> }
@@ -37,5 +37,10 @@ pub fn Mounts.may_be_internal(self, device: Device) -> Bool {
 // Shared memory never was a file that anyone could upgrade or delete. The name alone isn't enough
 // to go by, since a real file may have it too.
 pub fn Mounts.is_shared_memory(self, device: Device, name: Str) -> Bool {
-  @may_be_internal(device) and shared_memory_prefixes.any(prefix => name.starts_with(prefix))
+  @may_be_internal(device) and is_shared_memory_name(names.without_mark(name))
+}
+
+fn is_shared_memory_name(name: Str) -> Bool {
+  is_segment = name.strip_prefix("/SYSV") is some(key) and key.parse_digits(16) is not none
+  is_segment or name.starts_with("/memfd:") or shared_memory_names.has(name)
 }

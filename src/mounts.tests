@@ -14,8 +14,19 @@ expect sample().medium(virtual(33)) == :disk
 expect sample().medium(virtual(41)) == :disk
 
 test "shared memory takes both the name and the device" {
-  expect sample().is_shared_memory(virtual(1), each("/memfd:jit (deleted)", "/dev/zero (deleted)"))
+  name = each(
+    "/memfd:jit",
+    "/SYSV0000abcd",
+    "/dev/zero",
+    "/[aio]",
+    "/anon_hugepage",
+    "/secretmem",
+    "/drm mm object",
+    "/i915",
+  )
+  expect sample().is_shared_memory(virtual(1), "{name} (deleted)")
   expect not sample().is_shared_memory(virtual(33), "/memfd:jit (deleted)")
+  expect not sample().is_shared_memory(Device { major: 8, minor: 9 }, "{name} (deleted)")
   expect not sample().is_shared_memory(virtual(41), "/big.log (deleted)")
 }
 

@@ -4,6 +4,7 @@
 
 const deleted_mark = " (deleted)"
 const escaped_line_feed = `\012`
+const max_escapes = 6  // Each one doubles the paths to look at.
 const backup_suffixes: List<Text> = [".old", ".bak", ".orig", ".prev", "~"]
 
 pub fn is_marked_deleted(name: Str) -> Bool { name.ends_with(deleted_mark) }
@@ -13,14 +14,16 @@ pub fn without_mark(name: Str) -> Str { name.trim_suffix(deleted_mark) }
 // The path that a name in a memory map most likely stands for.
 pub fn likely_path(name: Str) -> Text { without_mark(name).replace(escaped_line_feed, "\n") }
 
-// The other paths that it may stand for.
-pub fn other_paths(name: Str) -> List<Text> {
-  var paths: List<Text> = [likely_path(name)]
-  paths.push_unique(without_mark(name))
-  paths.push_unique(name.replace(escaped_line_feed, "\n"))
-  paths.push_unique(name)
-  paths.split_off(1)
+// The paths that a memory map would write this way, with the likeliest first.
+pub fn spellings(name: Str) -> List<Text> {
+  if has_too_many_spellings(name) { return [name.replace(escaped_line_feed, "\n"), name] }
+
+  (before, some(after)) = name.cut_text(escaped_line_feed) else return [name]
+  spellings(after).flat_map(rest => ["{before}\n{rest}", "{before}{escaped_line_feed}{rest}"])
 }
+
+// If so, `spellings` leaves out the paths that have both line feeds and real backslashes.
+pub fn has_too_many_spellings(name: Str) -> Bool { name.count(escaped_line_feed) > max_escapes }
 
 // The kernel follows a rename, and forgets the first name. A backup's name gives it away.
 pub fn path_before_backup(name: Str) -> Text? {
@@ -34,9 +37,11 @@ expect likely_path("/lib/a.so (deleted)") == "/lib/a.so"
 expect likely_path("/a (deleted) (deleted)") == "/a (deleted)"
 expect likely_path(`/a\012b`) == "/a\nb"
 
-expect other_paths("/lib/a.so").is_empty()
-expect other_paths("/a (deleted)") == ["/a (deleted)"]
-expect other_paths(`/a\012b (deleted)`) == [`/a\012b`, "/a\nb (deleted)", `/a\012b (deleted)`]
+expect spellings("/a (deleted)") == ["/a (deleted)"]
+expect spellings(`/a\012b`) == ["/a\nb", `/a\012b`]
+expect spellings(`/\012\012`) == ["/\n\n", `/\012` + "\n", "/\n" + `\012`, `/\012\012`]
+expect spellings(`\012`.repeat(6)).size == 64
+expect spellings(`\012`.repeat(1000)) == ["\n".repeat(1000), `\012`.repeat(1000)]
 
 expect path_before_backup("/lib/a.so.old") == "/lib/a.so"
 expect path_before_backup("/lib/a.so") is none

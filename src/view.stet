@@ -45,18 +45,22 @@ pub fn View.gather_evidence(self, file: MappedFile, held: FileStat?) -> Evidence
 
 // Each path is looked up just once, so that no failure can leave the evidence at odds with itself.
 fn View.search_below(self, root: Str, file: MappedFile, held: FileStat?) -> Evidence {
-  likely = sight("{root}{names.likely_path(file.name)}")
-  others = names.other_paths(file.name).map(path => sight("{root}{path}"))
+  is_marked_deleted = names.is_marked_deleted(file.name)
+  var lookups = sight_spellings(root, names.without_mark(file.name))
+  at_path = lookups.first_where(lookup => lookup.sighting is not :missing)?.sighting else :missing
+  if is_marked_deleted { lookups.append(sight_spellings(root, file.name)) }
+
+  var elsewhere = lookups.map(lookup => lookup.sighting)
+  if names.has_too_many_spellings(file.name) { elsewhere.push(:unreadable) }
   evidence = Evidence {
     id: held?.id else file.id,
     links: held?.links,
-    is_marked_deleted: names.is_marked_deleted(file.name),
-    at_path: likely.sighting,
-    elsewhere: others.map(other => other.sighting),
+    is_marked_deleted,
+    at_path,
+    elsewhere,
   }
 
   // Without root, a mapped file can only be examined where it's found.
-  lookups = [likely] + others
   home = lookups.first_where(lookup => evidence.is_same_file(lookup.sighting))
   former_path = if home is some(found) { names.path_before_backup(found.path) } else { none }
   Evidence {
@@ -64,6 +68,10 @@ fn View.search_below(self, root: Str, file: MappedFile, held: FileStat?) -> Evid
     has_changed: (held?.changed else home?.changed) is some(changed) and changed > @started,
     at_former_path: if former_path is some(path) { sight(path).sighting } else { :missing },
   }
+}
+
+fn sight_spellings(root: Str, name: Str) -> List<Lookup> {
+  names.spellings(name).map(path => sight("{root}{path}"))
 }
 
 fn sight(path: Str) -> Lookup {
