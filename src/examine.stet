@@ -7,12 +7,18 @@ import ./maps { Access, MappedFile }
 import ./names
 import ./open_files
 import ./space { DeletedFile }
-import ./view { View }
+import ./view { View, was_seen }
 
 // The files that a process has in memory at one moment.
 pub type Image { program: FileStat, files: List<MappedFile> }
 
 pub fn Image.read(pid: Pid) -> Image {
+  claim if succeeds {
+    any Host.read(path) returned :ok(text) {
+      path == "/proc/{pid}/maps" and maps.parse(text) returns files and result.files == files
+    }
+  }
+
   maps_path = "/proc/{pid}/maps"
   text = host.read(maps_path)
   files = maps.parse(text) catch _ { fail Gap.malformed(maps_path) }
@@ -41,6 +47,17 @@ fn Image.find_program(self) -> Int? {
 }
 
 pub fn all_files(pid: Pid, started: Moment, image: Image) -> Findings {
+  claim if succeeds {
+    last View.read(pid, started) returned view and is_all_judged(image, view, result.code)
+  }
+
+  claim if succeeds { is_all_code(image, result.code) }
+
+  // A process isn't current unless a path was seen to lead to each of its libraries.
+  claim if succeeds and result.verdict() is :current {
+    last View.read(pid, started) returned view and were_all_seen(image, view)
+  }
+
   view = View.read(pid, started)
   var found = mapped_files(pid, image, view)
   open_files.examine(pid, view.mounts, edit found)
@@ -48,6 +65,12 @@ pub fn all_files(pid: Pid, started: Moment, image: Image) -> Findings {
 }
 
 fn mapped_files(pid: Pid, image: Image, view: View) -> Findings {
+  claim is_all_judged(image, view, result.code)
+  claim is_all_code(image, result.code)
+  claim if every judged in result.code { judged.freshness is :current } {
+    were_all_seen(image, view)
+  }
+
   program_index = image.find_program()
 
   var found = Findings {}
@@ -78,6 +101,52 @@ fn mapped_files(pid: Pid, image: Image, view: View) -> Findings {
 
   if not found.code.any(file => file.role is :program) { found.gaps.push(:program_not_on_disk) }
   found
+}
+
+// Every file that's mapped as code is among the findings, in the state that its evidence shows.
+// Only shared memory is left out, and shared code that's gone with nothing in its place.
+spec fn is_all_judged(image: Image, view: View, code: [CodeFile]) -> Bool {
+  every file in image.files {
+    if file.access is not :not_executable
+        and not view.mounts.is_shared_memory(file.id.device, file.name) {
+      any View.gather_evidence(_, asked, _) returned evidence {
+        asked == file and evidence.id.inode == file.id.inode and is_judged(file, evidence, code)
+      }
+    }
+  }
+}
+
+spec fn is_judged(file: MappedFile, evidence: Evidence, code: [CodeFile]) -> Bool {
+  may_be_scratch = file.access is :shared_code and evidence.freshness() is :deleted
+  (may_be_scratch and evidence.at_path is :missing) or any judged in code {
+    judged.path == names.likely_path(file.name)
+      and (judged.freshness == evidence.freshness()
+        or (may_be_scratch and judged.freshness is :unverified))
+  }
+}
+
+spec fn were_all_seen(image: Image, view: View) -> Bool {
+  every file in image.files {
+    if file.access is :private_code
+        and not view.mounts.is_shared_memory(file.id.device, file.name) {
+      was_seen(file.id.inode)
+    }
+  }
+}
+
+// Only the program or a library is ever found out of date, and never data or a scratch file.
+spec fn is_all_code(image: Image, code: [CodeFile]) -> Bool {
+  every judged in code {
+    any View.gather_evidence(_, file, _) returned evidence {
+      is_program = judged.role is :program and file.id.inode == image.program.id.inode
+      is_library = file.access is :private_code
+        or (file.access is :shared_code and judged.freshness is not :deleted)
+      image.files.has(file)
+        and judged.path == names.likely_path(file.name)
+        and (is_program or is_library)
+        and (judged.freshness == evidence.freshness() or judged.freshness is :unverified)
+    }
+  }
 }
 
 // Returns none if the file isn't a library.

@@ -11,6 +11,14 @@ pub fn inspect(pid: Pid) -> Process {
   // Unless the same process was still running after it had been examined, nothing is said of it.
   claim if result.findings.verdict() is not :unknown { last is_still_running(pid, _) returned true }
 
+  // What's said of it is all that the last examination found, with nothing dropped or added.
+  claim if result.findings.verdict() is not :unknown {
+    last examine.all_files(pid, _, _) returned found and result.findings == found
+  }
+
+  // Each examination is of the memory map that has just been read.
+  claim before examine.all_files(_, _, image) { last Image.read(pid) returned image }
+
   before = read_status(pid) catch e {
     gap: Gap = if e is :unreadable(_, :missing) { :no_such_process } else { e }
     return Process { pid, command: none, findings: Findings { gaps: [gap] } }

@@ -13,20 +13,58 @@ pub data Malformed {}
 
 // Returns each mapped file once for each of its names, with the most that any mapping allows.
 pub fn parse(text: Str) -> List<MappedFile> {
-  var files = Map<(FileId, Text), MappedFile>()
+  // No line is skipped, and code isn't passed off as data because it's also mapped as data.
+  claim if succeeds {
+    every line in text.split('\n') { line.is_empty() or parse_line(line) is not none }
+  }
+
+  claim if succeeds {
+    every line in text.split('\n') {
+      if parse_line(line) is some(mapping) and mapping.name.starts_with("/") {
+        any file in result { covers(file, mapping) }
+      }
+    }
+  }
 
   // Not `lines`, which would drop a carriage return from the end of a name.
-  for line in text.split('\n') {
+  lines = text.split('\n').list()
+  var mappings = List<MappedFile>()
+  for at, line in lines {
+    invariant every earlier in lines[..at] {
+      if parse_line(earlier) is some(seen) and seen.name.starts_with("/") { mappings.has(seen) }
+    }
+
     if line.is_empty() { continue }
     mapping = parse_line(line) else fail Malformed {}
 
     // Anonymous memory has no name, or one such as [heap].
-    if not mapping.name.starts_with("/") { continue }
+    if mapping.name.starts_with("/") { mappings.push(mapping) }
+  }
+
+  merge(mappings)
+}
+
+fn merge(mappings: [MappedFile]) -> List<MappedFile> {
+  claim every mapping in mappings {
+    any file in result { covers(file, mapping) }
+  }
+
+  var files = Map<(FileId, Text), MappedFile>()
+  for at, mapping in mappings {
+    invariant every key, kept in files { key.0 == kept.id and key.1 == kept.name }
+    invariant every seen in mappings[..at] {
+      files.get((seen.id, seen.name)) is some(kept) and Int(kept.access) >= Int(seen.access)
+    }
+
     edit file = files.get_or_insert((mapping.id, mapping.name), mapping)
     if Int(mapping.access) > Int(file.access) { file.access = mapping.access }
   }
 
   files.values()
+}
+
+spec fn covers(file: MappedFile, mapping: MappedFile) -> Bool {
+  file.id == mapping.id and file.name == mapping.name and Int(file.access) >= Int(mapping.access)
 }
 
 // Reads "START-END PERMISSIONS OFFSET DEVICE INODE   NAME". Only the name may contain spaces.

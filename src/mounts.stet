@@ -37,6 +37,9 @@ pub fn Mounts.may_be_internal(self, device: Device) -> Bool {
 // Shared memory never was a file that anyone could upgrade or delete. The name alone isn't enough
 // to go by, since a real file may have it too.
 pub fn Mounts.is_shared_memory(self, device: Device, name: Str) -> Bool {
+  // Nothing on a real disk or a mounted file system is passed over as shared memory.
+  claim if result { device.major == 0 and not @media.has(device) }
+
   @may_be_internal(device) and is_shared_memory_name(names.without_mark(name))
 }
 

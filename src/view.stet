@@ -33,6 +33,9 @@ pub fn View.read(pid: Pid, started: Moment) -> View {
 
 // `held` describes the mapped file itself, if that could be examined.
 pub fn View.gather_evidence(self, file: MappedFile, held: FileStat?) -> Evidence {
+  claim is_about(result, file, held)
+  claim if result.is_on_disk() { was_seen(result.id.inode) }
+
   inside = @search_below(@root else "", file, held)
   if @root is none or inside.is_on_disk() { return inside }
 
@@ -45,6 +48,9 @@ pub fn View.gather_evidence(self, file: MappedFile, held: FileStat?) -> Evidence
 
 // Each path is looked up just once, so that no failure can leave the evidence at odds with itself.
 fn View.search_below(self, root: Str, file: MappedFile, held: FileStat?) -> Evidence {
+  claim is_about(result, file, held)
+  claim if result.is_on_disk() { was_seen(result.id.inode) }
+
   is_marked_deleted = names.is_marked_deleted(file.name)
   var lookups = sight_spellings(root, names.without_mark(file.name))
   at_path = lookups.first_where(lookup => lookup.sighting is not :missing)?.sighting else :missing
@@ -70,7 +76,22 @@ fn View.search_below(self, root: Str, file: MappedFile, held: FileStat?) -> Evid
   }
 }
 
+spec fn is_about(evidence: Evidence, file: MappedFile, held: FileStat?) -> Bool {
+  evidence.id == (held?.id else file.id)
+    and evidence.links == held?.links
+    and evidence.is_marked_deleted == file.name.ends_with(" (deleted)")
+}
+
+// Some path was looked up, and led to this inode.
+pub spec fn was_seen(inode: Int) -> Bool {
+  any sight(_) returned lookup { lookup.sighting is :found(id) and id.inode == inode }
+}
+
 fn sight_spellings(root: Str, name: Str) -> List<Lookup> {
+  claim every lookup in result {
+    any sight(_) returned seen { seen.sighting == lookup.sighting }
+  }
+
   names.spellings(name).map(path => sight("{root}{path}"))
 }
 
