@@ -52,6 +52,12 @@ pub fn all_files(pid: Pid, started: Moment, image: Image) -> Findings {
   }
 
   claim if succeeds { is_all_code(image, result.code) }
+  claim if succeeds {
+    last View.read(pid, started) returned view and is_all_counted(image, view, result.deleted)
+  }
+
+  claim if succeeds { open_files.is_all_counted(result.deleted) }
+  claim if succeeds and result.gaps.is_empty() { open_files.were_all_examined(pid) }
 
   // A process isn't current unless a path was seen to lead to each of its libraries.
   claim if succeeds and result.verdict() is :current {
@@ -67,6 +73,7 @@ pub fn all_files(pid: Pid, started: Moment, image: Image) -> Findings {
 fn mapped_files(pid: Pid, image: Image, view: View) -> Findings {
   claim is_all_judged(image, view, result.code)
   claim is_all_code(image, result.code)
+  claim is_all_counted(image, view, result.deleted)
   claim if every judged in result.code { judged.freshness is :current } {
     were_all_seen(image, view)
   }
@@ -89,7 +96,9 @@ fn mapped_files(pid: Pid, image: Image, view: View) -> Findings {
       found.code.push(CodeFile { role, path, freshness: judged, has_changed: evidence.has_changed })
     }
 
-    if is_marked_deleted and not evidence.is_on_disk() and held?.is_regular != false {
+    // A bind mount still leads to a file that has been deleted.
+    is_deleted = held?.links == 0 or (is_marked_deleted and not evidence.is_on_disk())
+    if is_deleted and held?.is_regular != false {
       found.deleted.push(DeletedFile {
         id: evidence.id,
         path,
@@ -146,6 +155,27 @@ spec fn is_all_code(image: Image, code: [CodeFile]) -> Bool {
         and (is_program or is_library)
         and (judged.freshness == evidence.freshness() or judged.freshness is :unverified)
     }
+  }
+}
+
+// Every mapped file that the kernel marks as deleted is listed, unless it's shared memory or a
+// device, or it turns out to be on disk. Its size is unknown if it couldn't be examined.
+spec fn is_all_counted(image: Image, view: View, deleted: [DeletedFile]) -> Bool {
+  every file in image.files {
+    if file.name.ends_with(" (deleted)")
+        and not view.mounts.is_shared_memory(file.id.device, file.name) {
+      any View.gather_evidence(_, asked, held) returned evidence {
+        is_exempt = held?.is_regular == false or (evidence.is_on_disk() and held?.links != 0)
+        asked == file and (is_exempt or any listed in deleted { describes(listed, file, held) })
+      }
+    }
+  }
+}
+
+spec fn describes(listed: DeletedFile, file: MappedFile, held: FileStat?) -> Bool {
+  match held {
+    some(stat) => listed.id == stat.id and listed.space == space.measure(stat.links, stat.blocks)
+    none => listed.id == file.id and listed.space is :unknown
   }
 }
 

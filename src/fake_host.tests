@@ -46,6 +46,7 @@ pub type Event =
 pub data FakeHost {
   files: Map<Int, File> = Map(),
   paths: Map<Text, Int> = Map(),
+  bind_mounts: Map<Text, Int> = Map(),  // These lead to a file without being links to it.
   processes: Map<Int, FakeProcess> = Map(),
   is_root: Bool = true,
   has_readlink: Bool = true,
@@ -156,7 +157,7 @@ fn FakeHost.maps_text(self, process: FakeProcess) -> Text {
 }
 
 fn FakeHost.resolve(self, path: Str) -> Int? {
-  (process, entry) = @find_entry(path) else return @paths.get(path)
+  (process, entry) = @find_entry(path) else return (@bind_mounts.get(path) else @paths.get(path))
   if process.state != "S" { return none }
   if entry.strip_prefix("root") is some(inside) {
     return @paths.get("{process.container else ""}{inside}")

@@ -283,6 +283,13 @@ test "a file that's on disk isn't listed as deleted, even if its name is in doub
   expect held_space().is_empty()
 }
 
+test "a deleted file holds space even if a bind mount still leads to it" {
+  Host.load("/data", "r--p")
+  Host.bind_mounts["/data"] = Host.paths["/data"]
+  Host.remove("/data")
+  expect held_space() == [("/data", :bytes(4096))]
+}
+
 test "a deleted file on a tmpfs holds memory" {
   Host.load("/run/data", "rw-s", tmpfs)
   Host.remove("/run/data")

@@ -1,5 +1,4 @@
 import ./fake_host { FakeHost, kernel_memory, pid }
-import ./host { Host }
 import ./inspect
 import ./space { Space }
 
