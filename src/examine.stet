@@ -14,6 +14,10 @@ pub type Image { program: FileStat, files: List<MappedFile> }
 
 pub fn Image.read(pid: Pid) -> Image {
   claim if succeeds {
+    last Host.stat("/proc/{pid}/exe") returned :ok(found) and found == result.program
+  }
+
+  claim if succeeds {
     any Host.read(path) returned :ok(text) {
       path == "/proc/{pid}/maps" and maps.parse(text) returns files and result.files == files
     }

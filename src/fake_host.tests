@@ -51,6 +51,7 @@ pub data FakeHost {
   is_root: Bool = true,
   has_readlink: Bool = true,
   failures: Map<Text, FsError> = Map(),
+  texts: Map<Text, Text> = Map(),  // These files read as given, and not as the processes are.
 
   // Each event happens just before the call with that number.
   events: Map<Int, Event> = Map(),
@@ -175,6 +176,7 @@ fn FakeHost.resolve(self, path: Str) -> Int? {
 pub FakeHost is Host {
   fn read(edit self, path: Str) -> Host.read {
     if @begin_call(path) is some(reason) { return :failed(reason) }
+    if @texts.get(path) is some(text) { return :ok(text) }
     if path.ends_with("/mountinfo") { return :ok(mount_table) }
     (process, entry) = @find_entry(path) else return :failed(:missing)
     match entry[..] {

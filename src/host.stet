@@ -57,6 +57,8 @@ pub fn link_targets(links: [Text]) -> List<Text?> {
 
 // Returns none if there's nothing at the path.
 pub fn stat(path: Str) -> FileStat? {
+  claim succeeds == last Host.stat(path) returned :ok(_) | :failed(:missing)
+
   match Host.stat(path) {
     :ok(found) => found
     :failed(:missing) => none
@@ -68,6 +70,8 @@ pub data Linux {}
 
 pub Linux is Host {
   fn read(self, path: Str) -> Host.read {
+    claim (result is :ok(_)) == last io.read returned _
+
     :ok(system.decode_file_name(io.read(to_path(path)) catch e { return :failed(e.reason) }))
   }
 
@@ -77,6 +81,8 @@ pub Linux is Host {
   }
 
   fn list(self, folder: Str) -> Host.list {
+    claim if result is :ok(names) { last io.list_names returned listed and listed == names }
+
     :ok(io.list_names(to_path(folder)) catch e { return :failed(e.reason) })
   }
 
@@ -89,6 +95,12 @@ pub Linux is Host {
   }
 
   fn stat(self, path: Str) -> Host.stat {
+    // A failure isn't taken to mean that there's no file.
+    claim if result is :failed(reason) {
+      (reason is :missing and last file_details.metadata returned none)
+        or any file_details.metadata failed e { e.reason == reason }
+    }
+
     metadata = file_details.metadata(to_path(path), follow: true) catch e {
       return :failed(e.reason)
     }

@@ -16,6 +16,13 @@ pub fn inspect(pid: Pid) -> Process {
     last examine.all_files(pid, _, _) returned found and result.findings == found
   }
 
+  // A read that failed leaves a gap, whichever file it was and whatever was found besides.
+  claim if result.findings.gaps.is_empty() {
+    (every Host.read(_) returned answer { answer is :ok(_) })
+      and Image.read never failed
+      and examine.all_files never failed
+  }
+
   // Each examination is of the memory map that has just been read.
   claim before examine.all_files(_, _, image) { last Image.read(pid) returned image }
 

@@ -257,6 +257,32 @@ test "a process that can't be inspected isn't current" {
   expect verdict() == :unknown
 }
 
+test "a file in /proc that can't be read is named in a gap" {
+  path = each(
+    "/proc/7/stat",
+    "/proc/7/maps",
+    "/proc/7/exe",
+    "/proc/7/fd",
+    "/proc/7/mountinfo",
+    "/proc/self/mountinfo",
+    "/proc/7/ns/mnt",
+    "/proc/self/ns/mnt",
+  )
+  Host.failures[path] = :denied
+  expect inspect(pid).findings.gaps == [:unreadable(path, :denied)]
+}
+
+test "so is one that can't be understood" {
+  path = each("/proc/7/stat", "/proc/7/maps", "/proc/7/mountinfo")
+  Host.texts[path] = "7 (nonsense\n"
+  expect inspect(pid).findings == Findings { gaps: [:malformed(path)] }
+}
+
+test "a kernel thread has no program to judge" {
+  Host.texts["/proc/7/stat"] = "7 (kworker) S 2 0 0 0 -1 2129984 0 0 0 0 0 0 0 0 20 0 1 0 3 0\n"
+  expect inspect(pid).findings == Findings { gaps: [:kernel_thread] }
+}
+
 test "says why there's nothing to inspect" {
   expect inspect(8).findings.gaps == [:no_such_process]
   Host.processes[pid].state = "Z"

@@ -28,7 +28,8 @@ pub fn examine(pid: Pid, mounts: Mounts, edit found: Findings) {
 
 // The descriptors were listed, and each one was examined or found to be closed.
 pub spec fn were_all_examined(pid: Pid) -> Bool {
-  last Host.list("/proc/{pid}/fd") returned :ok(numbers)
+  stat_descriptor never failed
+    and last Host.list("/proc/{pid}/fd") returned :ok(numbers)
     and every number in numbers { stat_descriptor("/proc/{pid}/fd/{number}") returned _ }
 }
 

@@ -17,6 +17,8 @@ pub type View { root: Text?, started: Moment, pub readonly mounts: Mounts }
 type Lookup { path: Text, sighting: Sighting, changed: Moment? = none }
 
 pub fn View.read(pid: Pid, started: Moment) -> View {
+  claim if succeeds { host.stat never failed }
+
   // A kernel without mount namespaces gives none for both.
   shares_mounts = host.stat("/proc/{pid}/ns/mnt")?.id == host.stat("/proc/self/ns/mnt")?.id
 
@@ -50,6 +52,13 @@ pub fn View.gather_evidence(self, file: MappedFile, held: FileStat?) -> Evidence
 fn View.search_below(self, root: Str, file: MappedFile, held: FileStat?) -> Evidence {
   claim is_about(result, file, held)
   claim if result.is_on_disk() { was_seen(result.id.inode) }
+
+  // A lookup that failed is kept in the evidence.
+  claim every sight(_) returned lookup {
+    if lookup.sighting is :unreadable {
+      result.elsewhere.has(:unreadable) or result.at_former_path is :unreadable
+    }
+  }
 
   is_marked_deleted = names.is_marked_deleted(file.name)
   var lookups = sight_spellings(root, names.without_mark(file.name))
@@ -90,6 +99,10 @@ pub spec fn was_seen(inode: Int) -> Bool {
 fn sight_spellings(root: Str, name: Str) -> List<Lookup> {
   claim every lookup in result {
     any sight(_) returned seen { seen.sighting == lookup.sighting }
+  }
+
+  claim every sight(_) returned seen {
+    any lookup in result { lookup.sighting == seen.sighting }
   }
 
   names.spellings(name).map(path => sight("{root}{path}"))

@@ -157,5 +157,17 @@ class Verdicts(Case):
             f"UNKNOWN  {pid}  app", f"  couldn't read /proc/{pid}/maps: access is denied",
         ]))
 
+    def test_folder_that_cannot_be_searched(self):
+        (self.folder / "private").mkdir()
+        library = self.install(LIBRARY, "private/lib.so (deleted)")
+        pid = self.start("load", library)
+        library.parent.chmod(0)
+        self.addCleanup(library.parent.chmod, 0o700)
+        code, report = check(pid, prefix=without("dac_override", "dac_read_search"))
+        self.assertEqual((code, report[:2]), (3, [
+            f"UNKNOWN  {pid}  app",
+            f"  library couldn't be compared with the disk: {library.parent}/lib.so",
+        ]))
+
 
 unittest.main()
