@@ -8,6 +8,8 @@ import ./status { Status }
 const max_attempts = 3
 
 pub fn inspect(pid: Pid) -> Process {
+  claim result.pid == pid
+
   // Unless the same process was still running after it had been examined, nothing is said of it.
   claim if result.findings.verdict() is not :unknown { last is_still_running(pid, _) returned true }
 

@@ -32,10 +32,19 @@ fn exit_code(processes: [Process]) -> u8 {
   if processes.any(process => process.findings.verdict() is :unknown) { 3 } else { 0 }
 }
 
+fn inspect_each(pids: [Pid]) -> List<Process> {
+  // No process is left out of the report or the exit code.
+  claim every pid in pids {
+    any process in result { process.pid == pid }
+  }
+
+  Set.of(pids).map(pid => inspect.inspect(pid))
+}
+
 fn main() -> u8 {
   options = cli.read<Options>("what-needs-restarting") catch e { return cli.report(e) }
   with Host = Linux {} {
-    processes = Set.of(options.pids).map(pid => inspect.inspect(pid))
+    processes = inspect_each(options.pids)
     io.write_stdout(report.render(processes)) catch e {
       return io.report(output_lost, "what-needs-restarting: the report was lost: {e}")
     }

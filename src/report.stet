@@ -7,13 +7,18 @@ import ./identity { FileId }
 import ./space { DeletedFile }
 
 pub fn render(processes: [Process]) -> Text {
-  ranked = processes.sorted_by(process => rank(process))
+  sections = process_lines(processes).map(line => "{line}\n").join("")
+  "{sections}{list_deleted_files(processes)}\n{count_verdicts(processes)}\n{summarize_space(processes)}"
+}
 
-  var text = ""
-  for process in ranked { text.add(describe_process(process)) }
-  text.add(list_deleted_files(processes))
-  text.add("\n{count_verdicts(processes)}\n{summarize_space(processes)}")
-  text
+fn process_lines(processes: [Process]) -> List<Text> {
+  // Ranking loses nothing.
+  claim every process in processes {
+    every line in describe_process(process) { result.has(line) }
+  }
+
+  ranked = processes.sorted_by(process => rank(process))
+  ranked.flat_map(process => describe_process(process))
 }
 
 // Within each verdict, the process that holds the most disk space comes first.
@@ -21,22 +26,28 @@ fn rank(process: Process) -> (Int, Int, Pid) {
   (Int(process.findings.verdict()), -space.total(process.findings.deleted).disk_bytes, process.pid)
 }
 
-fn describe_process(process: Process) -> Text {
-  var text = "{process.findings.verdict().name.upper_ascii()}  {process.pid}"
-  if process.command is some(command) { text.add("  {printable(command)}") }
-  text.add("\n")
-
-  for file in process.findings.code.sorted_by(file => (Int(file.role), file.path[..])) {
-    if describe_code(file) is some(line) { text.add("  {line}\n") }
+fn describe_process(process: Process) -> List<Text> {
+  // A process gets its verdict, and each line that proves it.
+  claim result.first() == heading(process)
+  claim every file in process.findings.code {
+    if describe_code(file) is some(line) { result.has(line) }
   }
 
-  for gap in process.findings.gaps { text.add("  {describe_gap(gap)}\n") }
-  text
+  code = process.findings.code.sorted_by(file => (Int(file.role), file.path[..]))
+  [heading(process)]
+    + code.filter_map(file => describe_code(file))
+    + process.findings.gaps.map(gap => "  {describe_gap(gap)}")
+}
+
+fn heading(process: Process) -> Text {
+  text = "{process.findings.verdict().name.upper_ascii()}  {process.pid}"
+  if process.command is some(command) { "{text}  {printable(command)}" } else { text }
 }
 
 fn describe_code(file: CodeFile) -> Text? {
-  // Every file that isn't current gets a line.
+  // Every file that isn't current gets a line, which names it.
   claim file.freshness is :current or result is not none
+  claim if result is some(line) { line.ends_with(printable(file.path)) }
 
   state = match file.freshness {
     :current if file.has_changed => "is the same file, but changed after the process started"
@@ -47,7 +58,7 @@ fn describe_code(file: CodeFile) -> Text? {
     :unverified => "couldn't be compared with the disk"
   }
 
-  "{file.role.name} {state}: {printable(file.path)}"
+  "  {file.role.name} {state}: {printable(file.path)}"
 }
 
 fn describe_gap(gap: Gap) -> Text {
@@ -95,6 +106,12 @@ fn describe_space(file: DeletedFile) -> Text {
 }
 
 fn summarize_space(processes: [Process]) -> Text {
+  // A total that may be too low never passes for exact.
+  claim if space.total(all_deleted(processes)).unknown_files > 0
+      or any process in processes { not process.findings.gaps.is_empty() } {
+    result.starts_with("Deleted files hold at least ")
+  }
+
   total = space.total(all_deleted(processes))
   uninspected = processes.count(process => not process.findings.gaps.is_empty())
   bound = if total.unknown_files > 0 or uninspected > 0 { "at least " } else { "" }
@@ -113,6 +130,10 @@ fn summarize_space(processes: [Process]) -> Text {
 }
 
 fn all_deleted(processes: [Process]) -> List<DeletedFile> {
+  claim every process in processes {
+    every file in process.findings.deleted { result.has(file) }
+  }
+
   processes.flat_map(process => process.findings.deleted)
 }
 

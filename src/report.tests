@@ -33,6 +33,38 @@ test "restarts come first, with the files that prove them" {
     """
 }
 
+test "each gap and each caution is put in words" {
+  var process = running(1, :moved_aside)
+  process.findings.code.push(CodeFile {
+    role: :library,
+    path: "/lib/a",
+    freshness: :current,
+    has_changed: true,
+  })
+
+  process.findings.gaps = [
+    :vanished,
+    :zombie,
+    :kernel_thread,
+    :kept_changing,
+    :program_not_on_disk,
+    :unreadable("/proc/1/fd", :denied),
+    :malformed("/proc/1/maps"),
+  ]
+  expect describe_process(process) == [
+    "RESTART  1  app",
+    "  program moved aside for a newer one: /bin/app",
+    "  library is the same file, but changed after the process started: /lib/a",
+    "  exited while it was being inspected",
+    "  its main thread has exited (a zombie)",
+    "  a kernel thread, which has no program",
+    "  kept loading other code while it was being inspected",
+    "  its program can't be traced to a file on disk",
+    "  couldn't read /proc/1/fd: access is denied",
+    "  couldn't understand /proc/1/maps",
+  ]
+}
+
 fn deleted(inode: Int, space: Space, medium: Medium = :disk) -> DeletedFile {
   id = FileId { device: Device { major: 8, minor: 1 }, inode }
   DeletedFile { id, path: "/tmp/{inode}", medium, space }
