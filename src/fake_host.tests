@@ -20,6 +20,7 @@ pub data File {
   mapped_device: Device,
   name: Text,
   is_unlinked: Bool = false,
+  is_regular: Bool = true,
   blocks: Int = 8,
   changed: Moment = Moment.epoch(),
 }
@@ -216,7 +217,7 @@ pub FakeHost is Host {
     file = @files[inode]
     :ok(FileStat {
       id: file.id,
-      is_regular: true,
+      is_regular: file.is_regular,
       links,
       blocks: file.blocks,
       changed: file.changed,

@@ -316,6 +316,13 @@ test "a deleted file holds space even if a bind mount still leads to it" {
   expect held_space() == [("/data", :bytes(4096))]
 }
 
+test "a deleted device holds no space" {
+  Host.load("/dev/card", "rw-s")
+  Host.files[Host.paths["/dev/card"]].is_regular = false
+  Host.remove("/dev/card")
+  expect held_space().is_empty()
+}
+
 test "a deleted file on a tmpfs holds memory" {
   Host.load("/run/data", "rw-s", tmpfs)
   Host.remove("/run/data")

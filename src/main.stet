@@ -1,6 +1,7 @@
 // Tells which of the given processes are running old code.
 import cli
 import io
+import unix { ProcessControl }
 import ./findings { Pid, Process }
 import ./host { Host, Linux }
 import ./inspect
@@ -10,6 +11,7 @@ import ./report
 claim never uses files except [files.read, host.run_readlink]
 claim never uses programs except [host.run_readlink]
 claim never uses network except [host.run_readlink]  // Its output comes through a pipe.
+claim never uses ProcessControl  // Even `run_readlink` can't signal a process by its id.
 
 // Tells which processes need a restart because their program or a library was replaced.
 //

@@ -13,6 +13,11 @@ expect sample().medium(virtual(27)) == :memory
 expect sample().medium(virtual(33)) == :disk
 expect sample().medium(virtual(41)) == :disk
 
+test "each file system that lives in memory is known" {
+  kind = each("tmpfs", "devtmpfs", "ramfs", "hugetlbfs")
+  expect parse("30 32 0:27 / /m rw - {kind} none rw")?.medium(virtual(27)) == :memory
+}
+
 test "shared memory takes both the name and the device" {
   name = each(
     "/memfd:jit",

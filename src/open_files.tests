@@ -34,6 +34,13 @@ test "without names, a file is shown by its descriptor, and shared memory isn't 
   expect held_space() == [("/proc/7/fd/0", :bytes(4096)), ("/proc/7/fd/1", :unknown)]
 }
 
+test "a file isn't given the name of another that has taken its descriptor" {
+  Host.open("/tmp/scratch")
+  Host.remove("/tmp/scratch")
+  Host.read_links.answer_next(:ok(["/etc/passwd"]))
+  expect held_space() == [("/proc/7/fd/0", :bytes(4096))]
+}
+
 test "a descriptor that's closed meanwhile is no gap" {
   Host.open("/tmp/scratch")
   Host.failures["/proc/7/fd/0"] = :missing

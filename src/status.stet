@@ -38,7 +38,10 @@ test "a name can't pose as the fields that follow it" {
     == Status { command, is_zombie: false, is_kernel_thread: false, start_ticks: 5150 }
 }
 
-expect parse("7 (a) Z 1 7 7 0 -1 4227084 0 0 0 0 0 0 0 0 20 0 1 0 9 0")?.is_zombie == true
+test "a process that has exited is a zombie, even as it's being reaped" {
+  state = each("Z", "X")
+  expect parse("7 (a) {state} 1 7 7 0 -1 4227084 0 0 0 0 0 0 0 0 20 0 1 0 9 0")?.is_zombie == true
+}
 
 expect parse("2 (kthreadd) S 0 0 0 0 -1 2129984 0 0 0 0 0 0 0 0 20 0 1 0 3 0")?.is_kernel_thread
   == true

@@ -58,6 +58,13 @@ class Space(Case):
                 "Deleted files hold 0 B of disk space.",
             ]))
 
+    def test_deleted_folder_is_not_a_file(self):
+        folder = self.folder / "work"
+        folder.mkdir()
+        pid = self.start("open", folder)
+        folder.rmdir()
+        self.assertEqual(check(pid)[1][-1], "Deleted files hold 0 B of disk space.")
+
     def test_library_size_is_unknown_without_root(self):
         library = self.install(LIBRARY, "lib.so")
         pid = self.start("load", library)

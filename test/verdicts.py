@@ -1,5 +1,6 @@
 #!/usr/bin/env -S python3 -B
 """Upgrades files under real processes, and checks the verdicts."""
+import itertools
 import os
 import subprocess
 import time
@@ -23,6 +24,16 @@ class Verdicts(Case):
         self.assert_verdict(pid, 1, f"RESTART  {pid}  app", f"  program replaced: {self.app}")
         restarted = self.start()
         self.assert_verdict(restarted, 0, f"CURRENT  {restarted}  app")
+
+    def test_exit_code_covers_every_process(self):
+        outdated = self.start()
+        replace(self.app)
+        current = self.start()
+        missing = 0x7fffffff
+        for pids in itertools.permutations([outdated, current, missing]):
+            self.assertEqual(check(*pids)[0], 1)
+        for pids in itertools.permutations([current, missing]):
+            self.assertEqual(check(*pids)[0], 3)
 
     def test_library_that_is_linked_elsewhere(self):
         library = self.install(LIBRARY, "lib.so")
