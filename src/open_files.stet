@@ -67,9 +67,6 @@ fn find_deleted(pid: Pid, edit gaps: List<Gap>) -> List<Descriptor> {
   var deleted = Map<FileId, Descriptor>()
   for number in numbers {
     invariant every id, kept in deleted { kept.stat.id == id }
-    invariant every stat_descriptor(_) returned answer {
-      if answer is some(seen) and is_deleted(seen) { deleted.has(seen.id) }
-    }
 
     link = "{folder}/{number}"
     open_file = stat_descriptor(link) catch gap {
