@@ -51,11 +51,14 @@ fn Image.find_program(self) -> Int? {
 }
 
 pub fn all_files(pid: Pid, started: Moment, image: Image) -> Findings {
+  // All of the code is judged, and nothing else is.
   claim if succeeds {
     last View.read(pid, started) returned view and is_all_judged(image, view, result.code)
   }
 
   claim if succeeds { is_all_code(image, result.code) }
+
+  // Every deleted file is counted, whether it's mapped or open, or else there's a gap.
   claim if succeeds {
     last View.read(pid, started) returned view and is_all_counted(image, view, result.deleted)
   }
@@ -101,7 +104,7 @@ fn mapped_files(pid: Pid, image: Image, view: View) -> Findings {
     }
 
     // A bind mount still leads to a file that has been deleted.
-    is_deleted = held?.links == 0 or (is_marked_deleted and not evidence.is_on_disk())
+    is_deleted = is_marked_deleted and (held?.links == 0 or not evidence.is_on_disk())
     if is_deleted and held?.is_regular != false {
       found.deleted.push(DeletedFile {
         id: evidence.id,
@@ -188,15 +191,11 @@ fn judge_library(access: Access, evidence: Evidence) -> Freshness? {
   freshness = evidence.freshness()
   match access {
     :not_executable => none
+    :private_code => freshness
 
-    // A JIT compiler's scratch file is executable too, but it's shared, and nothing takes its
-    // place.
-    :shared_code if freshness is :deleted => if evidence.at_path is :missing {
-      none
-    } else {
-      :unverified
-    }
-    :shared_code | :private_code => freshness
+    // A JIT compiler's scratch file is executable too, but nothing takes its place.
+    :shared_code if freshness is not :deleted => freshness
+    :shared_code => if evidence.at_path is :missing { none } else { :unverified }
   }
 }
 

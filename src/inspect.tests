@@ -316,6 +316,13 @@ test "a deleted file holds space even if a bind mount still leads to it" {
   expect held_space() == [("/data", :bytes(4096))]
 }
 
+test "but not if it never lost its name, on a file system that doesn't count links" {
+  Host.bind_mounts["/lib/libc.so"] = libc
+  _ = Host.paths.swap_remove("/lib/libc.so")
+  expect verdict() == :current
+  expect held_space().is_empty()
+}
+
 test "a deleted device holds no space" {
   Host.load("/dev/card", "rw-s")
   Host.files[Host.paths["/dev/card"]].is_regular = false

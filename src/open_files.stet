@@ -43,8 +43,9 @@ pub spec fn is_all_counted(deleted: [DeletedFile]) -> Bool {
 spec fn is_deleted(stat: FileStat) -> Bool { stat.is_regular and stat.links == 0 }
 
 spec fn is_counted(stat: FileStat, deleted: [DeletedFile]) -> Bool {
-  (any listed in deleted { listed.id == stat.id })
-    or any describe(descriptor, _, _) returned none { descriptor.stat.id == stat.id }
+  any describe(descriptor, _, _) returned described {
+    descriptor.stat.id == stat.id and if described is some(file) { deleted.has(file) }
+  }
 }
 
 // Returns one descriptor for each file that has no links left. Names play no part in that.
