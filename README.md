@@ -46,21 +46,57 @@ It can't see scripts that an interpreter has read and closed, or an upgrade that
 in place and only switches a symbolic link or renames a folder.
 
 ## How sure it is
-**Proved,** given what was read from /proc and the disk:
+**Proved,** whatever /proc and the disk answer, for runs that finish. "Code" is the program and its
+libraries, and "shared memory" can only be on a virtual device that isn't mounted.
+
+*Nothing is dropped:*
+- Each line of the memory map is parsed, or the process is UNKNOWN. Every file that's mapped
+  executable gets judged, apart from shared memory, and shared code that's gone with nothing in its
+  place. Nothing else is judged but the program, so data and open files never bring a restart.
+- Every mapped file that the kernel marks as deleted, and every open file with no links, is among
+  the findings, apart from shared memory, devices and folders. A marked file that turns out to be on
+  disk may be left out. This stops at the findings of a RESTART or CURRENT process. That an UNKNOWN
+  one keeps those that it has is only tested.
+- Each process that you name is inspected, and gets a line for its verdict and a line that names each
+  piece of its code that isn't current. Joining and printing those lines is only tested.
+
+*The verdict:*
 - A file whose identity was found on disk is never called replaced or deleted, whatever its name. A
-  file that wasn't found is never current. One that has no links left either is out of date.
-  (Without root, identity on btrfs, overlayfs and the like is the inode alone.)
+  file that wasn't found is never current. One that has no links left either is out of date, unless
+  it's shared code and nothing is seen in its place. (Without root, identity on btrfs, overlayfs and
+  the like is the inode alone.)
 - A process is told to restart exactly when some of its code was judged out of date. It's current
-  only if its program was checked, all of its code is current, and no failure was recorded.
+  only if its program was checked, all of its code is current, some path was seen to lead to the
+  inode of each privately mapped library, and no failure was recorded.
 - It gets either verdict only if a last check found a live process with the same id and start time.
+- The exit code that's worked out is 0 exactly when every process is current, and 1 exactly when one
+  needs a restart.
+
+*Failures:*
+- A failure is recorded if the process's status, memory map, program, namespace or mount table
+  couldn't be read, or if the last inspection couldn't list its descriptors or examine one of them.
+- A path on disk that can't be looked up is never taken as missing, unless it's too long for any
+  file. A file that changed isn't current while its former name can't be looked up.
+- Two kinds of failure are borne, and aren't recorded: `readlink`'s, and that of examining a
+  mapping, which leaves its size unknown.
+
+*Space:*
 - The total counts each file that was found once, by its allocated blocks, with nothing for one that
-  was seen to have links. A size that nobody could read is counted and worded as unknown.
-- The exit code is 0 exactly when every process is current, and 1 exactly when one needs a restart.
+  was seen to have links. A size that nobody could read is counted and worded as unknown. The total
+  then says "at least", as it does if a failure was recorded.
 
 **Checked by the compiler:** apart from running `readlink`, it only reads files. It starts or signals
 no other program, and uses no network.
 
-**Only tested:** reading /proc, choosing which paths to look at and which mappings are code, finding
-the deleted files, and laying out the report. The scripts in test/ try real processes, with root's
-access to mappings and without, and need `cc`, `python3` and `setpriv`. Containers, btrfs and reused
-process ids are tested only against a fake /proc.
+**Only tested:**
+- Reading the fields of each line in /proc, and of what `stat` gives.
+- Choosing which paths to look at, which names are backups' or shared memory's, which mapping is the
+  program, and whether a file changed after the process started.
+- Starting again when code changes during an inspection, that an ordinary process does come out
+  CURRENT, that only deleted files are listed, and the table of deleted files.
+
+src/model.tests plays drawn histories of three processes on a fake /proc, with upgrades, renames,
+links and execs. It compares the verdicts, the table and the totals with a model's, and then fails
+each call in turn. The scripts in test/ try real processes, with root's access to mappings and
+without, and need `cc`, `python3` and `setpriv`. Containers, bind mounts, btrfs and reused process
+ids are tested only against the fake.
