@@ -7,8 +7,8 @@
 - **Is a deleted file on a tmpfs "disk space"?** It's taken not to be. It's listed, with a total of
   its own for memory.
 - **Should any rename count as a replacement, if another file takes the old name?** The kernel
-  forgets that name, so only the usual names for backups are caught. After `mv lib.so lib.so.1` and a
-  new lib.so, the process is current, with a caution.
+  forgets that name, so only the usual names for backups are caught. After `mv lib.so lib.so.1` and
+  a new lib.so, the process is current, with a caution.
 
 ## Rules that must always hold
 1. A process whose program or library was replaced or deleted is told to restart, and I'm shown
@@ -43,6 +43,7 @@
 - Shared memory (memfd, System V or anonymous) is neither code nor a deleted file.
 - A process in a container is compared with the container's files. Code that isn't there, but still
   has its name outside, was loaded before the process changed its root, and is judged outside.
+  A path outside that can't be looked up counts as missing.
 - Without root, a library on btrfs, overlayfs or another virtual device is matched by inode alone,
   since the memory map's device may not be the one that `stat` gives. If it's not, a deleted file
   that's both mapped and open is listed a second time, as unknown. Its bytes still count once.

@@ -57,8 +57,8 @@ libraries, and "shared memory" can only be on a virtual device that isn't mounte
   the findings, apart from shared memory, devices and folders. A marked file that turns out to be on
   disk may be left out. This stops at the findings of a RESTART or CURRENT process. That an UNKNOWN
   one keeps those that it has is only tested.
-- Each process that you name is inspected, and gets a line for its verdict and a line that names each
-  piece of its code that isn't current. Joining and printing those lines is only tested.
+- Each process that you name gets a heading, and a line that names each piece of its code that isn't
+  current. Wording, joining and printing those lines is only tested.
 
 *The verdict:*
 - A file whose identity was found on disk is never called replaced or deleted, whatever its name. A
@@ -75,10 +75,10 @@ libraries, and "shared memory" can only be on a virtual device that isn't mounte
 *Failures:*
 - A failure is recorded if the process's status, memory map, program, namespace or mount table
   couldn't be read, or if the last inspection couldn't list its descriptors or examine one of them.
-- A path on disk that can't be looked up is never taken as missing, unless it's too long for any
-  file. A file that changed isn't current while its former name can't be looked up.
-- Two kinds of failure are borne, and aren't recorded: `readlink`'s, and that of examining a
-  mapping, which leaves its size unknown.
+- A path on disk that can't be looked up is noted as unreadable, unless it's too long for any file.
+  A file that changed isn't current if its former name was noted so.
+- These failures aren't recorded: `readlink`'s, that of examining a mapping, which leaves its size
+  unknown, and that of a second search for a container's file, outside the container.
 
 *Space:*
 - The total counts each file that was found once, by its allocated blocks, with nothing for one that
