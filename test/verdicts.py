@@ -107,6 +107,17 @@ class Verdicts(Case):
         replace(library)
         self.assert_verdict(pid, 1, f"RESTART  {pid}  app (deleted)", f"  library replaced: {library}")
 
+    def test_odd_names_are_shown_as_they_are(self):
+        for name, shown in ("lib.so (deleted)", "lib.so (deleted)"), (r"a\012b", r"a\\012b"):
+            library = self.install(LIBRARY, name)
+            path = self.folder / shown
+            pid = self.start("load", library)
+            outlast_clock_tick()
+            library.chmod(0o700)
+            self.assert_verdict(pid, 0, f"CURRENT  {pid}  app", f"  library {CAUTION}: {path}")
+            replace(library)
+            self.assert_verdict(pid, 1, f"RESTART  {pid}  app", f"  library replaced: {path}")
+
     def test_decoy_named_deleted(self):
         library = self.install(LIBRARY, "lib.so")
         pid = self.start("load", library)
