@@ -19,6 +19,7 @@ table Who | pid: Pid {
 table Stem  | path: Str {
   plain     | "/lib/a"
   two_lines | "/lib/a\nb"
+  backslash | `/lib/a\012b`
 }
 
 type Name = stem | backup | marked | marked_twice | on_tmpfs
@@ -172,6 +173,13 @@ fn Model.apply(edit self, step: Step) {
 
 fn Model.has_its_name(self, inode: Int) -> Bool { @paths.get(@files[inode].path) == inode }
 
+// A mapped file is shown by its real path. Only if that leads nowhere is there no telling a real
+// \012 from a line feed.
+fn Model.mapped_name(self, inode: Int) -> Text {
+  path = @files[inode].path
+  if @paths.has(path) { path } else { path.replace(`\012`, "\n") }
+}
+
 fn Model.freshness(self, inode: Int, started: Int) -> Freshness {
   file = @files[inode]
   if not @has_its_name(inode) {
@@ -222,7 +230,10 @@ fn Model.held_bytes(self, pids: [Pid], is_in_memory: Bool) -> Int {
     .sum(inode => 512 * blocks(inode))
 }
 
-fn shown(path: Str) -> Text { path.replace("\n", `\x0a`) }
+// A descriptor gives a file's exact name and a map may not, so the table can have either spelling.
+fn spelled_alike(shown: Str) -> Text { shown.replace(`\\012`, `\x0a`) }
+
+fn shown(path: Str) -> Text { path.replace(`\`, `\\`).replace("\n", `\x0a`) }
 
 fn all_pids() -> List<Pid> { Who.all.map(who => who.pid) }
 
@@ -235,12 +246,8 @@ test "each process's code is judged as the model says" (stem: Stem, is_root: Boo
   for process in inspect_all(model.machine) {
     found =
       process.findings.code.map(file => (file.role is :program, Int(file.freshness), file.path))
-    expected = model.code(process.pid).map(((is_program, state, inode)) => {
-      // A file that's on disk is shown without a real " (deleted)" at its end.
-      path = model.files[inode].path
-      is_named = model.has_its_name(inode)
-      (is_program, Int(state), copy if is_named { path.trim_suffix(" (deleted)") } else { path })
-    })
+    expected = model.code(process.pid)
+      .map(((is_program, state, inode)) => { (is_program, Int(state), model.mapped_name(inode)) })
 
     expect found.sorted() == expected.sorted()
     expect process.findings.verdict() == model.verdict(process.pid)
@@ -258,13 +265,21 @@ test "the report lists and counts the deleted files that the model does" (
     holders = all_pids().filter(pid => model.space(pid, inode) is not none)
     if holders.is_empty() { continue }
     is_unknown = holders.all(pid => model.space(pid, inode) == :unknown)
-    expected.push((is_unknown, shown(file.path), holders.map(pid => "{pid}").join(" ")))
+    name = if model.paths.has(file.path) {
+      shown(file.path)
+    } else {
+      spelled_alike(shown(file.path))
+    }
+
+    expected.push((is_unknown, name, holders.map(pid => "{pid}").join(" ")))
   }
 
   text = report.render(inspect_all(model.machine))
   rows = text.lines().filter(line => line.contains("  /")).map(row => {
     cells = row.split_text("  ").map(cell => cell.trim()).filter(cell => not cell.is_empty())
-    (cells[0] == "unknown", "{cells[1]}", "{cells[2]}")
+    is_exact = model.paths.keys().any(path => shown(path) == cells[1])
+    name = if is_exact { "{cells[1]}" } else { spelled_alike(cells[1]) }
+    (cells[0] == "unknown", name, "{cells[2]}")
   })
 
   expect rows.sorted() == expected.sorted()
