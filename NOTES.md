@@ -50,6 +50,7 @@
 - An open file that's still linked elsewhere isn't listed. A mapped one is, as "none (still linked)".
 - The total says "at least" if a size is unknown, or if part of a process couldn't be read.
 - A memory map writes a line feed as \012, just like those four real characters. Each reading of a
-  name is tried, and the one with line feeds is shown. If it has more than six, the mixed readings
-  aren't tried, so code that isn't found is UNKNOWN unless it's seen to have no links.
+  name is tried. The one that leads to a file is shown, or else the one with line feeds. If it has
+  more than six, the mixed readings aren't tried, so code that isn't found is UNKNOWN unless it's
+  seen to have no links.
 - In a name, control characters and bytes that aren't UTF-8 are shown as \xNN, and \ as \\.

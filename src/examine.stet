@@ -97,7 +97,7 @@ fn mapped_files(pid: Pid, image: Image, view: View) -> Findings {
     held = if role is :program { image.program } else { stat_mapping(pid, file) }
     evidence = view.gather_evidence(file, held)
     freshness = evidence.freshness()
-    path = names.likely_path(file.name)
+    path = evidence.path
     as_code = if role is :program { freshness } else { judge_library(file.access, evidence) }
     if as_code is some(judged) {
       found.code.push(CodeFile { role, path, freshness: judged, has_changed: evidence.has_changed })
@@ -135,7 +135,7 @@ spec fn is_all_judged(image: Image, view: View, code: [CodeFile]) -> Bool {
 spec fn is_judged(file: MappedFile, evidence: Evidence, code: [CodeFile]) -> Bool {
   may_be_scratch = file.access is :shared_code and evidence.freshness() is :deleted
   (may_be_scratch and evidence.at_path is :missing) or any judged in code {
-    judged.path == names.likely_path(file.name)
+    judged.path == evidence.path
       and (judged.freshness == evidence.freshness()
         or (may_be_scratch and judged.freshness is :unverified))
   }
@@ -158,7 +158,7 @@ spec fn is_all_code(image: Image, code: [CodeFile]) -> Bool {
       is_library = file.access is :private_code
         or (file.access is :shared_code and judged.freshness is not :deleted)
       image.files.has(file)
-        and judged.path == names.likely_path(file.name)
+        and judged.path == evidence.path
         and (is_program or is_library)
         and (judged.freshness == evidence.freshness() or judged.freshness is :unverified)
     }

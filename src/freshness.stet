@@ -6,6 +6,7 @@ pub type Sighting = found(FileId) | missing | unreadable
 
 // What's known about one held file.
 //
+// - `path` is where it was found, or else what its name most likely means.
 // - `links` is none if the file itself couldn't be examined, which takes root for a library. Its
 //   `id` is then the memory map's.
 // - `at_path` is what's at its likely path, and `elsewhere` at any that its name may mean.
@@ -13,6 +14,7 @@ pub type Sighting = found(FileId) | missing | unreadable
 // - `at_former_path` is what's at X, if it was found under a backup's name, such as X.old.
 pub data Evidence {
   id: FileId,
+  path: Text,
   links: Int?,
   is_marked_deleted: Bool,
   at_path: Sighting,

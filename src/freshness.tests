@@ -6,12 +6,13 @@ fn id(inode: Int, major: Int = 8, minor: Int = 1) -> FileId {
 
 // The process holds inode 1.
 fn plain_name(links: Int?, at_path: Sighting) -> Freshness {
-  Evidence { id: id(1), links, is_marked_deleted: false, at_path }.freshness()
+  Evidence { id: id(1), path: "/a", links, is_marked_deleted: false, at_path }.freshness()
 }
 
 fn marked_name(links: Int?, at_path: Sighting, at_marked_path: Sighting = :missing) -> Freshness {
   Evidence {
     id: id(1),
+    path: "/a",
     links,
     is_marked_deleted: true,
     at_path,

@@ -62,16 +62,21 @@ fn View.search_below(self, root: Str, file: MappedFile, held: FileStat?) -> Evid
 
   is_marked_deleted = names.is_marked_deleted(file.name)
   var lookups = sight_spellings(root, names.without_mark(file.name))
-  at_path = lookups.first_where(lookup => lookup.sighting is not :missing)?.sighting else :missing
+  occupant = lookups.first_where(lookup => lookup.sighting is not :missing)
   if is_marked_deleted { lookups.append(sight_spellings(root, file.name)) }
 
   var elsewhere = lookups.map(lookup => lookup.sighting)
   if names.has_too_many_spellings(file.name) { elsewhere.push(:unreadable) }
   evidence = Evidence {
     id: held?.id else file.id,
+    path: if occupant is some(other) {
+      other.path.trim_prefix(root)
+    } else {
+      names.likely_path(file.name)
+    },
     links: held?.links,
     is_marked_deleted,
-    at_path,
+    at_path: occupant?.sighting else :missing,
     elsewhere,
   }
 
@@ -80,6 +85,7 @@ fn View.search_below(self, root: Str, file: MappedFile, held: FileStat?) -> Evid
   former_path = if home is some(found) { names.path_before_backup(found.path) } else { none }
   Evidence {
     ..evidence,
+    path: if home is some(found) { found.path.trim_prefix(root) } else { evidence.path },
     has_changed: (held?.changed else home?.changed) is some(changed) and changed > @started,
     at_former_path: if former_path is some(path) { sight(path).sighting } else { :missing },
   }

@@ -129,10 +129,11 @@ class Verdicts(Case):
         library = self.install(LIBRARY, "lib.so")
         pid = self.start("load", library)
         outlast_clock_tick()
-        os.link(library, self.folder / "lib.so (deleted)")
+        link = self.folder / "lib.so (deleted)"
+        os.link(library, link)
         replace(library)
         self.assert_verdict(
-            pid, 3, f"UNKNOWN  {pid}  app", f"  library couldn't be compared with the disk: {library}",
+            pid, 3, f"UNKNOWN  {pid}  app", f"  library couldn't be compared with the disk: {link}",
         )
 
     def test_longest_name(self):
