@@ -46,6 +46,7 @@ class Case(unittest.TestCase):
         self.folder = Path(tempfile.mkdtemp(dir=".")).resolve()
         self.addCleanup(shutil.rmtree, self.folder)
         self.app = self.install(HOLDER, "app")
+        self.processes = {}
 
     def install(self, source, name):
         return Path(shutil.copy(source, self.folder / name))
@@ -65,7 +66,14 @@ class Case(unittest.TestCase):
         )
         self.addCleanup(process.communicate)
         self.assertEqual(process.stdout.readline(), b"ready\n")
+        self.processes[process.pid] = process
         return process.pid
+
+    def fork(self, pid):
+        """Has a process that was started here fork, and returns its child's id."""
+        process = self.processes[pid]
+        os.write(process.stdin.fileno(), b"f")
+        return int(process.stdout.readline())
 
     def assert_verdict(self, pid, code, *lines):
         """Checks a process's section of the report, with root's privileges and without."""

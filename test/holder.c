@@ -1,5 +1,6 @@
 // A process to inspect. It holds what its arguments say, prints "ready", and waits for its standard
-// input to close. Each action is a word followed by a path.
+// input to close. Each action is a word followed by a path. A byte of input makes it fork, and the
+// child prints its id.
 #define _GNU_SOURCE
 #include <dlfcn.h>
 #include <fcntl.h>
@@ -43,5 +44,7 @@ int main(int count, char **arguments) {
 
   puts("ready");
   fflush(stdout);
+  if (getchar() == EOF) return 0;
+  if (fork() == 0) dprintf(1, "%d\n", getpid());
   return getchar() != EOF;
 }

@@ -66,6 +66,22 @@ class Verdicts(Case):
         rolled_back = self.start(program=backup)
         self.assert_verdict(rolled_back, 0, f"CURRENT  {rolled_back}  app.old")
 
+    def test_worker_forked_after_the_upgrade(self):
+        parent = self.start()
+        outlast_clock_tick()
+        backup = self.app.rename(self.folder / "app.old")
+        self.install(HOLDER, "app")
+        outlast_clock_tick()
+        pid = self.fork(parent)
+        self.assert_verdict(
+            pid, 1, f"RESTART  {pid}  app", f"  program moved aside for a newer one: {backup}",
+        )
+        self.processes[parent].kill()
+        self.processes[parent].wait()
+        self.assert_verdict(
+            pid, 3, f"UNKNOWN  {pid}  app", f"  program couldn't be compared with the disk: {backup}",
+        )
+
     def test_each_kind_of_backup(self):
         for suffix in ".old", ".bak", ".orig", ".prev", "~":
             library = self.install(LIBRARY, "lib.so")
