@@ -31,6 +31,9 @@ pub data FakeProcess {
   descriptors: List<Int> = [],
   state: Text = "S",
   start_ticks: Int = 500,
+  parent: Int = 1,
+  is_forked: Bool = false,  // It hasn't called exec since it was forked.
+  stack: Int = 0,           // Each exec puts the stack at a new address.
   container: Text? = none,  // The folder that it has as its root, in a mount namespace.
 }
 
@@ -57,6 +60,7 @@ pub data FakeHost {
   // Each event happens just before the call with that number.
   events: Map<Int, Event> = Map(),
   call_count: Int = 0,
+  exec_count: Int = 0,
 }
 
 pub fn FakeHost.new(device: Device = disk, mapped_device: Device = disk) -> FakeHost {
@@ -116,6 +120,21 @@ pub fn FakeHost.exec(edit self, path: Str, process_id: Int = pid) {
   edit process = @processes.get_or_insert(process_id, FakeProcess { program })
   process.program = program
   process.mappings = [(program, "r-xp")]
+  process.is_forked = false
+  @exec_count += 1
+  process.stack = @exec_count
+}
+
+pub fn FakeHost.fork(edit self, parent: Int, child: Int, start_ticks: Int) {
+  @processes[child] = FakeProcess { ..@processes[parent], parent, is_forked: true, start_ticks }
+}
+
+// Its children pass to its own parent, as they would to a service manager.
+pub fn FakeHost.exit(edit self, process_id: Int) {
+  gone = @processes.swap_remove(process_id) else return
+  for _, edit process in @processes {
+    if process.parent == process_id { process.parent = gone.parent }
+  }
 }
 
 // Begins a call, and returns the reason if it's to fail.
@@ -123,7 +142,7 @@ fn FakeHost.begin_call(edit self, asked: Str) -> FsError? {
   @call_count += 1
   match @events.swap_remove(@call_count) else return @failures.get(asked) {
     :fail_once => return :other
-    :exit => _ = @processes.swap_remove(pid)
+    :exit => @exit(pid)
     :turn_zombie => @processes[pid].state = "Z"
     :reuse_pid => @processes[pid].start_ticks += 1
     :swap_addresses => @processes[pid].mappings.reverse()
@@ -144,6 +163,12 @@ fn FakeHost.kernel_name(self, process: FakeProcess, inode: Int) -> Text {
   file = @files[inode]
   name = file.name.trim_prefix(process.container else "")
   if file.is_unlinked { "{name} (deleted)" } else { name }
+}
+
+fn FakeProcess.status_text(self) -> Text {
+  flags = if @is_forked { 0x40 } else { 0 }
+  "7 (app) {@state} {@parent} 7 7 0 -1 {flags} 0 0 0 0 0 0 0 0 20 0 1 0 {@start_ticks} "
+    + "0 0 0 0 0 {@stack} 0\n"
 }
 
 fn FakeHost.maps_text(self, process: FakeProcess) -> Text {
@@ -181,9 +206,7 @@ pub FakeHost is Host {
     if path.ends_with("/mountinfo") { return :ok(mount_table) }
     (process, entry) = @find_entry(path) else return :failed(:missing)
     match entry[..] {
-      "stat" => :ok(
-        "7 (app) {process.state} 1 7 7 0 -1 0 0 0 0 0 0 0 0 0 20 0 1 0 {process.start_ticks} 0\n"
-      )
+      "stat" => :ok(process.status_text())
       "maps" => :ok(if process.state == "S" { @maps_text(process) } else { "" })
       else => :failed(:missing)
     }

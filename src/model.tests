@@ -131,7 +131,7 @@ fn Model.apply(edit self, step: Step) {
     }
     :exit(who) => {
       _ = @processes.swap_remove(who.pid)
-      _ = @machine.processes.swap_remove(who.pid)
+      @machine.exit(who.pid)
     }
     :install(name) => {
       path = @path(name)
