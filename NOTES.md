@@ -35,6 +35,9 @@
   file is at X. Nothing tells whether it was moved there from X or always had that name.
 - If X can't be looked up, each of the last two rules gives UNKNOWN. So does a deleted file that's
   mapped shared and executable, if its name can't be looked up.
+- A forked process has its parent's code, so here it "started" when the ancestor that ran the program
+  did. If that one is gone, as a daemon's is, code that has had a backup's name only since boot gives
+  UNKNOWN when another file is at X, unless it changed after the oldest ancestor that's left started.
 - The caution, "is the same file, but changed after the process started", follows the inode's ctime,
   so a chmod brings it too. It affects neither the verdict nor the exit code.
 - One outdated file is enough for RESTART, even if the rest of the process couldn't be inspected.

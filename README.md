@@ -76,9 +76,10 @@ libraries, and "shared memory" can only be on a virtual device that isn't mounte
 - A failure is recorded if the process's status, memory map, program, namespace or mount table
   couldn't be read, or if the last inspection couldn't list its descriptors or examine one of them.
 - A path on disk that can't be looked up is noted as unreadable, unless it's too long for any file.
-  A file that changed isn't current if its former name was noted so.
+  A file isn't current if a name that it may have been moved from was noted so.
 - These failures aren't recorded: `readlink`'s, that of examining a mapping, which leaves its size
-  unknown, and that of a second search for a container's file, outside the container.
+  unknown, that of reading a parent's status, and that of a second search for a container's file,
+  outside the container.
 
 *Space:*
 - The total counts each file that was found once, by its allocated blocks, with nothing for one that

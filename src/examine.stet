@@ -6,6 +6,7 @@ import ./identity { FileId }
 import ./maps { Access, MappedFile }
 import ./names
 import ./open_files
+import ./origin { Origin }
 import ./space { DeletedFile }
 import ./view { View, was_seen }
 
@@ -50,17 +51,17 @@ fn Image.find_program(self) -> Int? {
   if @files[best].id.inode == @program.id.inode { best } else { none }
 }
 
-pub fn all_files(pid: Pid, started: Moment, image: Image) -> Findings {
+pub fn all_files(pid: Pid, loaded: Origin, image: Image) -> Findings {
   // All of the code is judged, and nothing else is.
   claim if succeeds {
-    last View.read(pid, started) returned view and is_all_judged(image, view, result.code)
+    last View.read(pid, loaded) returned view and is_all_judged(image, view, result.code)
   }
 
   claim if succeeds { is_all_code(image, result.code) }
 
   // Every deleted file is counted, whether it's mapped or open, or else there's a gap.
   claim if succeeds {
-    last View.read(pid, started) returned view and is_all_counted(image, view, result.deleted)
+    last View.read(pid, loaded) returned view and is_all_counted(image, view, result.deleted)
   }
 
   claim if succeeds { open_files.is_all_counted(result.deleted) }
@@ -68,10 +69,10 @@ pub fn all_files(pid: Pid, started: Moment, image: Image) -> Findings {
 
   // A process isn't current unless a path was seen to lead to each of its libraries.
   claim if succeeds and result.verdict() is :current {
-    last View.read(pid, started) returned view and were_all_seen(image, view)
+    last View.read(pid, loaded) returned view and were_all_seen(image, view)
   }
 
-  view = View.read(pid, started)
+  view = View.read(pid, loaded)
   var found = mapped_files(pid, image, view)
   open_files.examine(pid, view.mounts, edit found)
   found

@@ -4,6 +4,10 @@ import ./identity { FileId }
 // What a path leads to now.
 pub type Sighting = found(FileId) | missing | unreadable
 
+// What's now at a path that a file may have been moved from, as from X to X.old. `is_certain` is
+// false if the file may just as well have been loaded from where it is.
+pub data FormerPath { sighting: Sighting, is_certain: Bool }
+
 // What's known about one held file.
 //
 // - `path` is where it was found, or else what its name most likely means.
@@ -11,7 +15,6 @@ pub type Sighting = found(FileId) | missing | unreadable
 //   `id` is then the memory map's.
 // - `at_path` is what's at its likely path, and `elsewhere` at any that its name may mean.
 // - `has_changed` is true if its inode has changed since the process started.
-// - `at_former_path` is what's at X, if it was found under a backup's name, such as X.old.
 pub data Evidence {
   id: FileId,
   path: Text,
@@ -20,7 +23,7 @@ pub data Evidence {
   at_path: Sighting,
   elsewhere: List<Sighting> = [],
   has_changed: Bool = false,
-  at_former_path: Sighting = :missing,
+  former_paths: List<FormerPath> = [],
 }
 
 pub table Freshness | is_outdated: Bool {
@@ -35,21 +38,16 @@ pub fn Evidence.freshness(self) -> Freshness {
   // Whatever its name says, a file that's on disk isn't called replaced or deleted, and one that
   // isn't is never current.
   claim if was_found(self) { result is not :replaced and result is not :deleted }
-  claim (result is :current | :moved_aside) == (was_found(self) and not is_in_doubt(self))
 
-  // A file that may have been renamed is current only if its former name could be looked up, and
-  // leads to no other file.
-  claim if result is :current and @has_changed {
-    is_not_taken(self, @at_former_path) and (not @is_marked_deleted or is_not_taken(self, @at_path))
-  }
+  // A file is current only if each of its former paths could be looked up, and leads to no other.
+  claim (result is :current)
+    == (was_found(self) and every former in @former_paths { is_not_taken(self, former.sighting) })
 
   // A backup's name alone isn't held against a file. Another has to have taken its place.
   claim (result is :moved_aside)
-    == (was_found(self)
-      and not is_in_doubt(self)
-      and @has_changed
-      and @at_former_path is :found(_)
-      and not shows(self, @at_former_path))
+    == (was_found(self) and any former in @former_paths {
+      former.is_certain and former.sighting is :found(_) and not shows(self, former.sighting)
+    })
 
   // A file with no links left is out of date, even if its folder can't be searched.
   claim if not was_found(self) and @links == 0 { result is :replaced | :deleted }
@@ -65,17 +63,11 @@ pub fn Evidence.freshness(self) -> Freshness {
   }
 
   if @is_on_disk() {
-    if not @has_changed { return :current }
-
-    // It's at "X (deleted)", and another file may be at X. It may have been moved there from X.
-    may_have_rival = @at_path is not :missing and not @is_same_file(@at_path)
-    if @is_marked_deleted and may_have_rival { return :unverified }
-
-    return match @at_former_path {
-      :found(_) if not @is_same_file(@at_former_path) => :moved_aside
-      :found(_) | :missing => :current
-      :unreadable => :unverified
-    }
+    rivals = @former_paths.filter(
+      former => former.sighting is not :missing and not @is_same_file(former.sighting)
+    )
+    if rivals.any(rival => rival.is_certain and rival.sighting is :found(_)) { return :moved_aside }
+    return if rivals.is_empty() { :current } else { :unverified }
   }
 
   is_taken = @at_path is :found(_)
@@ -106,12 +98,6 @@ pub fn Evidence.is_same_file(self, sighting: Sighting) -> Bool {
 
 spec fn was_found(evidence: Evidence) -> Bool {
   shows(evidence, evidence.at_path) or any other in evidence.elsewhere { shows(evidence, other) }
-}
-
-// Nothing tells whether the file was moved aside for another.
-spec fn is_in_doubt(evidence: Evidence) -> Bool {
-  may_be_disguised = evidence.is_marked_deleted and not is_not_taken(evidence, evidence.at_path)
-  evidence.has_changed and (may_be_disguised or evidence.at_former_path is :unreadable)
 }
 
 spec fn is_not_taken(evidence: Evidence, sighting: Sighting) -> Bool {

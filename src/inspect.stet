@@ -2,6 +2,7 @@
 import ./findings { Findings, Gap, Pid, Process }
 import ./examine { Image }
 import ./host { Host }
+import ./origin { Origin }
 import ./status { Status }
 
 // How many times to start again on a process whose code changes under us.
@@ -18,9 +19,10 @@ pub fn inspect(pid: Pid) -> Process {
     last examine.all_files(pid, _, _) returned found and result.findings == found
   }
 
-  // A read that failed leaves a gap, whichever file it was and whatever was found besides.
+  // A read that failed leaves a gap, whatever was found besides, unless it was an ancestor's
+  // status.
   claim if result.findings.gaps.is_empty() {
-    (every Host.read(_) returned answer { answer is :ok(_) })
+    origin.only_ancestors_were_unread()
       and Image.read never failed
       and examine.all_files never failed
   }
@@ -40,9 +42,7 @@ fn examine_live(pid: Pid, before: Status) -> Findings {
   if before.is_zombie { return Findings { gaps: [:zombie] } }
   if before.is_kernel_thread { return Findings { gaps: [:kernel_thread] } }
 
-  found = examine_settled(pid, before.started_by(Host.boot_time())) catch e {
-    Findings { gaps: [e] }
-  }
+  found = examine_settled(pid, origin.find(before)) catch e { Findings { gaps: [e] } }
 
   is_running = is_still_running(pid, before) catch e { return Findings { gaps: [e] } }
   if is_running { found } else { Findings { gaps: [:vanished] } }
@@ -69,10 +69,14 @@ fn read_status(pid: Pid) -> Status {
 }
 
 // An exec, a dlopen or an upgrade partway through would leave findings that were never all true.
-fn examine_settled(pid: Pid, started: Moment) -> Findings {
+fn examine_settled(pid: Pid, loaded: Origin) -> Findings {
+  claim if succeeds {
+    every Host.read(_) returned answer { answer is :ok(_) }
+  }
+
   var image = Image.read(pid)
   for _ in 0..max_attempts {
-    found = examine.all_files(pid, started, image)
+    found = examine.all_files(pid, loaded, image)
     later = Image.read(pid)
     if later.has_same_code(image) { return found }
     image = later

@@ -96,6 +96,25 @@ test "a backup that was loaded on purpose is current" {
   expect verdict() == :current
 }
 
+test "a forked worker gets its parent's caution" {
+  Host.exec("/bin/app")
+  Host.overwrite("/bin/app")
+  Host.fork(pid, 8, start_ticks: 7000)
+  expect inspect(8).findings.code.map(file => file.has_changed) == [true]
+}
+
+test "a daemon is current, though the process that loaded its code is gone" {
+  Host.exec("/bin/app")
+  Host.load("/lib/a (deleted)")
+  _ = Host.create("/lib/a")
+  for path in ["/bin/app", "/lib/a", "/lib/a (deleted)"] { Host.overwrite(path, 1s) }
+  Host.fork(pid, 8, start_ticks: 501)
+  Host.exit(pid)
+  found = inspect(8).findings
+  expect found.verdict() == :current
+  expect found.code.all(file => not file.has_changed)
+}
+
 test "odd names are current until their files are replaced" {
   Host.is_root = each(true, false)
   path = each(
@@ -279,7 +298,8 @@ test "so is one that can't be understood" {
 }
 
 test "a kernel thread has no program to judge" {
-  Host.texts["/proc/7/stat"] = "7 (kworker) S 2 0 0 0 -1 2129984 0 0 0 0 0 0 0 0 20 0 1 0 3 0\n"
+  Host.texts["/proc/7/stat"] =
+    "7 (kworker) S 2 0 0 0 -1 2129984 0 0 0 0 0 0 0 0 20 0 1 0 3 0 0 0 0 0 0\n"
   expect inspect(pid).findings == Findings { gaps: [:kernel_thread] }
 }
 

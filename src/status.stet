@@ -1,15 +1,28 @@
 // Reads /proc/PID/stat.
 
+const forked_flag = 0x40              // PF_FORKNOEXEC
 const kernel_thread_flag = 0x20_0000  // PF_KTHREAD
 const tick = 10ms                     // USER_HZ
 
 // The positions of the fields that follow the command's name.
 const state_field = 0
+const parent_field = 1
 const flags_field = 6
 const start_field = 19
+const stack_field = 25
 
-// `start_ticks` counts from boot. It tells a process from a later one that's given the same id.
-pub data Status { command: Text, is_zombie: Bool, is_kernel_thread: Bool, start_ticks: Int }
+// - `is_forked` is true if the process hasn't called exec since it was forked.
+// - `start_ticks` counts from boot. It tells a process from a later one that's given the same id.
+// - `stack` is an address that exec chooses and fork keeps. It's 0 if we may not see it.
+pub data Status {
+  command: Text,
+  parent: Int,
+  is_zombie: Bool,
+  is_kernel_thread: Bool,
+  is_forked: Bool,
+  start_ticks: Int,
+  stack: u64,
+}
 
 // The kernel rounds down, so this adds a tick. A file that's newer is surely newer than the
 // process.
@@ -26,25 +39,40 @@ pub fn parse(text: Str) -> Status? {
 
   Status {
     command,
+    parent: try fields[parent_field].parse_digits(10),
     is_zombie: fields[state_field] is "Z" | "X",
     is_kernel_thread: (flags & kernel_thread_flag) != 0,
+    is_forked: (flags & forked_flag) != 0,
     start_ticks: try (try fields.get(start_field)).parse_digits(10),
+    stack: try (try fields.get(stack_field)).to_u64(),
   }
+}
+
+fn sample(command: Str = "a", state: Str = "S", flags: Int = 4_194_304) -> Status? {
+  parse(
+    "7 ({command}) {state} 3 7 7 0 -1 {flags} 90 0 0 0 0 0 0 0 20 0 1 0 5150 9 8 7 6 5 4096 0\n"
+  )
 }
 
 test "a name can't pose as the fields that follow it" {
   command = each("sleep", "a) Z 1 (b", "two\nlines", "")
-  expect parse("7 ({command}) S 1 7 7 0 -1 4194304 90 0 0 0 0 0 0 0 20 0 1 0 5150 2990080 1\n")
-    == Status { command, is_zombie: false, is_kernel_thread: false, start_ticks: 5150 }
+  expect sample(command) == Status {
+    command,
+    parent: 3,
+    is_zombie: false,
+    is_kernel_thread: false,
+    is_forked: false,
+    start_ticks: 5150,
+    stack: 4096,
+  }
 }
 
 test "a process that has exited is a zombie, even as it's being reaped" {
-  state = each("Z", "X")
-  expect parse("7 (a) {state} 1 7 7 0 -1 4227084 0 0 0 0 0 0 0 0 20 0 1 0 9 0")?.is_zombie == true
+  expect sample(state: each("Z", "X"))?.is_zombie == true
 }
 
-expect parse("2 (kthreadd) S 0 0 0 0 -1 2129984 0 0 0 0 0 0 0 0 20 0 1 0 3 0")?.is_kernel_thread
-  == true
+expect sample(flags: 2_129_984)?.is_kernel_thread == true
+expect sample(flags: 4_194_368)?.is_forked == true
 
 expect parse("7 (a) S 1 7 7 0 -1 4194304") is none
 expect parse("") is none

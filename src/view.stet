@@ -1,22 +1,23 @@
 // The file system as one process sees it, which in a container isn't as we do.
 import system
 import ./findings { Gap, Pid }
-import ./freshness { Evidence, Sighting }
+import ./freshness { Evidence, FormerPath, Sighting }
 import ./host { FileStat, Host }
 import ./maps { MappedFile }
 import ./mounts { Mounts }
 import ./names
+import ./origin { Origin }
 
 const max_name_bytes = 255  // NAME_MAX
 
 // `root` is the way into the process's mount namespace, or none if that's ours. The kernel's names
 // start at our own root then, even if the process has changed its root with chroot.
-pub type View { root: Text?, started: Moment, pub readonly mounts: Mounts }
+pub type View { root: Text?, loaded: Origin, pub readonly mounts: Mounts }
 
 // What's at a path, and when that last changed.
 type Lookup { path: Text, sighting: Sighting, changed: Moment? = none }
 
-pub fn View.read(pid: Pid, started: Moment) -> View {
+pub fn View.read(pid: Pid, loaded: Origin) -> View {
   claim if succeeds { host.stat never failed }
 
   // A kernel without mount namespaces gives none for both.
@@ -28,7 +29,7 @@ pub fn View.read(pid: Pid, started: Moment) -> View {
 
   View {
     root: if shares_mounts { none } else { "/proc/{pid}/root" },
-    started,
+    loaded,
     mounts: mounts.parse(both_tables) else fail Gap.malformed(path),
   }
 }
@@ -48,7 +49,6 @@ pub fn View.gather_evidence(self, file: MappedFile, held: FileStat?) -> Evidence
   if outside.is_on_disk() and not is_only_linked { outside } else { inside }
 }
 
-// Each path is looked up just once, so that no failure can leave the evidence at odds with itself.
 fn View.search_below(self, root: Str, file: MappedFile, held: FileStat?) -> Evidence {
   claim is_about(result, file, held)
   claim if result.is_on_disk() { was_seen(result.id.inode) }
@@ -56,7 +56,8 @@ fn View.search_below(self, root: Str, file: MappedFile, held: FileStat?) -> Evid
   // A lookup that failed is kept in the evidence.
   claim every sight(_) returned lookup {
     if lookup.sighting is :unreadable {
-      result.elsewhere.has(:unreadable) or result.at_former_path is :unreadable
+      result.elsewhere.has(:unreadable)
+        or any former in result.former_paths { former.sighting is :unreadable }
     }
   }
 
@@ -82,13 +83,28 @@ fn View.search_below(self, root: Str, file: MappedFile, held: FileStat?) -> Evid
 
   // Without root, a mapped file can only be examined where it's found.
   home = lookups.first_where(lookup => evidence.is_same_file(lookup.sighting))
-  former_path = if home is some(found) { names.path_before_backup(found.path) } else { none }
+  changed = held?.changed else home?.changed else return evidence
   Evidence {
     ..evidence,
     path: if home is some(found) { found.path.trim_prefix(root) } else { evidence.path },
-    has_changed: (held?.changed else home?.changed) is some(changed) and changed > @started,
-    at_former_path: if former_path is some(path) { sight(path).sighting } else { :missing },
+    has_changed: changed > @loaded.latest,
+    former_paths: if home is some(found) { @sight_former_paths(found.path, changed) } else { [] },
   }
+}
+
+// Looks at each path that the file may have been moved from since the code was loaded.
+fn View.sight_former_paths(self, path: Str, changed: Moment) -> List<FormerPath> {
+  is_recent = changed > @loaded.latest
+  if names.path_before_backup(path) is some(former) and changed > @loaded.earliest {
+    return [FormerPath { sighting: sight(former).sighting, is_certain: is_recent }]
+  }
+
+  // A file at "X (deleted)" may have come from X, or may always have had that name.
+  if names.is_marked_deleted(path) and is_recent {
+    return [FormerPath { sighting: sight(names.without_mark(path)).sighting, is_certain: false }]
+  }
+
+  []
 }
 
 spec fn is_about(evidence: Evidence, file: MappedFile, held: FileStat?) -> Bool {

@@ -1,0 +1,36 @@
+// Dates a process's code. A fork inherits its parent's, so that may be older than the process.
+import ./host { Host }
+import ./status { Status }
+
+// The code was loaded by a process that started between these moments. They differ only if that
+// process can't be found any more, as a daemon's can't.
+pub data Origin { earliest: Moment, latest: Moment }
+
+pub fn find(process: Status) -> Origin {
+  claim only_ancestors_were_unread()
+
+  var oldest = process
+  while oldest.is_forked {
+    parent = read_ancestor(oldest.parent) else break
+
+    // This parent has adopted it, or has gone on to another program.
+    if parent.stack == 0 or parent.stack != oldest.stack { break }
+    oldest = parent
+  }
+
+  boot_time = Host.boot_time()
+  latest = oldest.started_by(boot_time)
+  Origin { earliest: if oldest.is_forked { boot_time } else { latest }, latest }
+}
+
+// It may have exited, or be hidden from us. That leaves the origin open, and is no gap.
+fn read_ancestor(pid: Int) -> Status? {
+  :ok(text) = Host.read("/proc/{pid}/stat") else return none
+  status.parse(text)
+}
+
+pub spec fn only_ancestors_were_unread() -> Bool {
+  not any Host.read(path) returned answer {
+    answer is not :ok(_) and not any read_ancestor(id) returned none { path == "/proc/{id}/stat" }
+  }
+}
