@@ -82,6 +82,26 @@ class Verdicts(Case):
             pid, 3, f"UNKNOWN  {pid}  app", f"  program couldn't be compared with the disk: {backup}",
         )
 
+    def test_neighbor_that_was_there_all_along(self):
+        self.install(LIBRARY, "lib.so")
+        for name in "lib.so.old", "lib.so (deleted)":
+            library = self.install(LIBRARY, name)
+            pid = self.start("load", library)
+            outlast_clock_tick()
+            library.chmod(0o700)
+            self.assert_verdict(pid, 0, f"CURRENT  {pid}  app", f"  library {CAUTION}: {library}")
+
+    def test_successor_that_is_a_link_to_an_old_file(self):
+        library = self.install(LIBRARY, "lib.so")
+        self.install(LIBRARY, "lib.so.2")
+        pid = self.start("load", library)
+        outlast_clock_tick()
+        backup = library.rename(self.folder / "lib.so.old")
+        library.symlink_to("lib.so.2")
+        self.assert_verdict(
+            pid, 1, f"RESTART  {pid}  app", f"  library moved aside for a newer one: {backup}",
+        )
+
     def test_each_kind_of_backup(self):
         for suffix in ".old", ".bak", ".orig", ".prev", "~":
             library = self.install(LIBRARY, "lib.so")
