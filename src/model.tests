@@ -180,6 +180,10 @@ fn Model.mapped_name(self, inode: Int) -> Text {
   if @paths.has(path) { path } else { path.replace(`\012`, "\n") }
 }
 
+fn Model.is_new(self, path: Str, started: Int) -> Bool {
+  @paths.get(path) is some(inode) and @files[inode].changed > started
+}
+
 fn Model.freshness(self, inode: Int, started: Int) -> Freshness {
   file = @files[inode]
   if not @has_its_name(inode) {
@@ -187,8 +191,11 @@ fn Model.freshness(self, inode: Int, started: Int) -> Freshness {
   }
 
   if file.changed < started { return :current }
-  if file.path.strip_suffix(".old") is some(former) and @paths.has(former) { return :moved_aside }
-  if file.path.strip_suffix(" (deleted)") is some(former) and @paths.has(former) {
+  if file.path.strip_suffix(".old") is some(former) and @is_new(former, started) {
+    return :moved_aside
+  }
+
+  if file.path.strip_suffix(" (deleted)") is some(former) and @is_new(former, started) {
     return :unverified
   }
 

@@ -6,19 +6,20 @@ import ./findings { Pid, Verdict }
 import ./host { Host }
 import ./inspect
 
-const program_path = "/opt/app/run"
-const backup_path = "/opt/app/run.old"
-
 table Who | pid: Pid {
   first   | 7
   second  | 8
   third   | 9
 }
 
-type Target = newest | backup
+table Target | path: Str {
+  newest     | "/opt/app/run"
+  backup     | "/opt/app/run.old"
+}
 
 type Step =
   | upgrade
+  | chmod(Target)
   | start(Who, Target)
   | exec_newest(Who)
   | fork(parent: Who, child: Who)
@@ -28,14 +29,26 @@ type Steps = List<Step> where it.size <= 12
 
 // `ancestors` are the processes that the code has come through, back to the one that loaded it.
 // `is_orphan` is true once one of them has exited, or moved on to other code.
-data Loaded { path: Text, inode: Int, ancestors: List<Pid> = [], is_orphan: Bool = false }
+// `touched` has the paths that have had a chmod since the code was loaded.
+data Loaded {
+  path: Text,
+  inode: Int,
+  ancestors: List<Pid> = [],
+  is_orphan: Bool = false,
+  touched: Set<Target> = Set(),
+}
 
 data History { machine: FakeHost, now: Int = 0, loaded: Map<Pid, Loaded> = Map() }
 
 fn play(is_root: Bool, steps: [Step]) -> History {
   var history = History { machine: FakeHost { is_root } }
-  _ = history.machine.create(program_path)
-  opening: List<Step> = [:start(:first, :newest), :fork(:first, :second), :upgrade]
+  _ = history.machine.create(Target.newest.path)
+  opening: List<Step> = [
+    :start(:first, :newest),
+    :fork(:first, :second),
+    :upgrade,
+    :start(:third, :backup),
+  ]
   for step in opening + steps { history.apply(step) }
   history
 }
@@ -45,10 +58,14 @@ fn History.apply(edit self, step: Step) {
   @now += 1
   match step {
     :upgrade => {
-      @machine.rename(program_path, backup_path)
-      @machine.overwrite(backup_path, 1s * @now)
-      _ = @machine.create(program_path)
-      @machine.overwrite(program_path, 1s * @now)
+      @machine.rename(Target.newest.path, Target.backup.path)
+      @machine.overwrite(Target.backup.path, 1s * @now)
+      _ = @machine.create(Target.newest.path)
+      @machine.overwrite(Target.newest.path, 1s * @now)
+    }
+    :chmod(target) => {
+      @machine.overwrite(target.path, 1s * @now)
+      for _, edit code in @loaded { code.touched.add(target) }
     }
     :start(who, target) => {
       @exit(who.pid)
@@ -68,7 +85,7 @@ fn History.apply(edit self, step: Step) {
 }
 
 fn History.exec(edit self, pid: Pid, target: Target) {
-  path = if target is :newest { program_path } else { backup_path }
+  path = target.path
   @drop_code(pid)
   @loaded[pid] = Loaded { path, inode: @machine.paths[path] }
   @machine.exec(path, pid)
@@ -89,8 +106,12 @@ fn History.drop_code(edit self, pid: Pid) {
 // The verdict has to be the true one, unless what would tell it has been lost.
 fn History.fair_verdicts(self, code: Loaded) -> List<Verdict> {
   truth: Verdict = if @machine.paths[code.path] == code.inode { :current } else { :restart }
-  is_backup = @machine.paths[backup_path] == code.inode
-  if is_backup and code.is_orphan { [truth, :unknown] } else { [truth] }
+  is_backup = @machine.paths[Target.backup.path] == code.inode
+  if not is_backup { return [truth] }
+
+  // A chmod of both files leaves the same times as an upgrade.
+  verdicts: List<Verdict> = if code.touched.size == 2 { [truth, :restart] } else { [truth] }
+  if code.is_orphan { verdicts + [:unknown] } else { verdicts }
 }
 
 test "a process needs a restart when the path that its code came from leads to another file" (
