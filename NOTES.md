@@ -28,11 +28,11 @@
 - A file that's mapped shared and executable is taken for a JIT compiler's scratch file if it's just
   deleted, and for a library if it's replaced.
 - Mapped data, such as a locale archive, never calls for a restart.
-- Code is "moved aside" if it changed after the process started, its name is now X.old, X.bak,
-  X.orig, X.prev or X~, and another file is at X. The kernel forgets a file's first name, so any
+- Code is "moved aside" if its name is now X.old, X.bak, X.orig, X.prev or X~, another file is at X,
+  and both changed after the process started. The kernel forgets a file's first name, so any
   other rename only gets the caution.
-- Code that's now at "X (deleted)", and changed after the process started, gives UNKNOWN if another
-  file is at X. Nothing tells whether it was moved there from X or always had that name.
+- Code that's now at "X (deleted)" gives UNKNOWN if another file is at X, and both changed after the
+  process started. Nothing tells whether it was moved there from X or always had that name.
 - If X can't be looked up, each of the last two rules gives UNKNOWN. So does a deleted file that's
   mapped shared and executable, if its name can't be looked up.
 - A forked process has its parent's code, so here it "started" when the ancestor that ran the program

@@ -61,6 +61,7 @@ pub data FakeHost {
   events: Map<Int, Event> = Map(),
   call_count: Int = 0,
   exec_count: Int = 0,
+  now: Moment = Moment.epoch(),  // When a file was last overwritten or renamed.
 }
 
 pub fn FakeHost.new(device: Device = disk, mapped_device: Device = disk) -> FakeHost {
@@ -79,7 +80,13 @@ pub fn FakeHost.new(device: Device = disk, mapped_device: Device = disk) -> Fake
 pub fn FakeHost.create(edit self, path: Str, device: Device = disk) -> Int {
   @remove(path)
   inode = @files.size + 1
-  @files[inode] = File { id: FileId { device, inode }, mapped_device: device, name: path }
+  @files[inode] = File {
+    id: FileId { device, inode },
+    mapped_device: device,
+    name: path,
+    changed: @now,
+  }
+
   @paths[path] = inode
   inode
 }
@@ -91,7 +98,8 @@ pub fn FakeHost.remove(edit self, path: Str) {
 
 // The machine boots at the epoch, and the process starts 5 s later.
 pub fn FakeHost.overwrite(edit self, path: Str, after_boot: Duration = 1m) {
-  @files[@paths[path]].changed = Moment.epoch() + after_boot
+  @now = Moment.epoch() + after_boot
+  @files[@paths[path]].changed = @now
 }
 
 pub fn FakeHost.rename(edit self, from: Str, to: Str) {
@@ -245,5 +253,9 @@ pub FakeHost is Host {
       blocks: file.blocks,
       changed: file.changed,
     })
+  }
+
+  fn stat_entry(edit self, path: Str) -> FileStat? {
+    if @stat(path) is :ok(found) { found } else { none }
   }
 }

@@ -19,7 +19,8 @@ pub port Host {
   boot_time() -> Moment
   list(folder: Str) within forever -> ok(List<Text>) | failed(FsError)
   read_links(links: [Text]) within forever -> ok(List<Text>) | failed  // It reads all or none.
-  stat(path: Str) -> ok(FileStat) | failed(FsError)                    // This follows links.
+  stat(path: Str) -> ok(FileStat) | failed(FsError)  // This follows links.
+  stat_entry(path: Str) -> FileStat?  // This describes a link itself.
 }
 
 pub fn read(path: Str) -> Text {
@@ -105,14 +106,21 @@ pub Linux is Host {
       return :failed(e.reason)
     }
 
-    found = metadata else return :failed(:missing)
-    :ok(FileStat {
-      id: FileId { device: Device.from_stat(found.device), inode: found.inode },
-      is_regular: found.kind is :file,
-      links: found.links,
-      blocks: found.blocks,
-      changed: found.changed.moment(),
-    })
+    :ok(describe(metadata else return :failed(:missing)))
+  }
+
+  fn stat_entry(self, path: Str) -> FileStat? {
+    describe(try (file_details.metadata(to_path(path), follow: false) catch _ { none }))
+  }
+}
+
+fn describe(metadata: unix.Metadata) -> FileStat {
+  FileStat {
+    id: FileId { device: Device.from_stat(metadata.device), inode: metadata.inode },
+    is_regular: metadata.kind is :file,
+    links: metadata.links,
+    blocks: metadata.blocks,
+    changed: metadata.changed.moment(),
   }
 }
 

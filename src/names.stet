@@ -25,8 +25,21 @@ pub fn spellings(name: Str) -> List<Text> {
 // If so, `spellings` leaves out the paths that have both line feeds and real backslashes.
 pub fn has_too_many_spellings(name: Str) -> Bool { name.count(escaped_line_feed) > max_escapes }
 
+// A way that a file may have come by its path. `is_backup` is false for a move from X to
+// "X (deleted)", which can't be told from a file that always had that name.
+pub data Move { from: Text, to: Text, is_backup: Bool }
+
 // The kernel follows a rename, and forgets the first name. A backup's name gives it away.
-pub fn path_before_backup(name: Str) -> Text? {
+pub fn possible_moves(path: Str) -> List<Move> {
+  if is_marked_deleted(path) {
+    return [Move { from: without_mark(path), to: path, is_backup: false }]
+  }
+
+  from = path_before_backup(path) else return []
+  [Move { from, to: path, is_backup: true }]
+}
+
+fn path_before_backup(name: Str) -> Text? {
   suffix = try backup_suffixes.first_where(ending => name.ends_with(ending))
   path = name.trim_suffix(suffix)
   if path.ends_with("/") { none } else { path }

@@ -5,7 +5,7 @@ import ./freshness { Evidence, FormerPath, Sighting }
 import ./host { FileStat, Host }
 import ./maps { MappedFile }
 import ./mounts { Mounts }
-import ./names
+import ./names { Move }
 import ./origin { Origin }
 
 const max_name_bytes = 255  // NAME_MAX
@@ -83,28 +83,27 @@ fn View.search_below(self, root: Str, file: MappedFile, held: FileStat?) -> Evid
 
   // Without root, a mapped file can only be examined where it's found.
   home = lookups.first_where(lookup => evidence.is_same_file(lookup.sighting))
-  changed = held?.changed else home?.changed else return evidence
+  moves = if home is some(found) { names.possible_moves(found.path) } else { [] }
   Evidence {
     ..evidence,
     path: if home is some(found) { found.path.trim_prefix(root) } else { evidence.path },
-    has_changed: changed > @loaded.latest,
-    former_paths: if home is some(found) { @sight_former_paths(found.path, changed) } else { [] },
+    has_changed: (held?.changed else home?.changed) is some(changed) and changed > @loaded.latest,
+    former_paths: moves.filter_map(move => @sight_former_path(move)),
   }
 }
 
-// Looks at each path that the file may have been moved from since the code was loaded.
-fn View.sight_former_paths(self, path: Str, changed: Moment) -> List<FormerPath> {
-  is_recent = changed > @loaded.latest
-  if names.path_before_backup(path) is some(former) and changed > @loaded.earliest {
-    return [FormerPath { sighting: sight(former).sighting, is_certain: is_recent }]
-  }
+// Returns none if the move can't have happened since the code was loaded.
+fn View.sight_former_path(self, move: Move) -> FormerPath? {
+  // It would have changed both what was moved and what took its place.
+  times = [move.to, move.from].map(path => Host.stat_entry(path)?.changed)
+  since = if move.is_backup { @loaded.earliest } else { @loaded.latest }
+  if times.any(time => time is some(changed) and changed <= since) { return none }
 
-  // A file at "X (deleted)" may have come from X, or may always have had that name.
-  if names.is_marked_deleted(path) and is_recent {
-    return [FormerPath { sighting: sight(names.without_mark(path)).sighting, is_certain: false }]
+  FormerPath {
+    sighting: sight(move.from).sighting,
+    is_certain: move.is_backup
+      and times.all(time => time is some(changed) and changed > @loaded.latest),
   }
-
-  []
 }
 
 spec fn is_about(evidence: Evidence, file: MappedFile, held: FileStat?) -> Bool {
