@@ -82,6 +82,39 @@ class Verdicts(Case):
             pid, 3, f"UNKNOWN  {pid}  app", f"  program couldn't be compared with the disk: {backup}",
         )
 
+    def test_numbered_backup(self):
+        library = self.install(LIBRARY, "lib.so")
+        pid = self.start("load", library)
+        outlast_clock_tick()
+        subprocess.run(["install", "--backup=numbered", LIBRARY, library], check=True)
+        self.assert_verdict(
+            pid, 1, f"RESTART  {pid}  app", f"  library moved aside for a newer one: {library}.~1~",
+        )
+
+    def test_folder_moved_aside(self):
+        for name in "live", "next":
+            (self.folder / name).mkdir()
+            self.install(LIBRARY, f"{name}/lib.so")
+        pid = self.start("load", self.folder / "live/lib.so")
+        outlast_clock_tick()
+        backup = (self.folder / "live").rename(self.folder / "live.old") / "lib.so"
+        self.assert_verdict(pid, 0, f"CURRENT  {pid}  app")
+        (self.folder / "next").rename(self.folder / "live")
+        self.assert_verdict(
+            pid, 1, f"RESTART  {pid}  app", f"  library moved aside for a newer one: {backup}",
+        )
+        rolled_back = self.start("load", backup)
+        self.assert_verdict(rolled_back, 0, f"CURRENT  {rolled_back}  app")
+
+        # A new file in each folder hides whether they were renamed before.
+        outlast_clock_tick()
+        for name in "live", "live.old":
+            self.scratch(f"{name}/log", 1)
+        self.assert_verdict(
+            rolled_back, 3, f"UNKNOWN  {rolled_back}  app",
+            f"  library couldn't be compared with the disk: {backup}",
+        )
+
     def test_neighbor_that_was_there_all_along(self):
         self.install(LIBRARY, "lib.so")
         for name in "lib.so.old", "lib.so (deleted)":
