@@ -23,6 +23,7 @@ pub data File {
   is_regular: Bool = true,
   blocks: Int = 8,
   changed: Moment = Moment.epoch(),
+  modified: Moment = Moment.epoch(),
 }
 
 pub data FakeProcess {
@@ -108,6 +109,27 @@ pub fn FakeHost.rename(edit self, from: Str, to: Str) {
   inode = @paths.swap_remove(from) else panic("there's no such file")
   @paths[to] = inode
   @files[inode].name = to
+}
+
+// The files in it keep their times.
+pub fn FakeHost.rename_folder(edit self, from: Str, to: Str) {
+  for path in @paths.keys() {
+    if path.starts_with("{to}/") { @remove(path) }
+  }
+
+  for path in @paths.keys() {
+    below = path.strip_prefix("{from}/") else continue
+    inode = @paths.swap_remove(path) else panic("it was just listed")
+    @paths["{to}/{below}"] = inode
+    @files[inode].name = "{to}/{below}"
+  }
+
+  @rename(from, to)
+}
+
+pub fn FakeHost.write_in_folder(edit self, folder: Str, after_boot: Duration) {
+  @overwrite(folder, after_boot)
+  @files[@paths[folder]].modified = @now
 }
 
 // Creates a file and maps it.

@@ -12,14 +12,40 @@ table Who | pid: Pid {
   third   | 9
 }
 
-table Target | path: Str {
-  newest     | "/opt/app/run"
-  backup     | "/opt/app/run.old"
+const program_path = "/opt/app/bin/run"
+
+// What an upgrade moves aside.
+table Moved    | path: Str {
+  program      | "/opt/app/bin/run"
+  folder       | "/opt/app/bin"
+  outer_folder | "/opt/app"
+}
+
+table Suffix | text: Str {
+  dot_old    | ".old"
+  bak        | ".bak"
+  orig       | ".orig"
+  prev       | ".prev"
+  tilde      | "~"
+  numbered   | ".~12~"
+}
+
+data Style { moved: Moved, suffix: Suffix }
+
+type Target = newest | backup
+
+fn Style.entry(self, target: Target) -> Text {
+  if target is :newest { @moved.path } else { "{@moved.path}{@suffix.text}" }
+}
+
+fn Style.program(self, target: Target) -> Text {
+  "{@entry(target)}{program_path.trim_prefix(@moved.path)}"
 }
 
 type Step =
   | upgrade
   | chmod(Target)
+  | write_in_folder(Target)
   | start(Who, Target)
   | exec_newest(Who)
   | fork(parent: Who, child: Who)
@@ -29,20 +55,21 @@ type Steps = List<Step> where it.size <= 12
 
 // `ancestors` are the processes that the code has come through, back to the one that loaded it.
 // `is_orphan` is true once one of them has exited, or moved on to other code.
-// `touched` has the paths that have had a chmod since the code was loaded.
+// The sets have what was done since the code was loaded.
 data Loaded {
   path: Text,
   inode: Int,
   ancestors: List<Pid> = [],
   is_orphan: Bool = false,
-  touched: Set<Target> = Set(),
+  had_chmod: Set<Target> = Set(),
+  was_written_in: Set<Target> = Set(),
 }
 
-data History { machine: FakeHost, now: Int = 0, loaded: Map<Pid, Loaded> = Map() }
+data History { style: Style, machine: FakeHost, now: Int = 0, loaded: Map<Pid, Loaded> = Map() }
 
-fn play(is_root: Bool, steps: [Step]) -> History {
-  var history = History { machine: FakeHost { is_root } }
-  _ = history.machine.create(Target.newest.path)
+fn play(style: Style, is_root: Bool, steps: [Step]) -> History {
+  var history = History { style, machine: FakeHost { is_root } }
+  history.install()
   opening: List<Step> = [
     :start(:first, :newest),
     :fork(:first, :second),
@@ -58,14 +85,18 @@ fn History.apply(edit self, step: Step) {
   @now += 1
   match step {
     :upgrade => {
-      @machine.rename(Target.newest.path, Target.backup.path)
-      @machine.overwrite(Target.backup.path, 1s * @now)
-      _ = @machine.create(Target.newest.path)
-      @machine.overwrite(Target.newest.path, 1s * @now)
+      @machine.rename_folder(@style.entry(:newest), @style.entry(:backup))
+      @machine.overwrite(@style.entry(:backup), 1s * @now)
+      @install()
     }
     :chmod(target) => {
-      @machine.overwrite(target.path, 1s * @now)
-      for _, edit code in @loaded { code.touched.add(target) }
+      @machine.overwrite(@style.entry(target), 1s * @now)
+      for _, edit code in @loaded { code.had_chmod.add(target) }
+    }
+    :write_in_folder(target) => {
+      if @style.moved is :program { return }
+      @machine.write_in_folder(@style.entry(target), 1s * @now)
+      for _, edit code in @loaded { code.was_written_in.add(target) }
     }
     :start(who, target) => {
       @exit(who.pid)
@@ -84,8 +115,14 @@ fn History.apply(edit self, step: Step) {
   }
 }
 
+fn History.install(edit self) {
+  for part in Moved.all {
+    if not @machine.paths.has(part.path) { _ = @machine.create(part.path) }
+  }
+}
+
 fn History.exec(edit self, pid: Pid, target: Target) {
-  path = target.path
+  path = @style.program(target)
   @drop_code(pid)
   @loaded[pid] = Loaded { path, inode: @machine.paths[path] }
   @machine.exec(path, pid)
@@ -106,27 +143,37 @@ fn History.drop_code(edit self, pid: Pid) {
 // The verdict has to be the true one, unless what would tell it has been lost.
 fn History.fair_verdicts(self, code: Loaded) -> List<Verdict> {
   truth: Verdict = if @machine.paths[code.path] == code.inode { :current } else { :restart }
-  is_backup = @machine.paths[Target.backup.path] == code.inode
+  is_backup = @machine.paths[@style.program(:backup)] == code.inode
   if not is_backup { return [truth] }
 
-  // A chmod of both files leaves the same times as an upgrade.
-  verdicts: List<Verdict> = if code.touched.size == 2 { [truth, :restart] } else { [truth] }
-  if code.is_orphan { verdicts + [:unknown] } else { verdicts }
+  var verdicts: List<Verdict> = [truth]
+  if code.is_orphan or code.was_written_in.has(:backup) { verdicts.push(:unknown) }
+
+  // This leaves just the same times as an upgrade does.
+  has_newest_changed = code.had_chmod.has(:newest) or code.was_written_in.has(:newest)
+  if code.had_chmod.has(:backup) and has_newest_changed { verdicts.push(:restart) }
+  verdicts
 }
 
 test "a process needs a restart when the path that its code came from leads to another file" (
+  style: Style,
   is_root: Bool,
   steps: Steps,
 ) {
-  history = play(is_root, steps)
+  history = play(style, is_root, steps)
   for pid, code in history.loaded {
     process = with Host = copy history.machine { inspect.inspect(pid) }
     expect history.fair_verdicts(code).has(process.findings.verdict())
   }
 }
 
-test "a call that fails never brings the wrong verdict" (is_root: Bool, steps: Steps, who: Who) {
-  history = play(is_root, steps)
+test "a call that fails never brings the wrong verdict" (
+  style: Style,
+  is_root: Bool,
+  steps: Steps,
+  who: Who,
+) {
+  history = play(style, is_root, steps)
   code = history.loaded.get(who.pid) else return
   for call in 1..1000 {
     var machine = copy history.machine
