@@ -28,9 +28,11 @@
 - A file that's mapped shared and executable is taken for a JIT compiler's scratch file if it's just
   deleted, and for a library if it's replaced.
 - Mapped data, such as a locale archive, never calls for a restart.
-- Code is "moved aside" if its name is now X.old, X.bak, X.orig, X.prev or X~, another file is at X,
+- Code is "moved aside" if its name is now X.old, X.bak, X.orig, X.prev, X~ or X.~1~, another file is at X,
   and both changed after the process started. The kernel forgets a file's first name, so any
   other rename only gets the caution.
+- The same goes for a folder above the code, if another file now has the code's old path. But if a
+  file has since been added to that folder or removed, the rename can't be dated, which gives UNKNOWN.
 - Code that's now at "X (deleted)" gives UNKNOWN if another file is at X, and both changed after the
   process started. Nothing tells whether it was moved there from X or always had that name.
 - If X can't be looked up, each of the last two rules gives UNKNOWN. So does a deleted file that's

@@ -43,7 +43,8 @@ they're shown as /proc/PID/fd/N. Space comes back only when every holder lets go
 process that you didn't name.
 
 It can't see scripts that an interpreter has read and closed, or an upgrade that leaves the old file
-in place and only switches a symbolic link or renames a folder.
+in place and only switches a symbolic link. Of renames, it knows those to a backup's name, such as
+app.old.
 
 ## How sure it is
 **Proved,** whatever /proc and the disk answer, for runs that finish. "Code" is the program and its

@@ -262,7 +262,14 @@ pub FakeHost is Host {
     if path.ends_with("/ns/mnt") {
       is_contained = @find_entry(path) is some((process, _)) and process.container is not none
       id = FileId { device: Device { major: 0, minor: 4 }, inode: if is_contained { 2 } else { 1 } }
-      return :ok(FileStat { id, is_regular: true, links: 1, blocks: 0, changed: Moment.epoch() })
+      return :ok(FileStat {
+        id,
+        is_regular: true,
+        links: 1,
+        blocks: 0,
+        changed: @now,
+        modified: @now,
+      })
     }
 
     inode = @resolve(path) else return :failed(:missing)
@@ -274,6 +281,7 @@ pub FakeHost is Host {
       links,
       blocks: file.blocks,
       changed: file.changed,
+      modified: file.modified,
     })
   }
 

@@ -11,7 +11,15 @@ import ./identity { Device, FileId }
 const links_per_command = 1000  // This keeps well within the kernel's limit on arguments.
 
 // `changed` is the ctime, which a write or a rename moves on, and which nobody can put back.
-pub data FileStat { id: FileId, is_regular: Bool, links: Int, blocks: Int, changed: Moment }
+// A rename leaves `modified` alone.
+pub data FileStat {
+  id: FileId,
+  is_regular: Bool,
+  links: Int,
+  blocks: Int,
+  changed: Moment,
+  modified: Moment,
+}
 
 // Text is decoded as file names are, so bytes that aren't UTF-8 survive.
 pub port Host {
@@ -121,6 +129,7 @@ fn describe(metadata: unix.Metadata) -> FileStat {
     links: metadata.links,
     blocks: metadata.blocks,
     changed: metadata.changed.moment(),
+    modified: metadata.modified.moment(),
   }
 }
 

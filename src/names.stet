@@ -25,24 +25,38 @@ pub fn spellings(name: Str) -> List<Text> {
 // If so, `spellings` leaves out the paths that have both line feeds and real backslashes.
 pub fn has_too_many_spellings(name: Str) -> Bool { name.count(escaped_line_feed) > max_escapes }
 
-// A way that a file may have come by its path. `is_backup` is false for a move from X to
-// "X (deleted)", which can't be told from a file that always had that name.
-pub data Move { from: Text, to: Text, is_backup: Bool }
+// A way that a file may have come by its path. If a folder was moved, `below` leads from that to
+// the file. `is_backup` is false for a move from X to "X (deleted)", which can't be told from a
+// file that always had that name.
+pub data Move { from: Text, to: Text, below: Text = "", is_backup: Bool = true }
 
 // The kernel follows a rename, and forgets the first name. A backup's name gives it away.
 pub fn possible_moves(path: Str) -> List<Move> {
-  if is_marked_deleted(path) {
-    return [Move { from: without_mark(path), to: path, is_backup: false }]
+  var moves = List<Move>()
+  for end in 1..=path.size {
+    if end < path.size and path[end] != '/' { continue }
+    from = path_before_backup(path[..end]) else continue
+    moves.push(Move { from, to: path[..end], below: path[end..] })
   }
 
-  from = path_before_backup(path) else return []
-  [Move { from, to: path, is_backup: true }]
+  if is_marked_deleted(path) {
+    moves.push(Move { from: without_mark(path), to: path, is_backup: false })
+  }
+
+  moves
 }
 
 fn path_before_backup(name: Str) -> Text? {
   suffix = try backup_suffixes.first_where(ending => name.ends_with(ending))
-  path = name.trim_suffix(suffix)
+  path = without_backup_number(name) else name.trim_suffix(suffix)
   if path.ends_with("/") { none } else { path }
+}
+
+// GNU cp, mv and install number their backups as X.~1~.
+fn without_backup_number(name: Str) -> Str? {
+  (stem, number) = (try name.strip_suffix("~")).cut_last('~')
+  _ = try (try number).parse_digits(10)
+  stem.strip_suffix(".")
 }
 
 expect likely_path("/lib/a.so") == "/lib/a.so"
@@ -59,3 +73,12 @@ expect spellings(`\012`.repeat(1000)) == ["\n".repeat(1000), `\012`.repeat(1000)
 expect path_before_backup("/lib/a.so.old") == "/lib/a.so"
 expect path_before_backup("/lib/a.so") is none
 expect path_before_backup("/lib/.old") is none
+expect path_before_backup("/lib/a.so.~12~") == "/lib/a.so"
+expect path_before_backup("/lib/a.~b~") == "/lib/a.~b"
+
+expect possible_moves("/opt/é/a.so").is_empty()
+
+expect possible_moves("/a.old/b/c~") == [
+  Move { from: "/a", to: "/a.old", below: "/b/c~" },
+  Move { from: "/a.old/b/c", to: "/a.old/b/c~" },
+]

@@ -95,14 +95,17 @@ fn View.search_below(self, root: Str, file: MappedFile, held: FileStat?) -> Evid
 // Returns none if the move can't have happened since the code was loaded.
 fn View.sight_former_path(self, move: Move) -> FormerPath? {
   // It would have changed both what was moved and what took its place.
-  times = [move.to, move.from].map(path => Host.stat_entry(path)?.changed)
+  moved = Host.stat_entry(move.to)
+  times = [moved?.changed, Host.stat_entry(move.from)?.changed]
   since = if move.is_backup { @loaded.earliest } else { @loaded.latest }
   if times.any(time => time is some(changed) and changed <= since) { return none }
 
+  // Adding a file to a folder changes that too, and hides whether it had been renamed.
+  is_folder_written = not move.below.is_empty() and moved?.changed == moved?.modified
+  are_both_recent = times.all(time => time is some(changed) and changed > @loaded.latest)
   FormerPath {
-    sighting: sight(move.from).sighting,
-    is_certain: move.is_backup
-      and times.all(time => time is some(changed) and changed > @loaded.latest),
+    sighting: sight("{move.from}{move.below}").sighting,
+    is_certain: move.is_backup and are_both_recent and not is_folder_written,
   }
 }
 
