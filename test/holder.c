@@ -25,11 +25,19 @@ static int hold_memory(const char *name) {
     && shmctl(segment, IPC_RMID, NULL) == 0;
 }
 
+// Generated code, in a file that never has a name.
+static int hold_unnamed(const char *folder) {
+  int fd = open(folder, O_TMPFILE | O_RDWR, 0600);
+  return write(fd, "code", 4) == 4
+    && mmap(NULL, 4096, PROT_READ | PROT_EXEC, MAP_PRIVATE, fd, 0) != MAP_FAILED;
+}
+
 static int hold(const char *action, const char *path) {
   if (strcmp(action, "load") == 0) return dlopen(path, RTLD_NOW) != NULL;
   if (strcmp(action, "open") == 0) return open(path, O_RDONLY) >= 0;
   if (strcmp(action, "map") == 0) return map(open(path, O_RDONLY), PROT_READ);
   if (strcmp(action, "jit") == 0) return map(open(path, O_RDONLY), PROT_READ | PROT_EXEC);
+  if (strcmp(action, "unnamed") == 0) return hold_unnamed(path);
   if (strcmp(action, "memory") == 0) return hold_memory(path);
   return 0;
 }

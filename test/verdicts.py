@@ -229,6 +229,10 @@ class Verdicts(Case):
             path.unlink()
         self.assert_verdict(pid, 0, f"CURRENT  {pid}  app")
 
+    def test_scratch_file_that_never_had_a_name(self):
+        pid = self.start("unnamed", self.folder)
+        self.assert_verdict(pid, 0, f"CURRENT  {pid}  app")
+
     def test_executable_shared_memory(self):
         pid = self.start("memory", "jit")
         self.assert_verdict(pid, 0, f"CURRENT  {pid}  app")
