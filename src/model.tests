@@ -34,6 +34,7 @@ type Step =
   | restart(Who, Name)
   | exec(Who, Name)
   | map(Who, Name, Mapping)
+  | map_unnamed(Who, Mapping)
   | open(Who, Name)
   | exit(Who)
   | install(Name)
@@ -46,7 +47,13 @@ type Step =
 type Steps = List<Step> where it.size <= 30
 
 // `path` is the last name that it had. Times count the steps.
-data ModelFile { path: Text, changed: Int, is_in_memory: Bool, is_linked_elsewhere: Bool = false }
+data ModelFile {
+  path: Text,
+  changed: Int,
+  is_in_memory: Bool,
+  is_linked_elsewhere: Bool = false,
+  is_unnamed: Bool = false,
+}
 
 data ModelProcess {
   started: Int,
@@ -122,6 +129,16 @@ fn Model.apply(edit self, step: Step) {
       edit most = process.mapped.get_or_insert(inode, mapping)
       if Int(mapping) > Int(most) { most = mapping }
       @machine.processes[who.pid].mappings.insert(0, (inode, mapping.permissions))
+    }
+    :map_unnamed(who, mapping) => {
+      edit process = @processes.get(who.pid) else return
+      path = "/tmp/#{@machine.files.size + 1}"  // The kernel calls it by its inode number.
+      inode = @machine.create(path)
+      @machine.remove(path)
+      @machine.files[inode].blocks = blocks(inode)
+      @machine.processes[who.pid].mappings.push((inode, mapping.permissions))
+      @files[inode] = ModelFile { path, changed: @now, is_in_memory: false, is_unnamed: true }
+      process.mapped[inode] = mapping
     }
     :open(who, name) => {
       inode = @paths.get(@path(name)) else return
@@ -208,7 +225,11 @@ fn Model.code(self, pid: Pid) -> List<(Bool, Freshness, Int)> {
   process.mapped.filter_map((inode, mapping) => {
     state = @freshness(inode, process.started)
     is_scratch = mapping is :as_data or (mapping is :shared_code and state is :deleted)
-    if is_scratch { none } else { (inode == process.program, state, inode) }
+    if is_scratch or @files[inode].is_unnamed {
+      none
+    } else {
+      (inode == process.program, state, inode)
+    }
   })
 }
 
