@@ -27,6 +27,7 @@
   restart even when nothing takes its name, as after an upgrade from libfoo.so.1.2 to libfoo.so.1.3.
 - A file that's mapped shared and executable is taken for a JIT compiler's scratch file if it's just
   deleted, and for a library if it's replaced.
+- A file that never had a name (O_TMPFILE) is a scratch file, however it's mapped.
 - Mapped data, such as a locale archive, never calls for a restart.
 - Code is "moved aside" if its name is now X.old, X.bak, X.orig, X.prev, X~ or X.~1~, another file is at X,
   and both changed after the process started. The kernel forgets a file's first name, so any
@@ -43,7 +44,7 @@
 - The caution, "is the same file, but changed after the process started", follows the inode's ctime,
   so a chmod brings it too. It affects neither the verdict nor the exit code.
 - One outdated file is enough for RESTART, even if the rest of the process couldn't be inspected.
-- Zombies, kernel threads and programs that run from a memfd are UNKNOWN. So is a process whose code
+- Zombies, kernel threads and programs that run from a memfd or an unnamed file are UNKNOWN. So is a process whose code
   changes during each of three inspections.
 - Shared memory (memfd, System V or anonymous) is neither code nor a deleted file.
 - A process in a container is compared with the container's files. Code that isn't there, but still

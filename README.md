@@ -52,7 +52,7 @@ libraries, and "shared memory" can only be on a virtual device that isn't mounte
 
 *Nothing is dropped:*
 - Each line of the memory map is parsed, or the process is UNKNOWN. Every file that's mapped
-  executable gets judged, apart from shared memory, and shared code that's gone with nothing in its
+  executable gets judged, apart from shared memory, unnamed files, and shared code that's gone with nothing in its
   place. Nothing else is judged but the program, so data and open files never bring a restart.
 - Every mapped file that the kernel marks as deleted, and every open file with no links, is among
   the findings, apart from shared memory, devices and folders. A marked file that turns out to be on

@@ -100,7 +100,7 @@ fn mapped_files(pid: Pid, image: Image, view: View) -> Findings {
     freshness = evidence.freshness()
     path = evidence.path
     as_code = if role is :program { freshness } else { judge_library(file.access, evidence) }
-    if as_code is some(judged) {
+    if as_code is some(judged) and not file.is_unnamed() {
       found.code.push(CodeFile { role, path, freshness: judged, has_changed: evidence.has_changed })
     }
 
@@ -121,10 +121,12 @@ fn mapped_files(pid: Pid, image: Image, view: View) -> Findings {
 }
 
 // Every file that's mapped as code is among the findings, in the state that its evidence shows.
-// Only shared memory is left out, and shared code that's gone with nothing in its place.
+// Only shared memory and unnamed files are left out, and shared code that's gone with nothing in
+// its place.
 spec fn is_all_judged(image: Image, view: View, code: [CodeFile]) -> Bool {
   every file in image.files {
     if file.access is not :not_executable
+        and not file.is_unnamed()
         and not view.mounts.is_shared_memory(file.id.device, file.name) {
       any View.gather_evidence(_, asked, _) returned evidence {
         asked == file and evidence.id.inode == file.id.inode and is_judged(file, evidence, code)
@@ -145,6 +147,7 @@ spec fn is_judged(file: MappedFile, evidence: Evidence, code: [CodeFile]) -> Boo
 spec fn were_all_seen(image: Image, view: View) -> Bool {
   every file in image.files {
     if file.access is :private_code
+        and not file.is_unnamed()
         and not view.mounts.is_shared_memory(file.id.device, file.name) {
       was_seen(file.id.inode)
     }
@@ -159,6 +162,7 @@ spec fn is_all_code(image: Image, code: [CodeFile]) -> Bool {
       is_library = file.access is :private_code
         or (file.access is :shared_code and judged.freshness is not :deleted)
       image.files.has(file)
+        and not file.is_unnamed()
         and judged.path == evidence.path
         and (is_program or is_library)
         and (judged.freshness == evidence.freshness() or judged.freshness is :unverified)

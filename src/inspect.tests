@@ -227,6 +227,21 @@ test "a program that runs from memory can't be compared with anything" {
   expect inspect(pid).findings == Findings { gaps: [:program_not_on_disk] }
 }
 
+test "nor can one that runs from an unnamed file" {
+  _ = Host.create("/tmp/#3")
+  Host.exec("/tmp/#3")
+  Host.remove("/tmp/#3")
+  expect inspect(pid).findings.gaps == [:program_not_on_disk]
+  expect verdict() == :unknown
+}
+
+test "a library isn't unnamed unless it's called by its own inode number" {
+  path = each("/lib/#4", "/lib/a#3", "/lib/#33")
+  Host.load(path)
+  Host.remove(path)
+  expect suspects() == ["library deleted {path}"]
+}
+
 test "a container's files are compared with the container's, and not with ours" {
   Host.is_root = each(true, false)
   Host.processes[pid].container = "/box"

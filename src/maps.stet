@@ -9,6 +9,10 @@ pub type Access = not_executable | shared_code | private_code
 // " (deleted)". `link` is the name in /proc/PID/map_files of one of its mappings.
 pub data MappedFile { id: FileId, name: Text, access: Access, link: Text }
 
+// The kernel calls a file that was made with O_TMPFILE by its inode number. No upgrade can touch
+// it.
+pub fn MappedFile.is_unnamed(self) -> Bool { @name.ends_with("/#{@id.inode} (deleted)") }
+
 pub data Malformed {}
 
 // Returns each mapped file once for each of its names, with the most that any mapping allows.
