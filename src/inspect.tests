@@ -351,6 +351,15 @@ test "a deleted file holds space even if a bind mount still leads to it" {
   expect held_space() == [("/data", :bytes(4096))]
 }
 
+test "and it's out of date, with root's access or without" {
+  Host.is_root = each(true, false)
+  (role, path) = each(("program", "/bin/app"), ("library", "/lib/libc.so"))
+  Host.bind_mounts[path] = Host.paths[path]
+  Host.remove(path)
+  expect suspects() == ["{role} deleted {path}"]
+  expect held_space().map(((listed, _)) => listed) == [path]
+}
+
 test "but not if it never lost its name, on a file system that doesn't count links" {
   Host.bind_mounts["/lib/libc.so"] = libc
   _ = Host.paths.swap_remove("/lib/libc.so")

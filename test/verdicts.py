@@ -115,6 +115,14 @@ class Verdicts(Case):
             f"  library couldn't be compared with the disk: {backup}",
         )
 
+    def test_library_that_nfs_keeps_for_its_holders(self):
+        """An NFS client renames a file that's in use in this way, in place of deleting it."""
+        library = self.install(LIBRARY, "lib.so")
+        pid = self.start("load", library)
+        remnant = library.rename(self.folder / f".nfs{library.stat().st_ino:016x}0000002a")
+        self.install(LIBRARY, "lib.so")
+        self.assert_verdict(pid, 1, f"RESTART  {pid}  app", f"  library deleted: {remnant}")
+
     def test_neighbor_that_was_there_all_along(self):
         self.install(LIBRARY, "lib.so")
         for name in "lib.so.old", "lib.so (deleted)":
