@@ -39,6 +39,9 @@ pub fn View.gather_evidence(self, file: MappedFile, held: FileStat?) -> Evidence
   claim is_about(result, file, held)
   claim if result.is_on_disk() { was_seen(result.id.inode) }
 
+  // A file that has lost its name and has no links is out of date, whatever path leads to it.
+  claim if result.is_marked_deleted and result.links == 0 { result.freshness().is_outdated }
+
   inside = @search_below(@root else "", file, held)
   if @root is none or inside.is_on_disk() { return inside }
 
