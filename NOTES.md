@@ -25,6 +25,8 @@
 - Processes are named by id. One that's named twice is reported once.
 - A library is any file that's mapped private and executable. If it's deleted, that calls for a
   restart even when nothing takes its name, as after an upgrade from libfoo.so.1.2 to libfoo.so.1.3.
+- Code counts as deleted if only a bind mount still leads to it, in which case the mount has to be
+  made again too, or if NFS has renamed it to .nfsXXXX.
 - A file that's mapped shared and executable is taken for a JIT compiler's scratch file if it's just
   deleted, and for a library if it's replaced.
 - A file that never had a name (O_TMPFILE) is a scratch file, however it's mapped.

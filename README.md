@@ -62,8 +62,9 @@ libraries, and "shared memory" can only be on a virtual device that isn't mounte
   current. Wording, joining and printing those lines is only tested.
 
 *The verdict:*
-- A file whose identity was found on disk is never called replaced or deleted, whatever its name. A
-  file that wasn't found is never current. One that has no links left either is out of date, unless
+- A file whose identity was found on disk is never called replaced or deleted, unless it was taken
+  for what a bind mount or NFS keeps of a deleted file. Telling those apart is only tested.
+- A file that wasn't found is never current. If it has no links left either, it's out of date, unless
   it's shared code and nothing is seen in its place. (Without root, identity on btrfs, overlayfs and
   the like is the inode alone.)
 - A process is told to restart exactly when some of its code was judged out of date. It's current

@@ -104,8 +104,7 @@ fn mapped_files(pid: Pid, image: Image, view: View) -> Findings {
       found.code.push(CodeFile { role, path, freshness: judged, has_changed: evidence.has_changed })
     }
 
-    // A bind mount still leads to a file that has been deleted.
-    is_deleted = is_marked_deleted and (held?.links == 0 or not evidence.is_on_disk())
+    is_deleted = is_marked_deleted and (evidence.is_remnant or not evidence.is_on_disk())
     if is_deleted and held?.is_regular != false {
       found.deleted.push(DeletedFile {
         id: evidence.id,
@@ -177,7 +176,8 @@ spec fn is_all_counted(image: Image, view: View, deleted: [DeletedFile]) -> Bool
     if file.name.ends_with(" (deleted)")
         and not view.mounts.is_shared_memory(file.id.device, file.name) {
       any View.gather_evidence(_, asked, held) returned evidence {
-        is_exempt = held?.is_regular == false or (evidence.is_on_disk() and held?.links != 0)
+        is_intact = evidence.is_on_disk() and held?.links != 0 and not evidence.is_remnant
+        is_exempt = held?.is_regular == false or is_intact
         asked == file and (is_exempt or any listed in deleted { describes(listed, file, held) })
       }
     }

@@ -14,6 +14,7 @@ pub data FormerPath { sighting: Sighting, is_certain: Bool }
 // - `links` is none if the file itself couldn't be examined, which takes root for a library. Its
 //   `id` is then the memory map's.
 // - `at_path` is what's at its likely path, and `elsewhere` at any that its name may mean.
+// - `is_remnant` is true if it's known to be deleted, even though a path may still lead to it.
 // - `has_changed` is true if its inode has changed since the process started.
 pub data Evidence {
   id: FileId,
@@ -22,6 +23,7 @@ pub data Evidence {
   is_marked_deleted: Bool,
   at_path: Sighting,
   elsewhere: List<Sighting> = [],
+  is_remnant: Bool = false,
   has_changed: Bool = false,
   former_paths: List<FormerPath> = [],
 }
@@ -35,17 +37,17 @@ pub table Freshness | is_outdated: Bool {
 }
 
 pub fn Evidence.freshness(self) -> Freshness {
-  // Whatever its name says, a file that's on disk isn't called replaced or deleted, and one that
-  // isn't is never current.
-  claim if was_found(self) { result is not :replaced and result is not :deleted }
+  // Whatever its name says, a file that's on disk is called deleted only if it's a remnant.
+  claim if is_intact(self) { result is not :replaced and result is not :deleted }
+  claim if was_found(self) and @is_remnant { result is :deleted }
 
   // A file is current only if each of its former paths could be looked up, and leads to no other.
   claim (result is :current)
-    == (was_found(self) and every former in @former_paths { is_not_taken(self, former.sighting) })
+    == (is_intact(self) and every former in @former_paths { is_not_taken(self, former.sighting) })
 
   // A backup's name alone isn't held against a file. Another has to have taken its place.
   claim (result is :moved_aside)
-    == (was_found(self) and any former in @former_paths {
+    == (is_intact(self) and any former in @former_paths {
       former.is_certain and former.sighting is :found(_) and not shows(self, former.sighting)
     })
 
@@ -58,11 +60,13 @@ pub fn Evidence.freshness(self) -> Freshness {
   }
 
   // A name that ends in "(deleted)" isn't believed while a file of that name may exist.
-  claim if @links != 0 and @elsewhere.has(:unreadable) {
+  claim if not was_found(self) and @links != 0 and @elsewhere.has(:unreadable) {
     result is not :replaced and result is not :deleted
   }
 
   if @is_on_disk() {
+    if @is_remnant { return :deleted }
+
     rivals = @former_paths.filter(
       former => former.sighting is not :missing and not @is_same_file(former.sighting)
     )
@@ -99,6 +103,8 @@ pub fn Evidence.is_same_file(self, sighting: Sighting) -> Bool {
 spec fn was_found(evidence: Evidence) -> Bool {
   shows(evidence, evidence.at_path) or any other in evidence.elsewhere { shows(evidence, other) }
 }
+
+spec fn is_intact(evidence: Evidence) -> Bool { was_found(evidence) and not evidence.is_remnant }
 
 spec fn is_not_taken(evidence: Evidence, sighting: Sighting) -> Bool {
   sighting is :missing or shows(evidence, sighting)

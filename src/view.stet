@@ -14,8 +14,8 @@ const max_name_bytes = 255  // NAME_MAX
 // start at our own root then, even if the process has changed its root with chroot.
 pub type View { root: Text?, loaded: Origin, pub readonly mounts: Mounts }
 
-// What's at a path, and when that last changed.
-type Lookup { path: Text, sighting: Sighting, changed: Moment? = none }
+// What's at a path.
+type Lookup { path: Text, sighting: Sighting, stat: FileStat? = none }
 
 pub fn View.read(pid: Pid, loaded: Origin) -> View {
   claim if succeeds { host.stat never failed }
@@ -86,11 +86,14 @@ fn View.search_below(self, root: Str, file: MappedFile, held: FileStat?) -> Evid
 
   // Without root, a mapped file can only be examined where it's found.
   home = lookups.first_where(lookup => evidence.is_same_file(lookup.sighting))
+  stat = held else home?.stat
   moves = if home is some(found) { names.possible_moves(found.path) } else { [] }
   Evidence {
     ..evidence,
     path: if home is some(found) { found.path.trim_prefix(root) } else { evidence.path },
-    has_changed: (held?.changed else home?.changed) is some(changed) and changed > @loaded.latest,
+    // A bind mount still leads to a file that has been deleted.
+    is_remnant: (is_marked_deleted and stat?.links == 0) or names.is_nfs_remnant(file.name),
+    has_changed: stat?.changed is some(changed) and changed > @loaded.latest,
     former_paths: moves.filter_map(move => @sight_former_path(move)),
   }
 }
@@ -116,6 +119,7 @@ spec fn is_about(evidence: Evidence, file: MappedFile, held: FileStat?) -> Bool 
   evidence.id == (held?.id else file.id)
     and evidence.links == held?.links
     and evidence.is_marked_deleted == file.name.ends_with(" (deleted)")
+    and (evidence.is_remnant or not evidence.is_marked_deleted or evidence.links != 0)
 }
 
 // Some path was looked up, and led to this inode.
@@ -145,7 +149,7 @@ fn sight(path: Str) -> Lookup {
   }
 
   match Host.stat(path) {
-    :ok(found) => Lookup { path, sighting: :found(found.id), changed: found.changed }
+    :ok(found) => Lookup { path, sighting: :found(found.id), stat: found }
     :failed(:missing) => Lookup { path, sighting: :missing }
     :failed(:invalid) if has_overlong_name(path) => Lookup { path, sighting: :missing }
     :failed(_) => Lookup { path, sighting: :unreadable }
