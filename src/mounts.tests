@@ -37,3 +37,7 @@ test "shared memory takes both the name and the device" {
 
 expect parse("32 2 254:0 / / rw") is none
 expect parse("32 2 - ext4") is none
+
+test "no damage to a table brings a panic" (at: u8, cut: u8, noise: Text) {
+  _ = parse("{table_text.first_bytes(at)}{noise}{table_text.last_bytes(cut)}")
+}

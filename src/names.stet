@@ -94,3 +94,8 @@ expect possible_moves("/a.old/b/c~") == [
   Move { from: "/a", to: "/a.old", below: "/b/c~" },
   Move { from: "/a.old/b/c", to: "/a.old/b/c~" },
 ]
+
+test "each move ends at the path, whatever that's called" (first: Text, second: Text) {
+  path = "/{first}.old/{second}~"
+  expect possible_moves(path).all(move => "{move.to}{move.below}" == path and move.from != move.to)
+}

@@ -76,3 +76,19 @@ expect sample(flags: 4_194_368)?.is_forked == true
 
 expect parse("7 (a) S 1 7 7 0 -1 4194304") is none
 expect parse("") is none
+
+test "reads a real kernel's line, and no damage to it brings a panic" (
+  at: u8,
+  cut: u8,
+  noise: Text,
+) {
+  line = "3977 (bash) S 3952 3952 1564 0 -1 4194368 83 0 0 0 0 0 0 0 20 0 1 0 51227 4726784 356 "
+    + "18446744073709551615 94360201871360 94360202660765 140723517408272 0 0 0 65536 0 81922 1 0 "
+    + "0 17 0 0 0 0 0 0 94360202894064 94360202942308 94361133314048 140723517414214 0\n"
+  real = parse(line) else panic("the sample is valid")
+  expect (real.parent, real.is_forked, real.start_ticks) == (3952, true, 51_227)
+  expect real.stack == 140_723_517_408_272
+
+  damaged = parse("{line.first_bytes(at)}{noise}{line.last_bytes(cut)}") else return
+  _ = damaged.started_by(Moment.epoch())
+}
