@@ -1,14 +1,32 @@
 # Notes
 
 ## Open questions about the spec
+The first three can leave a process CURRENT, with exit code 0, though it runs old code.
+- **Should any rename count as a replacement, if another file takes the old name?** The kernel
+  forgets that name, so only the usual names for backups are caught. After `mv lib.so lib.so.1` or
+  `mv lib.so old/`, and a new lib.so, the process is current, with a caution. Making every caution
+  UNKNOWN would close this, but would also flag a chmod, a hard link or a daemon that re-executed.
 - **Does a library that was overwritten in place need a restart?** `cp new.so lib.so` keeps the
   file's identity, and the spec says that the verdict follows identity. So the process counts as
-  current. It may well crash, though, so the report adds a caution.
+  current. It may well crash, though, so the report adds a caution. It could be UNKNOWN instead.
+- **Should an upgrade count if it only switches a symbolic link,** or renames a folder to something
+  other than a backup's name? The process is current, with no caution. To see it, the tool would
+  have to read the loader's paths from the process's memory, which takes a debugger's rights.
+- **Is a library a scratch file if the process unpacked it, loaded it and deleted it,** as Java's
+  often do? It's RESTART, even straight after a restart, since it looks like one that an upgrade
+  removed. So is any deleted file that had a name and is mapped private and executable, and a JIT
+  compiler's file whose name has been reused. Exempting /tmp would hide real libraries there.
+- **Should the total cover descriptors that a thread keeps to itself, and NFS's .nfsXXXX files?** It
+  leaves both out, and doesn't say "at least". Finding them takes a look at every thread's
+  descriptors, and at every descriptor's name.
+- **Should a doubt outside a container make a process UNKNOWN?** It doesn't, since a container's paths
+  are often unrelated to ours. So for a service that entered its jail after loading our files, a real
+  "X (deleted)" that we can't look up gives RESTART, and replaced code that's mapped shared is missed.
+- **May two deleted files on btrfs or overlayfs be merged if their paths and inodes match?** They
+  aren't, since two snapshots can match. So without root, one that's both mapped and open is listed
+  a second time, as unknown. Its bytes still count once.
 - **Is a deleted file on a tmpfs "disk space"?** It's taken not to be. It's listed, with a total of
   its own for memory.
-- **Should any rename count as a replacement, if another file takes the old name?** The kernel
-  forgets that name, so only the usual names for backups are caught. After `mv lib.so lib.so.1` and
-  a new lib.so, the process is current, with a caution.
 
 ## Rules that must always hold
 1. A process whose program or library was replaced or deleted is told to restart, and I'm shown
@@ -31,30 +49,31 @@
   deleted, and for a library if it's replaced.
 - A file that never had a name (O_TMPFILE) is a scratch file, however it's mapped.
 - Mapped data, such as a locale archive, never calls for a restart.
-- Code is "moved aside" if its name is now X.old, X.bak, X.orig, X.prev, X~ or X.~1~, another file is at X,
-  and both changed after the process started. The kernel forgets a file's first name, so any
-  other rename only gets the caution.
-- The same goes for a folder above the code, if another file now has the code's old path. But if a
-  file has since been added to that folder or removed, the rename can't be dated, which gives UNKNOWN.
+- Code is "moved aside" if its name is now X.old, X.bak, X.orig, X.prev, X~ or X.~1~, another file is
+  at X, and both changed after the process started. A backup that's run on purpose looks the same
+  after a chmod of both.
+- The same goes for a folder above the code, if another file now has the code's old path. But once a
+  file is added to that folder or removed, the rename can't be dated, which gives UNKNOWN.
 - Code that's now at "X (deleted)" gives UNKNOWN if another file is at X, and both changed after the
   process started. Nothing tells whether it was moved there from X or always had that name.
-- If X can't be looked up, each of the last two rules gives UNKNOWN. So does a deleted file that's
+- If X can't be looked up, each of the last three rules gives UNKNOWN. So does a deleted file that's
   mapped shared and executable, if its name can't be looked up.
-- A forked process has its parent's code, so here it "started" when the ancestor that ran the program
-  did. If that one is gone, as a daemon's is, code that has had a backup's name only since boot gives
-  UNKNOWN when another file is at X, unless it changed after the oldest ancestor that's left started.
+- A forked process has its parent's code, so it counts as starting when the ancestor that ran the
+  program did. If that one is gone, as a daemon's is, code that was moved aside between boot and the
+  start of the oldest ancestor that's left gives UNKNOWN.
+- A start is only known to 10 ms, and by today's clock. A move within that time isn't noticed, and
+  setting the clock forward can hide a later one.
 - The caution, "is the same file, but changed after the process started", follows the inode's ctime,
   so a chmod brings it too. It affects neither the verdict nor the exit code.
 - One outdated file is enough for RESTART, even if the rest of the process couldn't be inspected.
-- Zombies, kernel threads and programs that run from a memfd or an unnamed file are UNKNOWN. So is a process whose code
-  changes during each of three inspections.
+- Zombies, kernel threads and programs that run from a memfd or an unnamed file are UNKNOWN. So is
+  a process whose code changes during each of three inspections, or that holds a file whose path is
+  longer than 4,095 bytes.
 - Shared memory (memfd, System V or anonymous) is neither code nor a deleted file.
 - A process in a container is compared with the container's files. Code that isn't there, but still
   has its name outside, was loaded before the process changed its root, and is judged outside.
-  A path outside that can't be looked up counts as missing.
 - Without root, a library on btrfs, overlayfs or another virtual device is matched by inode alone,
-  since the memory map's device may not be the one that `stat` gives. If it's not, a deleted file
-  that's both mapped and open is listed a second time, as unknown. Its bytes still count once.
+  since the memory map's device may not be the one that `stat` gives.
 - An open file that's still linked elsewhere isn't listed. A mapped one is, as "none (still linked)".
 - The total says "at least" if a size is unknown, or if part of a process couldn't be read.
 - A memory map writes a line feed as \012, just like those four real characters. Each reading of a

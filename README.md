@@ -32,7 +32,7 @@ Deleted files hold 2.9 MiB (3,047,424 bytes) of disk space.
 |-|-|-|
 | RESTART | Its program or a library was replaced, deleted or moved aside | 1 if there's any |
 | UNKNOWN | It's gone, or couldn't be inspected in full. The reason follows | otherwise 3 if there's any |
-| CURRENT | All of its code is what's on disk, though it may hold deleted files | otherwise 0 |
+| CURRENT | Each file of its code is still on disk, with no successor seen. It may hold deleted files | otherwise 0 |
 
 The report is in that order, and then by disk space held. A wrong command line exits with 2, and a
 report that couldn't be written with 4.
@@ -42,9 +42,10 @@ library, is unknown. The names of deleted open files come from GNU `readlink`, a
 they're shown as /proc/PID/fd/N. Space comes back only when every holder lets go, including any
 process that you didn't name.
 
-It can't see scripts that an interpreter has read and closed, or an upgrade that leaves the old file
-in place and only switches a symbolic link. Of renames, it knows those to a backup's name, such as
-app.old.
+**CURRENT can miss an upgrade.** The tool doesn't judge scripts or JAR files, and can't see a
+symbolic link that was switched while the old file stayed. It knows that a file or a folder was moved
+aside only by a backup's name, such as app.old. A file that was renamed otherwise, or overwritten in
+place, only gets a caution. NOTES.md has these and the other open questions.
 
 ## How sure it is
 **Proved,** whatever /proc and the disk answer, for runs that finish. "Code" is the program and its
@@ -52,14 +53,15 @@ libraries, and "shared memory" can only be on a virtual device that isn't mounte
 
 *Nothing is dropped:*
 - Each line of the memory map is parsed, or the process is UNKNOWN. Every file that's mapped
-  executable gets judged, apart from shared memory, unnamed files, and shared code that's gone with nothing in its
-  place. Nothing else is judged but the program, so data and open files never bring a restart.
-- Every mapped file that the kernel marks as deleted, and every open file with no links, is among
-  the findings, apart from shared memory, devices and folders. A marked file that turns out to be on
-  disk may be left out. This stops at the findings of a RESTART or CURRENT process. That an UNKNOWN
-  one keeps those that it has is only tested.
+  executable gets judged, apart from shared memory, files that never had a name, and shared code
+  that's gone with nothing in its place. Nothing else is judged but the program, so a file that's only
+  open, or mapped as data, never brings a restart.
+- Every mapped file that the kernel marks as deleted, and every file in /proc/PID/fd with no links,
+  is among the findings, apart from shared memory, devices and folders. A marked file that turns out
+  to be on disk may be left out. This stops at the findings of a RESTART or CURRENT process. That an
+  UNKNOWN one keeps those that it has is only tested.
 - Each process that you name gets a heading, and a line that names each piece of its code that isn't
-  current. Wording, joining and printing those lines is only tested.
+  current. Choosing the path that's shown, and wording and printing those lines, is only tested.
 
 *The verdict:*
 - A file whose identity was found on disk is never called replaced or deleted, unless it was taken
@@ -80,8 +82,8 @@ libraries, and "shared memory" can only be on a virtual device that isn't mounte
 - A path on disk that can't be looked up is noted as unreadable, unless it's too long for any file.
   A file isn't current if a name that it may have been moved from was noted so.
 - These failures aren't recorded: `readlink`'s, that of examining a mapping, which leaves its size
-  unknown, that of reading a parent's status, and that of a second search for a container's file,
-  outside the container.
+  unknown, that of reading a parent's status or dating a rename, and that of a second search for a
+  container's file, outside the container.
 
 *Space:*
 - The total counts each file that was found once, by its allocated blocks, with nothing for one that
@@ -93,13 +95,16 @@ no other program, and uses no network.
 
 **Only tested:**
 - Reading the fields of each line in /proc, and of what `stat` gives.
-- Choosing which paths to look at, which names are backups' or shared memory's, which mapping is the
-  program, and whether a file changed after the process started.
+- Choosing which paths to look at, which names are backups', unnamed files' or shared memory's, and
+  which mapping is the program.
+- When a process's code was loaded, and whether a file changed or may have been moved since then.
 - Starting again when code changes during an inspection, that an ordinary process does come out
   CURRENT, that only deleted files are listed, and the table of deleted files.
 
 src/model.tests plays drawn histories of three processes on a fake /proc, with upgrades, renames,
 links and execs. It compares the verdicts, the table and the totals with a model's, and then fails
-each call in turn. The scripts in test/ try real processes, with root's access to mappings and
-without, and need `cc`, `python3` and `setpriv`. Containers, bind mounts, btrfs and reused process
-ids are tested only against the fake.
+each call in turn. src/upgrades.tests does the same for upgrades that keep a backup, with forks, and
+judges by the path that the code was loaded from. The scripts in test/ try real processes, with
+root's access to mappings and without, and need `cc`, `python3` and `setpriv`. Containers, bind
+mounts, btrfs and reused process ids are tested only against the fake, and NFS only by making its
+rename by hand.
