@@ -48,11 +48,11 @@ test "a hard link elsewhere doesn't hide a replacement" {
   expect suspects() == ["library replaced /lib/libc.so"]
 }
 
-test "a library that's overwritten in place is current, with a caution" {
+test "a library that's overwritten in place is in doubt" {
   Host.is_root = each(true, false)
   (after_boot, has_changed) = each((5009ms, false), (5011ms, true))
   Host.overwrite("/lib/libc.so", after_boot)
-  expect verdict() == :current
+  expect verdict() == if has_changed { :unknown } else { :current }
   expect inspect(pid).findings.code.map(file => file.has_changed) == [false, has_changed]
 }
 
@@ -60,7 +60,7 @@ test "a library that's renamed to a backup is outdated once another takes its na
   Host.is_root = each(true, false)
   backup = "/lib/libc.so" + each(".old", ".bak", ".orig", ".prev", "~")
   Host.rename("/lib/libc.so", backup)
-  expect verdict() == :current
+  expect verdict() == :unknown
   _ = Host.create("/lib/libc.so")
   expect suspects() == ["library moved_aside {backup}"]
   expect held_space().is_empty()
@@ -75,11 +75,11 @@ test "so is one that has an odd name" {
   expect verdict() == :restart
 }
 
-test "any other rename only gets the caution" {
+test "any other rename leaves it in doubt" {
   Host.is_root = each(true, false)
   Host.rename("/lib/libc.so", "/lib/libc.so" + each(".1", ".older", "old", ".old.1"))
   _ = Host.create("/lib/libc.so")
-  expect verdict() == :current
+  expect verdict() == :unknown
   expect inspect(pid).findings.code.map(file => file.has_changed) == [false, true]
 }
 
@@ -101,6 +101,23 @@ test "a forked worker gets its parent's caution" {
   Host.overwrite("/bin/app")
   Host.fork(pid, 8, start_ticks: 7000)
   expect inspect(8).findings.code.map(file => file.has_changed) == [true]
+}
+
+test "a change to the program counts however it's mapped" {
+  Host.is_root = each(true, false)
+  permissions = each("r-xp", "r-xs", "r--p")
+  Host.processes[pid].mappings[0] = (app, permissions)
+  Host.overwrite("/bin/app")
+  expect verdict() == :unknown
+}
+
+test "a change to a shared file counts only if it's also mapped as private code" {
+  Host.is_root = each(true, false)
+  Host.load("/tmp/jit", "r-xs")
+  Host.overwrite("/tmp/jit")
+  expect verdict() == :current
+  Host.processes[pid].mappings.push((Host.paths["/tmp/jit"], "r-xp"))
+  expect verdict() == :unknown
 }
 
 test "a daemon is current, though the process that loaded its code is gone" {

@@ -32,11 +32,21 @@ static int hold_unnamed(const char *folder) {
     && mmap(NULL, 4096, PROT_READ | PROT_EXEC, MAP_PRIVATE, fd, 0) != MAP_FAILED;
 }
 
+// Generated code, in a shared file that's made well after the process started.
+static int generate(const char *path) {
+  usleep(50000);
+  int fd = open(path, O_CREAT | O_RDWR, 0600);
+  if (ftruncate(fd, 4096) != 0) return 0;
+  char *code = mmap(NULL, 4096, PROT_READ | PROT_WRITE | PROT_EXEC, MAP_SHARED, fd, 0);
+  return code != MAP_FAILED && strcpy(code, "code");
+}
+
 static int hold(const char *action, const char *path) {
   if (strcmp(action, "load") == 0) return dlopen(path, RTLD_NOW) != NULL;
   if (strcmp(action, "open") == 0) return open(path, O_RDONLY) >= 0;
   if (strcmp(action, "map") == 0) return map(open(path, O_RDONLY), PROT_READ);
   if (strcmp(action, "jit") == 0) return map(open(path, O_RDONLY), PROT_READ | PROT_EXEC);
+  if (strcmp(action, "generate") == 0) return generate(path);
   if (strcmp(action, "unnamed") == 0) return hold_unnamed(path);
   if (strcmp(action, "memory") == 0) return hold_memory(path);
   return 0;

@@ -6,7 +6,7 @@ import subprocess
 import time
 import unittest
 
-from harness import HOLDER, LIBRARY, PRIVILEGED, Case, check, replace, without
+from harness import HOLDER, LIBRARY, PRIVILEGED, UNPRIVILEGED, Case, check, replace, without
 
 CAUTION = "is the same file, but changed after the process started"
 
@@ -45,7 +45,7 @@ class Verdicts(Case):
         self.assert_verdict(pid, 1, f"RESTART  {pid}  app", f"  library deleted: {library}")
         outlast_clock_tick()
         os.link(self.folder / "kept", library)
-        self.assert_verdict(pid, 0, f"CURRENT  {pid}  app", f"  library {CAUTION}: {library}")
+        self.assert_verdict(pid, 3, f"UNKNOWN  {pid}  app", f"  library {CAUTION}: {library}")
 
     def test_library_overwritten_in_place(self):
         library = self.install(LIBRARY, "lib.so")
@@ -53,7 +53,64 @@ class Verdicts(Case):
         outlast_clock_tick()
         with open(library, "r+b") as file:
             file.write(LIBRARY.read_bytes())
-        self.assert_verdict(pid, 0, f"CURRENT  {pid}  app", f"  library {CAUTION}: {library}")
+        self.assert_verdict(pid, 3, f"UNKNOWN  {pid}  app", f"  library {CAUTION}: {library}")
+
+    def test_library_renamed_to_any_name(self):
+        (self.folder / "old").mkdir()
+        for name in "lib.so.1", "old/lib.so":
+            library = self.install(LIBRARY, "lib.so")
+            pid = self.start("load", library)
+            outlast_clock_tick()
+            renamed = library.rename(self.folder / name)
+            self.install(LIBRARY, "lib.so")
+            for prefix in [], UNPRIVILEGED:
+                self.assertEqual(check(pid, prefix=prefix), (3, [
+                    f"UNKNOWN  {pid}  app",
+                    f"  library {CAUTION}: {renamed}",
+                    "",
+                    "0 to restart, 1 unknown, 0 current.",
+                    "Deleted files hold 0 B of disk space.",
+                ]))
+            restarted = self.start("load", library)
+            self.assert_verdict(restarted, 0, f"CURRENT  {restarted}  app")
+
+    def test_change_that_leaves_an_old_modification_time(self):
+        older = self.install(LIBRARY, "older.so")
+        os.utime(older, (1e9, 1e9))
+        for command in ["cp", "-p", older], ["chmod", "700"]:
+            library = self.install(LIBRARY, f"{command[0]}.so")
+            pid = self.start("load", library)
+            outlast_clock_tick()
+            subprocess.run([*command, library], check=True)
+            self.assert_verdict(pid, 3, f"UNKNOWN  {pid}  app", f"  library {CAUTION}: {library}")
+
+    def test_server_renamed_to_a_date_before_it_forks(self):
+        server = self.start(program=self.install(HOLDER, "server"))
+        outlast_clock_tick()
+        renamed = (self.folder / "server").rename(self.folder / "server.20270106")
+        self.install(HOLDER, "server")
+        outlast_clock_tick()
+        for pid in server, self.fork(server):
+            self.assert_verdict(pid, 3, f"UNKNOWN  {pid}  server", f"  program {CAUTION}: {renamed}")
+
+    def test_changed_library_beside_a_replaced_one(self):
+        changed, replaced = self.install(LIBRARY, "a.so"), self.install(LIBRARY, "b.so")
+        pid = self.start("load", changed, "load", replaced)
+        outlast_clock_tick()
+        changed.chmod(0o700)
+        replace(replaced)
+        self.assert_verdict(
+            pid, 1, f"RESTART  {pid}  app",
+            f"  library {CAUTION}: {changed}", f"  library replaced: {replaced}",
+        )
+
+    def test_generated_code_and_data_that_are_written(self):
+        jit, log, data = self.folder / "jit", self.scratch("log", 1), self.scratch("data", 4096)
+        pid = self.start("open", log, "map", data, "generate", jit)
+        for path in log, data:
+            with open(path, "r+b") as file:
+                file.write(b"new")
+        self.assert_verdict(pid, 0, f"CURRENT  {pid}  app", f"  library {CAUTION}: {jit}")
 
     def test_program_moved_aside(self):
         pid = self.start()
@@ -130,7 +187,7 @@ class Verdicts(Case):
             pid = self.start("load", library)
             outlast_clock_tick()
             library.chmod(0o700)
-            self.assert_verdict(pid, 0, f"CURRENT  {pid}  app", f"  library {CAUTION}: {library}")
+            self.assert_verdict(pid, 3, f"UNKNOWN  {pid}  app", f"  library {CAUTION}: {library}")
 
     def test_successor_that_is_a_link_to_an_old_file(self):
         library = self.install(LIBRARY, "lib.so")
@@ -191,7 +248,7 @@ class Verdicts(Case):
             pid = self.start("load", library)
             outlast_clock_tick()
             library.chmod(0o700)
-            self.assert_verdict(pid, 0, f"CURRENT  {pid}  app", f"  library {CAUTION}: {path}")
+            self.assert_verdict(pid, 3, f"UNKNOWN  {pid}  app", f"  library {CAUTION}: {path}")
             replace(library)
             self.assert_verdict(pid, 1, f"RESTART  {pid}  app", f"  library replaced: {path}")
 
