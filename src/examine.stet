@@ -8,7 +8,7 @@ import ./names
 import ./open_files
 import ./origin { Origin }
 import ./space { DeletedFile }
-import ./view { View, was_seen }
+import ./view { View, was_seen, was_unchanged }
 
 // The files that a process has in memory at one moment.
 pub type Image { program: FileStat, files: List<MappedFile> }
@@ -70,6 +70,11 @@ pub fn all_files(pid: Pid, loaded: Origin, image: Image) -> Findings {
   // A process isn't current unless a path was seen to lead to each of its libraries.
   claim if succeeds and result.verdict() is :current {
     last View.read(pid, loaded) returned view and were_all_seen(image, view)
+  }
+
+  // Nor is it current if its program or a library has changed since it started.
+  claim if succeeds and result.verdict() is :current {
+    last View.read(pid, loaded) returned view and were_all_unchanged(image, view, loaded)
   }
 
   view = View.read(pid, loaded)
@@ -149,6 +154,18 @@ spec fn were_all_seen(image: Image, view: View) -> Bool {
         and not file.is_unnamed()
         and not view.mounts.is_shared_memory(file.id.device, file.name) {
       was_seen(file.id.inode)
+    }
+  }
+}
+
+spec fn were_all_unchanged(image: Image, view: View, loaded: Origin) -> Bool {
+  image.program.changed <= loaded.latest and every file in image.files {
+    if file.access is :private_code
+        and not file.is_unnamed()
+        and not view.mounts.is_shared_memory(file.id.device, file.name) {
+      any View.gather_evidence(_, asked, held) returned _ {
+        asked == file and was_unchanged(file, held, loaded)
+      }
     }
   }
 }

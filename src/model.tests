@@ -236,7 +236,16 @@ fn Model.code(self, pid: Pid) -> List<(Bool, Freshness, Int)> {
 fn Model.verdict(self, pid: Pid) -> Verdict {
   states = @code(pid).map(((_, state, _)) => state)
   if states.any(state => state is :replaced | :deleted | :moved_aside) { return :restart }
-  if states.is_empty() or states.has(:unverified) { :unknown } else { :current }
+  if states.is_empty() or states.has(:unverified) { return :unknown }
+  if @has_changed_code(pid) { :unknown } else { :current }
+}
+
+// The program is mapped as a library is.
+fn Model.has_changed_code(self, pid: Pid) -> Bool {
+  process = @processes[pid]
+  process.mapped.any((inode, mapping) => {
+    mapping is :library and not @files[inode].is_unnamed and @files[inode].changed > process.started
+  })
 }
 
 // What one process shows of a file's space, or none if it doesn't hold that as a deleted file.

@@ -1,7 +1,7 @@
-// Plays drawn upgrades that keep the old program as a backup. Unlike model.tests, this knows none
-// of the tool's rules. It remembers the path that each process's code was loaded from, and a
+// Plays drawn upgrades that keep the old program under another name. Unlike model.tests, this
+// starts from the truth. It remembers the path that each process's code was loaded from, and a
 // process is outdated if that now leads to another file.
-import ./fake_host { FakeHost }
+import ./fake_host { FakeHost, FakeProcess }
 import ./findings { Pid, Verdict }
 import ./host { Host }
 import ./inspect
@@ -21,16 +21,19 @@ table Moved    | path: Str {
   outer_folder | "/opt/app"
 }
 
-table Suffix | text: Str {
-  dot_old    | ".old"
-  bak        | ".bak"
-  orig       | ".orig"
-  prev       | ".prev"
-  tilde      | "~"
-  numbered   | ".~12~"
+table Suffix | text: Str   | is_usual: Bool {
+  dot_old    | ".old"      | true
+  bak        | ".bak"      | true
+  orig       | ".orig"     | true
+  prev       | ".prev"     | true
+  tilde      | "~"         | true
+  numbered   | ".~12~"     | true
+  version    | ".1"        | false
+  dated      | ".20270106" | false
 }
 
-data Style { moved: Moved, suffix: Suffix }
+// A folder that's given an unusual name isn't seen.
+data Style { moved: Moved, suffix: Suffix } where suffix.is_usual or moved is :program
 
 type Target = newest | backup
 
@@ -55,10 +58,12 @@ type Steps = List<Step> where it.size <= 12
 
 // `ancestors` are the processes that the code has come through, back to the one that loaded it.
 // `is_orphan` is true once one of them has exited, or moved on to other code.
-// The sets have what was done since the code was loaded.
+// `loader_started` is when the first of them started. The sets have what was done since the code
+// was loaded.
 data Loaded {
   path: Text,
   inode: Int,
+  loader_started: Moment,
   ancestors: List<Pid> = [],
   is_orphan: Bool = false,
   had_chmod: Set<Target> = Set(),
@@ -100,8 +105,8 @@ fn History.apply(edit self, step: Step) {
     }
     :start(who, target) => {
       @exit(who.pid)
+      @machine.processes[who.pid] = FakeProcess { program: 0, start_ticks: 100 * @now }
       @exec(who.pid, target)
-      @machine.processes[who.pid].start_ticks = 100 * @now
     }
     :exec_newest(who) => if @loaded.has(who.pid) { @exec(who.pid, :newest) }
     :fork(parent, child) => {
@@ -124,7 +129,7 @@ fn History.install(edit self) {
 fn History.exec(edit self, pid: Pid, target: Target) {
   path = @style.program(target)
   @drop_code(pid)
-  @loaded[pid] = Loaded { path, inode: @machine.paths[path] }
+  @loaded[pid] = Loaded { path, inode: @machine.paths[path], loader_started: @started(pid) }
   @machine.exec(path, pid)
 }
 
@@ -140,11 +145,26 @@ fn History.drop_code(edit self, pid: Pid) {
   }
 }
 
+fn History.started(self, pid: Pid) -> Moment {
+  Moment.epoch() + 10ms * @machine.processes[pid].start_ticks
+}
+
+// A program that has changed is never current. Only an orphan may miss a change from before its
+// fork.
+fn History.fair_verdicts(self, pid: Pid, code: Loaded) -> List<Verdict> {
+  verdicts = @fair_verdicts_by_name(code)
+  changed = @machine.files[code.inode].changed
+  if changed <= code.loader_started or not verdicts.has(:current) { return verdicts }
+  if code.is_orphan and changed <= @started(pid) { return verdicts + [:unknown] }
+  verdicts.map(verdict => if verdict is :current { :unknown } else { verdict })
+}
+
 // The verdict has to be the true one, unless what would tell it has been lost.
-fn History.fair_verdicts(self, code: Loaded) -> List<Verdict> {
+fn History.fair_verdicts_by_name(self, code: Loaded) -> List<Verdict> {
   truth: Verdict = if @machine.paths[code.path] == code.inode { :current } else { :restart }
   is_backup = @machine.paths[@style.program(:backup)] == code.inode
   if not is_backup { return [truth] }
+  if not @style.suffix.is_usual { return [:current] }  // Only the change gives it away.
 
   var verdicts: List<Verdict> = [truth]
   if code.is_orphan or code.was_written_in.has(:backup) { verdicts.push(:unknown) }
@@ -163,7 +183,7 @@ test "a process needs a restart when the path that its code came from leads to a
   history = play(style, is_root, steps)
   for pid, code in history.loaded {
     process = with Host = copy history.machine { inspect.inspect(pid) }
-    expect history.fair_verdicts(code).has(process.findings.verdict())
+    expect history.fair_verdicts(pid, code).has(process.findings.verdict())
   }
 }
 
@@ -181,6 +201,9 @@ test "a call that fails never brings the wrong verdict" (
     verdict = with Host = edit machine { inspect.inspect(who.pid).findings.verdict() }
     if machine.call_count < call { break }
 
-    expect verdict is :unknown or history.fair_verdicts(code).has(verdict)
+    // The ancestors are read straight after the process's own status.
+    is_ancestor_unread = 2 <= call <= 1 + code.ancestors.size
+    seen = Loaded { ..code, is_orphan: code.is_orphan or is_ancestor_unread }
+    expect verdict is :unknown or history.fair_verdicts(who.pid, seen).has(verdict)
   }
 }

@@ -127,6 +127,16 @@ pub spec fn was_seen(inode: Int) -> Bool {
   any sight(_) returned lookup { lookup.sighting is :found(id) and id.inode == inode }
 }
 
+// The file was examined, through its mapping or else at a path, and is no newer than the process.
+pub spec fn was_unchanged(file: MappedFile, held: FileStat?, loaded: Origin) -> Bool {
+  match held {
+    some(stat) => stat.changed <= loaded.latest
+    none => any sight(_) returned lookup {
+      lookup.stat is some(stat) and stat.id.inode == file.id.inode and stat.changed <= loaded.latest
+    }
+  }
+}
+
 fn sight_spellings(root: Str, name: Str) -> List<Lookup> {
   claim every lookup in result {
     any sight(_) returned seen { seen.sighting == lookup.sighting }
