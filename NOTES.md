@@ -1,14 +1,6 @@
 # Notes
 
 ## Open questions about the spec
-The first three can leave a process CURRENT, with exit code 0, though it runs old code.
-- **Should any rename count as a replacement, if another file takes the old name?** The kernel
-  forgets that name, so only the usual names for backups are caught. After `mv lib.so lib.so.1` or
-  `mv lib.so old/`, and a new lib.so, the process is current, with a caution. Making every caution
-  UNKNOWN would close this, but would also flag a chmod, a hard link or a daemon that re-executed.
-- **Does a library that was overwritten in place need a restart?** `cp new.so lib.so` keeps the
-  file's identity, and the spec says that the verdict follows identity. So the process counts as
-  current. It may well crash, though, so the report adds a caution. It could be UNKNOWN instead.
 - **Should an upgrade count if it only switches a symbolic link,** or renames a folder to something
   other than a backup's name? The process is current, with no caution. To see it, the tool would
   have to read the loader's paths from the process's memory, which takes a debugger's rights.
@@ -38,6 +30,9 @@ The first three can leave a process CURRENT, with exit code 0, though it runs ol
    nothing, and so does a file that's still linked elsewhere.
 5. A size that couldn't be read is shown as unknown, and never passed off as zero.
 6. The tool never signals my processes or changes a file.
+7. A process is never called current if the file of its program, or of a privately mapped library,
+   was seen to have changed after the process started.
+8. Such a change alone never tells me to restart, unless the rules for a backup's name do.
 
 ## Other rules
 - Processes are named by id. One that's named twice is reported once.
@@ -63,8 +58,8 @@ The first three can leave a process CURRENT, with exit code 0, though it runs ol
   start of the oldest ancestor that's left gives UNKNOWN.
 - A start is only known to 10 ms, and by today's clock. A move within that time isn't noticed, and
   setting the clock forward can hide a later one.
-- The caution, "is the same file, but changed after the process started", follows the inode's ctime,
-  so a chmod brings it too. It affects neither the verdict nor the exit code.
+- "Changed after the process started" follows the inode's ctime, so `cp -p` doesn't hide a change.
+  A ctime that's ahead of our clock, as an NFS server's may be, counts as one.
 - One outdated file is enough for RESTART, even if the rest of the process couldn't be inspected.
 - Zombies, kernel threads and programs that run from a memfd or an unnamed file are UNKNOWN. So is
   a process whose code changes during each of three inspections, or that holds a file whose path is

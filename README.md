@@ -31,8 +31,8 @@ Deleted files hold 2.9 MiB (3,047,424 bytes) of disk space.
 | Verdict | Meaning | Exit code |
 |-|-|-|
 | RESTART | Its program or a library was replaced, deleted or moved aside | 1 if there's any |
-| UNKNOWN | It's gone, or couldn't be inspected in full. The reason follows | otherwise 3 if there's any |
-| CURRENT | Each file of its code is still on disk, with no successor seen. It may hold deleted files | otherwise 0 |
+| UNKNOWN | Its code changed after it started, or it's gone, or it couldn't be inspected in full. The reason follows | otherwise 3 if there's any |
+| CURRENT | Each file of its code is still on disk, with no change or successor seen. It may hold deleted files | otherwise 0 |
 
 The report is in that order, and then by disk space held. A wrong command line exits with 2, and a
 report that couldn't be written with 4.
@@ -42,10 +42,15 @@ library, is unknown. The names of deleted open files come from GNU `readlink`, a
 they're shown as /proc/PID/fd/N. Space comes back only when every holder lets go, including any
 process that you didn't name.
 
+**UNKNOWN covers changed code.** If the program or a privately mapped library "is the same file, but
+changed after the process started", it may have been overwritten in place, or renamed to something
+other than a backup's name such as app.old. These harmless causes look just the same, and give
+UNKNOWN too: a chmod, a new hard link, a re-exec after an upgrade, and a library that was written
+after the process started. A file that's only mapped shared, as a JIT compiler's is, gets that line
+and leaves the process CURRENT.
+
 **CURRENT can miss an upgrade.** The tool doesn't judge scripts or JAR files, and can't see a
-symbolic link that was switched while the old file stayed. It knows that a file or a folder was moved
-aside only by a backup's name, such as app.old. A file that was renamed otherwise, or overwritten in
-place, only gets a caution. NOTES.md has these and the other open questions.
+symbolic link that was switched while the old file stayed. NOTES.md has the other open questions.
 
 ## How sure it is
 **Proved,** whatever /proc and the disk answer, for runs that finish. "Code" is the program and its
@@ -72,6 +77,9 @@ libraries, and "shared memory" can only be on a virtual device that isn't mounte
 - A process is told to restart exactly when some of its code was judged out of date. It's current
   only if its program was checked, all of its code is current, some path was seen to lead to the
   inode of each privately mapped library, and no failure was recorded.
+- It's current only if the program and each privately mapped library, when they were examined, had
+  last changed no later than the start that was worked out for the process. A change doesn't count
+  as out of date unless the file may have been moved aside. Working out the start is only tested.
 - It gets either verdict only if a last check found a live process with the same id and start time.
 - The exit code that's worked out is 0 exactly when every process is current, and 1 exactly when one
   needs a restart.
@@ -97,13 +105,13 @@ no other program, and uses no network.
 - Reading the fields of each line in /proc, and of what `stat` gives.
 - Choosing which paths to look at, which names are backups', unnamed files' or shared memory's, and
   which mapping is the program.
-- When a process's code was loaded, and whether a file changed or may have been moved since then.
+- When a process's code was loaded, and whether a file may have been moved since then.
 - Starting again when code changes during an inspection, that an ordinary process does come out
   CURRENT, that only deleted files are listed, and the table of deleted files.
 
 src/model.tests plays drawn histories of three processes on a fake /proc, with upgrades, renames,
 links and execs. It compares the verdicts, the table and the totals with a model's, and then fails
-each call in turn. src/upgrades.tests does the same for upgrades that keep a backup, with forks, and
+each call in turn. src/upgrades.tests does the same for upgrades that keep the old file, with forks, and
 judges by the path that the code was loaded from. The scripts in test/ try real processes, with
 root's access to mappings and without, and need `cc`, `python3` and `setpriv`. Containers, bind
 mounts, btrfs and reused process ids are tested only against the fake, and NFS only by making its

@@ -74,7 +74,10 @@ pub fn all_files(pid: Pid, loaded: Origin, image: Image) -> Findings {
 
   // Nor is it current if its program or a library has changed since it started.
   claim if succeeds and result.verdict() is :current {
-    last View.read(pid, loaded) returned view and were_all_unchanged(image, view, loaded)
+    image.program.changed <= loaded.latest
+      and last View.read(pid, loaded) returned view
+      and view.loaded == loaded
+      and were_all_unchanged(image.files, view)
   }
 
   view = View.read(pid, loaded)
@@ -91,10 +94,18 @@ fn mapped_files(pid: Pid, image: Image, view: View) -> Findings {
     were_all_seen(image, view)
   }
 
+  claim if result.verdict() is :current {
+    image.program.changed <= view.loaded.latest and were_all_unchanged(image.files, view)
+  }
+
   program_index = image.find_program()
 
   var found = Findings {}
   for index, file in image.files {
+    invariant if every judged in found.code { judged.is_current() } {
+      were_all_unchanged(image.files[..index], view)
+    }
+
     if view.mounts.is_shared_memory(file.id.device, file.name) { continue }
     role: Role = if index == program_index { :program } else { :library }
     is_marked_deleted = names.is_marked_deleted(file.name)
@@ -106,7 +117,13 @@ fn mapped_files(pid: Pid, image: Image, view: View) -> Findings {
     path = evidence.path
     as_code = if role is :program { freshness } else { judge_library(file.access, evidence) }
     if as_code is some(judged) and not file.is_unnamed() {
-      found.code.push(CodeFile { role, path, freshness: judged, has_changed: evidence.has_changed })
+      found.code.push(CodeFile {
+        role,
+        path,
+        freshness: judged,
+        has_changed: evidence.has_changed,
+        is_shared: role is :library and file.access is :shared_code,
+      })
     }
 
     is_deleted = is_marked_deleted and (evidence.is_remnant or not evidence.is_on_disk())
@@ -158,13 +175,13 @@ spec fn were_all_seen(image: Image, view: View) -> Bool {
   }
 }
 
-spec fn were_all_unchanged(image: Image, view: View, loaded: Origin) -> Bool {
-  image.program.changed <= loaded.latest and every file in image.files {
+spec fn were_all_unchanged(files: [MappedFile], view: View) -> Bool {
+  every file in files {
     if file.access is :private_code
         and not file.is_unnamed()
         and not view.mounts.is_shared_memory(file.id.device, file.name) {
       any View.gather_evidence(_, asked, held) returned _ {
-        asked == file and was_unchanged(file, held, loaded)
+        asked == file and was_unchanged(file, held, view.loaded)
       }
     }
   }

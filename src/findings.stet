@@ -8,8 +8,20 @@ pub type Pid = Int where 1 <= it <= 0x7fff_ffff
 
 pub type Role = program | library
 
-// `has_changed` is true if the file was written or renamed after the process started.
-pub data CodeFile { role: Role, path: Text, freshness: Freshness, has_changed: Bool = false }
+// - `has_changed` is true if the file's inode changed after the process started. An upgrade can't
+//   be told from a chmod by that.
+// - `is_shared` is true for a library that's only mapped shared, as a JIT compiler's file is.
+pub data CodeFile {
+  role: Role,
+  path: Text,
+  freshness: Freshness,
+  has_changed: Bool = false,
+  is_shared: Bool = false,
+}
+
+pub fn CodeFile.is_current(self) -> Bool {
+  @freshness is :current and (@is_shared or not @has_changed)
+}
 
 // A reason why a process couldn't be inspected in full.
 pub type Gap =
@@ -42,11 +54,14 @@ pub fn Findings.verdict(self) -> Verdict {
   claim (result is :current)
     == (@gaps.is_empty()
       and (any file in @code { file.role is :program })
-      and (every file in @code { file.freshness is :current }))
+      and (every file in @code { file.freshness is :current })
+      and (every file in @code {
+        if file.has_changed { file.is_shared }
+      }))
 
   if @code.any(file => file.freshness.is_outdated) { return :restart }
   if not @gaps.is_empty() or not @code.any(file => file.role is :program) { return :unknown }
-  if @code.all(file => file.freshness is :current) { :current } else { :unknown }
+  if @code.all(file => file.is_current()) { :current } else { :unknown }
 }
 
 fn code_file(role: Role, freshness: Freshness) -> CodeFile {

@@ -15,8 +15,9 @@ claim never uses ProcessControl  // Even `run_readlink` can't signal a process b
 
 // Tells which processes need a restart because their program or a library was replaced.
 //
-// Exits with 0 if all are current, 1 if any needs a restart, and 3 if none is known to but some
-// couldn't be inspected.
+// Exits with 0 if all are current, 1 if any needs a restart, and 3 if none is known to but some are
+// UNKNOWN. That covers a process that couldn't be inspected, and one whose program or library
+// changed after it started.
 data Options { pids: Pids }
 
 type Pids = List<Pid> where it.size > 0, "name at least one process"

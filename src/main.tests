@@ -21,6 +21,13 @@ test "a wrong command line exits with 2" with scenarios {
   })
 }
 
+test "the help says that UNKNOWN covers changed code" with scenarios {
+  with_tool(() => {
+    help = run_command("--help").stdout
+    expect help.contains("UNKNOWN") and help.contains("changed after it started")
+  })
+}
+
 test "a lost report isn't mistaken for a verdict" with scenarios {
   with_tool(() => {
     process = start_command("7")

@@ -46,7 +46,7 @@ fn heading(process: Process) -> Text {
 
 fn describe_code(file: CodeFile) -> Text? {
   // Every file that isn't current gets a line, which names it.
-  claim file.freshness is :current or result is not none
+  claim file.is_current() or result is not none
   claim if result is some(line) { line.ends_with(printable(file.path)) }
 
   state = match file.freshness {

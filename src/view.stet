@@ -12,7 +12,7 @@ const max_name_bytes = 255  // NAME_MAX
 
 // `root` is the way into the process's mount namespace, or none if that's ours. The kernel's names
 // start at our own root then, even if the process has changed its root with chroot.
-pub type View { root: Text?, loaded: Origin, pub readonly mounts: Mounts }
+pub type View { root: Text?, pub readonly loaded: Origin, pub readonly mounts: Mounts }
 
 // What's at a path.
 type Lookup { path: Text, sighting: Sighting, stat: FileStat? = none }
@@ -38,6 +38,7 @@ pub fn View.read(pid: Pid, loaded: Origin) -> View {
 pub fn View.gather_evidence(self, file: MappedFile, held: FileStat?) -> Evidence {
   claim is_about(result, file, held)
   claim if result.is_on_disk() { was_seen(result.id.inode) }
+  claim if result.is_on_disk() and not result.has_changed { was_unchanged(file, held, @loaded) }
 
   // A file that has lost its name and has no links is out of date, whatever path leads to it.
   claim if result.is_marked_deleted and result.links == 0 { result.freshness().is_outdated }
@@ -55,6 +56,7 @@ pub fn View.gather_evidence(self, file: MappedFile, held: FileStat?) -> Evidence
 fn View.search_below(self, root: Str, file: MappedFile, held: FileStat?) -> Evidence {
   claim is_about(result, file, held)
   claim if result.is_on_disk() { was_seen(result.id.inode) }
+  claim if result.is_on_disk() and not result.has_changed { was_unchanged(file, held, @loaded) }
 
   // A lookup that failed is kept in the evidence.
   claim every sight(_) returned lookup {
@@ -139,7 +141,13 @@ pub spec fn was_unchanged(file: MappedFile, held: FileStat?, loaded: Origin) -> 
 
 fn sight_spellings(root: Str, name: Str) -> List<Lookup> {
   claim every lookup in result {
-    any sight(_) returned seen { seen.sighting == lookup.sighting }
+    if lookup.sighting is :found(id) { lookup.stat is some(stat) and stat.id == id }
+  }
+
+  claim every lookup in result {
+    any sight(_) returned seen {
+      seen.sighting == lookup.sighting and seen.stat == lookup.stat
+    }
   }
 
   claim every sight(_) returned seen {
