@@ -10,9 +10,11 @@ pub const libc = 2
 
 pub const disk = Device { major: 8, minor: 1 }
 pub const tmpfs = Device { major: 0, minor: 27 }
+pub const nfs = Device { major: 0, minor: 52 }
 pub const kernel_memory = Device { major: 0, minor: 1 }
 
 const mount_table = "1 0 8:1 / / rw - ext4 /dev/sda1 rw\n2 1 0:27 / /run rw - tmpfs tmpfs rw\n"
+  + "3 1 0:52 / /srv rw - nfs4 server:/srv rw\n"
 
 // `id` is what `stat` gives, and `mapped_device` what a memory map does.
 pub data File {

@@ -1,5 +1,6 @@
-import ./fake_host { FakeHost, kernel_memory, pid }
+import ./fake_host { FakeHost, kernel_memory, nfs, pid }
 import ./inspect
+import ./report
 import ./space { Space }
 
 with Host = FakeHost.new()
@@ -65,4 +66,42 @@ test "descriptors that can't be read leave the verdict unknown, but don't hide o
 test "one link that can't be read doesn't shift the others' names" {
   Host.open("/tmp/scratch")
   expect host.link_targets(["/proc/7/fd/9", "/proc/7/fd/0"]) == [none, "/tmp/scratch"]
+}
+
+const kept = "/srv/.nfs00000000009840e10000002b"
+
+test "a file that NFS keeps open is listed once, with its holders" {
+  Host.is_root = each(true, false)
+  Host.open(kept, nfs)
+  Host.files[Host.paths[kept]].blocks = 2048
+  Host.fork(pid, 8, start_ticks: 600)
+  expect report.render([inspect.inspect(pid), inspect.inspect(8)]) == """
+    CURRENT  7  app
+    CURRENT  8  app
+
+      SPACE  DELETED FILE                       HELD BY
+    1.0 MiB  /srv/.nfs00000000009840e10000002b  7 8
+
+    0 to restart, 0 unknown, 2 current.
+    Deleted files hold 1.0 MiB (1,048,576 bytes) of disk space.
+
+    """
+}
+
+test "it isn't listed with a second link or another name, or if it's a folder" {
+  Host.is_root = each(true, false)
+  Host.open(kept, nfs)
+  Host.paths["/srv/linked"] = Host.paths[kept]
+  Host.open("/srv/.nfs4", nfs)
+  folder = "/srv/.nfs00000000009840e10000002c"
+  Host.open(folder, nfs)
+  Host.files[Host.paths[folder]].is_regular = false
+  expect held_space().is_empty()
+  expect found().verdict() == :current
+}
+
+test "off NFS, a linked file's name isn't even read" {
+  Host.open("/tmp/.nfs00000000009840e10000002b")
+  expect held_space().is_empty()
+  expect Host.read_links.calls.is_empty()
 }

@@ -79,6 +79,35 @@ class Space(Case):
         if PRIVILEGED:
             self.assert_total(check(pid)[1], size)
 
+    def test_library_that_nfs_keeps(self):
+        """An NFS client renames a file that's in use in this way, in place of deleting it."""
+        library = self.install(LIBRARY, "lib.so")
+        pids = sorted(self.start("load", library) for _ in range(2))
+        holders = " ".join(map(str, pids))
+        kept = library.rename(self.folder / ".nfs00000000009840e10000002a")
+        size = kept.stat().st_blocks * 512
+        for prefix in [], UNPRIVILEGED:
+            code, report = check(*pids, prefix=prefix)
+            self.assertEqual((code, report[-2]), (1, "2 to restart, 0 unknown, 0 current."))
+            self.assertEqual(listed(report), [[f"{size / 1024:.1f} KiB", str(kept), holders]])
+            self.assert_total(report, size)
+
+        os.link(kept, self.folder / "linked.so")
+        for prefix in [], UNPRIVILEGED:
+            code, report = check(*pids, prefix=prefix)
+            self.assertEqual((code, report[-2]), (1, "2 to restart, 0 unknown, 0 current."))
+            self.assertEqual(listed(report), [["none (still linked)", str(kept), holders]])
+            self.assertEqual(report[-1], "Deleted files hold 0 B of disk space.")
+
+    def test_data_that_nfs_keeps(self):
+        path = self.scratch("data", 1 << 20)
+        pid = self.start("map", path)
+        kept = path.rename(self.folder / ".nfs00000000009840e10000002a")
+        for prefix in [], UNPRIVILEGED:
+            code, report = check(pid, prefix=prefix)
+            self.assertEqual((code, listed(report)), (0, [["1.0 MiB", str(kept), str(pid)]]))
+            self.assert_total(report, kept.stat().st_blocks * 512)
+
     def test_tmpfs_holds_memory(self):
         with tempfile.NamedTemporaryFile(dir="/dev/shm", buffering=0) as file:
             file.write(b"x" * 8192)
