@@ -1,7 +1,7 @@
 // Plays drawn histories of several processes on the fake machine, and compares what's found with a
 // model. The model follows SPEC.md and NOTES.md, and calls none of the tool's code. It remembers
 // what happened to each file, so it never has to decode the kernel's names.
-import ./fake_host { FakeHost, disk, tmpfs }
+import ./fake_host { FakeHost, disk, nfs, tmpfs }
 import ./findings { Pid, Process, Verdict }
 import ./freshness { Freshness }
 import ./host { Host }
@@ -39,6 +39,7 @@ type Step =
   | exit(Who)
   | install(Name)
   | remove(Name)
+  | remove_as_nfs_does(Name)
   | rename(Name, Name)
   | move_aside
   | overwrite(Name)
@@ -53,6 +54,7 @@ data ModelFile {
   is_in_memory: Bool,
   is_linked_elsewhere: Bool = false,
   is_unnamed: Bool = false,
+  is_kept_by_nfs: Bool = false,
 }
 
 data ModelProcess {
@@ -62,9 +64,13 @@ data ModelProcess {
   open: Set<Int> = Set(),
 }
 
+// `is_on_nfs` is true if the stem's folder is.
+data Setup { stem: Stem, is_root: Bool, is_on_nfs: Bool }
+
 // `machine` is the fake that goes through the same history.
 data Model {
   stem: Stem,
+  is_on_nfs: Bool,
   machine: FakeHost,
   now: Int = 0,
   files: Map<Int, ModelFile> = Map(),
@@ -86,8 +92,9 @@ fn Model.path(self, name: Name) -> Text {
 fn blocks(inode: Int) -> Int { 1 << inode }
 
 // Every process starts out busy, so that even a short history matters to it.
-fn play(stem: Stem, is_root: Bool, steps: [Step]) -> Model {
-  var model = Model { stem, machine: FakeHost { is_root } }
+fn play(setup: Setup, steps: [Step]) -> Model {
+  machine = FakeHost { is_root: setup.is_root }
+  var model = Model { stem: setup.stem, is_on_nfs: setup.is_on_nfs, machine }
   opening: List<Step> = [
     :install(:stem),
     :install(:marked),
@@ -152,7 +159,8 @@ fn Model.apply(edit self, step: Step) {
     }
     :install(name) => {
       path = @path(name)
-      inode = @machine.create(path, if name is :on_tmpfs { tmpfs } else { disk })
+      device = if name is :on_tmpfs { tmpfs } else if @is_on_nfs { nfs } else { disk }
+      inode = @machine.create(path, device)
       @machine.files[inode].blocks = blocks(inode)
       @files[inode] = ModelFile { path, changed: @now, is_in_memory: name is :on_tmpfs }
       @paths[path] = inode
@@ -161,6 +169,14 @@ fn Model.apply(edit self, step: Step) {
     :remove(name) => {
       _ = @paths.swap_remove(@path(name))
       @machine.remove(@path(name))
+    }
+    :remove_as_nfs_does(name) => {
+      inode = @paths.swap_remove(@path(name)) else return
+      path = "{if name is :on_tmpfs { "/run" } else { "/lib" }}/.nfs{inode.hex(24)}"
+      @files[inode].path = path
+      @files[inode].is_kept_by_nfs = true
+      @machine.rename(@path(name), path)
+      @machine.overwrite(path, 1s * @now)
     }
     :rename(from, to) => {
       if from == to or from is :on_tmpfs or to is :on_tmpfs { return }
@@ -225,7 +241,9 @@ fn Model.code(self, pid: Pid) -> List<(Bool, Freshness, Int)> {
   process.mapped.filter_map((inode, mapping) => {
     state = @freshness(inode, process.started)
     is_scratch = mapping is :as_data or (mapping is :shared_code and state is :deleted)
-    if is_scratch or @files[inode].is_unnamed {
+    if mapping is :shared_code and @files[inode].is_kept_by_nfs {
+      (false, Freshness.unverified, inode)
+    } else if is_scratch or @files[inode].is_unnamed {
       none
     } else {
       (inode == process.program, state, inode)
@@ -252,10 +270,18 @@ fn Model.has_changed_code(self, pid: Pid) -> Bool {
 fn Model.space(self, pid: Pid, inode: Int) -> Space? {
   process = try @processes.get(pid)
   if @has_its_name(inode) { return none }
-  is_linked = @files[inode].is_linked_elsewhere
-  if process.open.has(inode) and not is_linked { return :bytes(512 * blocks(inode)) }
+  file = @files[inode]
+  is_linked = file.is_linked_elsewhere
+  counts_if_open = not file.is_kept_by_nfs or (@is_on_nfs and not file.is_in_memory)
+  if process.open.has(inode) and counts_if_open and not is_linked {
+    return :bytes(512 * blocks(inode))
+  }
+
   if not process.mapped.has(inode) { return none }
-  if not @machine.is_root and inode != process.program { return :unknown }
+  if not @machine.is_root and inode != process.program and not file.is_kept_by_nfs {
+    return :unknown
+  }
+
   if is_linked { :still_linked } else { :bytes(512 * blocks(inode)) }
 }
 
@@ -278,8 +304,8 @@ fn inspect_all(take machine: FakeHost) -> List<Process> {
   with Host = take machine { all_pids().map(pid => inspect.inspect(pid)) }
 }
 
-test "each process's code is judged as the model says" (stem: Stem, is_root: Bool, steps: Steps) {
-  model = play(stem, is_root, steps)
+test "each process's code is judged as the model says" (setup: Setup, steps: Steps) {
+  model = play(setup, steps)
   for process in inspect_all(model.machine) {
     found =
       process.findings.code.map(file => (file.role is :program, Int(file.freshness), file.path))
@@ -292,11 +318,10 @@ test "each process's code is judged as the model says" (stem: Stem, is_root: Boo
 }
 
 test "the report lists and counts the deleted files that the model does" (
-  stem: Stem,
-  is_root: Bool,
+  setup: Setup,
   steps: Steps,
 ) {
-  model = play(stem, is_root, steps)
+  model = play(setup, steps)
   var expected = List<(Bool, Text, Text)>()
   for inode, file in model.files {
     holders = all_pids().filter(pid => model.space(pid, inode) is not none)
@@ -334,12 +359,11 @@ fn ending(bytes: Int, medium: Str) -> Text {
 }
 
 test "a call that fails never brings a wrong verdict, or a wrong total that looks exact" (
-  stem: Stem,
-  is_root: Bool,
+  setup: Setup,
   steps: Steps,
   who: Who,
 ) {
-  model = play(stem, is_root, steps)
+  model = play(setup, steps)
   held_bytes = model.held_bytes([who.pid], false)
   for call in 1..1000 {
     var machine = copy model.machine
@@ -348,9 +372,24 @@ test "a call that fails never brings a wrong verdict, or a wrong total that look
     if machine.call_count < call { break }
 
     expect [model.verdict(who.pid), :unknown].has(process.findings.verdict())
-
-    counted = space.total(process.findings.deleted).disk_bytes
-    expect counted <= held_bytes
-    expect counted == held_bytes or report.render([process]).contains("at least")
+    expect_honest_total(process, held_bytes)
   }
+}
+
+test "without readlink, the verdict is the same, and no wrong total looks exact" (
+  setup: Setup,
+  steps: Steps,
+  who: Who,
+) {
+  var model = play(setup, steps)
+  model.machine.has_readlink = false
+  process = with Host = copy model.machine { inspect.inspect(who.pid) }
+  expect process.findings.verdict() == model.verdict(who.pid)
+  expect_honest_total(process, model.held_bytes([who.pid], false))
+}
+
+fn expect_honest_total(process: Process, held_bytes: Int) {
+  counted = space.total(process.findings.deleted).disk_bytes
+  expect counted <= held_bytes
+  expect counted == held_bytes or report.render([process]).contains("at least")
 }
