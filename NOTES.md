@@ -8,9 +8,8 @@
   often do? It's RESTART, even straight after a restart, since it looks like one that an upgrade
   removed. So is any deleted file that had a name and is mapped private and executable, and a JIT
   compiler's file whose name has been reused. Exempting /tmp would hide real libraries there.
-- **Should the total cover descriptors that a thread keeps to itself, and NFS's .nfsXXXX files?** It
-  leaves both out, and doesn't say "at least". Finding them takes a look at every thread's
-  descriptors, and at every descriptor's name.
+- **Should the total cover descriptors that a thread keeps to itself?** It leaves them out, and
+  doesn't say "at least". Finding them takes a look at every thread's descriptors.
 - **Should a doubt outside a container make a process UNKNOWN?** It doesn't, since a container's paths
   are often unrelated to ours. So for a service that entered its jail after loading our files, a real
   "X (deleted)" that we can't look up gives RESTART, and replaced code that's mapped shared is missed.
@@ -33,6 +32,8 @@
 7. A process is never called current if the file of its program, or of a privately mapped library,
    was seen to have changed after the process started.
 8. Such a change alone never tells me to restart, unless the rules for a backup's name do.
+9. A file that NFS keeps for a process is counted once, and for nothing if it's still linked
+   elsewhere.
 
 ## Other rules
 - Processes are named by id. One that's named twice is reported once.
@@ -70,7 +71,10 @@
 - Without root, a library on btrfs, overlayfs or another virtual device is matched by inode alone,
   since the memory map's device may not be the one that `stat` gives.
 - An open file that's still linked elsewhere isn't listed. A mapped one is, as "none (still linked)".
-- The total says "at least" if a size is unknown, or if part of a process couldn't be read.
+- A .nfs name doesn't count as a link. A mapped file is known by that name alone, on any file system.
+- The total says "at least" if a size is unknown, or if part of a process couldn't be read. It does
+  too if the name of a file that's open on NFS couldn't be read. That file isn't listed, and the
+  verdict is unaffected.
 - A memory map writes a line feed as \012, just like those four real characters. Each reading of a
   name is tried. The one that leads to a file is shown, or else the one with line feeds. If it has
   more than six, the mixed readings aren't tried, so code that isn't found is UNKNOWN unless it's

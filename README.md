@@ -42,6 +42,10 @@ library, is unknown. The names of deleted open files come from GNU `readlink`, a
 they're shown as /proc/PID/fd/N. Space comes back only when every holder lets go, including any
 process that you didn't name.
 
+In place of deleting a file that's in use, NFS renames it to .nfs and 24 hex digits. Such a file is
+listed as deleted, under that name, and is measured even without root. If it's only open, it's found
+just on an NFS mount, and only with `readlink`. Without that, the total says "at least".
+
 **UNKNOWN covers changed code.** If the program or a privately mapped library "is the same file, but
 changed after the process started", it may have been overwritten in place, or renamed to something
 other than a backup's name such as app.old. These harmless causes look just the same, and give
@@ -61,10 +65,11 @@ libraries, and "shared memory" can only be on a virtual device that isn't mounte
   executable gets judged, apart from shared memory, files that never had a name, and shared code
   that's gone with nothing in its place. Nothing else is judged but the program, so a file that's only
   open, or mapped as data, never brings a restart.
-- Every mapped file that the kernel marks as deleted, and every file in /proc/PID/fd with no links,
-  is among the findings, apart from shared memory, devices and folders. A marked file that turns out
-  to be on disk may be left out. This stops at the findings of a RESTART or CURRENT process. That an
-  UNKNOWN one keeps those that it has is only tested.
+- Every mapped file that the kernel marks as deleted or that has a .nfs name, and every file in
+  /proc/PID/fd with no links, is among the findings, apart from shared memory, devices and folders. A
+  marked file that turns out to be on disk may be left out. This stops at the findings of a RESTART or
+  CURRENT process. That an UNKNOWN one keeps those that it has is only tested, and so is pairing an
+  open file on NFS with its name.
 - Each process that you name gets a heading, and a line that names each piece of its code that isn't
   current. Choosing the path that's shown, and wording and printing those lines, is only tested.
 
@@ -95,16 +100,17 @@ libraries, and "shared memory" can only be on a virtual device that isn't mounte
 
 *Space:*
 - The total counts each file that was found once, by its allocated blocks, with nothing for one that
-  was seen to have links. A size that nobody could read is counted and worded as unknown. The total
-  then says "at least", as it does if a failure was recorded.
+  was seen to have links, other than its .nfs name. A size that nobody could read is counted and
+  worded as unknown. The total then says "at least", as it does if a failure was recorded.
 
 **Checked by the compiler:** apart from running `readlink`, it only reads files. It starts or signals
 no other program, and uses no network.
 
 **Only tested:**
 - Reading the fields of each line in /proc, and of what `stat` gives.
-- Choosing which paths to look at, which names are backups', unnamed files' or shared memory's, and
-  which mapping is the program.
+- Choosing which paths to look at, which names are backups', NFS's, unnamed files' or shared
+  memory's, and which mapping is the program.
+- Noticing that an open file on NFS couldn't be named.
 - When a process's code was loaded, and whether a file may have been moved since then.
 - Starting again when code changes during an inspection, that an ordinary process does come out
   CURRENT, that only deleted files are listed, and the table of deleted files.
@@ -114,5 +120,5 @@ links and execs. It compares the verdicts, the table and the totals with a model
 each call in turn. src/upgrades.tests does the same for upgrades that keep the old file, with forks, and
 judges by the path that the code was loaded from. The scripts in test/ try real processes, with
 root's access to mappings and without, and need `cc`, `python3` and `setpriv`. Containers, bind
-mounts, btrfs and reused process ids are tested only against the fake, and NFS only by making its
-rename by hand.
+mounts, btrfs and reused process ids are tested only against the fake, and so are open files on
+NFS. For mapped ones, the scripts make NFS's rename by hand.

@@ -61,10 +61,14 @@ pub fn all_files(pid: Pid, loaded: Origin, image: Image) -> Findings {
 
   // Every deleted file is counted, whether it's mapped or open, or else there's a gap.
   claim if succeeds {
-    last View.read(pid, loaded) returned view and is_all_counted(image, view, result.deleted)
+    last View.read(pid, loaded) returned view and is_all_counted(image.files, view, result.deleted)
   }
 
-  claim if succeeds { open_files.is_all_counted(result.deleted) }
+  claim if succeeds {
+    last View.read(pid, loaded) returned view
+      and open_files.is_all_counted(result.deleted, view.mounts)
+  }
+
   claim if succeeds and result.gaps.is_empty() { open_files.were_all_examined(pid) }
 
   // A process isn't current unless a path was seen to lead to each of its libraries.
@@ -89,7 +93,7 @@ pub fn all_files(pid: Pid, loaded: Origin, image: Image) -> Findings {
 fn mapped_files(pid: Pid, image: Image, view: View) -> Findings {
   claim is_all_judged(image, view, result.code)
   claim is_all_code(image, result.code)
-  claim is_all_counted(image, view, result.deleted)
+  claim is_all_counted(image.files, view, result.deleted)
   claim if every judged in result.code { judged.freshness is :current } {
     were_all_seen(image, view)
   }
@@ -102,14 +106,15 @@ fn mapped_files(pid: Pid, image: Image, view: View) -> Findings {
 
   var found = Findings {}
   for index, file in image.files {
+    invariant is_all_counted(image.files[..index], view, found.deleted)
     invariant if every judged in found.code { judged.is_current() } {
       were_all_unchanged(image.files[..index], view)
     }
 
     if view.mounts.is_shared_memory(file.id.device, file.name) { continue }
     role: Role = if index == program_index { :program } else { :library }
-    is_marked_deleted = names.is_marked_deleted(file.name)
-    if role is :library and file.access is :not_executable and not is_marked_deleted { continue }
+    may_be_deleted = names.is_marked_deleted(file.name) or names.is_nfs_remnant(file.name)
+    if role is :library and file.access is :not_executable and not may_be_deleted { continue }
 
     held = if role is :program { image.program } else { stat_mapping(pid, file) }
     evidence = view.gather_evidence(file, held)
@@ -126,19 +131,34 @@ fn mapped_files(pid: Pid, image: Image, view: View) -> Findings {
       })
     }
 
-    is_deleted = is_marked_deleted and (evidence.is_remnant or not evidence.is_on_disk())
-    if is_deleted and held?.is_regular != false {
-      found.deleted.push(DeletedFile {
-        id: evidence.id,
-        path,
-        medium: view.mounts.medium(file.id.device),
-        space: if held is some(stat) { space.measure(stat.links, stat.blocks) } else { :unknown },
-      })
+    if may_be_deleted and (evidence.is_remnant or not evidence.is_on_disk()) {
+      if describe_deleted(file, held, evidence, view) is some(listed) { found.deleted.push(listed) }
     }
   }
 
   if not found.code.any(file => file.role is :program) { found.gaps.push(:program_not_on_disk) }
   found
+}
+
+// Returns none if it isn't a regular file.
+fn describe_deleted(
+  file: MappedFile,
+  held: FileStat?,
+  evidence: Evidence,
+  view: View,
+) -> DeletedFile? {
+  // What NFS keeps still has a name, so it can be measured without root.
+  is_kept_by_nfs = names.is_nfs_remnant(file.name)
+  measured = if is_kept_by_nfs { evidence.stat } else { held }
+  if measured?.is_regular == false { return none }
+
+  DeletedFile {
+    id: measured?.id else file.id,
+    path: evidence.path,
+    medium: view.mounts.medium(file.id.device),
+    space: measured.map(stat => space.measure(stat.links, stat.blocks, is_kept_by_nfs))
+      else :unknown,
+  }
 }
 
 // Every file that's mapped as code is among the findings, in the state that its evidence shows.
@@ -204,23 +224,26 @@ spec fn is_all_code(image: Image, code: [CodeFile]) -> Bool {
 }
 
 // Every mapped file that the kernel marks as deleted is listed, unless it's shared memory or a
-// device, or it turns out to be on disk. Its size is unknown if it couldn't be examined.
-spec fn is_all_counted(image: Image, view: View, deleted: [DeletedFile]) -> Bool {
-  every file in image.files {
-    if file.name.ends_with(" (deleted)")
+// device, or it turns out to be on disk. So is every one that NFS keeps. Its size is unknown if it
+// couldn't be examined.
+spec fn is_all_counted(files: [MappedFile], view: View, deleted: [DeletedFile]) -> Bool {
+  every file in files {
+    if (file.name.ends_with(" (deleted)") or names.is_nfs_remnant(file.name))
         and not view.mounts.is_shared_memory(file.id.device, file.name) {
       any View.gather_evidence(_, asked, held) returned evidence {
         is_intact = evidence.is_on_disk() and held?.links != 0 and not evidence.is_remnant
-        is_exempt = held?.is_regular == false or is_intact
-        asked == file and (is_exempt or any listed in deleted { describes(listed, file, held) })
+        stat = if names.is_nfs_remnant(file.name) { evidence.stat } else { held }
+        is_exempt = stat?.is_regular == false or (is_intact and not names.is_nfs_remnant(file.name))
+        asked == file and (is_exempt or any listed in deleted { describes(listed, file, stat) })
       }
     }
   }
 }
 
-spec fn describes(listed: DeletedFile, file: MappedFile, held: FileStat?) -> Bool {
-  match held {
-    some(stat) => listed.id == stat.id and listed.space == space.measure(stat.links, stat.blocks)
+spec fn describes(listed: DeletedFile, file: MappedFile, measured: FileStat?) -> Bool {
+  match measured {
+    some(stat) => listed.id == stat.id
+      and listed.space == space.measure(stat.links, stat.blocks, names.is_nfs_remnant(file.name))
     none => listed.id == file.id and listed.space is :unknown
   }
 }

@@ -34,10 +34,13 @@ pub type Gap =
   | unreadable(path: Text, reason: FsError)
   | malformed(path: Text)
 
+// `has_nameless_nfs_file` is true if a file that's open on NFS may be deleted too, since its name
+// couldn't be read. Unlike a gap, that has no bearing on the verdict.
 pub data Findings {
   code: List<CodeFile> = [],
   deleted: List<DeletedFile> = [],
   gaps: List<Gap> = [],
+  has_nameless_nfs_file: Bool = false,
 }
 
 pub data Process { pid: Pid, command: Text?, findings: Findings }

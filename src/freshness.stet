@@ -1,4 +1,5 @@
 // Decides whether a file that a process holds is still the one on disk.
+import ./host { FileStat }
 import ./identity { FileId }
 
 // What a path leads to now.
@@ -15,6 +16,7 @@ pub data FormerPath { sighting: Sighting, is_certain: Bool }
 //   `id` is then the memory map's.
 // - `at_path` is what's at its likely path, and `elsewhere` at any that its name may mean.
 // - `is_remnant` is true if it's known to be deleted, even though a path may still lead to it.
+// - `stat` describes the file, as it was seen through its mapping or else where it was found.
 // - `has_changed` is true if its inode has changed since the process started.
 pub data Evidence {
   id: FileId,
@@ -24,6 +26,7 @@ pub data Evidence {
   at_path: Sighting,
   elsewhere: List<Sighting> = [],
   is_remnant: Bool = false,
+  stat: FileStat? = none,
   has_changed: Bool = false,
   former_paths: List<FormerPath> = [],
 }

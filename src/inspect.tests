@@ -384,6 +384,39 @@ test "but not if it never lost its name, on a file system that doesn't count lin
   expect held_space().is_empty()
 }
 
+const kept = "/lib/.nfs00000000009840e10000002a"
+
+test "a mapped file that NFS keeps has an unknown size if it can't be reached" {
+  Host.is_root = false
+  Host.load(kept, "r--p")
+  Host.failures[kept] = each(:denied, :missing)
+  expect held_space() == [(kept, :unknown)]
+  expect verdict() == :current
+}
+
+test "it's measured inside its container" {
+  Host.is_root = each(true, false)
+  Host.processes[pid].container = "/box"
+  Host.load("/box{kept}", "r--p")
+  expect held_space() == [(kept, :bytes(4096))]
+}
+
+test "it counts once, though its map and `stat` give different devices"
+    with Host = FakeHost.new(Device { major: 0, minor: 41 }, Device { major: 0, minor: 33 }) {
+  Host.is_root = each(true, false)
+  Host.exec("/lib/libc.so", 8)
+  Host.rename("/lib/libc.so", kept)
+  sightings = inspect(pid).findings.deleted + inspect(8).findings.deleted
+  expect space.distinct(sightings).values().map(file => file.space) == [:bytes(4096)]
+}
+
+test "a device with such a name holds no space" {
+  Host.is_root = each(true, false)
+  Host.load(kept, "rw-s")
+  Host.files[Host.paths[kept]].is_regular = false
+  expect held_space().is_empty()
+}
+
 test "a deleted device holds no space" {
   Host.load("/dev/card", "rw-s")
   Host.files[Host.paths["/dev/card"]].is_regular = false

@@ -4,30 +4,34 @@ import ./names
 import ./space { Medium }
 
 const memory_file_systems: List<Text> = ["tmpfs", "devtmpfs", "ramfs", "hugetlbfs"]
+const nfs_file_systems: List<Text> = ["nfs", "nfs4"]
 
 // The kernel presents shared memory as deleted files with these names, or a memfd's or System V's.
 const shared_memory_names: List<Text> = [
   "/dev/zero", "/[aio]", "/anon_hugepage", "/secretmem", "/drm mm object", "/i915",
 ]
 
-pub type Mounts { media: Map<Device, Medium> }
+pub type Mounts { media: Map<Device, Medium>, nfs_devices: Set<Device> }
 
 // Each line is "ID PARENT MAJOR:MINOR ROOT PLACE OPTIONS [TAG...] - TYPE SOURCE OPTIONS".
 pub fn parse(text: Str) -> Mounts? {
-  var media = Map<Device, Medium>()
+  var media = Map<Device, Medium>(), nfs_devices = Set<Device>()
   for line in text.split('\n') {
     if line.is_empty() { continue }
     (mount, some(source)) = line.cut_text(" - ") else return none
     device = try Device.parse(try mount.split(' ').get(2), 10)
     (file_system, _) = source.cut(' ')
     media[device] = if memory_file_systems.has(file_system) { :memory } else { :disk }
+    if nfs_file_systems.has(file_system) { nfs_devices.add(device) }
   }
 
-  Mounts { media }
+  Mounts { media, nfs_devices }
 }
 
 // A device that isn't listed may be a btrfs subvolume, or a disk that was unmounted while in use.
 pub fn Mounts.medium(self, device: Device) -> Medium { @media.get(device) else :disk }
+
+pub fn Mounts.is_nfs(self, device: Device) -> Bool { @nfs_devices.has(device) }
 
 // Whether the device may be one that the kernel keeps for itself, and never mounts.
 pub fn Mounts.may_be_internal(self, device: Device) -> Bool {

@@ -18,6 +18,11 @@ test "each file system that lives in memory is known" {
   expect parse("30 32 0:27 / /m rw - {kind} none rw")?.medium(virtual(27)) == :memory
 }
 
+test "NFS is known by its type, in either version" {
+  (kind, is_nfs) = each(("nfs", true), ("nfs4", true), ("nfsd", false), ("ext4", false))
+  expect parse("30 32 0:52 / /nfs rw - {kind} nfs rw")?.is_nfs(virtual(52)) == is_nfs
+}
+
 test "shared memory takes both the name and the device" {
   name = each(
     "/memfd:jit",

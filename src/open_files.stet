@@ -14,15 +14,19 @@ type Descriptor { link: Text, stat: FileStat }
 pub fn examine(pid: Pid, mounts: Mounts, edit found: Findings) {
   claim found.code == old found.code
   claim every earlier in old found.deleted { found.deleted.has(earlier) }
-  claim is_all_counted(found.deleted)
+  claim is_all_counted(found.deleted, mounts)
   claim if found.gaps.is_empty() { were_all_examined(pid) and (old found.gaps).is_empty() }
 
-  descriptors = find_deleted(pid, edit found.gaps)
+  descriptors = find_suspects(pid, mounts, edit found.gaps)
   targets = host.link_targets(descriptors.map(descriptor => descriptor.link))
   for index, descriptor in descriptors {
     invariant every done in descriptors[..index] { is_counted(done.stat, found.deleted) }
 
-    if describe(descriptor, targets[index], mounts) is some(file) { found.deleted.push(file) }
+    target = targets[index]
+    if describe(descriptor, target, mounts) is some(file) { found.deleted.push(file) }
+    if target is none and descriptor.stat.links != 0 and may_be_still_open(descriptor) {
+      found.has_nameless_nfs_file = true
+    }
   }
 }
 
@@ -33,31 +37,38 @@ pub spec fn were_all_examined(pid: Pid) -> Bool {
     and every number in numbers { stat_descriptor("/proc/{pid}/fd/{number}") returned _ }
 }
 
-// Every open file that was seen to have no links is listed, unless it's shared memory.
-pub spec fn is_all_counted(deleted: [DeletedFile]) -> Bool {
+// Every open file that may be deleted is listed, unless `describe` rules it out.
+pub spec fn is_all_counted(deleted: [DeletedFile], mounts: Mounts) -> Bool {
   not any stat_descriptor(_) returned some(stat) {
-    is_deleted(stat) and not is_counted(stat, deleted)
+    is_suspect(stat, mounts) and not is_counted(stat, deleted)
   }
 }
 
-spec fn is_deleted(stat: FileStat) -> Bool { stat.is_regular and stat.links == 0 }
+spec fn is_suspect(stat: FileStat, mounts: Mounts) -> Bool {
+  stat.is_regular and (stat.links == 0 or (stat.links == 1 and mounts.is_nfs(stat.id.device)))
+}
 
 spec fn is_counted(stat: FileStat, deleted: [DeletedFile]) -> Bool {
   any describe(descriptor, _, _) returned described {
-    descriptor.stat.id == stat.id and if described is some(file) { deleted.has(file) }
+    descriptor.stat.id == stat.id
+      and descriptor.stat.links == stat.links
+      and if described is some(file) { deleted.has(file) }
   }
 }
 
-// Returns one descriptor for each file that has no links left. Names play no part in that.
-fn find_deleted(pid: Pid, edit gaps: List<Gap>) -> List<Descriptor> {
+// Returns one descriptor for each file that has no links left, and each one on NFS whose only link
+// may be a .nfs name. Names are slow to read, so they play no part in this.
+fn find_suspects(pid: Pid, mounts: Mounts, edit gaps: List<Gap>) -> List<Descriptor> {
   claim if gaps.is_empty() { were_all_examined(pid) and (old gaps).is_empty() }
   claim every stat_descriptor(_) returned open_file {
-    if open_file is some(stat) and is_deleted(stat) {
-      any descriptor in result { descriptor.stat.id == stat.id }
+    if open_file is some(stat) and is_suspect(stat, mounts) {
+      any descriptor in result {
+        descriptor.stat.id == stat.id and descriptor.stat.links == stat.links
+      }
     }
   }
 
-  claim every descriptor in result { is_deleted(descriptor.stat) }
+  claim every descriptor in result { is_suspect(descriptor.stat, mounts) }
 
   folder = "/proc/{pid}/fd"
   numbers = host.list(folder) catch gap {
@@ -65,9 +76,9 @@ fn find_deleted(pid: Pid, edit gaps: List<Gap>) -> List<Descriptor> {
     return []
   }
 
-  var deleted = Map<FileId, Descriptor>()
+  var deleted = Map<FileId, Descriptor>(), on_nfs = List<Descriptor>()
   for number in numbers {
-    invariant every id, kept in deleted { kept.stat.id == id }
+    invariant every id, kept in deleted { kept.stat.id == id and kept.stat.links == 0 }
 
     link = "{folder}/{number}"
     open_file = stat_descriptor(link) catch gap {
@@ -76,10 +87,20 @@ fn find_deleted(pid: Pid, edit gaps: List<Gap>) -> List<Descriptor> {
     }
 
     stat = open_file else continue  // It has been closed since it was listed.
-    if stat.is_regular and stat.links == 0 { deleted[stat.id] = Descriptor { link, stat } }
+    if not stat.is_regular { continue }
+    if stat.links == 0 { deleted[stat.id] = Descriptor { link, stat } }
+    if stat.links == 1 and mounts.is_nfs(stat.id.device) { on_nfs.push(Descriptor { link, stat }) }
   }
 
-  deleted.values()
+  deleted.values() + on_nfs
+}
+
+// A name is read later than the rest, when the descriptor may be closed or lead to another file.
+fn may_be_still_open(descriptor: Descriptor) -> Bool {
+  match Host.stat(descriptor.link) {
+    :ok(now) => now.id == descriptor.stat.id
+    :failed(reason) => reason is not :missing
+  }
 }
 
 // If a descriptor is closed while its link is being followed, the runtime says that access is
@@ -100,13 +121,27 @@ fn stat_descriptor(link: Str) -> FileStat? {
   host.stat(link)
 }
 
-// Returns none for shared memory.
+// Returns none for shared memory, and for a file that has a name of its own.
 fn describe(descriptor: Descriptor, target: Text?, mounts: Mounts) -> DeletedFile? {
-  claim match result {
-    some(file) => file.id == descriptor.stat.id
-      and (file.space == space.measure(descriptor.stat.links, descriptor.stat.blocks)
-        or (file.space is :unknown and mounts.may_be_internal(file.id.device)))
-    none => target is some(name) and mounts.is_shared_memory(descriptor.stat.id.device, name)
+  claim if descriptor.stat.links == 0 {
+    match result {
+      some(file) => file.id == descriptor.stat.id
+        and (file.space == space.measure(0, descriptor.stat.blocks)
+          or (file.space is :unknown and mounts.may_be_internal(file.id.device)))
+      none => target is some(name) and mounts.is_shared_memory(descriptor.stat.id.device, name)
+    }
+  }
+
+  // A file that has a link is listed just if that's a .nfs name, and it's still open.
+  claim if descriptor.stat.links == 1 {
+    is_kept = target is some(name) and names.is_nfs_remnant(name)
+    match result {
+      some(file) => is_kept
+        and file.id == descriptor.stat.id
+        and file.path == target
+        and file.space == space.measure(0, descriptor.stat.blocks)
+      none => not is_kept or last may_be_still_open(descriptor) returned false
+    }
   }
 
   stat = descriptor.stat
@@ -117,6 +152,14 @@ fn describe(descriptor: Descriptor, target: Text?, mounts: Mounts) -> DeletedFil
     medium: mounts.medium(device),
     space: space.measure(stat.links, stat.blocks),
   }
+
+  if target is some(name) and names.is_nfs_remnant(name) and may_be_still_open(descriptor) {
+    file.path = name
+    file.space = space.measure(stat.links, stat.blocks, is_kept_by_nfs: true)
+    return file
+  }
+
+  if stat.links != 0 { return none }
 
   // A name without the mark belongs to another file, which has been given the same descriptor.
   if target is some(name) and names.is_marked_deleted(name) {

@@ -105,3 +105,30 @@ test "off NFS, a linked file's name isn't even read" {
   expect held_space().is_empty()
   expect Host.read_links.calls.is_empty()
 }
+
+test "without names, a file on NFS isn't called deleted, but the total isn't exact" {
+  Host.has_readlink = false
+  Host.open(each(kept, "/srv/log"), nfs)
+  expect report.render([inspect.inspect(pid)]) == """
+    CURRENT  7  app
+
+    0 to restart, 0 unknown, 1 current.
+    Deleted files hold at least 0 B of disk space.
+    Open files on NFS whose names couldn't be read may hold more.
+
+    """
+}
+
+test "a file on NFS that's closed before its name is read leaves nothing to count" {
+  Host.open("/srv/log", nfs)
+  log = stat_descriptor("/proc/7/fd/0") else panic("it's open")
+  Host.processes[pid].descriptors.clear()
+  if each(true, false) { Host.open(kept, nfs) }  // Another file takes the descriptor.
+
+  mounted = mounts.parse(host.read("/proc/7/mountinfo")) else panic("the fake's table is valid")
+  Host.list.answer_next(:ok(["0"]))
+  Host.stat.answer_next(:ok(log))
+  var seen = Findings {}
+  examine(pid, mounted, edit seen)
+  expect seen == Findings {}
+}

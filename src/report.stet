@@ -108,13 +108,15 @@ fn describe_space(file: DeletedFile) -> Text {
 fn summarize_space(processes: [Process]) -> Text {
   // A total that may be too low never passes for exact.
   claim if space.total(all_deleted(processes)).unknown_files > 0
-      or any process in processes { not process.findings.gaps.is_empty() } {
+      or any process in processes { not process.findings.gaps.is_empty() }
+      or any process in processes { process.findings.has_nameless_nfs_file } {
     result.starts_with("Deleted files hold at least ")
   }
 
   total = space.total(all_deleted(processes))
   uninspected = processes.count(process => not process.findings.gaps.is_empty())
-  bound = if total.unknown_files > 0 or uninspected > 0 { "at least " } else { "" }
+  has_nameless = processes.any(process => process.findings.has_nameless_nfs_file)
+  bound = if total.unknown_files > 0 or uninspected > 0 or has_nameless { "at least " } else { "" }
 
   var text = "Deleted files hold {bound}{describe_bytes(total.disk_bytes)} of disk space"
   if total.memory_bytes > 0 {
@@ -124,6 +126,10 @@ fn summarize_space(processes: [Process]) -> Text {
   text.add(".\n")
   if total.unknown_files > 0 {
     text.add("That leaves out {total.unknown_files.with_noun("file", "files")} of unknown size.\n")
+  }
+
+  if has_nameless {
+    text.add("Open files on NFS whose names couldn't be read may hold more.\n")
   }
 
   text

@@ -14,13 +14,15 @@ pub data DeletedFile { id: FileId, path: Text, medium: Medium, space: Space }
 // `unknown_files` have sizes that couldn't be read, so the sums may be too low.
 pub data Total { disk_bytes: Int, memory_bytes: Int, unknown_files: Int }
 
-// Holes have no blocks, which is why this isn't given the file's length.
-pub fn measure(links: Int, blocks: Int) -> Space {
-  claim (result is :still_linked) == (links != 0)
+// Holes have no blocks, which is why this isn't given the file's length. The name that NFS keeps a
+// deleted file under doesn't count as a link.
+pub fn measure(links: Int, blocks: Int, is_kept_by_nfs: Bool = false) -> Space {
+  claim (result is :still_linked) == (links != 0 and (links != 1 or not is_kept_by_nfs))
   claim if result is :bytes(bytes) { bytes == blocks * 512 }
-  claim if links == 0 and 0 <= blocks <= 1 << 40 { result is :bytes(_) }
+  claim if result is :unknown { blocks < 0 or blocks > 1 << 40 }
 
-  if links != 0 { return :still_linked }
+  is_linked = links != 0 and not (is_kept_by_nfs and links == 1)
+  if is_linked { return :still_linked }
   product = blocks.checked_mul(block_bytes) else return :unknown
   :bytes(Size.of(product) else return :unknown)
 }

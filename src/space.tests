@@ -12,6 +12,8 @@ fn on_disk(bytes: Int, unknown_files: Int = 0) -> Total {
 expect measure(0, 8) == :bytes(4096)
 expect measure(0, 0) == :bytes(0)
 expect measure(1, 8) == :still_linked
+expect measure(1, 8, is_kept_by_nfs: true) == :bytes(4096)
+expect measure(2, 8, is_kept_by_nfs: true) == :still_linked
 expect measure(0, -1) == :unknown
 expect measure(0, Int.max_value()) == :unknown
 

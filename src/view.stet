@@ -95,6 +95,7 @@ fn View.search_below(self, root: Str, file: MappedFile, held: FileStat?) -> Evid
     path: if home is some(found) { found.path.trim_prefix(root) } else { evidence.path },
     // A bind mount still leads to a file that has been deleted.
     is_remnant: (is_marked_deleted and stat?.links == 0) or names.is_nfs_remnant(file.name),
+    stat,
     has_changed: stat?.changed is some(changed) and changed > @loaded.latest,
     former_paths: moves.filter_map(move => @sight_former_path(move)),
   }
@@ -122,6 +123,8 @@ spec fn is_about(evidence: Evidence, file: MappedFile, held: FileStat?) -> Bool 
     and evidence.links == held?.links
     and evidence.is_marked_deleted == file.name.ends_with(" (deleted)")
     and (evidence.is_remnant or not evidence.is_marked_deleted or evidence.links != 0)
+    and (evidence.is_remnant or not names.is_nfs_remnant(file.name))
+    and (held is none or evidence.stat == held)
 }
 
 // Some path was looked up, and led to this inode.
