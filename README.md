@@ -100,8 +100,9 @@ libraries, and "shared memory" can only be on a virtual device that isn't mounte
 
 *Space:*
 - The total counts each file that was found once, by its allocated blocks, with nothing for one that
-  was seen to have links, other than its .nfs name. A size that nobody could read is counted and
-  worded as unknown. The total then says "at least", as it does if a failure was recorded.
+  was seen to have links, unless its only link was seen to be its .nfs name. A size that nobody could
+  read is counted and worded as unknown. The total then says "at least", as it does if a failure was
+  recorded.
 
 **Checked by the compiler:** apart from running `readlink`, it only reads files. It starts or signals
 no other program, and uses no network.

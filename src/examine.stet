@@ -158,6 +158,7 @@ fn describe_deleted(
     medium: view.mounts.medium(file.id.device),
     space: measured.map(stat => space.measure(stat.links, stat.blocks, is_kept_by_nfs))
       else :unknown,
+    is_kept_by_nfs,
   }
 }
 
@@ -241,9 +242,9 @@ spec fn is_all_counted(files: [MappedFile], view: View, deleted: [DeletedFile]) 
 }
 
 spec fn describes(listed: DeletedFile, file: MappedFile, measured: FileStat?) -> Bool {
-  match measured {
+  listed.is_kept_by_nfs == names.is_nfs_remnant(file.name) and match measured {
     some(stat) => listed.id == stat.id
-      and listed.space == space.measure(stat.links, stat.blocks, names.is_nfs_remnant(file.name))
+      and listed.space == space.measure(stat.links, stat.blocks, listed.is_kept_by_nfs)
     none => listed.id == file.id and listed.space is :unknown
   }
 }

@@ -410,6 +410,20 @@ test "it counts once, though its map and `stat` give different devices"
   expect space.distinct(sightings).values().map(file => file.space) == [:bytes(4096)]
 }
 
+test "its .nfs name isn't a link for a process that loaded it by another name either" {
+  Host.is_root = each(true, false)
+  Host.rename("/lib/libc.so", kept)
+  by_nfs_name = inspect(pid).findings.deleted
+
+  // This is how it looks to a process that came through a hard link, which has been removed.
+  Host.files[libc].name = "/lib/alias.so"
+  Host.files[libc].is_unlinked = true
+  by_alias = inspect(pid).findings.deleted
+
+  files = space.distinct(each(by_nfs_name + by_alias, by_alias + by_nfs_name)).values()
+  expect files.map(file => (file.path, file.space)) == [(kept, :bytes(4096))]
+}
+
 test "a device with such a name holds no space" {
   Host.is_root = each(true, false)
   Host.load(kept, "rw-s")

@@ -156,6 +156,7 @@ fn describe(descriptor: Descriptor, target: Text?, mounts: Mounts) -> DeletedFil
   if target is some(name) and names.is_nfs_remnant(name) and may_be_still_open(descriptor) {
     file.path = name
     file.space = space.measure(stat.links, stat.blocks, is_kept_by_nfs: true)
+    file.is_kept_by_nfs = true
     return file
   }
 

@@ -9,7 +9,14 @@ pub type Space = unknown | bytes(Size) | still_linked
 // A file on a tmpfs takes memory, and no disk space.
 pub type Medium = disk | memory
 
-pub data DeletedFile { id: FileId, path: Text, medium: Medium, space: Space }
+// `is_kept_by_nfs` is true if it was seen under its .nfs name.
+pub data DeletedFile {
+  id: FileId,
+  path: Text,
+  medium: Medium,
+  space: Space,
+  is_kept_by_nfs: Bool = false,
+}
 
 // `unknown_files` have sizes that couldn't be read, so the sums may be too low.
 pub data Total { disk_bytes: Int, memory_bytes: Int, unknown_files: Int }
@@ -35,26 +42,38 @@ pub fn distinct(sightings: [DeletedFile]) -> Map<FileId, DeletedFile> {
   // Nothing is left out.
   claim every seen in sightings { result.has(seen.id) }
 
-  // A size is unknown only if nobody could read it, and a link that anyone saw takes away the
-  // credit.
+  // A size is unknown only if nobody could read it.
   claim every seen in sightings {
-    (seen.space is :unknown or result[seen.id].space is not :unknown)
-      and (seen.space is not :still_linked or result[seen.id].space is :still_linked)
+    seen.space is :unknown or result[seen.id].space is not :unknown
+  }
+
+  // A link that anyone saw takes away the credit, unless another found that to be the .nfs name.
+  claim every seen in sightings {
+    if seen.space is :still_linked and result[seen.id].space is not :still_linked {
+      result[seen.id].is_kept_by_nfs and not seen.is_kept_by_nfs
+    }
   }
 
   var files = Map<FileId, DeletedFile>()
-  for seen in sightings {
-    if files.get(seen.id) is some(kept) and weight(kept.space) >= weight(seen.space) { continue }
+  for at, seen in sightings {
+    invariant every earlier in sightings[..at] {
+      files.get(earlier.id) is some(best) and weight(best) >= weight(earlier)
+    }
+
+    if files.get(seen.id) is some(kept) and weight(kept) >= weight(seen) { continue }
     files[seen.id] = seen
   }
 
   files
 }
 
-table weight(space: Space) -> Int {
-  :unknown      => 0
-  :bytes(_)     => 1
-  :still_linked => 2
+// A process that holds a file by a name that's gone takes its .nfs name for a link.
+fn weight(file: DeletedFile) -> Int {
+  match file.space {
+    :unknown => 0
+    :bytes(_) => if file.is_kept_by_nfs { 3 } else { 1 }
+    :still_linked => if file.is_kept_by_nfs { 4 } else { 2 }
+  }
 }
 
 pub fn total(sightings: [DeletedFile]) -> Total {
