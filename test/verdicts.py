@@ -276,6 +276,22 @@ class Verdicts(Case):
         replace(library)
         self.assert_verdict(pid, 1, f"RESTART  {pid}  app", f"  library replaced: {library}")
 
+    def test_path_that_is_too_long(self):
+        # No call takes so long a path, but a short one leads there through a link at each level.
+        deep = self.folder
+        for _ in range(30):
+            (deep / ("d" * 200)).mkdir()
+            (deep / "l").symlink_to("d" * 200)
+            deep /= "l"
+
+        log = self.scratch(deep / "log", 1)
+        library, program = self.install(LIBRARY, deep / "lib.so"), self.install(HOLDER, deep / "app")
+        for pid in self.start("open", log), self.start("load", library), self.start(program=program):
+            for prefix in [], UNPRIVILEGED:
+                code, report = check(pid, prefix=prefix)
+                self.assertEqual((code, report[0]), (3, f"UNKNOWN  {pid}  app"))
+                self.assertIn("too long", report[1])
+
     def test_hostile_names(self):
         program = self.install(HOLDER, "a) Z\n(b")
         library = self.install(LIBRARY, os.fsdecode(b"lib\n\x1b\xff \r"))
