@@ -13,6 +13,8 @@ pub const tmpfs = Device { major: 0, minor: 27 }
 pub const nfs = Device { major: 0, minor: 52 }
 pub const kernel_memory = Device { major: 0, minor: 1 }
 
+const longest_path = 4095
+
 const mount_table = "1 0 8:1 / / rw - ext4 /dev/sda1 rw\n2 1 0:27 / /run rw - tmpfs tmpfs rw\n"
   + "3 1 0:52 / /srv rw - nfs4 server:/srv rw\n"
 
@@ -274,7 +276,15 @@ pub FakeHost is Host {
       })
     }
 
+    if path.size > longest_path { return :failed(:invalid) }
     inode = @resolve(path) else return :failed(:missing)
+
+    // The runtime reads a link before it follows it, and calls any failure of that a denial.
+    if @find_entry(path) is some((process, _))
+        and @kernel_name(process, inode).size > longest_path {
+      return :failed(:denied)
+    }
+
     links = @paths.count((_, linked) => linked == inode)
     file = @files[inode]
     :ok(FileStat {

@@ -2,6 +2,7 @@ import ./fake_host { FakeHost, app, kernel_memory, libc, pid, tmpfs }
 import ./findings { CodeFile, Verdict }
 import ./host { Host }
 import ./identity { Device }
+import ./report
 import ./space { Space }
 
 with Host = FakeHost.new()
@@ -327,6 +328,27 @@ test "so is one that can't be understood" {
   path = each("/proc/7/stat", "/proc/7/maps", "/proc/7/mountinfo")
   Host.texts[path] = "7 (nonsense\n"
   expect inspect(pid).findings == Findings { gaps: [:malformed(path)] }
+}
+
+type Holding = program | library | shared_code | open_file
+
+test "a path is said to be too long just when it is, however the file is held" {
+  Host.is_root = each(true, false)
+  (size, is_deleted) = each((4000, true), (4095, false), (4096, false), (6000, false), (6000, true))
+  path = "/folder".repeat(1000).first_bytes(size - 2) + "so"
+  match each(Holding.all) {
+    :program => {
+      _ = Host.create(path)
+      Host.exec(path)
+    }
+    :library => Host.load(path)
+    :shared_code => Host.load(path, "r-xs")
+    :open_file => Host.open(path)
+  }
+
+  if is_deleted { Host.remove(path) }
+  expect (verdict() is :unknown) == (size > 4095)
+  expect report.render([inspect(pid)]).contains("too long") == (size > 4095)
 }
 
 test "a kernel thread has no program to judge" {
