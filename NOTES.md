@@ -63,8 +63,10 @@
   A ctime that's ahead of our clock, as an NFS server's may be, counts as one.
 - One outdated file is enough for RESTART, even if the rest of the process couldn't be inspected.
 - Zombies, kernel threads and programs that run from a memfd or an unnamed file are UNKNOWN. So is
-  a process whose code changes during each of three inspections, or that holds a file whose path is
-  longer than 4,095 bytes.
+  a process whose code changes during each of three inspections.
+- A process is UNKNOWN if its code, or a file that it has open, has a path of more than 4,095 bytes.
+  The reason says so. For the program or an open file that can't be told from access being denied,
+  so the reason gives both.
 - Shared memory (memfd, System V or anonymous) is neither code nor a deleted file.
 - A process in a container is compared with the container's files. Code that isn't there, but still
   has its name outside, was loaded before the process changed its root, and is judged outside.

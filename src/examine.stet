@@ -29,7 +29,7 @@ pub fn Image.read(pid: Pid) -> Image {
   files = maps.parse(text) catch _ { fail Gap.malformed(maps_path) }
 
   program_path = "/proc/{pid}/exe"
-  program = host.stat(program_path) else fail Gap.unreadable(program_path, :missing)
+  program = host.stat_held(program_path) else fail Gap.unreadable(program_path, :missing)
   Image { program, files }
 }
 

@@ -32,6 +32,7 @@ pub type Gap =
   | kept_changing
   | program_not_on_disk
   | unreadable(path: Text, reason: FsError)
+  | too_long_or_denied(link: Text)
   | malformed(path: Text)
 
 // `has_nameless_nfs_file` is true if a file that's open on NFS may be deleted too, since its name

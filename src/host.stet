@@ -75,6 +75,14 @@ pub fn stat(path: Str) -> FileStat? {
   }
 }
 
+// Examines the file that a link in /proc stands for. If its path is too long for the kernel to
+// give, the runtime says that access is denied, just as it does for a real refusal.
+pub fn stat_held(link: Str) -> FileStat? {
+  stat(link) catch gap {
+    fail if gap is :unreadable(_, :denied) { Gap.too_long_or_denied(link) } else { gap }
+  }
+}
+
 pub data Linux {}
 
 pub Linux is Host {

@@ -313,7 +313,6 @@ test "a file in /proc that can't be read is named in a gap" {
   path = each(
     "/proc/7/stat",
     "/proc/7/maps",
-    "/proc/7/exe",
     "/proc/7/fd",
     "/proc/7/mountinfo",
     "/proc/self/mountinfo",
@@ -322,6 +321,13 @@ test "a file in /proc that can't be read is named in a gap" {
   )
   Host.failures[path] = :denied
   expect inspect(pid).findings.gaps == [:unreadable(path, :denied)]
+}
+
+test "so is the program, whose path may be too long if access is denied" {
+  Host.failures["/proc/7/exe"] = :denied
+  expect inspect(pid).findings.gaps == [:too_long_or_denied("/proc/7/exe")]
+  Host.failures["/proc/7/exe"] = :other
+  expect inspect(pid).findings.gaps == [:unreadable("/proc/7/exe", :other)]
 }
 
 test "so is one that can't be understood" {

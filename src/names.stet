@@ -1,15 +1,19 @@
 // The kernel's names for the files that a process holds are ambiguous. It adds " (deleted)" to a
 // name that's gone, though a real name may end that way. A memory map also writes a line feed as
 // \012, and leaves a real backslash alone. So a name only says where to look.
+import system
 
 const deleted_mark = " (deleted)"
 const escaped_line_feed = `\012`
-const max_escapes = 6  // Each one doubles the paths to look at.
+const max_escapes = 6        // Each one doubles the paths to look at.
+const max_path_bytes = 4095  // PATH_MAX, less the zero byte at the end.
 const backup_suffixes: List<Text> = [".old", ".bak", ".orig", ".prev", "~"]
 
 pub fn is_marked_deleted(name: Str) -> Bool { name.ends_with(deleted_mark) }
 
 pub fn without_mark(name: Str) -> Str { name.trim_suffix(deleted_mark) }
+
+pub fn is_too_long(path: Str) -> Bool { system.raw_name_bytes(path).size > max_path_bytes }
 
 // In place of deleting a file that's in use, an NFS client renames it to .nfs and 24 hex digits.
 pub fn is_nfs_remnant(name: Str) -> Bool {

@@ -115,10 +115,10 @@ fn stat_descriptor(link: Str) -> FileStat? {
   }
 
   for _ in 0..max_retries {
-    return host.stat(link) catch _ { continue }
+    return host.stat_held(link) catch _ { continue }
   }
 
-  host.stat(link)
+  host.stat_held(link)
 }
 
 // Returns none for shared memory, and for a file that has a name of its own.

@@ -55,9 +55,12 @@ test "nor is one that's closed at the very moment that it's followed" {
 
 test "descriptors that can't be read leave the verdict unknown, but don't hide old code" {
   Host.open("/tmp/scratch")
-  path = each("/proc/7/fd", "/proc/7/fd/0")
+  (path, gap) = each(
+    ("/proc/7/fd", Gap.unreadable("/proc/7/fd", :denied)),
+    ("/proc/7/fd/0", Gap.too_long_or_denied("/proc/7/fd/0")),
+  )
   Host.failures[path] = :denied
-  expect found().gaps == [:unreadable(path, :denied)]
+  expect found().gaps == [gap]
   expect found().verdict() == :unknown
   Host.remove("/lib/libc.so")
   expect found().verdict() == :restart

@@ -4,6 +4,7 @@ import system
 import unicode
 import ./findings { CodeFile, Gap, Pid, Process, Verdict }
 import ./identity { FileId }
+import ./names
 import ./space { DeletedFile }
 
 pub fn render(processes: [Process]) -> Text {
@@ -55,6 +56,8 @@ fn describe_code(file: CodeFile) -> Text? {
     :replaced => "replaced"
     :deleted => "deleted"
     :moved_aside => "moved aside for a newer one"
+    :unverified if names.is_too_long(file.path) =>
+      "couldn't be compared with the disk, since its path is too long"
     :unverified => "couldn't be compared with the disk"
   }
 
@@ -70,6 +73,8 @@ fn describe_gap(gap: Gap) -> Text {
     :kept_changing => "kept loading other code while it was being inspected"
     :program_not_on_disk => "its program can't be traced to a file on disk"
     :unreadable(path, reason) => "couldn't read {printable(path)}: {reason}"
+    :too_long_or_denied(link) =>
+      "couldn't read {printable(link)}: the file's path is too long, or access is denied"
     :malformed(path) => "couldn't understand {printable(path)}"
   }
 }

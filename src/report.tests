@@ -49,6 +49,7 @@ test "each gap and each caution is put in words" {
     :kept_changing,
     :program_not_on_disk,
     :unreadable("/proc/1/fd", :denied),
+    :too_long_or_denied("/proc/1/fd/3"),
     :malformed("/proc/1/maps"),
   ]
   expect describe_process(process) == [
@@ -61,6 +62,7 @@ test "each gap and each caution is put in words" {
     "  kept loading other code while it was being inspected",
     "  its program can't be traced to a file on disk",
     "  couldn't read /proc/1/fd: access is denied",
+    "  couldn't read /proc/1/fd/3: the file's path is too long, or access is denied",
     "  couldn't understand /proc/1/maps",
   ]
 }
