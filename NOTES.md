@@ -1,23 +1,13 @@
 # Notes
 
 ## Open questions about the spec
-- **Should an upgrade count if it only switches a symbolic link,** or renames a folder to something
-  other than a backup's name? The process is current, with no caution. To see it, the tool would
-  have to read the loader's paths from the process's memory, which takes a debugger's rights.
-- **Is a library a scratch file if the process unpacked it, loaded it and deleted it,** as Java's
-  often do? It's RESTART, even straight after a restart, since it looks like one that an upgrade
-  removed. So is any deleted file that had a name and is mapped private and executable, and a JIT
-  compiler's file whose name has been reused. Exempting /tmp would hide real libraries there.
-- **Should the total cover descriptors that a thread keeps to itself?** It leaves them out, and
-  doesn't say "at least". Finding them takes a look at every thread's descriptors.
-- **Should a doubt outside a container make a process UNKNOWN?** It doesn't, since a container's paths
-  are often unrelated to ours. So for a service that entered its jail after loading our files, a real
-  "X (deleted)" that we can't look up gives RESTART, and replaced code that's mapped shared is missed.
-- **May two deleted files on btrfs or overlayfs be merged if their paths and inodes match?** They
-  aren't, since two snapshots can match. So without root, one that's both mapped and open is listed
-  a second time, as unknown. Its bytes still count once.
-- **Is a deleted file on a tmpfs "disk space"?** It's taken not to be. It's listed, with a total of
-  its own for memory.
+- **Should a worker be UNKNOWN if its code changed before it was forked, and its parent is gone or
+  can't be read?** It's CURRENT, unless the code has a backup's name, since nothing tells that from a
+  daemon that started after the change. So a worker that outlives its server can pass on old code.
+- **Should a JIT compiler's shared file be a scratch file once NFS has renamed it to .nfsXXXX?** It
+  gives UNKNOWN, where the same deletion on a local disk leaves the process CURRENT.
+- **Is a file linked elsewhere if its other link is a second .nfs name,** as when two hard links are
+  deleted while both are in use? It's taken to be, and counts for nothing.
 
 ## Rules that must always hold
 1. A process whose program or library was replaced or deleted is told to restart, and I'm shown
@@ -39,10 +29,12 @@
 - Processes are named by id. One that's named twice is reported once.
 - A library is any file that's mapped private and executable. If it's deleted, that calls for a
   restart even when nothing takes its name, as after an upgrade from libfoo.so.1.2 to libfoo.so.1.3.
+- So a library that a process unpacked, loaded and deleted is RESTART.
 - Code counts as deleted if only a bind mount still leads to it, in which case the mount has to be
   made again too, or if NFS has renamed it to .nfsXXXX.
 - A file that's mapped shared and executable is taken for a JIT compiler's scratch file if it's just
-  deleted, and for a library if it's replaced.
+  deleted, and for a library if it's replaced. So a JIT compiler's file whose name was reused is
+  RESTART.
 - A file that never had a name (O_TMPFILE) is a scratch file, however it's mapped.
 - Mapped data, such as a locale archive, never calls for a restart.
 - Code is "moved aside" if its name is now X.old, X.bak, X.orig, X.prev, X~ or X.~1~, another file is
@@ -54,6 +46,8 @@
   process started. Nothing tells whether it was moved there from X or always had that name.
 - If X can't be looked up, each of the last three rules gives UNKNOWN. So does a deleted file that's
   mapped shared and executable, if its name can't be looked up.
+- A switched symbolic link isn't seen, and nor is a folder that's renamed to something other than a
+  backup's name.
 - A forked process has its parent's code, so it counts as starting when the ancestor that ran the
   program did. If that one is gone, as a daemon's is, code that was moved aside between boot and the
   start of the oldest ancestor that's left gives UNKNOWN.
@@ -70,8 +64,13 @@
 - Shared memory (memfd, System V or anonymous) is neither code nor a deleted file.
 - A process in a container is compared with the container's files. Code that isn't there, but still
   has its name outside, was loaded before the process changed its root, and is judged outside.
+- A doubt outside a container doesn't make a process UNKNOWN, since a container's paths are often
+  unrelated to ours.
 - Without root, a library on btrfs, overlayfs or another virtual device is matched by inode alone,
   since the memory map's device may not be the one that `stat` gives.
+- Deleted files on btrfs or overlayfs aren't merged by path, since two snapshots can match.
+- A deleted file on a tmpfs is memory. It's listed, with a total of its own.
+- Descriptors that a thread keeps to itself aren't counted, and don't make the total say "at least".
 - An open file that's still linked elsewhere isn't listed. A mapped one is, as "none (still linked)".
 - A .nfs name doesn't count as a link. A mapped file is known by that name alone, on any file system.
 - The total says "at least" if a size is unknown, or if part of a process couldn't be read. It does

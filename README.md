@@ -53,8 +53,26 @@ UNKNOWN too: a chmod, a new hard link, a re-exec after an upgrade, and a library
 after the process started. A file that's only mapped shared, as a JIT compiler's is, gets that line
 and leaves the process CURRENT.
 
-**CURRENT can miss an upgrade.** The tool doesn't judge scripts or JAR files, and can't see a
-symbolic link that was switched while the old file stayed. NOTES.md has the other open questions.
+## Limits
+**CURRENT can miss an upgrade.**
+- The tool doesn't judge scripts or JAR files.
+- It can't see a symbolic link that was switched while the old file stayed, or a folder that was
+  renamed to something other than a backup's name.
+- If a worker's parent is gone or can't be read, a change from before the fork isn't seen, unless the
+  code has a backup's name.
+
+**RESTART can be needless.** A library that a process unpacked, loaded and deleted, as Java's often
+do, is RESTART even straight after a restart. So is a JIT compiler's file whose name was reused.
+
+**A doubt outside a container doesn't make a process UNKNOWN.** So if a service entered its jail after
+loading our files, a real "X (deleted)" that can't be looked up outside gives RESTART, and replaced
+code that's mapped shared is missed.
+
+**The space can differ from what you expect.**
+- Descriptors that a thread keeps to itself aren't counted, and the total doesn't say "at least".
+- Deleted files on btrfs or overlayfs aren't merged by path. So without root, one that's both mapped
+  and open is listed a second time, as unknown. Its bytes still count once.
+- A deleted file on a tmpfs is memory. It has a total of its own, apart from the disk space.
 
 ## How sure it is
 **Proved,** whatever /proc and the disk answer, for runs that finish. "Code" is the program and its
