@@ -51,8 +51,8 @@
 - A forked process has its parent's code, so it counts as starting when the ancestor that ran the
   program did. If that one is gone, as a daemon's is, code that was moved aside between boot and the
   start of the oldest ancestor that's left gives UNKNOWN.
-- A start is only known to 10 ms, and by today's clock. A move within that time isn't noticed, and
-  setting the clock forward can hide a later one.
+- A start is only known to 10 ms, and by today's clock. A move or a change within that time isn't
+  noticed. Setting the clock forward can hide a later one, and setting it back can show an earlier one.
 - "Changed after the process started" follows the inode's ctime, so `cp -p` doesn't hide a change.
   A ctime that's ahead of our clock, as an NFS server's may be, counts as one.
 - One outdated file is enough for RESTART, even if the rest of the process couldn't be inspected.

@@ -101,8 +101,8 @@ libraries, and "shared memory" can only be on a virtual device that isn't mounte
   only if its program was checked, all of its code is current, some path was seen to lead to the
   inode of each privately mapped library, and no failure was recorded.
 - It's current only if the program and each privately mapped library, when they were examined, had
-  last changed no later than the start that was worked out for the process. A change doesn't count
-  as out of date unless the file may have been moved aside. Working out the start is only tested.
+  last changed no later than the start that was worked out for the process. Working out that start is
+  only tested, and so is that a change alone brings no restart.
 - It gets either verdict only if a last check found a live process with the same id and start time.
 - The exit code that's worked out is 0 exactly when every process is current, and 1 exactly when one
   needs a restart.
@@ -129,15 +129,16 @@ no other program, and uses no network.
 - Reading the fields of each line in /proc, and of what `stat` gives.
 - Choosing which paths to look at, which names are backups', NFS's, unnamed files' or shared
   memory's, and which mapping is the program.
-- Noticing that an open file on NFS couldn't be named.
+- Measuring what NFS keeps without root, and noticing that an open file on NFS couldn't be named.
+- Saying that a path is too long.
 - When a process's code was loaded, and whether a file may have been moved since then.
 - Starting again when code changes during an inspection, that an ordinary process does come out
   CURRENT, that only deleted files are listed, and the table of deleted files.
 
 src/model.tests plays drawn histories of three processes on a fake /proc, with upgrades, renames,
 links and execs. It compares the verdicts, the table and the totals with a model's, and then fails
-each call in turn. src/upgrades.tests does the same for upgrades that keep the old file, with forks, and
-judges by the path that the code was loaded from. The scripts in test/ try real processes, with
+each call in turn. src/upgrades.tests does the same for upgrades that keep the old file, with forks,
+and judges by the path that the code was loaded from. The scripts in test/ try real processes, with
 root's access to mappings and without, and need `cc`, `python3` and `setpriv`. Containers, bind
 mounts, btrfs and reused process ids are tested only against the fake, and so are open files on
 NFS. For mapped ones, the scripts make NFS's rename by hand.

@@ -119,12 +119,11 @@ fn mapped_files(pid: Pid, image: Image, view: View) -> Findings {
     held = if role is :program { image.program } else { stat_mapping(pid, file) }
     evidence = view.gather_evidence(file, held)
     freshness = evidence.freshness()
-    path = evidence.path
     as_code = if role is :program { freshness } else { judge_library(file.access, evidence) }
     if as_code is some(judged) and not file.is_unnamed() {
       found.code.push(CodeFile {
         role,
-        path,
+        path: evidence.path,
         freshness: judged,
         has_changed: evidence.has_changed,
         is_shared: role is :library and file.access is :shared_code,
