@@ -1,13 +1,11 @@
 # Notes
 
 ## Open questions about the spec
-- **Should a worker be UNKNOWN if its code changed before it was forked, and its parent is gone or
-  can't be read?** It's CURRENT, unless the code has a backup's name, since nothing tells that from a
-  daemon that started after the change. So a worker that outlives its server can pass on old code.
-- **Should a JIT compiler's shared file be a scratch file once NFS has renamed it to .nfsXXXX?** It
-  gives UNKNOWN, where the same deletion on a local disk leaves the process CURRENT.
-- **Is a file linked elsewhere if its other link is a second .nfs name,** as when two hard links are
-  deleted while both are in use? It's taken to be, and counts for nothing.
+- **Should an app file give RESTART when it's the program or a library under another path,** as a
+  hard link or a container's volume is, and it's written in place? Rule 8 forbids that, so it's only
+  "changed", which gives UNKNOWN.
+- **Should an executable file that NFS keeps as .nfsXXXX be an app file at all?** It has been deleted,
+  so rule 2 forbids a restart. It's only "changed", which gives UNKNOWN until NFS removes it.
 
 ## Rules that must always hold
 1. A process whose program or library was replaced or deleted is told to restart, and I'm shown
@@ -24,6 +22,9 @@
 8. Such a change alone never tells me to restart, unless the rules for a backup's name do.
 9. A file that NFS keeps for a process is counted once, and for nothing if it's still linked
    elsewhere.
+10. With `--app`, a process is never called current if an app file, or a link on the way to it, was
+    seen to have changed after the process started, or if part of the app couldn't be examined.
+11. `--app` never makes a verdict milder, and never alters the deleted files' table or total.
 
 ## Other rules
 - Processes are named by id. One that's named twice is reported once.
@@ -32,6 +33,8 @@
 - So a library that a process unpacked, loaded and deleted is RESTART.
 - Code counts as deleted if only a bind mount still leads to it, in which case the mount has to be
   made again too, or if NFS has renamed it to .nfsXXXX.
+- So a JIT compiler's shared file gives UNKNOWN once NFS has renamed it, where the same deletion on a
+  local disk leaves the process CURRENT.
 - A file that's mapped shared and executable is taken for a JIT compiler's scratch file if it's just
   deleted, and for a library if it's replaced. So a JIT compiler's file whose name was reused is
   RESTART.
@@ -46,11 +49,13 @@
   process started. Nothing tells whether it was moved there from X or always had that name.
 - If X can't be looked up, each of the last three rules gives UNKNOWN. So does a deleted file that's
   mapped shared and executable, if its name can't be looked up.
-- A switched symbolic link isn't seen, and nor is a folder that's renamed to something other than a
-  backup's name.
+- Without `--app`, a switched symbolic link isn't seen, and nor is a folder that's renamed to
+  something other than a backup's name.
 - A forked process has its parent's code, so it counts as starting when the ancestor that ran the
   program did. If that one is gone, as a daemon's is, code that was moved aside between boot and the
   start of the oldest ancestor that's left gives UNKNOWN.
+- A worker whose parent is gone or can't be read is CURRENT if its code or its app changed before the
+  fork, unless the code has a backup's name. Nothing tells it from a daemon that started afterwards.
 - A start is only known to 10 ms, and by today's clock. A move or a change within that time isn't
   noticed. Setting the clock forward can hide a later one, and setting it back can show an earlier one.
 - "Changed after the process started" follows the inode's ctime, so `cp -p` doesn't hide a change.
@@ -73,6 +78,7 @@
 - Descriptors that a thread keeps to itself aren't counted, and don't make the total say "at least".
 - An open file that's still linked elsewhere isn't listed. A mapped one is, as "none (still linked)".
 - A .nfs name doesn't count as a link. A mapped file is known by that name alone, on any file system.
+- A file with two .nfs names is taken to be linked elsewhere, and counts for nothing.
 - The total says "at least" if a size is unknown, or if part of a process couldn't be read. It does
   too if the name of a file that's open on NFS couldn't be read. That file isn't listed, and the
   verdict is unaffected.
@@ -81,3 +87,23 @@
   more than six, the mixed readings aren't tried, so code that isn't found is UNKNOWN unless it's
   seen to have no links.
 - In a name, control characters and bytes that aren't UTF-8 are shown as \xNN, and \ as \\.
+
+### With `--app PATH`
+- Every named process gets code from each PATH, which is looked up as the tool sees it. One that leads
+  to no regular file or folder, or that can't be looked up, exits with 2 and no report.
+- App files are the file at PATH, or the regular files below it that have any execute bit, have ".so."
+  in their name or end in a code suffix. Links below PATH are neither followed nor judged.
+- A path that's judged as the process's program or library isn't an app file, unless that was a
+  container's path and ours leads to another file.
+- The findings, worst first, are a switched link, a replaced file and a written file, which give
+  RESTART, and then any other change and a part that couldn't be examined, which give UNKNOWN.
+- A switched link is only a change if the program, a library or the working folder is seen to be at
+  or inside what PATH leads to. Code that was replaced or deleted isn't inside anything.
+- A file is "replaced" if the process has the old one open, even if that's still linked elsewhere. If
+  the old one is only mapped, or NFS keeps it, or its name can't be read, the new one goes by its
+  dates.
+- A folder counts if its ctime is after the start and differs from its modification time. Those on the
+  way to PATH begin at /, even if PATH is relative.
+- A link in /proc, such as /proc/PID/root, is followed, but is neither judged nor resolved in the
+  paths that are shown.
+- Each path comes once, under its worst finding. Three are shown, by finding and then by path.
