@@ -149,7 +149,7 @@ fn describe_deleted(
   // What NFS keeps still has a name, so it can be measured without root.
   is_kept_by_nfs = names.is_nfs_remnant(file.name)
   measured = if is_kept_by_nfs { evidence.stat } else { held }
-  if measured?.is_regular == false { return none }
+  if measured?.is_regular() == false { return none }
 
   DeletedFile {
     id: measured?.id else file.id,
@@ -233,7 +233,8 @@ spec fn is_all_counted(files: [MappedFile], view: View, deleted: [DeletedFile]) 
       any View.gather_evidence(_, asked, held) returned evidence {
         is_intact = evidence.is_on_disk() and held?.links != 0 and not evidence.is_remnant
         stat = if names.is_nfs_remnant(file.name) { evidence.stat } else { held }
-        is_exempt = stat?.is_regular == false or (is_intact and not names.is_nfs_remnant(file.name))
+        is_exempt =
+          stat?.is_regular() == false or (is_intact and not names.is_nfs_remnant(file.name))
         asked == file and (is_exempt or any listed in deleted { describes(listed, file, stat) })
       }
     }

@@ -1,6 +1,6 @@
 // A machine in memory, with just enough of /proc. It starts with one process, `pid`, which runs
 // /bin/app and has /lib/libc.so loaded.
-import system { FsError }
+import system { FileKind, FsError }
 import ./host { FileStat, Host }
 import ./identity { Device, FileId }
 
@@ -24,7 +24,8 @@ pub data File {
   mapped_device: Device,
   name: Text,
   is_unlinked: Bool = false,
-  is_regular: Bool = true,
+  kind: FileKind = :file,
+  is_executable: Bool = false,
   blocks: Int = 8,
   changed: Moment = Moment.epoch(),
   modified: Moment = Moment.epoch(),
@@ -268,7 +269,8 @@ pub FakeHost is Host {
       id = FileId { device: Device { major: 0, minor: 4 }, inode: if is_contained { 2 } else { 1 } }
       return :ok(FileStat {
         id,
-        is_regular: true,
+        kind: :file,
+        is_executable: false,
         links: 1,
         blocks: 0,
         changed: @now,
@@ -289,7 +291,8 @@ pub FakeHost is Host {
     file = @files[inode]
     :ok(FileStat {
       id: file.id,
-      is_regular: file.is_regular,
+      kind: file.kind,
+      is_executable: file.is_executable,
       links,
       blocks: file.blocks,
       changed: file.changed,
@@ -297,7 +300,10 @@ pub FakeHost is Host {
     })
   }
 
-  fn stat_entry(edit self, path: Str) -> FileStat? {
-    if @stat(path) is :ok(found) { found } else { none }
+  fn stat_entry(edit self, path: Str) -> Host.stat_entry {
+    match @stat(path) {
+      :ok(found) => :ok(found)
+      :failed(reason) => :failed(reason)
+    }
   }
 }

@@ -3,23 +3,27 @@
 import exec
 import file_details
 import io
-import system { FsError }
+import system { FileKind, FsError }
 import unix { Process }
 import ./findings { Gap }
 import ./identity { Device, FileId }
 
 const links_per_command = 1000  // This keeps well within the kernel's limit on arguments.
+const execute_bits = 0o111
 
 // `changed` is the ctime, which a write or a rename moves on, and which nobody can put back.
 // A rename leaves `modified` alone.
 pub data FileStat {
   id: FileId,
-  is_regular: Bool,
+  kind: FileKind,
+  is_executable: Bool,
   links: Int,
   blocks: Int,
   changed: Moment,
   modified: Moment,
 }
+
+pub fn FileStat.is_regular(self) -> Bool { @kind is :file }
 
 // Text is decoded as file names are, so bytes that aren't UTF-8 survive.
 pub port Host {
@@ -28,7 +32,7 @@ pub port Host {
   list(folder: Str) within forever -> ok(List<Text>) | failed(FsError)
   read_links(links: [Text]) within forever -> ok(List<Text>) | failed  // It reads all or none.
   stat(path: Str) -> ok(FileStat) | failed(FsError)  // This follows links.
-  stat_entry(path: Str) -> FileStat?  // This describes a link itself.
+  stat_entry(path: Str) -> ok(FileStat) | failed(FsError)  // This describes a link itself.
 }
 
 pub fn read(path: Str) -> Text {
@@ -125,15 +129,20 @@ pub Linux is Host {
     :ok(describe(metadata else return :failed(:missing)))
   }
 
-  fn stat_entry(self, path: Str) -> FileStat? {
-    describe(try (file_details.metadata(to_path(path), follow: false) catch _ { none }))
+  fn stat_entry(self, path: Str) -> Host.stat_entry {
+    metadata = file_details.metadata(to_path(path), follow: false) catch e {
+      return :failed(e.reason)
+    }
+
+    :ok(describe(metadata else return :failed(:missing)))
   }
 }
 
 fn describe(metadata: unix.Metadata) -> FileStat {
   FileStat {
     id: FileId { device: Device.from_stat(metadata.device), inode: metadata.inode },
-    is_regular: metadata.kind is :file,
+    kind: metadata.kind,
+    is_executable: (metadata.mode & execute_bits) != 0,
     links: metadata.links,
     blocks: metadata.blocks,
     changed: metadata.changed.moment(),

@@ -455,13 +455,13 @@ test "its .nfs name isn't a link for a process that loaded it by another name ei
 test "a device with such a name holds no space" {
   Host.is_root = each(true, false)
   Host.load(kept, "rw-s")
-  Host.files[Host.paths[kept]].is_regular = false
+  Host.files[Host.paths[kept]].kind = :char_device
   expect held_space().is_empty()
 }
 
 test "a deleted device holds no space" {
   Host.load("/dev/card", "rw-s")
-  Host.files[Host.paths["/dev/card"]].is_regular = false
+  Host.files[Host.paths["/dev/card"]].kind = :char_device
   Host.remove("/dev/card")
   expect held_space().is_empty()
 }

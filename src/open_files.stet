@@ -45,7 +45,7 @@ pub spec fn is_all_counted(deleted: [DeletedFile], mounts: Mounts) -> Bool {
 }
 
 spec fn is_suspect(stat: FileStat, mounts: Mounts) -> Bool {
-  stat.is_regular and (stat.links == 0 or (stat.links == 1 and mounts.is_nfs(stat.id.device)))
+  stat.is_regular() and (stat.links == 0 or (stat.links == 1 and mounts.is_nfs(stat.id.device)))
 }
 
 spec fn is_counted(stat: FileStat, deleted: [DeletedFile]) -> Bool {
@@ -87,7 +87,7 @@ fn find_suspects(pid: Pid, mounts: Mounts, edit gaps: List<Gap>) -> List<Descrip
     }
 
     stat = open_file else continue  // It has been closed since it was listed.
-    if not stat.is_regular { continue }
+    if not stat.is_regular() { continue }
     if stat.links == 0 { deleted[stat.id] = Descriptor { link, stat } }
     if stat.links == 1 and mounts.is_nfs(stat.id.device) { on_nfs.push(Descriptor { link, stat }) }
   }

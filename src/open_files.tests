@@ -98,7 +98,7 @@ test "it isn't listed with a second link or another name, or if it's a folder" {
   Host.open("/srv/.nfs4", nfs)
   folder = "/srv/.nfs00000000009840e10000002c"
   Host.open(folder, nfs)
-  Host.files[Host.paths[folder]].is_regular = false
+  Host.files[Host.paths[folder]].kind = :folder
   expect held_space().is_empty()
   expect found().verdict() == :current
 }

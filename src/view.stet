@@ -104,8 +104,8 @@ fn View.search_below(self, root: Str, file: MappedFile, held: FileStat?) -> Evid
 // Returns none if the move can't have happened since the code was loaded.
 fn View.sight_former_path(self, move: Move) -> FormerPath? {
   // It would have changed both what was moved and what took its place.
-  moved = Host.stat_entry(move.to)
-  times = [moved?.changed, Host.stat_entry(move.from)?.changed]
+  moved = stat_entry(move.to)
+  times = [moved?.changed, stat_entry(move.from)?.changed]
   since = if move.is_backup { @loaded.earliest } else { @loaded.latest }
   if times.any(time => time is some(changed) and changed <= since) { return none }
 
@@ -116,6 +116,10 @@ fn View.sight_former_path(self, move: Move) -> FormerPath? {
     sighting: sight("{move.from}{move.below}").sighting,
     is_certain: move.is_backup and are_both_recent and not is_folder_written,
   }
+}
+
+fn stat_entry(path: Str) -> FileStat? {
+  if Host.stat_entry(path) is :ok(found) { found } else { none }
 }
 
 spec fn is_about(evidence: Evidence, file: MappedFile, held: FileStat?) -> Bool {
