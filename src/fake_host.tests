@@ -97,6 +97,21 @@ pub fn FakeHost.create(edit self, path: Str, device: Device = disk) -> Int {
   inode
 }
 
+// Creates the files, and each folder above them that's missing.
+pub fn FakeHost.install(edit self, paths: [Text]) {
+  for path in paths {
+    for end, byte in path.bytes {
+      if byte != '/' { continue }
+      folder = path[..max(end, 1)]
+      if @paths.has(folder) { continue }
+      inode = @create(folder)
+      @files[inode].kind = :folder
+    }
+
+    _ = @create(path)
+  }
+}
+
 pub fn FakeHost.remove(edit self, path: Str) {
   inode = @paths.swap_remove(path) else return
   if @files[inode].name == path { @files[inode].is_unlinked = true }
@@ -251,6 +266,11 @@ pub FakeHost is Host {
 
   fn list(edit self, folder: Str) -> Host.list {
     if @begin_call(folder) is some(reason) { return :failed(reason) }
+    if @paths.has(folder) {
+      below = @paths.keys().filter_map(path => "{try path.strip_prefix("{folder}/")}")
+      return :ok(below.filter(name => not name.has('/')).sorted())
+    }
+
     (process, _) = @find_entry(folder) else return :failed(:missing)
     :ok(List.filled_by(process.descriptors.size, number => "{number}"))
   }
@@ -259,6 +279,10 @@ pub FakeHost is Host {
     if @begin_call("readlink") is not none { return :failed }
     targets = links.filter_map(link => @kernel_name((try @find_entry(link)).0, try @resolve(link)))
     if @has_readlink and targets.size == links.size { :ok(targets) } else { :failed }
+  }
+
+  fn real_path(edit self, path: Str) -> Host.real_path {
+    if @begin_call(path) is some(reason) { :failed(reason) } else { :ok(path) }
   }
 
   fn stat(edit self, path: Str) -> Host.stat {

@@ -31,7 +31,8 @@ pub port Host {
   boot_time() -> Moment
   list(folder: Str) within forever -> ok(List<Text>) | failed(FsError)
   read_links(links: [Text]) within forever -> ok(List<Text>) | failed  // It reads all or none.
-  stat(path: Str) -> ok(FileStat) | failed(FsError)  // This follows links.
+  real_path(path: Str) -> ok(Text) | failed(FsError)
+  stat(path: Str) -> ok(FileStat) | failed(FsError)        // This follows links.
   stat_entry(path: Str) -> ok(FileStat) | failed(FsError)  // This describes a link itself.
 }
 
@@ -115,6 +116,10 @@ pub Linux is Host {
     if targets.size == links.size + 1 { :ok(targets[..links.size]) } else { :failed }
   }
 
+  fn real_path(self, path: Str) -> Host.real_path {
+    :ok(io.real_path(to_path(path)) catch e { return :failed(e.reason) })
+  }
+
   fn stat(self, path: Str) -> Host.stat {
     // A failure isn't taken to mean that there's no file.
     claim if result is :failed(reason) {
@@ -157,5 +162,5 @@ fn run_readlink(links: [Text]) -> List<u8>? {
   copy result.output_if_ok()
 }
 
-// A process may hold a file anywhere. Such a path is only passed to `stat`, and never opened.
+// A process or an app may have a file anywhere. Such a file is only examined, and never opened.
 fn to_path(path: Str) -> Path { system.any_path(path) }

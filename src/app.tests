@@ -1,0 +1,68 @@
+import ./fake_host { FakeHost }
+
+with Host = FakeHost.new()
+
+fn stock(paths: [Text]) -> List<Text> {
+  read(paths).map(part => match part.seen {
+    :file(_) => "file {part.path}"
+    :folder(_) => "folder {part.path}"
+    :unexamined(reason) => "{reason.name} {part.path}"
+  })
+}
+
+fn files(paths: [Text]) -> List<Text> {
+  read(paths).filter(part => part.seen is :file(_)).map(part => part.path)
+}
+
+test "a file with a code name is found at any depth" {
+  name = each("a.so", "a.so.1.2", "a.py", "a.js", "a.mjs", "a.cjs", "a.rb", "a.pl", "a.pm", "a.php")
+  Host.install(["/app/{name}", "/app/x/y/{name}"])
+  expect files(["/app"]) == ["/app/{name}", "/app/x/y/{name}"].sorted()
+}
+
+test "so are the other kinds of code" {
+  Host.install(["/app/a.class", "/app/a.jar", "/app/a.sh", "/app/a.war", "/app/run"])
+  Host.files[Host.paths["/app/run"]].is_executable = true
+  expect files(["/app"]) == ["/app/a.class", "/app/a.jar", "/app/a.sh", "/app/a.war", "/app/run"]
+}
+
+test "any other file counts only if it's named itself" {
+  path = "/app/" + each("log", "a.pyc", "a.json", "a.sock", "py", "a.PY", "a.so.d/notes")
+  Host.install([path])
+  expect files(["/app"]).is_empty()
+  expect files([path]) == [path]
+}
+
+test "only a regular file is code" {
+  Host.install(["/app/a.py"])
+  kind: system.FileKind = each(:link, :pipe, :socket, :char_device)
+  Host.files[Host.paths["/app/a.py"]].kind = kind
+  expect files(["/app"]).is_empty()
+}
+
+test "a path that leads to no regular file or folder is refused" {
+  Host.install(["/app/pipe", "/app/private"])
+  Host.files[Host.paths["/app/pipe"]].kind = :pipe
+  Host.failures["/app/private"] = :denied
+  expect read(["/app", "/none"]) fails NoApp { path: "/none", reason: :missing }
+  expect read(["/app/pipe"]) fails NoApp { reason: :not_file, .. }
+  expect read(["/app/private"]) fails NoApp { reason: :denied, .. }
+}
+
+test "what can't be examined is noted, and what vanishes is passed over" {
+  Host.install(["/app/a.py", "/app/notes", "/app/z.py"])
+  Host.failures["/app/a.py"] = :missing
+  Host.failures["/app/notes"] = :denied
+  expect stock(["/app"]).last_items(3) == ["folder /app", "denied /app/notes", "file /app/z.py"]
+}
+
+test "a folder that vanishes before it's listed is passed over, unless it's the app" {
+  Host.install(["/app/sub/a.py"])
+  reason = each(FsError.missing, FsError.not_folder)
+  Host.list.answer_next(:ok(["sub"]))
+  Host.list.answer_next(:failed(reason))
+  expect stock(["/app"]).last_items(2) == ["folder /app", "folder /app/sub"]
+
+  Host.list.answer_next(:failed(reason))
+  expect stock(["/app"]).last_items(2) == ["folder /app", "{reason.name} /app"]
+}
