@@ -125,6 +125,7 @@ fn mapped_files(pid: Pid, image: Image, view: View) -> Findings {
         role,
         path: evidence.path,
         freshness: judged,
+        id: evidence.stat?.id,
         has_changed: evidence.has_changed,
         is_shared: role is :library and file.access is :shared_code,
       })

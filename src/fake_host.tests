@@ -123,6 +123,12 @@ pub fn FakeHost.overwrite(edit self, path: Str, after_boot: Duration = 1m) {
   @files[@paths[path]].changed = @now
 }
 
+// Unlike `overwrite`, this moves the modification time too.
+pub fn FakeHost.write(edit self, path: Str, after_boot: Duration = 1m) {
+  @overwrite(path, after_boot)
+  @files[@paths[path]].modified = @now
+}
+
 pub fn FakeHost.rename(edit self, from: Str, to: Str) {
   @overwrite(from)
   @remove(to)
@@ -145,11 +151,6 @@ pub fn FakeHost.rename_folder(edit self, from: Str, to: Str) {
   }
 
   @rename(from, to)
-}
-
-pub fn FakeHost.write_in_folder(edit self, folder: Str, after_boot: Duration) {
-  @overwrite(folder, after_boot)
-  @files[@paths[folder]].modified = @now
 }
 
 // Creates a file and maps it.

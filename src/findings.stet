@@ -1,6 +1,7 @@
 // What was found out about a process, and the verdict that follows from it.
 import system { FsError }
 import ./freshness { Freshness }
+import ./identity { FileId }
 import ./space { DeletedFile }
 
 // Linux allows no more than 2^22, but any number that fits a pid_t is a fair question.
@@ -8,6 +9,7 @@ pub type Pid = Int where 1 <= it <= 0x7fff_ffff
 
 pub type Role = program | library
 
+// - `id` is as `stat` gave it, or none if the file couldn't be examined.
 // - `has_changed` is true if the file's inode changed after the process started. An upgrade can't
 //   be told from a chmod by that.
 // - `is_shared` is true for a library that's only mapped shared, as a JIT compiler's file is.
@@ -15,6 +17,7 @@ pub data CodeFile {
   role: Role,
   path: Text,
   freshness: Freshness,
+  id: FileId? = none,
   has_changed: Bool = false,
   is_shared: Bool = false,
 }
@@ -35,6 +38,22 @@ pub type Gap =
   | too_long_or_denied(link: Text)
   | malformed(path: Text)
 
+pub type AppProblem = file_written | changed | unexamined(FsError)
+
+// The worst is the lowest.
+pub table rank(problem: AppProblem) -> Int {
+  :file_written  => 3
+  :changed       => 4
+  :unexamined(_) => 5
+}
+
+pub data AppFinding { path: Text, problem: AppProblem }
+
+pub fn AppFinding.is_outdated(self) -> Bool { @problem is :file_written }
+
+// The worst few findings, and how many others there are.
+pub data AppFindings { worst: List<AppFinding> = [], others: Int = 0 }
+
 // `has_nameless_nfs_file` is true if a file that's open on NFS may be deleted too, since its name
 // couldn't be read. Unlike a gap, that has no bearing on the verdict.
 pub data Findings {
@@ -42,6 +61,7 @@ pub data Findings {
   deleted: List<DeletedFile> = [],
   gaps: List<Gap> = [],
   has_nameless_nfs_file: Bool = false,
+  app: AppFindings = AppFindings {},
 }
 
 pub data Process { pid: Pid, command: Text?, findings: Findings }
@@ -52,11 +72,13 @@ pub type Verdict = restart | unknown | current
 pub fn Findings.verdict(self) -> Verdict {
   // One outdated file is enough for a restart, even if there are gaps, and nothing else causes one.
   claim (result is :restart)
-    == any file in @code { file.freshness is :replaced | :deleted | :moved_aside }
+    == ((any file in @code { file.freshness is :replaced | :deleted | :moved_aside })
+      or any found in @app.worst { found.problem is :file_written })
 
   // A process is current only if its program was checked, and nothing was left in doubt.
   claim (result is :current)
     == (@gaps.is_empty()
+      and @app.worst.is_empty()
       and (any file in @code { file.role is :program })
       and (every file in @code { file.freshness is :current })
       and (every file in @code {
@@ -64,6 +86,8 @@ pub fn Findings.verdict(self) -> Verdict {
       }))
 
   if @code.any(file => file.freshness.is_outdated) { return :restart }
+  if @app.worst.any(found => found.is_outdated()) { return :restart }
+  if not @app.worst.is_empty() { return :unknown }
   if not @gaps.is_empty() or not @code.any(file => file.role is :program) { return :unknown }
   if @code.all(file => file.is_current()) { :current } else { :unknown }
 }

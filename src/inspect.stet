@@ -1,4 +1,6 @@
 // Inspects one process, which may exit, or load other code, while we look.
+import ./app { Part }
+import ./app_changes
 import ./findings { Findings, Gap, Pid, Process }
 import ./examine { Image }
 import ./host { Host }
@@ -8,15 +10,17 @@ import ./status { Status }
 // How many times to start again on a process whose code changes under us.
 const max_attempts = 3
 
-pub fn inspect(pid: Pid) -> Process {
+pub fn inspect(pid: Pid, app_parts: [Part] = []) -> Process {
   claim result.pid == pid
 
   // Unless the same process was still running after it had been examined, nothing is said of it.
   claim if result.findings.verdict() is not :unknown { last is_still_running(pid, _) returned true }
 
-  // What's said of it is all that the last examination found, with nothing dropped or added.
+  // What's said of it is all that the last examination found, with nothing dropped, and only
+  // the app's findings added.
   claim if result.findings.verdict() is not :unknown {
-    last examine.all_files(pid, _, _) returned found and result.findings == found
+    last examine.all_files(pid, _, _) returned found
+      and result.findings == Findings { ..found, app: result.findings.app }
   }
 
   // A read that failed leaves a gap, whatever was found besides, unless it was an ancestor's
@@ -35,14 +39,14 @@ pub fn inspect(pid: Pid) -> Process {
     return Process { pid, command: none, findings: Findings { gaps: [gap] } }
   }
 
-  Process { pid, command: before.command, findings: examine_live(pid, before) }
+  Process { pid, command: before.command, findings: examine_live(pid, before, app_parts) }
 }
 
-fn examine_live(pid: Pid, before: Status) -> Findings {
+fn examine_live(pid: Pid, before: Status, app_parts: [Part]) -> Findings {
   if before.is_zombie { return Findings { gaps: [:zombie] } }
   if before.is_kernel_thread { return Findings { gaps: [:kernel_thread] } }
 
-  found = examine_settled(pid, origin.find(before)) catch e { Findings { gaps: [e] } }
+  found = examine_with_app(pid, origin.find(before), app_parts) catch e { Findings { gaps: [e] } }
 
   is_running = is_still_running(pid, before) catch e { return Findings { gaps: [e] } }
   if is_running { found } else { Findings { gaps: [:vanished] } }
@@ -66,6 +70,12 @@ fn is_still_running(pid: Pid, before: Status) -> Bool {
 fn read_status(pid: Pid) -> Status {
   path = "/proc/{pid}/stat"
   status.parse(host.read(path)) else fail Gap.malformed(path)
+}
+
+fn examine_with_app(pid: Pid, loaded: Origin, app_parts: [Part]) -> Findings {
+  var found = examine_settled(pid, loaded)
+  found.app = app_changes.judge(loaded.latest, found.code, app_parts)
+  found
 }
 
 // An exec, a dlopen or an upgrade partway through would leave findings that were never all true.

@@ -513,8 +513,9 @@ test "after an exec partway through, the new program is the one that's judged" {
   Host.remove("/bin/app")
   call = each_later_call(spared_calls: 1)
   Host.events[call] = :exec("/bin/next")
+  id = copy Host.files[Host.paths["/bin/next"]].id
   expect inspect(pid).findings.code
-    == [CodeFile { role: :program, path: "/bin/next", freshness: :current }]
+    == [CodeFile { role: :program, path: "/bin/next", freshness: :current, id }]
 }
 
 test "a process that never holds still isn't current" {

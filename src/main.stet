@@ -2,6 +2,7 @@
 import cli
 import io
 import unix { ProcessControl }
+import ./app { Part }
 import ./findings { Pid, Process }
 import ./host { Host, Linux }
 import ./inspect
@@ -18,12 +19,18 @@ claim never uses ProcessControl  // Even `run_readlink` can't signal a process b
 // Exits with 0 if all are current, 1 if any needs a restart, and 3 if none is known to but some are
 // UNKNOWN. That covers a process that couldn't be inspected, and one whose program or library
 // changed after it started.
-data Options { pids: Pids }
+//
+// With --app, a process also needs a restart if that application was deployed after it started.
+data Options {
+  pids: Pids,
+  apps: List<cli.File>,  // a file or folder that every process gets code from (may be repeated)
+}
 
 type Pids = List<Pid> where it.size > 0, "name at least one process"
 
-Options is cli.Cli { pids as "PID" }
+Options is cli.Cli { pids as "PID", apps as "--app PATH" }
 
+const no_app: u8 = 2
 const output_lost: u8 = 4
 
 fn exit_code(processes: [Process]) -> u8 {
@@ -35,19 +42,24 @@ fn exit_code(processes: [Process]) -> u8 {
   if processes.any(process => process.findings.verdict() is :unknown) { 3 } else { 0 }
 }
 
-fn inspect_each(pids: [Pid]) -> List<Process> {
+fn inspect_each(pids: [Pid], app_parts: [Part]) -> List<Process> {
   // No process is left out of the report or the exit code.
   claim every pid in pids {
     any process in result { process.pid == pid }
   }
 
-  Set.of(pids).map(pid => inspect.inspect(pid))
+  Set.of(pids).map(pid => inspect.inspect(pid, app_parts))
 }
 
 fn main() -> u8 {
   options = cli.read<Options>("what-needs-restarting") catch e { return cli.report(e) }
   with Host = Linux {} {
-    processes = inspect_each(options.pids)
+    app_parts = app.read(options.apps.map(path => "{path.text()}")) catch e {
+      io.print_error("what-needs-restarting: {report.describe_no_app(e)}")
+      return no_app
+    }
+
+    processes = inspect_each(options.pids, app_parts)
     io.write_stdout(report.render(processes)) catch e {
       return io.report(output_lost, "what-needs-restarting: the report was lost: {e}")
     }

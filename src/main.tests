@@ -14,7 +14,7 @@ test "a missing process is unknown, and is listed once" with scenarios {
 
 test "a wrong command line exits with 2" with scenarios {
   with_tool(() => {
-    for arguments in ["", "0", "99999999999999999999", "--kill 7"] {
+    for arguments in ["", "0", "99999999999999999999", "--kill 7", "7 --app", "--app ."] {
       result = run_command(arguments)
       expect result.exit_code == 2 and result.stdout == ""
     }
@@ -26,6 +26,10 @@ test "the help says that UNKNOWN covers changed code" with scenarios {
     help = run_command("--help").stdout
     expect help.contains("UNKNOWN") and help.contains("changed after it started")
   })
+}
+
+test "the help gives --app" with scenarios {
+  with_tool(() => { expect run_command("--help").stdout.contains("--app PATH") })
 }
 
 test "a lost report isn't mistaken for a verdict" with scenarios {

@@ -2,7 +2,8 @@
 import printf
 import system
 import unicode
-import ./findings { CodeFile, Gap, Pid, Process, Verdict }
+import ./app { NoApp }
+import ./findings { AppFinding, AppFindings, CodeFile, Gap, Pid, Process, Verdict }
 import ./identity { FileId }
 import ./names
 import ./space { DeletedFile }
@@ -38,6 +39,7 @@ fn describe_process(process: Process) -> List<Text> {
   [heading(process)]
     + code.filter_map(file => describe_code(file))
     + process.findings.gaps.map(gap => "  {describe_gap(gap)}")
+    + describe_app(process.findings.app)
 }
 
 fn heading(process: Process) -> Text {
@@ -77,6 +79,24 @@ fn describe_gap(gap: Gap) -> Text {
       "couldn't read {printable(link)}: the file's path is too long, or access is denied"
     :malformed(path) => "couldn't understand {printable(path)}"
   }
+}
+
+fn describe_app(app: AppFindings) -> List<Text> {
+  lines = app.worst.map(found => "  {describe_app_finding(found)}")
+  if app.others > 0 { lines + ["  and {app.others} more"] } else { lines }
+}
+
+fn describe_app_finding(found: AppFinding) -> Text {
+  path = printable(found.path)
+  match found.problem {
+    :file_written => "app file written: {path}"
+    :changed => "app changed after the process started: {path}"
+    :unexamined(reason) => "app couldn't be examined: {path}: {reason}"
+  }
+}
+
+pub fn describe_no_app(refusal: NoApp) -> Text {
+  "--app {printable(refusal.path)} leads to no regular file or folder: {refusal.reason}"
 }
 
 // Lists each file once, largest first, with all of the processes that hold it.

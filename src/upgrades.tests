@@ -100,7 +100,7 @@ fn History.apply(edit self, step: Step) {
     }
     :write_in_folder(target) => {
       if @style.moved is :program { return }
-      @machine.write_in_folder(@style.entry(target), 1s * @now)
+      @machine.write(@style.entry(target), 1s * @now)
       for _, edit code in @loaded { code.was_written_in.add(target) }
     }
     :start(who, target) => {

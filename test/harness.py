@@ -3,6 +3,7 @@ import os
 import shutil
 import subprocess
 import tempfile
+import time
 import unittest
 from pathlib import Path
 
@@ -33,6 +34,11 @@ def check(*processes, prefix=()):
     return result.returncode, result.stdout.splitlines()
 
 
+def outlast_clock_tick():
+    """A process's start is only known to 10 ms, and a file's times are nearly as coarse."""
+    time.sleep(0.05)
+
+
 def replace(path):
     """Replaces a file as a package manager does. Even the bytes and the times stay the same."""
     shutil.copy2(path, path.with_name("upgrade"))
@@ -59,9 +65,9 @@ class Case(unittest.TestCase):
             os.fsync(file.fileno())
         return path
 
-    def start(self, *actions, program=None):
+    def start(self, *actions, program=None, cwd=None):
         process = subprocess.Popen(
-            [program or self.app, *actions], cwd=self.folder,
+            [program or self.app, *actions], cwd=cwd or self.folder,
             stdin=subprocess.PIPE, stdout=subprocess.PIPE, stderr=subprocess.STDOUT,
         )
         self.addCleanup(process.communicate)

@@ -3,17 +3,11 @@
 import itertools
 import os
 import subprocess
-import time
 import unittest
 
-from harness import HOLDER, LIBRARY, PRIVILEGED, UNPRIVILEGED, Case, check, replace, without
+from harness import HOLDER, LIBRARY, PRIVILEGED, UNPRIVILEGED, Case, check, outlast_clock_tick, replace, without
 
 CAUTION = "is the same file, but changed after the process started"
-
-
-def outlast_clock_tick():
-    """A process's start is only known to 10 ms, and a file's times are nearly as coarse."""
-    time.sleep(0.05)
 
 
 class Verdicts(Case):

@@ -1,0 +1,71 @@
+// Judges the parts of the app against one process.
+import ./app { Part }
+import ./findings { AppFinding, AppFindings, AppProblem, CodeFile }
+import ./host { FileStat }
+import ./identity { FileId }
+import ./names
+
+const max_shown = 3
+
+// What's known of the process. `loaded` has the files of its program and its private libraries.
+type Facts { started: Moment, code: Map<Text, List<CodeFile>>, loaded: Set<FileId> }
+
+// A whole app may have changed, so only the paths that are shown get copied.
+type Found { path: Str, problem: AppProblem }
+
+// `parts` are in the order of their paths, and `code` is what was judged without them.
+pub fn judge(started: Moment, code: [CodeFile], parts: [Part]) -> AppFindings {
+  facts = Facts {
+    started,
+    code: code.group_by(file => file.path),
+    loaded: Set.of(code.filter(file => not file.is_shared).filter_map(file => file.id)),
+  }
+
+  var found = facts.worst_of_each_path(parts)
+  found.sort_by_int(entry => findings.rank(entry.problem))
+  shown = found.first_items(max_shown)
+  AppFindings {
+    worst: shown.map(entry => AppFinding { path: entry.path, problem: entry.problem }),
+    others: found.size - shown.size,
+  }
+}
+
+fn Facts.worst_of_each_path(self, parts: [Part]) -> List<Found> {
+  var found = List<Found>()
+  for part in parts {
+    problem = @problem(part) else continue
+    if found.last() is some(last) and last.path == part.path {
+      if findings.rank(last.problem) <= findings.rank(problem) { continue }
+      _ = found.pop()
+    }
+
+    found.push(Found { path: part.path, problem })
+  }
+
+  found
+}
+
+fn Facts.problem(self, part: Part) -> AppProblem? {
+  match part.seen {
+    :file(stat) => @file_problem(part.path, stat)
+
+    // Adding or removing an entry sets both times, and a rename only the one.
+    :folder(stat) if stat.changed > @started and stat.changed != stat.modified => :changed
+    :folder(_) => none
+    :unexamined(reason) => :unexamined(reason)
+  }
+}
+
+fn Facts.file_problem(self, path: Str, stat: FileStat) -> AppProblem? {
+  if stat.changed <= @started or @is_judged(path, stat.id) { return none }
+
+  // Neither a change to loaded code, by whatever name, nor a deleted file may bring a restart.
+  is_exempt = @loaded.has(stat.id) or names.is_nfs_remnant(path)
+  if stat.modified > @started and not is_exempt { :file_written } else { :changed }
+}
+
+// A container's library may be current at a path where we have another file.
+fn Facts.is_judged(self, path: Str, id: FileId) -> Bool {
+  files = @code.get(path) else return false
+  files.any(file => file.id == id or file.freshness is not :current)
+}

@@ -1,0 +1,107 @@
+// What real processes can't easily show. test/app.py has the rest.
+import ./fake_host { FakeHost, libc, pid }
+import ./host { Host }
+import ./inspect
+import ./report
+
+with Host = FakeHost.new()
+
+// The process's section of the report.
+fn section(paths: [Text] = ["/app"]) -> List<Text> {
+  text = report.render([inspect.inspect(pid, app.read(paths))])
+  text.cut_text("\n\n").0.lines().map(line => "{line.trim()}")
+}
+
+const current: List<Text> = ["CURRENT  7  app"]
+
+fn restart(lines: [Text]) -> List<Text> { ["RESTART  7  app"] + lines }
+
+fn unknown(lines: [Text]) -> List<Text> { ["UNKNOWN  7  app"] + lines }
+
+fn changed(path: Str) -> Text { "app changed after the process started: {path}" }
+
+test "a file counts from the tick after the start" {
+  Host.install(["/app/a.py"])
+  Host.write("/app/a.py", 5010ms)
+  expect section() == current
+  Host.overwrite("/app/a.py", 5011ms)
+  expect section() == unknown([changed("/app/a.py")])
+  Host.write("/app/a.py", 5011ms)
+  expect section() == restart(["app file written: /app/a.py"])
+}
+
+test "a modification time in the future is no change" {
+  Host.install(["/app/a.py"])
+  Host.files[Host.paths["/app/a.py"]].modified = Moment.epoch() + 1000h
+  expect section() == current
+}
+
+test "a worker dates from the server that it was forked from" {
+  Host.install(["/app/a.py"])
+  Host.exec("/bin/app", 8)
+  Host.write("/app/a.py")
+  Host.fork(8, pid, start_ticks: 9000)
+  expect section() == restart(["app file written: /app/a.py"])
+}
+
+test "a folder that has changed and can't be listed comes once, under the worse finding" {
+  Host.install(["/app/a.py"])
+  Host.overwrite("/app")
+  Host.list.answer_next(:failed(:denied))
+  expect section() == unknown([changed("/app")])
+}
+
+test "the worst three come first, and the rest are counted" {
+  Host.install(["/app/a.py", "/app/b.py", "/app/c.py", "/app/d.py"])
+  Host.failures["/app/a.py"] = :denied
+  Host.overwrite("/app/b.py")
+  Host.write("/app/d.py")
+  expect section() == restart([
+    "app file written: /app/d.py",
+    changed("/app/b.py"),
+    "app couldn't be examined: /app/a.py: access is denied",
+  ])
+
+  Host.write("/app/c.py")
+  expect section().last_items(2) == [changed("/app/b.py"), "and 1 more"]
+}
+
+test "the app's lines follow the process's own, unless its code couldn't be read at all" {
+  Host.install(["/app/a.py"])
+  Host.write("/app/a.py")
+  Host.failures["/proc/7/fd"] = :denied
+  expect section()
+    == restart(["couldn't read /proc/7/fd: access is denied", "app file written: /app/a.py"])
+
+  Host.failures["/proc/7/maps"] = :denied
+  expect section() == unknown(["couldn't read /proc/7/maps: access is denied"])
+}
+
+test "a library that's written through another of its links brings no restart" {
+  Host.is_root = each(true, false)
+  Host.install(["/app/log"])
+  Host.paths["/app/libc.so"] = libc
+  Host.write("/app/libc.so")
+  expect section() == unknown([
+    "library is the same file, but changed after the process started: /lib/libc.so",
+    changed("/app/libc.so"),
+  ])
+}
+
+test "nor does a deleted file that NFS keeps" {
+  kept = "/app/.nfs00000000009840e10000002b"
+  Host.install([kept])
+  Host.files[Host.paths[kept]].is_executable = true
+  Host.write(kept)
+  expect section() == unknown([changed(kept)])
+}
+
+test "a container's library doesn't stand for our file at the same path" {
+  Host.is_root = each(true, false)
+  Host.processes[pid].container = "/box"
+  Host.load("/box/app/lib.so")
+  Host.install(["/app/lib.so"])
+  expect section() == current
+  Host.write("/app/lib.so")
+  expect section() == restart(["app file written: /app/lib.so"])
+}

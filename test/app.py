@@ -1,0 +1,137 @@
+#!/usr/bin/env -S python3 -B
+"""Deploys applications under real processes, and checks what --app says."""
+import os
+import subprocess
+import sys
+import unittest
+
+from harness import HOLDER, LIBRARY, PROGRAM, UNPRIVILEGED, Case, check, outlast_clock_tick, replace, without
+
+CHANGED = "app changed after the process started"
+EXIT_CODES = {"CURRENT": 0, "RESTART": 1, "UNKNOWN": 3}
+
+MAIN = """
+import os, sys, shop
+log = open(os.path.dirname(__file__) + "/log", "w")
+print("ready", flush=True)
+sys.stdin.read()
+"""
+
+
+class App(Case):
+    def setUp(self):
+        super().setUp()
+        self.app.unlink()
+        self.app.mkdir()
+
+    def shell(self, script):
+        subprocess.run(["sh", "-ec", script], cwd=self.folder, check=True,
+                       env={**os.environ, "HOLDER": HOLDER, "LIBRARY": LIBRARY})
+
+    def launch(self, *actions, program=HOLDER, cwd="/"):
+        """Starts a process well after the last change, and well before the next."""
+        outlast_clock_tick()
+        pid = self.start(*actions, program=program, cwd=cwd)
+        outlast_clock_tick()
+        return pid
+
+    def report(self, pids, *apps, prefix=()):
+        """Returns the exit code and the lines, which are the same with root's privileges and without."""
+        options = [word for app in apps for word in ("--app", os.path.join(self.folder, app))]
+        answers = [check(*options, *pids, prefix=[*prefix, *rights]) for rights in ([], UNPRIVILEGED)]
+        sections = [(code, lines[:lines.index("")]) for code, lines in answers]
+        self.assertEqual(sections[0], sections[1])
+        code, lines = answers[0]
+        return code, [line.replace(str(self.folder), "D") for line in lines]
+
+    def assert_app(self, pid, apps, verdict, *lines):
+        code, report = self.report([pid], *apps)
+        self.assertEqual(
+            (code, report[0].split()[0], report[1:report.index("")]),
+            (EXIT_CODES[verdict], verdict, [f"  {line}" for line in lines]),
+        )
+
+    def test_python_module_rewritten(self):
+        (self.app / "main.py").write_text(MAIN)
+        self.shell("echo 'price = 1' > app/shop.py")
+        first = self.launch("-E", self.app / "main.py", program=sys.executable)
+        self.assertTrue((self.app / "__pycache__").is_dir())
+        self.shell("echo line >> app/log; rm app/log; echo line > app/log")
+        self.assert_app(first, ["app"], "CURRENT")
+        self.assertEqual(self.report([first], "app"), self.report([first]))
+
+        self.shell("echo 'price = 2' > app/shop.py")
+        self.assert_app(first, ["app"], "RESTART", "app file written: D/app/shop.py")
+        second = self.launch("-E", self.app / "main.py", program=sys.executable)
+        code, report = self.report([first, second], "app")
+        self.assertEqual((code, report[0].split()[:2], report[2].split()[:2]),
+                         (1, ["RESTART", str(first)], ["CURRENT", str(second)]))
+        self.assertEqual(self.report([first, second])[0], 0)
+
+    def test_folder_swapped(self):
+        self.shell("mkdir staged; cp $HOLDER app/server; cp $HOLDER staged/server")
+        pid = self.launch(program=self.app / "server")
+        self.shell("mv app app-20270106; mv staged app")
+        self.assert_app(pid, ["app"], "UNKNOWN", f"{CHANGED}: D/app")
+
+    def test_folder_made_anew(self):
+        self.shell("cp $HOLDER app/server")
+        pid = self.launch(program=self.app / "server")
+        self.shell("mv app app-20270106; mkdir app; cp $HOLDER app/server")
+        self.assert_app(pid, ["app"], "RESTART", "app file written: D/app/server")
+
+    def test_three_findings_are_shown(self):
+        self.shell("mkdir app/sub shared; ln -s ../shared app/shared; cd app;"
+                   "touch a.py b.py c.py sub/d.js notes.txt shared/x.py")
+        pid = self.launch()
+        self.shell("cd app; chmod 600 a.py;"
+                   "for name in b.py c.py sub/d.js notes.txt e.rb shared/x.py; do echo new > $name; done")
+        self.assert_app(pid, ["app", "app/sub"], "RESTART", "app file written: D/app/b.py",
+                        "app file written: D/app/c.py", "app file written: D/app/e.rb", "and 2 more")
+
+    def test_library_keeps_its_own_rules(self):
+        library = self.install(LIBRARY, "app/lib.so")
+        pid = self.launch("load", library)
+        with open(library, "r+b") as file:
+            file.write(LIBRARY.read_bytes())
+        self.assert_app(pid, ["app"], "UNKNOWN",
+                        "library is the same file, but changed after the process started: D/app/lib.so")
+        self.assertEqual(self.report([pid], "app"), self.report([pid]))
+        replace(library)
+        self.assert_app(pid, ["app"], "RESTART", "library replaced: D/app/lib.so")
+        self.assertEqual(self.report([pid], "app"), self.report([pid]))
+
+    def test_path_that_leads_to_no_file_or_folder(self):
+        self.shell("ln -s none dangling; ln -s loop loop; mkfifo pipe; touch file")
+        for name in "none", "dangling", "loop", "pipe", "file/", "file/below":
+            path = f"{self.folder}/{name}"
+            for prefix in [], UNPRIVILEGED:
+                result = subprocess.run([*prefix, PROGRAM, "--app", self.app, "--app", path, "1"],
+                                        capture_output=True, text=True)
+                self.assertEqual((result.returncode, result.stdout), (2, ""))
+                self.assertIn(path, result.stderr)
+
+    def test_folder_that_cannot_be_listed(self):
+        (self.app / "private").mkdir(0)
+        self.addCleanup((self.app / "private").chmod, 0o700)
+        ordinary = without("dac_override", "dac_read_search")
+        pid = self.launch()
+        code, report = self.report([pid], "app", prefix=ordinary)
+        self.assertEqual((code, report), (3, [
+            f"UNKNOWN  {pid}  holder",
+            "  app couldn't be examined: D/app/private: access is denied",
+            "",
+            "0 to restart, 1 unknown, 0 current.",
+            "Deleted files hold 0 B of disk space.",
+        ]))
+
+    def test_odd_names_are_escaped(self):
+        folder = os.fsdecode(b"app/\xff\n")
+        (self.folder / folder).mkdir()
+        pid = self.launch()
+        (self.folder / folder / "a\\b.py").touch()
+        for app in "app", folder:
+            self.assert_app(pid, [app], "RESTART", r"app file written: D/app/\xff\x0a/a\\b.py")
+
+
+unittest.main()
