@@ -1,6 +1,9 @@
 // Takes stock of the application that the operator names. That's done once, for all the processes.
 import system { FsError }
 import ./host { FileStat, Host }
+import ./identity { FileId }
+
+const max_links = 40  // The kernel follows no more in one path.
 
 const code_suffixes: List<Text> = [
   ".so", ".py", ".js", ".mjs", ".cjs", ".rb", ".pl", ".pm", ".php", ".sh", ".jar", ".war", ".class",
@@ -9,12 +12,20 @@ const code_suffixes: List<Text> = [
 // Something that bears on the app's code. The links above `path` are resolved.
 pub data Part { path: Text, seen: Seen }
 
-pub type Seen = file(FileStat) | folder(FileStat) | unexamined(FsError)
+// A link's `destination` is what the operator's whole path leads to.
+pub type Seen =
+  | file(FileStat)
+  | folder(FileStat)
+  | link(changed: Moment, destination: FileId)
+  | unexamined(FsError)
 
 // A path that leads to no regular file or folder.
 pub data NoApp { path: Text, reason: FsError }
 
-// Returns the parts in the order of their paths. One that two of `paths` share comes twice.
+// Where the way to an app couldn't be followed any further.
+data DeadEnd { path: Text, reason: FsError }
+
+// Returns the parts in the order of their paths. One that was reached twice comes twice.
 pub fn read(paths: [Text]) -> List<Part> {
   var parts = List<Part>()
   for path in paths { add_app(path, edit parts) }
@@ -29,9 +40,9 @@ fn add_app(given: Str, edit parts: List<Part>) {
     :failed(reason) => fail NoApp { path: given, reason }
   }
 
-  path = match Host.real_path(given) {
-    :ok(found) => found
-    :failed(reason) => fail NoApp { path: given, reason }
+  path = add_route(absolute(given), top.id, edit parts) catch stop {
+    parts.push(Part { path: stop.path, seen: :unexamined(stop.reason) })
+    return
   }
 
   if top.is_regular() {
@@ -39,6 +50,66 @@ fn add_app(given: Str, edit parts: List<Part>) {
   } else {
     parts.push(Part { path, seen: :folder(top) })
     add_tree(path, edit parts)
+  }
+}
+
+fn absolute(given: Str) -> Text {
+  if given.starts_with("/") { return given }
+  match Host.working_folder() {
+    :ok(folder) => join(folder, given)
+    :failed(reason) => fail DeadEnd { path: given, reason }
+  }
+}
+
+// Follows a path one name at a time, as the kernel has just done, and adds each link and folder on
+// the way. Returns the path with its links resolved.
+fn add_route(start: Str, destination: FileId, edit parts: List<Part>) -> Text {
+  var here = "/", pending = steps(start), link_count = 0
+  parts.push(Part { path: here, seen: :folder(stat_on_route(here)) })
+  while pending.pop() is some(name) {
+    if name == ".." {
+      here = parent(here)
+      continue
+    }
+
+    path = join(here, name)
+    stat = stat_on_route(path)
+    if stat.kind is :link and link_target(path) is some(target) {
+      parts.push(Part { path, seen: :link(stat.changed, destination) })
+      link_count += 1
+      if link_count > max_links { fail DeadEnd { path, reason: :invalid } }
+      if target.starts_with("/") { here = "/" }
+      pending.append(steps(target))
+    } else {
+      if stat.kind is :folder { parts.push(Part { path, seen: :folder(stat) }) }
+      here = path
+    }
+  }
+
+  // A deployment that's under way may have sent us to another place than the kernel found.
+  if Host.stat(here) is :ok(end) and end.id == destination { return here }
+  fail DeadEnd { path: here, reason: :changed }
+}
+
+// Returns a path's names, with the first one last.
+fn steps(path: Str) -> List<Text> {
+  path.split('/').filter(name => name is not "" | ".").map(name => "{name}").reversed()
+}
+
+fn stat_on_route(path: Str) -> FileStat {
+  match Host.stat_entry(path) {
+    :ok(stat) => stat
+    :failed(reason) => fail DeadEnd { path, reason }
+  }
+}
+
+// Returns none for one of /proc's own links, such as /proc/PID/root. It may lead where no other
+// path does, and its times mean nothing, so it's passed through like a folder.
+fn link_target(path: Str) -> Text? {
+  match Host.link_target(path) {
+    :ok(target) => target
+    :failed(:denied) if path.starts_with("/proc/") => none
+    :failed(reason) => fail DeadEnd { path, reason }
   }
 }
 
@@ -85,3 +156,8 @@ fn has_code_name(path: Str) -> Bool {
 }
 
 fn join(folder: Str, name: Str) -> Text { "{folder.trim_suffix("/")}/{name}" }
+
+fn parent(path: Str) -> Text {
+  (above, _) = path.cut_last('/')
+  if above.is_empty() { "/" } else { above }
+}

@@ -3,11 +3,14 @@ import ./fake_host { FakeHost }
 with Host = FakeHost.new()
 
 fn stock(paths: [Text]) -> List<Text> {
-  read(paths).map(part => match part.seen {
+  lines = read(paths).map(part => match part.seen {
     :file(_) => "file {part.path}"
     :folder(_) => "folder {part.path}"
+    :link(_, _) => "link {part.path}"
     :unexamined(reason) => "{reason.name} {part.path}"
   })
+
+  Set.of(lines).keys()
 }
 
 fn files(paths: [Text]) -> List<Text> {
@@ -65,4 +68,36 @@ test "a folder that vanishes before it's listed is passed over, unless it's the 
 
   Host.list.answer_next(:failed(reason))
   expect stock(["/app"]).last_items(2) == ["folder /app", "{reason.name} /app"]
+}
+
+test "each link and folder on the way is noted, under its resolved path" {
+  Host.install(["/opt/releases/1/a.py", "/srv/log"])
+  Host.link("/srv/app", to: "../opt/./current/")
+  Host.link("/opt/current", to: "/opt/releases/1")
+  expect stock([each("/srv/app", "srv//app/../1/.", "/../srv/app")]) == [
+    "folder /",
+    "folder /opt",
+    "link /opt/current",
+    "folder /opt/releases",
+    "folder /opt/releases/1",
+    "file /opt/releases/1/a.py",
+    "folder /srv",
+    "link /srv/app",
+  ]
+}
+
+test "a link that's switched while it's followed leaves the app unexamined" {
+  Host.install(["/1/a.py", "/2/a.py"])
+  Host.link("/app", to: "1")
+  (target, last) = each(("2", "changed /2"), ("3", "missing /3"))
+  Host.link_target.answer_next(:ok(target))
+  expect stock(["/app"]).has(last)
+}
+
+test "a loop that appears on the way isn't followed forever" {
+  Host.install(["/1/a.py"])
+  Host.link("/app", to: "1")
+  Host.link("/loop", to: "loop")
+  Host.link_target.answer_next(:ok("loop"))
+  expect stock(["/app"]).has("invalid /loop")
 }

@@ -1,6 +1,7 @@
 // Judges the parts of the app against one process.
 import ./app { Part }
-import ./findings { AppFinding, AppFindings, AppProblem, CodeFile }
+import ./findings { AppFinding, AppFindings, AppProblem, CodeFile, Pid }
+import ./holdings
 import ./host { FileStat }
 import ./identity { FileId }
 import ./names
@@ -8,17 +9,25 @@ import ./names
 const max_shown = 3
 
 // What's known of the process. `loaded` has the files of its program and its private libraries.
-type Facts { started: Moment, code: Map<Text, List<CodeFile>>, loaded: Set<FileId> }
+// `surroundings` are only looked for if a link has changed.
+type Facts {
+  started: Moment,
+  code: Map<Text, List<CodeFile>>,
+  loaded: Set<FileId>,
+  surroundings: Set<FileId>,
+}
 
 // A whole app may have changed, so only the paths that are shown get copied.
 type Found { path: Str, problem: AppProblem }
 
 // `parts` are in the order of their paths, and `code` is what was judged without them.
-pub fn judge(started: Moment, code: [CodeFile], parts: [Part]) -> AppFindings {
+pub fn judge(pid: Pid, started: Moment, code: [CodeFile], parts: [Part]) -> AppFindings {
+  has_new_link = parts.any(part => part.seen is :link(changed, _) and changed > started)
   facts = Facts {
     started,
     code: code.group_by(file => file.path),
     loaded: Set.of(code.filter(file => not file.is_shared).filter_map(file => file.id)),
+    surroundings: if has_new_link { holdings.surroundings(pid, code, parts) } else { Set() },
   }
 
   var found = facts.worst_of_each_path(parts)
@@ -47,6 +56,8 @@ fn Facts.worst_of_each_path(self, parts: [Part]) -> List<Found> {
 
 fn Facts.problem(self, part: Part) -> AppProblem? {
   match part.seen {
+    :link(changed, _) if changed <= @started => none
+    :link(_, destination) => if @surroundings.has(destination) { :changed } else { :link_switched }
     :file(stat) => @file_problem(part.path, stat)
 
     // Adding or removing an entry sets both times, and a rename only the one.

@@ -105,3 +105,15 @@ test "a container's library doesn't stand for our file at the same path" {
   Host.write("/app/lib.so")
   expect section() == restart(["app file written: /app/lib.so"])
 }
+
+test "a container's code is inside a release only if it's in that very folder" {
+  Host.is_root = each(true, false)
+  Host.install(["/box/release/log", "/release/log"])
+  Host.processes[pid].container = "/box"
+  Host.load("/box/release/lib.so")
+  Host.now = Moment.epoch() + 1m
+  Host.link("/app", to: "/release")
+  expect section() == restart(["app link switched: /app"])
+  Host.link("/app", to: "/box/release")
+  expect section() == unknown([changed("/app")])
+}

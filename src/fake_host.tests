@@ -26,6 +26,7 @@ pub data File {
   is_unlinked: Bool = false,
   kind: FileKind = :file,
   is_executable: Bool = false,
+  target: Text = "",  // Only a symbolic link has one.
   blocks: Int = 8,
   changed: Moment = Moment.epoch(),
   modified: Moment = Moment.epoch(),
@@ -110,6 +111,12 @@ pub fn FakeHost.install(edit self, paths: [Text]) {
 
     _ = @create(path)
   }
+}
+
+pub fn FakeHost.link(edit self, path: Str, to: Str) {
+  inode = @create(path)
+  @files[inode].kind = :link
+  @files[inode].target = to
 }
 
 pub fn FakeHost.remove(edit self, path: Str) {
@@ -250,6 +257,35 @@ fn FakeHost.resolve(self, path: Str) -> Int? {
   (try process.mappings.get((try start.to_int()) / 1000 - 1)).0
 }
 
+// Resolves the symbolic links in a path, and its dots.
+fn FakeHost.follow(self, path: Str, from: Str = "") -> Text {
+  var here = if path.starts_with("/") { "" } else { "{from}" }
+  for name in path.split('/') {
+    if name is "" | "." { continue }
+    next = if name == ".." { "{here.cut_last('/').0}" } else { "{here}/{name}" }
+    here = if @paths.get(next) is some(inode) and @files[inode].kind is :link {
+      @follow(@files[inode].target, from: here).trim_suffix("/")
+    } else {
+      next
+    }
+  }
+
+  if here.is_empty() { "/" } else { here }
+}
+
+fn FakeHost.describe(self, inode: Int) -> FileStat {
+  file = @files[inode]
+  FileStat {
+    id: file.id,
+    kind: file.kind,
+    is_executable: file.is_executable,
+    links: @paths.count((_, linked) => linked == inode),
+    blocks: file.blocks,
+    changed: file.changed,
+    modified: file.modified,
+  }
+}
+
 pub FakeHost is Host {
   fn read(edit self, path: Str) -> Host.read {
     if @begin_call(path) is some(reason) { return :failed(reason) }
@@ -282,9 +318,12 @@ pub FakeHost is Host {
     if @has_readlink and targets.size == links.size { :ok(targets) } else { :failed }
   }
 
-  fn real_path(edit self, path: Str) -> Host.real_path {
-    if @begin_call(path) is some(reason) { :failed(reason) } else { :ok(path) }
+  fn link_target(edit self, path: Str) -> Host.link_target {
+    if @begin_call(path) is some(reason) { return :failed(reason) }
+    :ok(@files[@paths.get(path) else return :failed(:missing)].target)
   }
+
+  fn working_folder(self) -> Host.working_folder { :ok("/") }
 
   fn stat(edit self, path: Str) -> Host.stat {
     if @begin_call(path) is some(reason) { return :failed(reason) }
@@ -304,7 +343,7 @@ pub FakeHost is Host {
     }
 
     if path.size > longest_path { return :failed(:invalid) }
-    inode = @resolve(path) else return :failed(:missing)
+    inode = @resolve(@follow(path)) else return :failed(:missing)
 
     // The runtime reads a link before it follows it, and calls any failure of that a denial.
     if @find_entry(path) is some((process, _))
@@ -312,20 +351,14 @@ pub FakeHost is Host {
       return :failed(:denied)
     }
 
-    links = @paths.count((_, linked) => linked == inode)
-    file = @files[inode]
-    :ok(FileStat {
-      id: file.id,
-      kind: file.kind,
-      is_executable: file.is_executable,
-      links,
-      blocks: file.blocks,
-      changed: file.changed,
-      modified: file.modified,
-    })
+    :ok(@describe(inode))
   }
 
   fn stat_entry(edit self, path: Str) -> Host.stat_entry {
+    if @paths.get(path) is some(inode) and @files[inode].kind is :link {
+      return if @begin_call(path) is some(reason) { :failed(reason) } else { :ok(@describe(inode)) }
+    }
+
     match @stat(path) {
       :ok(found) => :ok(found)
       :failed(reason) => :failed(reason)

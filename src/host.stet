@@ -31,7 +31,8 @@ pub port Host {
   boot_time() -> Moment
   list(folder: Str) within forever -> ok(List<Text>) | failed(FsError)
   read_links(links: [Text]) within forever -> ok(List<Text>) | failed  // It reads all or none.
-  real_path(path: Str) -> ok(Text) | failed(FsError)
+  link_target(path: Str) -> ok(Text) | failed(FsError)                 // In /proc, this is denied.
+  working_folder() -> ok(Text) | failed(FsError)
   stat(path: Str) -> ok(FileStat) | failed(FsError)        // This follows links.
   stat_entry(path: Str) -> ok(FileStat) | failed(FsError)  // This describes a link itself.
 }
@@ -116,8 +117,13 @@ pub Linux is Host {
     if targets.size == links.size + 1 { :ok(targets[..links.size]) } else { :failed }
   }
 
-  fn real_path(self, path: Str) -> Host.real_path {
-    :ok(io.real_path(to_path(path)) catch e { return :failed(e.reason) })
+  fn link_target(self, path: Str) -> Host.link_target {
+    target = file_details.link_target(to_path(path)) catch e { return :failed(e.reason) }
+    :ok(system.decode_file_name(target))
+  }
+
+  fn working_folder(self) -> Host.working_folder {
+    :ok(io.real_path(".") catch e { return :failed(e.reason) })
   }
 
   fn stat(self, path: Str) -> Host.stat {

@@ -74,7 +74,7 @@ fn read_status(pid: Pid) -> Status {
 
 fn examine_with_app(pid: Pid, loaded: Origin, app_parts: [Part]) -> Findings {
   var found = examine_settled(pid, loaded)
-  found.app = app_changes.judge(loaded.latest, found.code, app_parts)
+  found.app = app_changes.judge(pid, loaded.latest, found.code, app_parts)
   found
 }
 

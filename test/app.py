@@ -68,6 +68,62 @@ class App(Case):
                          (1, ["RESTART", str(first)], ["CURRENT", str(second)]))
         self.assertEqual(self.report([first, second])[0], 0)
 
+    def lay_out_releases(self):
+        self.shell("mkdir -p releases/1/work releases/2; ln -s releases/1 current;"
+                   "cp $HOLDER releases/1/server; cp $HOLDER releases/2/server")
+
+    def assert_switch_and_back(self, pid, *apps):
+        self.shell("ln -s releases/2 t; mv -T t current")
+        for app in apps:
+            self.assert_app(pid, [app], "RESTART", "app link switched: D/current")
+        self.shell("ln -s releases/1 t; mv -T t current")
+        for app in apps:
+            self.assert_app(pid, [app], "UNKNOWN", f"{CHANGED}: D/current")
+
+    def test_link_switched_under_the_program(self):
+        self.lay_out_releases()
+        pid = self.launch(program=self.folder / "current/server")
+        self.assert_app(pid, ["current"], "CURRENT")
+        self.assert_switch_and_back(pid, "current", "current/server")
+
+    def test_link_switched_under_the_working_folder(self):
+        self.lay_out_releases()
+        for folder in "current", "current/work":
+            self.assert_switch_and_back(self.launch(cwd=self.folder / folder), "current")
+
+    def test_link_switched_between_releases_that_share_the_program(self):
+        self.lay_out_releases()
+        self.shell("ln -f releases/1/server releases/2/server")
+        self.assert_switch_and_back(self.launch(program=self.folder / "current/server"), "current")
+
+    def test_link_that_two_paths_share_comes_under_its_worse_finding(self):
+        self.lay_out_releases()
+        pid = self.launch(program=self.folder / "current/server")
+        self.shell("ln -s releases/1 t; mv -T t current")
+        for apps in ["current", "current/work"], ["current/work", "current"]:
+            self.assert_app(pid, apps, "RESTART", "app link switched: D/current")
+
+    def test_library_link_switched(self):
+        self.shell("cp $LIBRARY libfoo.so.1.2; ln -s libfoo.so.1.2 libfoo.so.1")
+        pid = self.launch("load", self.folder / "libfoo.so.1")
+        self.shell("cp $LIBRARY libfoo.so.1.3; ln -sf libfoo.so.1.3 libfoo.so.1")
+        self.assert_app(pid, ["libfoo.so.1"], "RESTART",
+                        "app link switched: D/libfoo.so.1", "app file written: D/libfoo.so.1.3")
+
+    def test_folder_on_the_way_swapped(self):
+        self.shell("mkdir -p app/lib staged/lib")
+        pid = self.launch()
+        self.shell("mv app app-20270106; mv staged app")
+        self.assert_app(pid, ["app/lib"], "UNKNOWN", f"{CHANGED}: D/app")
+
+    def test_relative_path_and_path_through_proc(self):
+        pid = self.launch(cwd=self.app)
+        self.shell("touch app/a.py")
+        held = f"/proc/{pid}/cwd"
+        for given, shown in (os.path.relpath(self.app), self.app), (held, held):
+            code, report = check("--app", given, pid)
+            self.assertEqual((code, report[1:3]), (1, [f"  app file written: {shown}/a.py", ""]))
+
     def test_folder_swapped(self):
         self.shell("mkdir staged; cp $HOLDER app/server; cp $HOLDER staged/server")
         pid = self.launch(program=self.app / "server")
