@@ -1,7 +1,7 @@
 // Judges the parts of the app against one process.
 import ./app { Part }
 import ./findings { AppFinding, AppFindings, AppProblem, CodeFile, Pid }
-import ./holdings
+import ./holdings { Successors }
 import ./host { FileStat }
 import ./identity { FileId }
 import ./names
@@ -9,12 +9,13 @@ import ./names
 const max_shown = 3
 
 // What's known of the process. `loaded` has the files of its program and its private libraries.
-// `surroundings` are only looked for if a link has changed.
+// `surroundings` are only looked for if a link has changed, and `successors` if a file has.
 type Facts {
   started: Moment,
   code: Map<Text, List<CodeFile>>,
   loaded: Set<FileId>,
   surroundings: Set<FileId>,
+  successors: Successors,
 }
 
 // A whole app may have changed, so only the paths that are shown get copied.
@@ -23,11 +24,13 @@ type Found { path: Str, problem: AppProblem }
 // `parts` are in the order of their paths, and `code` is what was judged without them.
 pub fn judge(pid: Pid, started: Moment, code: [CodeFile], parts: [Part]) -> AppFindings {
   has_new_link = parts.any(part => part.seen is :link(changed, _) and changed > started)
+  has_new_file = parts.any(part => part.seen is :file(stat) and stat.changed > started)
   facts = Facts {
     started,
     code: code.group_by(file => file.path),
     loaded: Set.of(code.filter(file => not file.is_shared).filter_map(file => file.id)),
     surroundings: if has_new_link { holdings.surroundings(pid, code, parts) } else { Set() },
+    successors: if has_new_file { Successors.find(pid) } else { Successors.empty() },
   }
 
   var found = facts.worst_of_each_path(parts)
@@ -69,6 +72,7 @@ fn Facts.problem(self, part: Part) -> AppProblem? {
 
 fn Facts.file_problem(self, path: Str, stat: FileStat) -> AppProblem? {
   if stat.changed <= @started or @is_judged(path, stat.id) { return none }
+  if @successors.has(path, stat.id) { return :file_replaced }
 
   // Neither a change to loaded code, by whatever name, nor a deleted file may bring a restart.
   is_exempt = @loaded.has(stat.id) or names.is_nfs_remnant(path)

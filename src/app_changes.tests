@@ -117,3 +117,27 @@ test "a container's code is inside a release only if it's in that very folder" {
   Host.link("/app", to: "/box/release")
   expect section() == unknown([changed("/app")])
 }
+
+// Puts a new file, with an old modification time, at the path.
+fn FakeHost.redeploy(edit self, path: Str) {
+  @now = Moment.epoch() + 1m
+  _ = @create(path)
+}
+
+test "an open file is replaced in a container's volume, and not in its own folder of that name" {
+  Host.install(["/app/a.jar", "/box/app/a.jar"])
+  Host.processes[pid].container = "/box"
+  Host.open("/box/app/a.jar")
+  Host.redeploy("/app/a.jar")
+  Host.redeploy("/box/app/a.jar")
+  expect section(["/app", "/box/app"])
+    == restart(["app file replaced: /box/app/a.jar", changed("/app/a.jar")])
+}
+
+test "without its name, an open file that was replaced still isn't current" {
+  Host.install(["/app/a.jar"])
+  Host.open("/app/a.jar")
+  Host.redeploy("/app/a.jar")
+  Host.has_readlink = false
+  expect section() == unknown([changed("/app/a.jar")])
+}

@@ -38,11 +38,12 @@ pub type Gap =
   | too_long_or_denied(link: Text)
   | malformed(path: Text)
 
-pub type AppProblem = link_switched | file_written | changed | unexamined(FsError)
+pub type AppProblem = link_switched | file_replaced | file_written | changed | unexamined(FsError)
 
 // The worst is the lowest.
 pub table rank(problem: AppProblem) -> Int {
   :link_switched => 1
+  :file_replaced => 2
   :file_written  => 3
   :changed       => 4
   :unexamined(_) => 5
@@ -50,7 +51,9 @@ pub table rank(problem: AppProblem) -> Int {
 
 pub data AppFinding { path: Text, problem: AppProblem }
 
-pub fn AppFinding.is_outdated(self) -> Bool { @problem is :link_switched | :file_written }
+pub fn AppFinding.is_outdated(self) -> Bool {
+  @problem is :link_switched | :file_replaced | :file_written
+}
 
 // The worst few findings, and how many others there are.
 pub data AppFindings { worst: List<AppFinding> = [], others: Int = 0 }
@@ -74,7 +77,9 @@ pub fn Findings.verdict(self) -> Verdict {
   // One outdated file is enough for a restart, even if there are gaps, and nothing else causes one.
   claim (result is :restart)
     == ((any file in @code { file.freshness is :replaced | :deleted | :moved_aside })
-      or any found in @app.worst { found.problem is :link_switched | :file_written })
+      or any found in @app.worst {
+        found.problem is :link_switched | :file_replaced | :file_written
+      })
 
   // A process is current only if its program was checked, and nothing was left in doubt.
   claim (result is :current)

@@ -4,6 +4,8 @@ import ./app { Part }
 import ./findings { CodeFile, Pid }
 import ./host { Host }
 import ./identity { FileId }
+import ./names
+import ./view
 
 // Returns the process's program and libraries, its working folder if that's one of the app's, and
 // each folder above those.
@@ -34,6 +36,61 @@ fn add_with_folders(root: Str, path: Str, edit paths: Set<Text>) {
   for end, byte in path.bytes {
     if byte == '/' { paths.add("{root}{path[..=end]}") }
   }
+}
+
+// The files that now have the paths of deleted ones that the process has open. A container's paths
+// aren't ours, so there the file alone tells.
+pub type Successors { paths: Map<FileId, List<Text>>, is_contained: Bool }
+
+pub fn Successors.empty() -> Successors { Successors { paths: Map(), is_contained: false } }
+
+pub fn Successors.has(self, path: Str, id: FileId) -> Bool {
+  @paths.get(id) is some(paths) and (@is_contained or paths.has(path))
+}
+
+pub fn Successors.find(pid: Pid) -> Successors {
+  root = view.find_root(pid) catch _ { return Successors.empty() }
+  var paths = Map<FileId, List<Text>>()
+  for (name, held) in open_names(pid) {
+    if not names.is_marked_deleted(name) { continue }
+    path = names.without_mark(name)
+    :found(id) = view.look_up("{root else ""}{path}") else continue
+    if id != held and is_gone("{root else ""}{name}", held) {
+      paths.get_or_insert(id, []).push(path)
+    }
+  }
+
+  Successors { paths, is_contained: root is not none }
+}
+
+// A real name may end in "(deleted)" too.
+fn is_gone(marked_path: Str, held: FileId) -> Bool {
+  match view.look_up(marked_path) {
+    :missing => true
+    :found(id) => id != held
+    :unreadable => false
+  }
+}
+
+// The findings won't do for this, since they leave out an open file that's still linked elsewhere.
+fn open_names(pid: Pid) -> List<(Text, FileId)> {
+  folder = "/proc/{pid}/fd"
+  numbers = host.list(folder) catch _ { return [] }
+  var links = List<Text>(), ids = List<FileId>()
+  for number in numbers {
+    link = "{folder}/{number}"
+    :ok(stat) = Host.stat(link) else continue
+    if not stat.is_regular() { continue }
+    links.push(link)
+    ids.push(stat.id)
+  }
+
+  var named = List<(Text, FileId)>()
+  for index, target in host.link_targets(links) {
+    if target is some(name) { named.push((name, ids[index])) }
+  }
+
+  named
 }
 
 fn identify(path: Str) -> FileId? {

@@ -90,6 +90,7 @@ fn describe_app_finding(found: AppFinding) -> Text {
   path = printable(found.path)
   match found.problem {
     :link_switched => "app link switched: {path}"
+    :file_replaced => "app file replaced: {path}"
     :file_written => "app file written: {path}"
     :changed => "app changed after the process started: {path}"
     :unexamined(reason) => "app couldn't be examined: {path}: {reason}"

@@ -20,18 +20,19 @@ type Lookup { path: Text, sighting: Sighting, stat: FileStat? = none }
 pub fn View.read(pid: Pid, loaded: Origin) -> View {
   claim if succeeds { host.stat never failed }
 
-  // A kernel without mount namespaces gives none for both.
-  shares_mounts = host.stat("/proc/{pid}/ns/mnt")?.id == host.stat("/proc/self/ns/mnt")?.id
+  root = find_root(pid)
 
   // A process's own table leaves out whatever is outside its root, where it may still hold files.
   path = "/proc/{pid}/mountinfo"
   both_tables = host.read(path) + host.read("/proc/self/mountinfo")
 
-  View {
-    root: if shares_mounts { none } else { "/proc/{pid}/root" },
-    loaded,
-    mounts: mounts.parse(both_tables) else fail Gap.malformed(path),
-  }
+  View { root, loaded, mounts: mounts.parse(both_tables) else fail Gap.malformed(path) }
+}
+
+pub fn find_root(pid: Pid) -> Text? {
+  // A kernel without mount namespaces gives none for both.
+  shares_mounts = host.stat("/proc/{pid}/ns/mnt")?.id == host.stat("/proc/self/ns/mnt")?.id
+  if shares_mounts { none } else { "/proc/{pid}/root" }
 }
 
 // `held` describes the mapped file itself, if that could be examined.
@@ -163,6 +164,8 @@ fn sight_spellings(root: Str, name: Str) -> List<Lookup> {
 
   names.spellings(name).map(path => sight("{root}{path}"))
 }
+
+pub fn look_up(path: Str) -> Sighting { sight(path).sighting }
 
 fn sight(path: Str) -> Lookup {
   // A path is only said to be missing if the kernel said so, or if no file can have its name.

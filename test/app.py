@@ -1,6 +1,7 @@
 #!/usr/bin/env -S python3 -B
 """Deploys applications under real processes, and checks what --app says."""
 import os
+import re
 import subprocess
 import sys
 import unittest
@@ -109,6 +110,42 @@ class App(Case):
         self.shell("cp $LIBRARY libfoo.so.1.3; ln -sf libfoo.so.1.3 libfoo.so.1")
         self.assert_app(pid, ["libfoo.so.1"], "RESTART",
                         "app link switched: D/libfoo.so.1", "app file written: D/libfoo.so.1.3")
+
+    def install_old_jar(self):
+        self.shell("echo new > staged; touch -d '1 year ago' staged; mv staged app/a.jar")
+
+    def test_jar_replaced(self):
+        jar = self.scratch("app/a.jar", 8192)
+        holder, other = self.launch("open", jar), self.launch()
+        self.install_old_jar()
+        code, report = self.report([other, holder], "app")
+        self.assertEqual(code, 1)
+        self.assertEqual([re.sub(" +", " ", line) for line in report], [
+            f"RESTART {holder} holder",
+            " app file replaced: D/app/a.jar",
+            f"UNKNOWN {other} holder",
+            f" {CHANGED}: D/app/a.jar",
+            "",
+            " SPACE DELETED FILE HELD BY",
+            f"8.0 KiB D/app/a.jar {holder}",
+            "",
+            "1 to restart, 1 unknown, 0 current.",
+            "Deleted files hold 8.0 KiB (8,192 bytes) of disk space.",
+        ])
+
+    def test_jar_replaced_while_it_is_linked_elsewhere(self):
+        self.shell("echo old > app/a.jar; ln app/a.jar kept")
+        pid = self.launch("open", self.app / "a.jar")
+        self.install_old_jar()
+        self.shell("ln app/a.jar app/b.jar")
+        self.assert_app(pid, ["app"], "RESTART", "app file replaced: D/app/a.jar", f"{CHANGED}: D/app/b.jar")
+        self.shell("rm app/b.jar; ln -f kept app/a.jar")
+        self.assert_app(pid, ["app"], "UNKNOWN", f"{CHANGED}: D/app/a.jar")
+
+    def test_real_name_that_ends_in_deleted(self):
+        pid = self.launch("open", self.scratch("app/a.jar (deleted)", 1))
+        self.install_old_jar()
+        self.assert_app(pid, ["app"], "UNKNOWN", f"{CHANGED}: D/app/a.jar")
 
     def test_folder_on_the_way_swapped(self):
         self.shell("mkdir -p app/lib staged/lib")
