@@ -73,10 +73,10 @@ fn Facts.problem(self, part: Part) -> AppProblem? {
 fn Facts.file_problem(self, path: Str, stat: FileStat) -> AppProblem? {
   if stat.changed <= @started or @is_judged(path, stat.id) { return none }
   if @successors.has(path, stat.id) { return :file_replaced }
+  if stat.modified <= @started { return :changed }
 
   // Neither a change to loaded code, by whatever name, nor a deleted file may bring a restart.
-  is_exempt = @loaded.has(stat.id) or names.is_nfs_remnant(path)
-  if stat.modified > @started and not is_exempt { :file_written } else { :changed }
+  if @loaded.has(stat.id) or names.is_nfs_remnant(path) { :changed } else { :file_written }
 }
 
 // A container's library may be current at a path where we have another file.

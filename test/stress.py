@@ -4,9 +4,10 @@ import os
 import resource
 import subprocess
 import sys
+import time
 import unittest
 
-from harness import LIBRARY, PRIVILEGED, Case, check, replace
+from harness import LIBRARY, PRIVILEGED, Case, check, outlast_clock_tick, replace
 
 CHURN = """
 import os, select, sys, tempfile
@@ -47,6 +48,35 @@ class Stress(Case):
         code, report = check(*pids)
         self.assertEqual(code, 1)
         self.assertIn("100 to restart, 0 unknown, 100 current.", report)
+
+    def test_many_processes_and_a_large_app(self):
+        release = self.folder / "release"
+        paths = [release / f"package{number // 100}/module{number}.py" for number in range(50_000)]
+        for path in paths:
+            path.parent.mkdir(parents=True, exist_ok=True)
+            path.touch()
+        current = self.folder / "current"
+        current.symlink_to(release)
+        outlast_clock_tick()
+        pids = [self.start("open", paths[0]) for _ in range(300)]
+        outlast_clock_tick()
+
+        def timed_check():
+            began = time.monotonic()
+            code, report = check("--app", current, *pids)
+            self.assertLess(time.monotonic() - began, 10)
+            return code, report
+
+        self.assertEqual(timed_check()[0], 0)
+        current.unlink()
+        current.symlink_to(release)
+        replace(paths[0])
+        for path in paths[1::2]:
+            path.touch()
+        for path in paths[2::2]:
+            path.chmod(0o600)
+        code, report = timed_check()
+        self.assertEqual((code, report.count("  and 49998 more")), (1, 300))
 
     def test_descriptors_that_come_and_go(self):
         pid = self.start("-c", CHURN, self.folder, program=sys.executable)
