@@ -27,10 +27,24 @@ data DeadEnd { path: Text, reason: FsError }
 
 // Returns the parts in the order of their paths. One that was reached twice comes twice.
 pub fn read(paths: [Text]) -> List<Part> {
+  // Nothing that was found in a folder is dropped, and nor is a failure to list one.
+  claim if succeeds { has_all_found(result) }
+
   var parts = List<Part>()
   for path in paths { add_app(path, edit parts) }
   parts.sort_by(part => part.path[..])
   parts
+}
+
+spec fn has_all_found(parts: [Part]) -> Bool {
+  (not any examine(path) returned some(seen) { not has_part(parts, path, seen) })
+    and (not any list(folder) failed reason {
+      reason is not :missing | :not_folder and not has_part(parts, folder, :unexamined(reason))
+    })
+}
+
+spec fn has_part(parts: [Part], path: Str, seen: Seen) -> Bool {
+  any part in parts { part.path == path and part.seen == seen }
 }
 
 fn add_app(given: Str, edit parts: List<Part>) {
@@ -142,6 +156,15 @@ fn list(folder: Str) -> List<Text> {
 
 // Returns none for what has no bearing on the code.
 fn examine(path: Str) -> Seen? {
+  // A failure isn't taken to mean that there's no file.
+  claim last Host.stat_entry(path) returned answer and match answer {
+    :ok(stat) if stat.kind is :folder => result == :folder(stat)
+    :ok(stat) if stat.kind is :file and (stat.is_executable or has_code_name(path)) =>
+      result == :file(stat)
+    :ok(_) | :failed(:missing) => result is none
+    :failed(reason) => result == :unexamined(reason)
+  }
+
   match Host.stat_entry(path) {
     :ok(stat) if stat.kind is :folder => :folder(stat)
     :ok(stat) if stat.is_regular() and (stat.is_executable or has_code_name(path)) => :file(stat)

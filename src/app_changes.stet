@@ -12,22 +12,36 @@ const max_shown = 3
 // `surroundings` are only looked for if a link has changed, and `successors` if a file has.
 type Facts {
   started: Moment,
-  code: Map<Text, List<CodeFile>>,
+  code: [CodeFile],
+  code_paths: Set<Text>,
   loaded: Set<FileId>,
   surroundings: Set<FileId>,
   successors: Successors,
 }
+  claim every file in @code { @code_paths.has(file.path) }
 
 // A whole app may have changed, so only the paths that are shown get copied.
 type Found { path: Str, problem: AppProblem }
 
 // `parts` are in the order of their paths, and `code` is what was judged without them.
 pub fn judge(pid: Pid, started: Moment, code: [CodeFile], parts: [Part]) -> AppFindings {
+  claim result.worst.is_empty() == is_untouched(parts, started, code)
+
+  // Only a link or a file that has changed brings a restart, and never the process's own code.
+  claim every found in result.worst {
+    if found.is_outdated() {
+      any part in parts {
+        part.path == found.path and may_be_outdated(part, started, code)
+      }
+    }
+  }
+
   has_new_link = parts.any(part => part.seen is :link(changed, _) and changed > started)
   has_new_file = parts.any(part => part.seen is :file(stat) and stat.changed > started)
   facts = Facts {
     started,
-    code: code.group_by(file => file.path),
+    code,
+    code_paths: Set.of(code.map(file => file.path)),
     loaded: Set.of(code.filter(file => not file.is_shared).filter_map(file => file.id)),
     surroundings: if has_new_link { holdings.surroundings(pid, code, parts) } else { Set() },
     successors: if has_new_file { Successors.find(pid) } else { Successors.empty() },
@@ -42,7 +56,44 @@ pub fn judge(pid: Pid, started: Moment, code: [CodeFile], parts: [Part]) -> AppF
   }
 }
 
+// No part of the app has changed since the start, and all of it was examined.
+pub spec fn is_untouched(parts: [Part], started: Moment, code: [CodeFile]) -> Bool {
+  every part in parts { is_unchanged(part, started, code) }
+}
+
+spec fn is_unchanged(part: Part, started: Moment, code: [CodeFile]) -> Bool {
+  match part.seen {
+    :file(stat) => stat.changed <= started or is_own_code(part.path, stat.id, code)
+    :link(changed, _) => changed <= started
+    :folder(stat) => stat.changed <= started or stat.changed == stat.modified
+    :unexamined(_) => false
+  }
+}
+
+spec fn may_be_outdated(part: Part, started: Moment, code: [CodeFile]) -> Bool {
+  match part.seen {
+    :file(stat) => stat.changed > started and not is_own_code(part.path, stat.id, code)
+    :link(changed, _) => changed > started
+    :folder(_) | :unexamined(_) => false
+  }
+}
+
+spec fn is_own_code(path: Str, id: FileId, code: [CodeFile]) -> Bool {
+  any file in code {
+    file.path == path and (file.id == id or file.freshness is not :current)
+  }
+}
+
 fn Facts.worst_of_each_path(self, parts: [Part]) -> List<Found> {
+  claim result.is_empty() == is_untouched(parts, @started, @code)
+  claim every entry in result {
+    if entry.problem is :link_switched | :file_replaced | :file_written {
+      any part in parts {
+        part.path == entry.path and may_be_outdated(part, @started, @code)
+      }
+    }
+  }
+
   var found = List<Found>()
   for part in parts {
     problem = @problem(part) else continue
@@ -58,6 +109,11 @@ fn Facts.worst_of_each_path(self, parts: [Part]) -> List<Found> {
 }
 
 fn Facts.problem(self, part: Part) -> AppProblem? {
+  claim (result is none) == is_unchanged(part, @started, @code)
+  claim if result is some(:link_switched | :file_replaced | :file_written) {
+    may_be_outdated(part, @started, @code)
+  }
+
   match part.seen {
     :link(changed, _) if changed <= @started => none
     :link(_, destination) => if @surroundings.has(destination) { :changed } else { :link_switched }
@@ -81,6 +137,6 @@ fn Facts.file_problem(self, path: Str, stat: FileStat) -> AppProblem? {
 
 // A container's library may be current at a path where we have another file.
 fn Facts.is_judged(self, path: Str, id: FileId) -> Bool {
-  files = @code.get(path) else return false
-  files.any(file => file.id == id or file.freshness is not :current)
+  @code_paths.has(path)
+    and @code.any(file => file.path == path and (file.id == id or file.freshness is not :current))
 }

@@ -98,6 +98,11 @@ pub fn Findings.verdict(self) -> Verdict {
   if @code.all(file => file.is_current()) { :current } else { :unknown }
 }
 
+// What's found in an app can only make a verdict worse.
+pub proof fn app_is_never_milder(found: Findings) {
+  claim Int(found.verdict()) <= Int(Findings { ..found, app: AppFindings {} }.verdict())
+}
+
 fn code_file(role: Role, freshness: Freshness) -> CodeFile {
   CodeFile { role, path: "/a", freshness }
 }

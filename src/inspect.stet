@@ -23,6 +23,12 @@ pub fn inspect(pid: Pid, app_parts: [Part] = []) -> Process {
       and result.findings == Findings { ..found, app: result.findings.app }
   }
 
+  // It's current only if nothing in the app was seen to have changed since it started.
+  claim if result.findings.verdict() is :current {
+    last origin.find(_) returned loaded
+      and app_changes.is_untouched(app_parts, loaded.latest, result.findings.code)
+  }
+
   // A read that failed leaves a gap, whatever was found besides, unless it was an ancestor's
   // status.
   claim if result.findings.gaps.is_empty() {
@@ -73,6 +79,13 @@ fn read_status(pid: Pid) -> Status {
 }
 
 fn examine_with_app(pid: Pid, loaded: Origin, app_parts: [Part]) -> Findings {
+  // The app has no bearing on the code, the deleted files or the gaps.
+  claim succeeds == last examine_settled(pid, loaded) returned _
+  claim if succeeds {
+    last examine_settled(pid, loaded) returned plain
+      and result == Findings { ..plain, app: result.app }
+  }
+
   var found = examine_settled(pid, loaded)
   found.app = app_changes.judge(pid, loaded.latest, found.code, app_parts)
   found

@@ -48,10 +48,15 @@ fn inspect_each(pids: [Pid], app_parts: [Part]) -> List<Process> {
     any process in result { process.pid == pid }
   }
 
+  // Each one is checked against the whole app.
+  claim before inspect.inspect(_, parts) { parts == app_parts }
+
   Set.of(pids).map(pid => inspect.inspect(pid, app_parts))
 }
 
 fn main() -> u8 {
+  claim before inspect_each(_, parts) { last app.read(_) returned parts }
+
   options = cli.read<Options>("what-needs-restarting") catch e { return cli.report(e) }
   with Host = Linux {} {
     app_parts = app.read(options.apps.map(path => "{path.text()}")) catch e {

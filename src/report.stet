@@ -35,6 +35,8 @@ fn describe_process(process: Process) -> List<Text> {
     if describe_code(file) is some(line) { result.has(line) }
   }
 
+  claim every line in describe_app(process.findings.app) { result.has(line) }
+
   code = process.findings.code.sorted_by(file => (Int(file.role), file.path[..]))
   [heading(process)]
     + code.filter_map(file => describe_code(file))
