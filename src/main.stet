@@ -23,7 +23,7 @@ claim never uses ProcessControl  // Even `run_readlink` can't signal a process b
 // With --app, a process also needs a restart if that application was deployed after it started.
 data Options {
   pids: Pids,
-  apps: List<cli.File>,  // a file or folder that every process gets code from (may be repeated)
+  apps: List<cli.File>,  // a file or folder that every process gets code from
 }
 
 type Pids = List<Pid> where it.size > 0, "name at least one process"
