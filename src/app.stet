@@ -27,11 +27,23 @@ data DeadEnd { path: Text, reason: FsError }
 
 // Returns the parts in the order of their paths. One that was reached twice comes twice.
 pub fn read(paths: [Text]) -> List<Part> {
+  claim if succeeds {
+    every path in paths { read_one(path) returned _ }
+  }
+
   // Nothing that was found in a folder is dropped, and nor is a failure to list one.
   claim if succeeds { has_all_found(result) }
 
+  // Nor is a link that was followed on the way, or a failure to get there.
+  claim if succeeds { has_all_links(result) and has_all_dead_ends(result) }
+
   var parts = List<Part>()
-  for path in paths { add_app(path, edit parts) }
+  for path in paths {
+    invariant has_all_found(parts) and has_all_links(parts) and has_all_dead_ends(parts)
+
+    parts.append(read_one(path))
+  }
+
   parts.sort_by(part => part.path[..])
   parts
 }
@@ -43,28 +55,68 @@ spec fn has_all_found(parts: [Part]) -> Bool {
     })
 }
 
+spec fn has_all_links(parts: [Part]) -> Bool {
+  not any link_target(path) returned some(_) {
+    not any part in parts {
+      part.path == path
+        and part.seen is :link(changed, _)
+        and any stat_on_route(asked) returned stat { asked == path and stat.changed == changed }
+    }
+  }
+}
+
+spec fn has_all_dead_ends(parts: [Part]) -> Bool {
+  not any add_route(_, _, _) failed stop {
+    not has_part(parts, stop.path, :unexamined(stop.reason))
+  }
+}
+
 spec fn has_part(parts: [Part], path: Str, seen: Seen) -> Bool {
   any part in parts { part.path == path and part.seen == seen }
 }
 
-fn add_app(given: Str, edit parts: List<Part>) {
+fn read_one(given: Str) -> List<Part> {
+  claim if succeeds {
+    has_all_found(result) and has_all_links(result) and has_all_dead_ends(result)
+  }
+
+  claim if fails {
+    examine never called and list never called and add_route never called
+  }
+
+  // What the path leads to is among the parts, or else the reason why it couldn't be reached.
+  claim if succeeds {
+    any part in result {
+      match part.seen {
+        :file(stat) => any Host.stat(asked) returned :ok(top) { asked == given and stat == top }
+        :folder(_) =>
+          last add_route(_, _, _) returned path and part.path == path and read_tree(path) called
+        :link(_, _) => false
+        :unexamined(_) => true
+      }
+    }
+  }
+
   top = match Host.stat(given) {
     :ok(found) if found.kind is :file | :folder => found
     :ok(_) => fail NoApp { path: given, reason: :not_file }
     :failed(reason) => fail NoApp { path: given, reason }
   }
 
+  var parts = List<Part>()
   path = add_route(absolute(given), top.id, edit parts) catch stop {
     parts.push(Part { path: stop.path, seen: :unexamined(stop.reason) })
-    return
+    return parts
   }
 
   if top.is_regular() {
     parts.push(Part { path, seen: :file(top) })
   } else {
     parts.push(Part { path, seen: :folder(top) })
-    add_tree(path, edit parts)
+    parts.append(read_tree(path))
   }
+
+  parts
 }
 
 fn absolute(given: Str) -> Text {
@@ -78,9 +130,13 @@ fn absolute(given: Str) -> Text {
 // Follows a path one name at a time, as the kernel has just done, and adds each link and folder on
 // the way. Returns the path with its links resolved.
 fn add_route(start: Str, destination: FileId, edit parts: List<Part>) -> Text {
+  claim has_all_links(parts)
+
   var here = "/", pending = steps(start), link_count = 0
   parts.push(Part { path: here, seen: :folder(stat_on_route(here)) })
   while pending.pop() is some(name) {
+    invariant has_all_links(parts)
+
     if name == ".." {
       here = parent(here)
       continue
@@ -128,20 +184,49 @@ fn link_target(path: Str) -> Text? {
 }
 
 // Links aren't followed, and whatever vanishes below `top` is passed over.
-fn add_tree(top: Str, edit parts: List<Part>) {
-  var pending: List<Text> = [top]
+fn read_tree(top: Str) -> List<Part> {
+  claim has_all_found(result)
+
+  // No folder is left unlisted, and no name in one unexamined.
+  claim list(top) called
+  claim is_listed_or_pending([])
+  claim not any list(folder) returned names { not were_examined(folder, names) }
+
+  var parts = List<Part>(), pending: List<Text> = [top]
   while pending.pop() is some(folder) {
+    invariant has_all_found(parts) and is_listed_or_pending(pending)
+    invariant not any list(listed) returned names { not were_examined(listed, names) }
+
     names = list(folder) catch reason {
       has_vanished = reason is :missing | :not_folder and folder != top
       if not has_vanished { parts.push(Part { path: folder, seen: :unexamined(reason) }) }
       continue
     }
 
-    for name in names {
+    for at, name in names {
+      invariant has_all_found(parts) and is_listed_or_pending(pending)
+      invariant were_examined(folder, names[..at])
+
       path = join(folder, name)
       seen = examine(path) else continue
       if seen is :folder(_) { pending.push(path) }
       parts.push(Part { path, seen })
+    }
+  }
+
+  parts
+}
+
+spec fn is_listed_or_pending(pending: [Text]) -> Bool {
+  not any examine(path) returned some(:folder(_)) {
+    list(path) never called and not pending.has(path)
+  }
+}
+
+spec fn were_examined(folder: Str, names: [Text]) -> Bool {
+  every name in names {
+    any join(above, below) returned path {
+      above == folder and below == name and examine(path) called
     }
   }
 }

@@ -36,6 +36,12 @@ pub fn judge(pid: Pid, started: Moment, code: [CodeFile], parts: [Part]) -> AppF
     }
   }
 
+  // Showing only a few never hides a restart.
+  claim last Facts.worst_of_each_path(facts, _) returned _
+    and if any part in parts { facts.calls_for_restart(part) } {
+      any found in result.worst { found.is_outdated() }
+    }
+
   has_new_link = parts.any(part => part.seen is :link(changed, _) and changed > started)
   has_new_file = parts.any(part => part.seen is :file(stat) and stat.changed > started)
   facts = Facts {
@@ -84,6 +90,16 @@ spec fn is_own_code(path: Str, id: FileId, code: [CodeFile]) -> Bool {
   }
 }
 
+spec fn Facts.calls_for_restart(self, part: Part) -> Bool {
+  @problem(part) is some(:link_switched | :file_replaced | :file_written)
+}
+
+spec fn has_restart(found: [Found]) -> Bool {
+  any entry in found {
+    entry.problem is :link_switched | :file_replaced | :file_written
+  }
+}
+
 fn Facts.worst_of_each_path(self, parts: [Part]) -> List<Found> {
   claim result.is_empty() == is_untouched(parts, @started, @code)
   claim every entry in result {
@@ -94,8 +110,12 @@ fn Facts.worst_of_each_path(self, parts: [Part]) -> List<Found> {
     }
   }
 
+  claim if any part in parts { @calls_for_restart(part) } { has_restart(result) }
+
   var found = List<Found>()
-  for part in parts {
+  for at, part in parts {
+    invariant if any earlier in parts[..at] { @calls_for_restart(earlier) } { has_restart(found) }
+
     problem = @problem(part) else continue
     if found.last() is some(last) and last.path == part.path {
       if findings.rank(last.problem) <= findings.rank(problem) { continue }

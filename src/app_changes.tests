@@ -141,3 +141,25 @@ test "without its name, an open file that was replaced still isn't current" {
   Host.has_readlink = false
   expect section() == unknown([changed("/app/a.jar")])
 }
+
+test "whichever call fails, a process whose app has changed isn't current" {
+  var machine = FakeHost.new()
+  machine.install(["/releases/1/sub/a.jar"])
+  machine.open("/releases/1/sub/a.jar")
+  machine.link("/app", to: "releases/1")
+  machine.now = Moment.epoch() + 1m
+  match each("link", "file", "folder") {
+    "link" => machine.link("/app", to: "releases/1")
+    "file" => machine.redeploy("/releases/1/sub/a.jar")
+    else => machine.overwrite("/releases")
+  }
+
+  // The first call looks the path up, and if that fails there's no report.
+  for call in 2..1000 {
+    var failing = copy machine
+    failing.events[call] = :fail_once
+    process = with Host = edit failing { inspect.inspect(pid, app.read(["/app"])) }
+    expect process.findings.verdict() is not :current
+    if failing.call_count < call { break }
+  }
+}
