@@ -30,8 +30,8 @@ Deleted files hold 2.9 MiB (3,047,424 bytes) of disk space.
 
 | Verdict | Meaning | Exit code |
 |-|-|-|
-| RESTART | Its program or a library was replaced, deleted or moved aside | 1 if there's any |
-| UNKNOWN | Its code changed after it started, or it's gone, or it couldn't be inspected in full. The reason follows | otherwise 3 if there's any |
+| RESTART | Its program or a library was replaced, deleted or moved aside, or its app was deployed again | 1 if there's any |
+| UNKNOWN | Its code or its app changed after it started, or it's gone, or either couldn't be inspected in full. The reason follows | otherwise 3 if there's any |
 | CURRENT | Each file of its code is still on disk, with no change or successor seen. It may hold deleted files | otherwise 0 |
 
 The report is in that order, and then by disk space held. A wrong command line exits with 2, and a
@@ -53,16 +53,62 @@ UNKNOWN too: a chmod, a new hard link, a re-exec after an upgrade, and a library
 after the process started. A file that's only mapped shared, as a JIT compiler's is, gets that line
 and leaves the process CURRENT.
 
+## Checking your own application
+The tool can't guess where your scripts, JAR files or releases are. `--app PATH` says that every named
+process gets code from PATH, a file or a folder, and it may be repeated.
+
+    mkdir -p /tmp/shop/1 /tmp/shop/2; ln -sfn 1 /tmp/shop/current
+    echo 'sleep 10; true' > /tmp/shop/1/run.sh; sleep 1
+    sh /tmp/shop/current/run.sh &
+    sleep 1; cp /tmp/shop/1/run.sh /tmp/shop/2; ln -sfn 2 /tmp/shop/current
+    tmp/what-needs-restarting --app /tmp/shop/current $!
+
+```
+RESTART  8260  sh
+  app link switched: /tmp/shop/current
+  app file written: /tmp/shop/2/run.sh
+
+1 to restart, 0 unknown, 0 current.
+Deleted files hold 0 B of disk space.
+```
+
+PATH is looked up as you see it, even for a process in a container. If it leads to no regular file or
+folder, or you may not look it up, there's no report and the exit code is 2.
+
+App files are the file that PATH leads to, or the regular files below it that are executable, have
+".so." in their name, or end in .so, .py, .js, .mjs, .cjs, .rb, .pl, .pm, .php, .sh, .jar, .war or
+.class. Links below PATH are neither followed nor judged. A process's program and libraries keep their
+own rules.
+
+| Line | What happened after the process started | Verdict |
+|-|-|-|
+| app link switched | A symbolic link on the way to PATH, or PATH itself, changed | RESTART |
+| app file replaced | An app file changed, and the process has open a deleted file that had its path | RESTART |
+| app file written | An app file changed or was added, and its modification time is after the start too | RESTART |
+| app changed after the process started | An app file changed in another way, as by a chmod or an install that keeps old dates. Or a folder on the way to PATH, at it or below it did, as by a rename. Or a link did, but the program, a library or the working folder is at or inside what PATH now leads to | UNKNOWN |
+| app couldn't be examined | The reason follows | UNKNOWN |
+
+A process gets its three worst lines, and a count of the rest.
+
 ## Limits
 **CURRENT can miss an upgrade.**
-- The tool doesn't judge scripts or JAR files.
-- It can't see a symbolic link that was switched while the old file stayed, or a folder that was
-  renamed to something other than a backup's name.
+- Without `--app`, the tool doesn't judge scripts or JAR files. Nor can it see a symbolic link that was
+  switched while the old file stayed, or a folder that was renamed to something other than a backup's
+  name.
+- With `--app`, a code file that's only removed isn't seen.
+- A later entry hides a folder's rename. Once a name is added to the folder or removed, or the folder
+  is touched, only the changes to its files are seen.
+- A relative PATH starts at your real working folder. So after `cd current`, `--app .` doesn't pass
+  through the link.
 - If a worker's parent is gone or can't be read, a change from before the fork isn't seen, unless the
   code has a backup's name.
 
 **RESTART can be needless.** A library that a process unpacked, loaded and deleted, as Java's often
-do, is RESTART even straight after a restart. So is a JIT compiler's file whose name was reused.
+do, is RESTART even straight after a restart. So is a JIT compiler's file whose name was reused. With
+`--app`, a graceful reload, or code that the app writes itself, can give a needless RESTART too.
+
+**An app file that was replaced can be just UNKNOWN,** if the new one has an old date, and the old one
+is only mapped, or is kept by NFS, or has no name because there's no `readlink`.
 
 **A doubt outside a container doesn't make a process UNKNOWN.** So if a service entered its jail after
 loading our files, a real "X (deleted)" that can't be looked up outside gives RESTART, and replaced
@@ -81,8 +127,8 @@ libraries, and "shared memory" can only be on a virtual device that isn't mounte
 *Nothing is dropped:*
 - Each line of the memory map is parsed, or the process is UNKNOWN. Every file that's mapped
   executable gets judged, apart from shared memory, files that never had a name, and shared code
-  that's gone with nothing in its place. Nothing else is judged but the program, so a file that's only
-  open, or mapped as data, never brings a restart.
+  that's gone with nothing in its place. Nothing else is judged but the program, so without `--app` a
+  file that's only open, or mapped as data, never brings a restart.
 - Every mapped file that the kernel marks as deleted or that has a .nfs name, and every file in
   /proc/PID/fd with no links, is among the findings, apart from shared memory, devices and folders. A
   marked file that turns out to be on disk may be left out. This stops at the findings of a RESTART or
@@ -97,15 +143,28 @@ libraries, and "shared memory" can only be on a virtual device that isn't mounte
 - A file that wasn't found is never current. If it has no links left either, it's out of date, unless
   it's shared code and nothing is seen in its place. (Without root, identity on btrfs, overlayfs and
   the like is the inode alone.)
-- A process is told to restart exactly when some of its code was judged out of date. It's current
-  only if its program was checked, all of its code is current, some path was seen to lead to the
-  inode of each privately mapped library, and no failure was recorded.
+- A process is told to restart exactly when some of its code or its app was judged out of date. It's
+  current only if its program was checked, all of its code is current, some path was seen to lead to
+  the inode of each privately mapped library, and no failure was recorded.
 - It's current only if the program and each privately mapped library, when they were examined, had
   last changed no later than the start that was worked out for the process. Working out that start is
   only tested, and so is that a change alone brings no restart.
 - It gets either verdict only if a last check found a live process with the same id and start time.
 - The exit code that's worked out is 0 exactly when every process is current, and 1 exactly when one
   needs a restart.
+
+*With `--app`:*
+- Each folder that's found at or below PATH is listed, and each name in it is examined. The app files,
+  folders and failures that are found there are all kept, apart from what has vanished. So are the
+  links that are followed to PATH. Finding that way and noting the folders on it is only tested, and
+  so is which names are code's.
+- A process is current only if none of those files and links had changed since the start that was
+  worked out for it, no folder had changed without its modification time, and there was no failure.
+  That leaves out a file whose path was judged as its program or a library.
+- Only a link or an app file that has changed can bring a restart, and showing just three lines never
+  hides one. Which of the five lines a change gets, and their order, is only tested.
+- The app's findings never make a verdict milder. They leave alone the code, the deleted files and the
+  recorded failures, which are what the table and the total are made from.
 
 *Failures:*
 - A failure is recorded if the process's status, memory map, program, namespace or mount table
@@ -114,7 +173,7 @@ libraries, and "shared memory" can only be on a virtual device that isn't mounte
   A file isn't current if a name that it may have been moved from was noted so.
 - These failures aren't recorded: `readlink`'s, that of examining a mapping, which leaves its size
   unknown, that of reading a parent's status or dating a rename, and that of a second search for a
-  container's file, outside the container.
+  container's file, outside the container. Nor is a failure to tell which line an app's change gets.
 
 *Space:*
 - The total counts each file that was found once, by its allocated blocks, with nothing for one that
@@ -139,6 +198,8 @@ src/model.tests plays drawn histories of three processes on a fake /proc, with u
 links and execs. It compares the verdicts, the table and the totals with a model's, and then fails
 each call in turn. src/upgrades.tests does the same for upgrades that keep the old file, with forks,
 and judges by the path that the code was loaded from. The scripts in test/ try real processes, with
-root's access to mappings and without, and need `cc`, `python3` and `setpriv`. Containers, bind
-mounts, btrfs and reused process ids are tested only against the fake, and so are open files on
-NFS. For mapped ones, the scripts make NFS's rename by hand.
+root's access to mappings and without, and need `cc`, `python3` and `setpriv`. Among them,
+test/deployments.py compares `--app` with a model on drawn deployments, and test/stress.py checks 300
+processes against an app of 50,000 files. Containers, bind mounts, btrfs and reused process ids are
+tested only against the fake, and so are open files on NFS. For mapped ones, the scripts make NFS's
+rename by hand.
