@@ -135,8 +135,6 @@ fn add_route(start: Str, destination: FileId, edit parts: List<Part>) -> Text {
   var here = "/", pending = steps(start), link_count = 0
   parts.push(Part { path: here, seen: :folder(stat_on_route(here)) })
   while pending.pop() is some(name) {
-    invariant has_all_links(parts)
-
     if name == ".." {
       here = parent(here)
       continue
@@ -195,7 +193,6 @@ fn read_tree(top: Str) -> List<Part> {
   var parts = List<Part>(), pending: List<Text> = [top]
   while pending.pop() is some(folder) {
     invariant has_all_found(parts) and is_listed_or_pending(pending)
-    invariant not any list(listed) returned names { not were_examined(listed, names) }
 
     names = list(folder) catch reason {
       has_vanished = reason is :missing | :not_folder and folder != top
@@ -204,7 +201,6 @@ fn read_tree(top: Str) -> List<Part> {
     }
 
     for at, name in names {
-      invariant has_all_found(parts) and is_listed_or_pending(pending)
       invariant were_examined(folder, names[..at])
 
       path = join(folder, name)

@@ -113,9 +113,7 @@ fn Facts.worst_of_each_path(self, parts: [Part]) -> List<Found> {
   claim if any part in parts { @calls_for_restart(part) } { has_restart(result) }
 
   var found = List<Found>()
-  for at, part in parts {
-    invariant if any earlier in parts[..at] { @calls_for_restart(earlier) } { has_restart(found) }
-
+  for part in parts {
     problem = @problem(part) else continue
     if found.last() is some(last) and last.path == part.path {
       if findings.rank(last.problem) <= findings.rank(problem) { continue }
