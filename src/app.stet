@@ -228,6 +228,10 @@ spec fn were_examined(folder: Str, names: [Text]) -> Bool {
 }
 
 fn list(folder: Str) -> List<Text> {
+  claim if succeeds {
+    last Host.list(folder) returned :ok(names) and names == result
+  }
+
   match Host.list(folder) {
     :ok(names) => names
     :failed(reason) => fail reason

@@ -141,6 +141,11 @@ pub Linux is Host {
   }
 
   fn stat_entry(self, path: Str) -> Host.stat_entry {
+    claim if result is :failed(reason) {
+      (reason is :missing and last file_details.metadata returned none)
+        or any file_details.metadata failed e { e.reason == reason }
+    }
+
     metadata = file_details.metadata(to_path(path), follow: false) catch e {
       return :failed(e.reason)
     }
