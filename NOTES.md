@@ -1,11 +1,10 @@
 # Notes
 
 ## Open questions about the spec
-- **Should an app file give RESTART when it's the program or a library under another path,** as a
-  hard link or a container's volume is, and it's written in place? Rule 8 forbids that, so it's only
-  "changed", which gives UNKNOWN.
-- **Should an executable file that NFS keeps as .nfsXXXX be an app file at all?** It has been deleted,
-  so rule 2 forbids a restart. It's only "changed", which gives UNKNOWN until NFS removes it.
+- **Should `--skip` hide a link that's inside a skipped folder, but leads to an app outside it,** as
+  with `--app deploy/current --skip deploy`? Rule 10 forbids that, so the link is judged as usual.
+- **Should it hide a library that the app compiles into a skipped folder, and then loads?** Rules 1
+  and 7 forbid that, so a program or a library keeps its own rules there.
 
 ## Rules that must always hold
 1. A process whose program or library was replaced or deleted is told to restart, and I'm shown
@@ -25,6 +24,8 @@
 10. With `--app`, a process is never called current if an app file, or a link on the way to it, was
     seen to have changed after the process started, or if part of the app couldn't be examined.
 11. `--app` never makes a verdict milder, and never alters the deleted files' table or total.
+12. A change outside every skipped path counts just as it does without `--skip`.
+13. `--skip` never makes a verdict worse, and never alters the deleted files' table or total.
 
 ## Other rules
 - Processes are named by id. One that's named twice is reported once.
@@ -95,6 +96,9 @@
   in their name or end in a code suffix. Links below PATH are neither followed nor judged.
 - A path that's judged as the process's program or library isn't an app file, unless that was a
   container's path and ours leads to another file.
+- An app file that's the program or a library under another path, as a hard link or a container's
+  volume is, is only "changed" when it's written in place.
+- An executable file that NFS keeps as .nfsXXXX is only "changed" too, until NFS removes it.
 - The findings, worst first, are a switched link, a replaced file and a written file, which give
   RESTART, and then any other change and a part that couldn't be examined, which give UNKNOWN.
 - A switched link is only a change if the program, a library or the working folder is seen to be at
@@ -107,3 +111,15 @@
 - A link in /proc, such as /proc/PID/root, is followed, but is neither judged nor resolved in the
   paths that are shown.
 - Each path comes once, under its worst finding. Three are shown, by finding and then by path.
+
+### With `--skip PATH`
+- What's at or below PATH is left out of every app, even if that's all of one. It gives no line, isn't
+  counted in "and N more", and needn't be readable.
+- PATH is looked up as an app's is, and covers whole names, with no wildcards. One that's empty, leads
+  nowhere or can't be looked up skips nothing, and is no error. Without `--app` it exits with 2.
+- What's skipped is where PATH's links lead, so `--skip current` doesn't hide a switch of that link.
+- It goes by path, so a skipped file still counts under a hard link or a bind mount elsewhere.
+- A link in /proc isn't resolved, so a path through one is matched by identity. That doesn't find a
+  file that has several names, or a folder above the place that the link leads to.
+- If the way to an app can't be followed, that's reported wherever it ends.
+- A working folder that's skipped is still inside the app, when a switched link is judged.
