@@ -2,6 +2,7 @@
 import system { FsError }
 import ./host { FileStat, Host }
 import ./identity { FileId }
+import ./skips { Skip }
 
 const max_links = 40  // The kernel follows no more in one path.
 
@@ -9,8 +10,9 @@ const code_suffixes: List<Text> = [
   ".so", ".py", ".js", ".mjs", ".cjs", ".rb", ".pl", ".pm", ".php", ".sh", ".jar", ".war", ".class",
 ]
 
-// Something that bears on the app's code. The links above `path` are resolved.
-pub data Part { path: Text, seen: Seen }
+// Something that bears on the app's code. The links above `path` are resolved. One that's skipped
+// isn't judged. It's kept because it may be a process's working folder, which bears on a link.
+pub data Part { path: Text, seen: Seen, is_skipped: Bool = false }
 
 // A link's `destination` is what the operator's whole path leads to.
 pub type Seen =
@@ -26,9 +28,9 @@ pub data NoApp { path: Text, reason: FsError }
 data DeadEnd { path: Text, reason: FsError }
 
 // Returns the parts in the order of their paths. One that was reached twice comes twice.
-pub fn read(paths: [Text]) -> List<Part> {
+pub fn read(paths: [Text], skipped: [Skip] = []) -> List<Part> {
   claim if succeeds {
-    every path in paths { read_one(path) returned _ }
+    every path in paths { read_one(path, skipped) returned _ }
   }
 
   // Nothing that was found in a folder is dropped, and nor is a failure to list one.
@@ -41,7 +43,7 @@ pub fn read(paths: [Text]) -> List<Part> {
   for path in paths {
     invariant has_all_found(parts) and has_all_links(parts) and has_all_dead_ends(parts)
 
-    parts.append(read_one(path))
+    parts.append(read_one(path, skipped))
   }
 
   parts.sort_by(part => part.path[..])
@@ -75,7 +77,7 @@ spec fn has_part(parts: [Part], path: Str, seen: Seen) -> Bool {
   any part in parts { part.path == path and part.seen == seen }
 }
 
-fn read_one(given: Str) -> List<Part> {
+fn read_one(given: Str, skipped: [Skip]) -> List<Part> {
   claim if succeeds {
     has_all_found(result) and has_all_links(result) and has_all_dead_ends(result)
   }
@@ -116,7 +118,16 @@ fn read_one(given: Str) -> List<Part> {
     parts.append(read_tree(path))
   }
 
+  skips.mark(edit parts, path, skipped)
   parts
+}
+
+// Looks a path up as an app's is, but doesn't mind if its file is replaced meanwhile.
+pub fn resolve(given: Str) -> Text? {
+  if given.is_empty() { return none }
+  :ok(found) = Host.stat(given) else return none
+  var route = List<Part>()
+  follow(absolute(given), found.id, edit route) catch _ { return none }
 }
 
 fn absolute(given: Str) -> Text {
@@ -127,9 +138,19 @@ fn absolute(given: Str) -> Text {
   }
 }
 
+fn add_route(start: Str, destination: FileId, edit parts: List<Part>) -> Text {
+  claim has_all_links(parts)
+
+  path = follow(start, destination, edit parts)
+
+  // A deployment that's under way may have sent us to another place than the kernel found.
+  if Host.stat(path) is :ok(end) and end.id == destination { return path }
+  fail DeadEnd { path, reason: :changed }
+}
+
 // Follows a path one name at a time, as the kernel has just done, and adds each link and folder on
 // the way. Returns the path with its links resolved.
-fn add_route(start: Str, destination: FileId, edit parts: List<Part>) -> Text {
+fn follow(start: Str, destination: FileId, edit parts: List<Part>) -> Text {
   claim has_all_links(parts)
 
   var here = "/", pending = steps(start), link_count = 0
@@ -154,9 +175,7 @@ fn add_route(start: Str, destination: FileId, edit parts: List<Part>) -> Text {
     }
   }
 
-  // A deployment that's under way may have sent us to another place than the kernel found.
-  if Host.stat(here) is :ok(end) and end.id == destination { return here }
-  fail DeadEnd { path: here, reason: :changed }
+  here
 }
 
 // Returns a path's names, with the first one last.

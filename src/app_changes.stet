@@ -114,6 +114,7 @@ fn Facts.worst_of_each_path(self, parts: [Part]) -> List<Found> {
 
   var found = List<Found>()
   for part in parts {
+    if part.is_skipped { continue }
     problem = @problem(part) else continue
     if found.last() is some(last) and last.path == part.path {
       if findings.rank(last.problem) <= findings.rank(problem) { continue }

@@ -3,12 +3,13 @@ import ./fake_host { FakeHost, libc, pid }
 import ./host { Host }
 import ./inspect
 import ./report
+import ./skips
 
 with Host = FakeHost.new()
 
 // The process's section of the report.
-fn section(paths: [Text] = ["/app"]) -> List<Text> {
-  text = report.render([inspect.inspect(pid, app.read(paths))])
+fn section(paths: [Text] = ["/app"], skipped: [Text] = []) -> List<Text> {
+  text = report.render([inspect.inspect(pid, app.read(paths, skips.find(skipped)))])
   text.cut_text("\n\n").0.lines().map(line => "{line.trim()}")
 }
 
@@ -64,6 +65,18 @@ test "the worst three come first, and the rest are counted" {
 
   Host.write("/app/c.py")
   expect section().last_items(2) == [changed("/app/b.py"), "and 1 more"]
+}
+
+test "what's skipped gets no line, and isn't counted" {
+  code: List<Text> = ["/app/a.py", "/app/b.py", "/app/c.py", "/app/var/d.py"]
+  Host.install(code + ["/app/var/private"])
+  Host.failures["/app/var/private"] = :denied
+  Host.overwrite("/app/var")
+  for path in code { Host.write(path) }
+  expect section().last() == "and 3 more"
+  expect section(skipped: ["/app/var"])
+    == restart(code[..3].map(path => "app file written: {path}"))
+  expect section(skipped: code[..3] + ["/app/var"]) == current
 }
 
 test "the app's lines follow the process's own, unless its code couldn't be read at all" {

@@ -7,6 +7,7 @@ import ./findings { Pid, Process }
 import ./host { Host, Linux }
 import ./inspect
 import ./report
+import ./skips
 
 // The tool only looks. It can't change a file or use the network, and it runs nothing but readlink.
 claim never uses files except [files.read, host.run_readlink]
@@ -24,11 +25,12 @@ claim never uses ProcessControl  // Even `run_readlink` can't signal a process b
 data Options {
   pids: Pids,
   apps: List<cli.File>,  // a file or folder that every process gets code from
-}
+  skips: List<Text>,     // a file or folder to leave out of the app, such as its cache
+} where skips.is_empty() or not apps.is_empty(), "--skip needs --app"
 
 type Pids = List<Pid> where it.size > 0, "name at least one process"
 
-Options is cli.Cli { pids as "PID", apps as "--app PATH" }
+Options is cli.Cli { pids as "PID", apps as "--app PATH", skips as "--skip PATH" }
 
 const no_app: u8 = 2
 const output_lost: u8 = 4
@@ -55,11 +57,12 @@ fn inspect_each(pids: [Pid], app_parts: [Part]) -> List<Process> {
 }
 
 fn main() -> u8 {
-  claim before inspect_each(_, parts) { last app.read(_) returned parts }
+  claim before inspect_each(_, parts) { last app.read(_, _) returned parts }
 
   options = cli.read<Options>("what-needs-restarting") catch e { return cli.report(e) }
   with Host = Linux {} {
-    app_parts = app.read(options.apps.map(path => "{path.text()}")) catch e {
+    skipped = skips.find(options.skips)
+    app_parts = app.read(options.apps.map(path => "{path.text()}"), skipped) catch e {
       io.print_error("what-needs-restarting: {report.describe_no_app(e)}")
       return no_app
     }

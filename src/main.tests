@@ -32,6 +32,18 @@ test "the help gives --app" with scenarios {
   with_tool(() => { expect run_command("--help").stdout.contains("--app PATH") })
 }
 
+test "the help gives --skip" with scenarios {
+  with_tool(() => { expect run_command("--help").stdout.contains("--skip PATH") })
+}
+
+test "--skip without --app is a wrong command line" with scenarios {
+  with_tool(() => {
+    result = run_command("--skip var 7")
+    expect result.exit_code == 2 and result.stdout == ""
+    expect result.stderr.contains("--skip needs --app")
+  })
+}
+
 test "a lost report isn't mistaken for a verdict" with scenarios {
   with_tool(() => {
     process = start_command("7")

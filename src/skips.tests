@@ -1,0 +1,57 @@
+import ./fake_host { FakeHost }
+import ./host { Host }
+
+with Host = FakeHost.new()
+
+fn skipped(paths: [Text], apps: [Text] = ["/app"]) -> List<Text> {
+  Set.of(app.read(apps, find(paths)).filter(part => part.is_skipped).map(part => part.path)).keys()
+}
+
+test "a skip covers whole names, however it's spelled" {
+  Host.install(["/app/var/a.py", "/app/var.py", "/app/various/b.py", "/app/lib/var/c.py"])
+  Host.link("/cache", to: "app/var")
+  path = each("/app/var", "app//var/", "/app/lib/../var/.", "/cache")
+  expect skipped([path]) == ["/app/var", "/app/var/a.py"]
+}
+
+test "a skip may cover the whole app" {
+  Host.install(["/app/a.py"])
+  expect skipped(["/app"]) == ["/app", "/app/a.py"]
+  expect skipped(["/"]) == ["/", "/app", "/app/a.py"]
+}
+
+test "a path that leads nowhere, or can't be looked up, skips nothing" {
+  Host.install(["/app/var/a.py"])
+  Host.link("/private", to: "app")
+  Host.link("/dangling", to: "app/none")
+  Host.failures["/private"] = :denied
+  expect skipped([each("", "/app/none", "/app/*", "/none/../app", "/dangling", "/private")]) == []
+}
+
+test "a skipped file doesn't stand for its other links" {
+  Host.install(["/app/a.py"])
+  Host.paths["/app/b.py"] = Host.paths["/app/a.py"]
+  expect skipped(["/app/b.py"]) == ["/app/b.py"]
+}
+
+test "a link is skipped only along with the app that it leads to" {
+  Host.install(["/deploy/1/a.py", "/2/a.py"])
+  Host.link("/deploy/inner", to: "1")
+  Host.link("/deploy/outer", to: "../2")
+  expect skipped(["/deploy"], ["/deploy/inner", "/deploy/outer"])
+    == ["/deploy", "/deploy/1", "/deploy/1/a.py", "/deploy/inner"]
+  expect skipped(["/deploy/outer"], ["/deploy/outer"]) == ["/2", "/2/a.py"]
+}
+
+test "an app that couldn't be reached isn't skipped, since it may be anywhere" {
+  Host.install(["/deploy/log", "/2/a.py"])
+  Host.link("/deploy/current", to: "../2")
+  Host.link_target.answer_next(:failed(:other))
+  expect skipped(["/deploy"], ["/deploy/current"]) == []
+}
+
+test "a file is skipped even if it's replaced while it's looked up" {
+  Host.install(["/app/settings.php"])
+  Host.events[each(1..12)] = :replace("/app/settings.php")
+  expect skipped(["/app/settings.php"]) == ["/app/settings.php"]
+}
