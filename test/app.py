@@ -6,10 +6,7 @@ import subprocess
 import sys
 import unittest
 
-from harness import HOLDER, LIBRARY, PROGRAM, UNPRIVILEGED, Case, check, outlast_clock_tick, replace, without
-
-CHANGED = "app changed after the process started"
-EXIT_CODES = {"CURRENT": 0, "RESTART": 1, "UNKNOWN": 3}
+from harness import CHANGED, LIBRARY, PROGRAM, UNPRIVILEGED, AppCase, check, replace, without
 
 MAIN = """
 import os, sys, shop
@@ -19,39 +16,7 @@ sys.stdin.read()
 """
 
 
-class App(Case):
-    def setUp(self):
-        super().setUp()
-        self.app.unlink()
-        self.app.mkdir()
-
-    def shell(self, script):
-        subprocess.run(["sh", "-ec", script], cwd=self.folder, check=True,
-                       env={**os.environ, "HOLDER": HOLDER, "LIBRARY": LIBRARY})
-
-    def launch(self, *actions, program=HOLDER, cwd="/"):
-        """Starts a process well after the last change, and well before the next."""
-        outlast_clock_tick()
-        pid = self.start(*actions, program=program, cwd=cwd)
-        outlast_clock_tick()
-        return pid
-
-    def report(self, pids, *apps, prefix=()):
-        """Returns the exit code and the lines, which are the same with root's privileges and without."""
-        options = [word for app in apps for word in ("--app", os.path.join(self.folder, app))]
-        answers = [check(*options, *pids, prefix=[*prefix, *rights]) for rights in ([], UNPRIVILEGED)]
-        sections = [(code, lines[:lines.index("")]) for code, lines in answers]
-        self.assertEqual(sections[0], sections[1])
-        code, lines = answers[0]
-        return code, [line.replace(str(self.folder), "D") for line in lines]
-
-    def assert_app(self, pid, apps, verdict, *lines):
-        code, report = self.report([pid], *apps)
-        self.assertEqual(
-            (code, report[0].split()[0], report[1:report.index("")]),
-            (EXIT_CODES[verdict], verdict, [f"  {line}" for line in lines]),
-        )
-
+class App(AppCase):
     def test_python_module_rewritten(self):
         (self.app / "main.py").write_text(MAIN)
         self.shell("echo 'price = 1' > app/shop.py")

@@ -10,6 +10,8 @@ from pathlib import Path
 PROGRAM = os.environ["PROGRAM"]
 HOLDER = Path("holder").resolve()
 LIBRARY = Path("library.so").resolve()
+CHANGED = "app changed after the process started"
+EXIT_CODES = {"CURRENT": 0, "RESTART": 1, "UNKNOWN": 3}
 
 subprocess.run(["cc", "-o", HOLDER, Path(__file__).with_name("holder.c"), "-ldl"], check=True)
 subprocess.run(["cc", "-shared", "-o", LIBRARY, "-xc", "-"], input=b"int f() { return 1; }", check=True)
@@ -86,3 +88,38 @@ class Case(unittest.TestCase):
         for prefix in [], UNPRIVILEGED:
             actual_code, report = check(pid, prefix=prefix)
             self.assertEqual((actual_code, report[:report.index("")]), (code, list(lines)))
+
+
+class AppCase(Case):
+    def setUp(self):
+        super().setUp()
+        self.app.unlink()
+        self.app.mkdir()
+
+    def shell(self, script):
+        subprocess.run(["sh", "-ec", script], cwd=self.folder, check=True,
+                       env={**os.environ, "HOLDER": HOLDER, "LIBRARY": LIBRARY})
+
+    def launch(self, *actions, program=HOLDER, cwd="/"):
+        """Starts a process well after the last change, and well before the next."""
+        outlast_clock_tick()
+        pid = self.start(*actions, program=program, cwd=cwd)
+        outlast_clock_tick()
+        return pid
+
+    def report(self, pids, *apps, skip=(), prefix=()):
+        """Returns the exit code and the lines, which are the same with root's privileges and without."""
+        options = [word for app in apps for word in ("--app", os.path.join(self.folder, app))]
+        options += [word for path in skip for word in ("--skip", os.path.join(self.folder, path))]
+        answers = [check(*options, *pids, prefix=[*prefix, *rights]) for rights in ([], UNPRIVILEGED)]
+        sections = [(code, lines[:lines.index("")]) for code, lines in answers]
+        self.assertEqual(sections[0], sections[1])
+        code, lines = answers[0]
+        return code, [line.replace(str(self.folder), "D") for line in lines]
+
+    def assert_app(self, pid, apps, verdict, *lines, **options):
+        code, report = self.report([pid], *apps, **options)
+        self.assertEqual(
+            (code, report[0].split()[0], report[1:report.index("")]),
+            (EXIT_CODES[verdict], verdict, [f"  {line}" for line in lines]),
+        )
