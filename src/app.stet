@@ -123,11 +123,12 @@ fn read_one(given: Str, skipped: [Skip]) -> List<Part> {
 }
 
 // Looks a path up as an app's is, but doesn't mind if its file is replaced meanwhile.
-pub fn resolve(given: Str) -> Text? {
+pub fn resolve(given: Str) -> (Text, FileId)? {
   if given.is_empty() { return none }
   :ok(found) = Host.stat(given) else return none
   var route = List<Part>()
-  follow(absolute(given), found.id, edit route) catch _ { return none }
+  path = follow(absolute(given), found.id, edit route) catch _ { return none }
+  (path, found.id)
 }
 
 fn absolute(given: Str) -> Text {

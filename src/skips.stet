@@ -1,25 +1,46 @@
 // Marks the parts of an app that the application writes for itself.
 import ./app { Part }
+import ./identity { FileId }
 
 // Where a `--skip` leads. The links in `path` are resolved.
-pub data Skip { path: Text }
+pub data Skip { path: Text, id: FileId }
 
 // A path that leads nowhere skips nothing, since a cache may not exist yet.
 pub fn find(paths: [Text]) -> List<Skip> {
-  paths.filter_map(given => Skip { path: try app.resolve(given) })
+  paths.filter_map(given => {
+    (path, id) = try app.resolve(given)
+    Skip { path, id }
+  })
 }
 
 // `parts` are those of the one app that's at `top`.
 pub fn mark(edit parts: List<Part>, top: Str, skips: [Skip]) {
-  is_app_skipped = covers(skips, top)
+  roots = skips.map(skip => skip.path) + aliases(parts, skips)
+  is_app_skipped = covers(roots, top)
   for edit part in parts {
     // Wherever a link is, it chooses which code the app has.
-    part.is_skipped = covers(skips, part.path) and (is_app_skipped or part.seen is not :link(_, _))
+    part.is_skipped = covers(roots, part.path) and (is_app_skipped or part.seen is not :link(_, _))
   }
 }
 
-fn covers(skips: [Skip], path: Str) -> Bool { skips.any(skip => is_within(path, skip.path)) }
+fn aliases(parts: [Part], skips: [Skip]) -> List<Text> {
+  parts.filter(part => skips.any(skip => skip.has_alias(part))).map(part => part.path)
+}
 
-fn is_within(path: Str, top: Str) -> Bool {
-  path.starts_with(top) and (path.size == top.size or top == "/" or path[top.size] == '/')
+// A link in /proc isn't resolved, so only identity tells that a path through one leads to the same
+// place as another. It can't tell a file's hard links apart.
+fn Skip.has_alias(self, part: Part) -> Bool {
+  is_same = match part.seen {
+    :folder(stat) => stat.id == @id
+    :file(stat) => stat.id == @id and stat.links == 1
+    :link(_, _) | :unexamined(_) => false
+  }
+
+  is_same and (@path.starts_with("/proc/") or part.path.starts_with("/proc/"))
+}
+
+fn covers(roots: [Text], path: Str) -> Bool { roots.any(root => is_within(path, root)) }
+
+fn is_within(path: Str, root: Str) -> Bool {
+  path.starts_with(root) and (path.size == root.size or root == "/" or path[root.size] == '/')
 }

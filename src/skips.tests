@@ -34,6 +34,12 @@ test "a skipped file doesn't stand for its other links" {
   expect skipped(["/app/b.py"]) == ["/app/b.py"]
 }
 
+test "nor does a skipped folder stand for a bind mount of it" {
+  Host.install(["/app/lib/a.py", "/app/var/a.py"])
+  Host.bind_mounts["/app/lib"] = Host.paths["/app/var"]
+  expect skipped(["/app/var"]) == ["/app/var", "/app/var/a.py"]
+}
+
 test "a link is skipped only along with the app that it leads to" {
   Host.install(["/deploy/1/a.py", "/2/a.py"])
   Host.link("/deploy/inner", to: "1")

@@ -50,6 +50,18 @@ class Skip(AppCase):
         code, _ = check("--app", current, "--skip", "var", pid, prefix=["env", "-C", current])
         self.assertEqual(code, 0)
 
+    def test_paths_through_proc(self):
+        self.shell("mkdir app/var")
+        pid = self.launch(cwd=self.app)
+        self.shell("touch app/var/t.php app/settings.php")
+        spellings = [self.app, f"/proc/{pid}/cwd", f"/proc/{pid}/root{self.app}"]
+        for app in spellings:
+            for other in spellings:
+                self.assert_app(pid, [app], "CURRENT", skip=[f"{other}/var", f"{other}/settings.php"])
+        self.shell("ln app/settings.php app/main.py")
+        self.assert_app(pid, ["app"], "RESTART", *written("main.py", "settings.php"),
+                        skip=["app/var", f"/proc/{pid}/cwd/settings.php"])
+
     def test_folder_that_cannot_be_listed(self):
         (self.app / "private").mkdir(0)
         self.addCleanup((self.app / "private").chmod, 0o700)
