@@ -1,5 +1,5 @@
 #!/usr/bin/env -S python3 -B
-"""Plays drawn deployments under a real process, and compares what --app says with a model.
+"""Plays drawn deployments under a real process, and compares what --app and --skip say with a model.
 
 The model is told what was done, and never looks at the disk or at a file's times.
 """
@@ -13,7 +13,9 @@ from harness import HOLDER, UNPRIVILEGED, Case, check, outlast_clock_tick
 FILES = ["a.py", "lib.jar", "notes", "sub/b.js", "sub/c.so.1", "sub/log"]
 CODE = {"a.py", "lib.jar", "sub/b.js", "sub/c.so.1"}
 APPS = ["current", "current/sub", "current/notes", "current/../2", "releases", "releases/1"]
+SKIPS = ["current", "current/sub", "current/a.py", "releases", "releases/1/sub", "releases/2/lib.jar", "releases/1/su"]
 SWITCHED, REPLACED, WRITTEN, CHANGED = range(4)
+MILDEST_FIRST = [0, 3, 1]  # These are exit codes.
 WORDS = ["app link switched", "app file replaced", "app file written", "app changed after the process started"]
 
 
@@ -69,8 +71,13 @@ class Model:
             if is_app_file and release.finding(name) is not None:
                 yield release.finding(name), f"releases/{number}/{name}"
 
-    def answer(self, apps, folder):
-        found = sorted(finding for app in apps for finding in self.findings(app))
+    def is_skipped(self, path, skips):
+        places = [skip.replace("current", f"releases/{self.current}").split("/") for skip in skips]
+        return any(path.split("/")[:len(place)] == place for place in places)
+
+    def answer(self, apps, folder, skips=()):
+        found = sorted((kind, path) for app in apps for kind, path in self.findings(app)
+                       if not self.is_skipped(path, skips))
         worst = [(kind, path) for at, (kind, path) in enumerate(found) if path not in [p for _, p in found[:at]]]
         lines = [f"  {WORDS[kind]}: {folder}/{path}" for kind, path in worst[:3]]
         if len(worst) > 3:
@@ -116,7 +123,7 @@ def take_step(draw, model, folder):
 
 
 class Deployments(Case):
-    def play(self, draw, folder):
+    def play(self, draw, draw_skips, folder):
         for number in "12":
             (folder / "releases" / number / "sub").mkdir(parents=True)
             for name in FILES:
@@ -135,7 +142,8 @@ class Deployments(Case):
             take_step(draw, model, folder)
             apps = draw.sample(APPS, draw.randint(1, 2))
             prefix = draw.choice([[], UNPRIVILEGED])
-            code, report = check(*[f"--app={folder}/{app}" for app in apps], pid, prefix=prefix)
+            options = [f"--app={folder}/{app}" for app in apps]
+            code, report = check(*options, pid, prefix=prefix)
             end = report.index("")
             self.assertEqual((code, report[1:end]), model.answer(apps, folder), apps)
 
@@ -143,10 +151,17 @@ class Deployments(Case):
             plain = check(pid, prefix=prefix)[1]
             self.assertEqual(report[end:-2] + report[-1:], plain[1:-2] + plain[-1:])
 
+            skips = draw_skips.sample(SKIPS, draw_skips.randint(1, 2))
+            skip_code, report = check(*options, *[f"--skip={folder}/{skip}" for skip in skips], pid, prefix=prefix)
+            end = report.index("")
+            self.assertEqual((skip_code, report[1:end]), model.answer(apps, folder, skips), (apps, skips))
+            self.assertLessEqual(MILDEST_FIRST.index(skip_code), MILDEST_FIRST.index(code))
+            self.assertEqual(report[end:-2] + report[-1:], plain[1:-2] + plain[-1:])
+
     def test_drawn_deployments(self):
         for seed in range(40):
             with self.subTest(seed=seed):
-                self.play(random.Random(seed), self.folder / str(seed))
+                self.play(random.Random(seed), random.Random(f"skips {seed}"), self.folder / str(seed))
 
 
 unittest.main()

@@ -61,9 +61,9 @@ class Stress(Case):
         pids = [self.start("open", paths[0]) for _ in range(300)]
         outlast_clock_tick()
 
-        def timed_check():
+        def timed_check(*options):
             began = time.monotonic()
-            code, report = check("--app", current, *pids)
+            code, report = check("--app", current, *options, *pids)
             self.assertLess(time.monotonic() - began, 10)
             return code, report
 
@@ -77,6 +77,8 @@ class Stress(Case):
             path.chmod(0o600)
         code, report = timed_check()
         self.assertEqual((code, report.count("  and 49998 more")), (1, 300))
+        code, report = timed_check(*[f"--skip={current}/package{number}" for number in range(1, 500)])
+        self.assertEqual((code, report.count("  and 98 more")), (1, 300))
 
     def test_descriptors_that_come_and_go(self):
         pid = self.start("-c", CHURN, self.folder, program=sys.executable)
