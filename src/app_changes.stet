@@ -5,6 +5,7 @@ import ./holdings { Successors }
 import ./host { FileStat }
 import ./identity { FileId }
 import ./names
+import ./skips
 
 const max_shown = 3
 
@@ -31,7 +32,7 @@ pub fn judge(pid: Pid, started: Moment, code: [CodeFile], parts: [Part]) -> AppF
   claim every found in result.worst {
     if found.is_outdated() {
       any part in parts {
-        part.path == found.path and may_be_outdated(part, started, code)
+        not part.is_skipped and part.path == found.path and may_be_outdated(part, started, code)
       }
     }
   }
@@ -41,6 +42,9 @@ pub fn judge(pid: Pid, started: Moment, code: [CodeFile], parts: [Part]) -> AppF
     and if any part in parts { facts.calls_for_restart(part) } {
       any found in result.worst { found.is_outdated() }
     }
+
+  // A working folder is inside the app even if it's skipped, or `--skip` could bring a restart.
+  claim before holdings.surroundings(_, _, searched) { searched == parts }
 
   has_new_link = parts.any(part => part.seen is :link(changed, _) and changed > started)
   has_new_file = parts.any(part => part.seen is :file(stat) and stat.changed > started)
@@ -62,9 +66,10 @@ pub fn judge(pid: Pid, started: Moment, code: [CodeFile], parts: [Part]) -> AppF
   }
 }
 
-// No part of the app has changed since the start, and all of it was examined.
+// No part of the app has changed since the start, and all of it was examined, apart from what's
+// skipped.
 pub spec fn is_untouched(parts: [Part], started: Moment, code: [CodeFile]) -> Bool {
-  every part in parts { is_unchanged(part, started, code) }
+  every part in parts { part.is_skipped or is_unchanged(part, started, code) }
 }
 
 spec fn is_unchanged(part: Part, started: Moment, code: [CodeFile]) -> Bool {
@@ -91,7 +96,7 @@ spec fn is_own_code(path: Str, id: FileId, code: [CodeFile]) -> Bool {
 }
 
 spec fn Facts.calls_for_restart(self, part: Part) -> Bool {
-  @problem(part) is some(:link_switched | :file_replaced | :file_written)
+  not part.is_skipped and @problem(part) is some(:link_switched | :file_replaced | :file_written)
 }
 
 spec fn has_restart(found: [Found]) -> Bool {
@@ -105,12 +110,28 @@ fn Facts.worst_of_each_path(self, parts: [Part]) -> List<Found> {
   claim every entry in result {
     if entry.problem is :link_switched | :file_replaced | :file_written {
       any part in parts {
-        part.path == entry.path and may_be_outdated(part, @started, @code)
+        not part.is_skipped and part.path == entry.path and may_be_outdated(part, @started, @code)
       }
     }
   }
 
   claim if any part in parts { @calls_for_restart(part) } { has_restart(result) }
+
+  // Each finding is that of a part that isn't skipped, and each such part's path has a finding
+  // that's at least as bad as its own.
+  claim every entry in result {
+    any part in parts {
+      not part.is_skipped and part.path == entry.path and @problem(part) == entry.problem
+    }
+  }
+
+  claim every part in parts {
+    if not part.is_skipped and @problem(part) is some(problem) {
+      any entry in result {
+        entry.path == part.path and findings.rank(entry.problem) <= findings.rank(problem)
+      }
+    }
+  }
 
   var found = List<Found>()
   for part in parts {
@@ -125,6 +146,20 @@ fn Facts.worst_of_each_path(self, parts: [Part]) -> List<Found> {
   }
 
   found
+}
+
+// Skipping brings no finding, and no restart, that there wouldn't be without it.
+pub proof fn skipping_is_never_worse(facts: Facts, marked: [Part], plain: [Part]) {
+  require skips.is_same_but_for_marks(marked, plain)
+  require every part in plain { not part.is_skipped }
+
+  claim if facts.worst_of_each_path(plain).is_empty() {
+    facts.worst_of_each_path(marked).is_empty()
+  }
+
+  claim if has_restart(facts.worst_of_each_path(marked)) {
+    has_restart(facts.worst_of_each_path(plain))
+  }
 }
 
 fn Facts.problem(self, part: Part) -> AppProblem? {

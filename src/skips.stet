@@ -15,12 +15,49 @@ pub fn find(paths: [Text]) -> List<Skip> {
 
 // `parts` are those of the one app that's at `top`.
 pub fn mark(edit parts: List<Part>, top: Str, skips: [Skip]) {
+  // Only the marks change.
+  claim is_same_but_for_marks(parts, old parts)
+
+  // Nothing outside every skipped path is marked, and all that's inside one is, apart from links.
+  claim every part in parts {
+    if part.is_skipped { is_skipped_path(part.path, old parts, skips) }
+  }
+
+  claim every part in parts {
+    if part.seen is not :link(_, _) and any skip in skips { lies_in(part.path, skip.path) } {
+      part.is_skipped
+    }
+  }
+
+  // No link on the way to an app is hidden, unless that app is.
+  claim every part in parts {
+    if part.is_skipped and part.seen is :link(_, _) { is_skipped_path(top, old parts, skips) }
+  }
+
   roots = skips.map(skip => skip.path) + aliases(parts, skips)
   is_app_skipped = covers(roots, top)
   for edit part in parts {
     // Wherever a link is, it chooses which code the app has.
     part.is_skipped = covers(roots, part.path) and (is_app_skipped or part.seen is not :link(_, _))
   }
+}
+
+pub spec fn is_same_but_for_marks(parts: [Part], others: [Part]) -> Bool {
+  parts.size == others.size and every at in 0..parts.size {
+    parts[at].path == others[at].path and parts[at].seen == others[at].seen
+  }
+}
+
+spec fn is_skipped_path(path: Str, parts: [Part], skips: [Skip]) -> Bool {
+  any skip in skips {
+    lies_in(path, skip.path)
+      or any part in parts { skip.has_alias(part) and lies_in(path, part.path) }
+  }
+}
+
+spec fn lies_in(path: Str, root: Str) -> Bool {
+  path.starts_with(root)
+    and (root == "/" or path.size == root.size or path.bytes.get(root.size) == '/')
 }
 
 fn aliases(parts: [Part], skips: [Skip]) -> List<Text> {
