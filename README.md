@@ -90,6 +90,30 @@ own rules.
 
 A process gets its three worst lines, and a count of the rest.
 
+### Leaving out what it writes for itself
+`--skip PATH` leaves a file or a folder, such as a cache or uploads, out of the application. It may be
+repeated, and it needs `--app`.
+
+    mkdir -p /tmp/blog/var; sleep 1
+    sleep 10 &
+    sleep 1; touch /tmp/blog/var/page.php
+    tmp/what-needs-restarting --app /tmp/blog --skip /tmp/blog/var $!
+
+```
+CURRENT  8271  sleep
+
+0 to restart, 0 unknown, 1 current.
+Deleted files hold 0 B of disk space.
+```
+
+Without `--skip`, that's RESTART for page.php. PATH may be relative, and its links are followed. It
+covers whole names, so skipping var doesn't skip various or var.py, and there are no wildcards. One
+that leads nowhere, or that can't be looked up, skips nothing and is no error. A skipped folder needn't
+be readable.
+
+These still count in a skipped folder: the process's program and libraries, the space that deleted
+files hold, and a link on the way to an app that isn't skipped.
+
 ## Limits
 **CURRENT can miss an upgrade.**
 - Without `--app`, the tool doesn't judge scripts or JAR files. Nor can it see a symbolic link that was
@@ -105,7 +129,13 @@ A process gets its three worst lines, and a count of the rest.
 
 **RESTART can be needless.** A library that a process unpacked, loaded and deleted, as Java's often
 do, is RESTART even straight after a restart. So is a JIT compiler's file whose name was reused. With
-`--app`, a graceful reload, or code that the app writes itself, can give a needless RESTART too.
+`--app`, a graceful reload, or code that the app writes itself outside every `--skip`, can give a
+needless RESTART too.
+
+**`--skip` saves no time.** A skipped folder is still listed, since a process may be working in it.
+
+**Through a link in /proc,** such as /proc/PID/cwd, `--skip` misses a file that has several names, and
+a folder above the place that the link leads to. Begin it the same way as `--app` to skip such a file.
 
 **An app file that was replaced can be just UNKNOWN,** if the new one has an old date, and the old one
 is only mapped, or is kept by NFS, or has no name because there's no `readlink`.
@@ -160,11 +190,21 @@ libraries, and "shared memory" can only be on a virtual device that isn't mounte
   so is which names are code's.
 - A process is current only if none of those files and links had changed since the start that was
   worked out for it, no folder had changed without its modification time, and there was no failure.
-  That leaves out a file whose path was judged as its program or a library.
+  That leaves out a file whose path was judged as its program or a library, and what's skipped.
 - Only a link or an app file that has changed can bring a restart, and showing just three lines never
   hides one. Which of the five lines a change gets, and their order, is only tested.
 - The app's findings never make a verdict milder. They leave alone the code, the deleted files and the
   recorded failures, which are what the table and the total are made from.
+
+*With `--skip`:*
+- Marking what's skipped changes nothing else that was seen in the app. Nothing is marked unless it's
+  at or below a skipped path, by whole names, or was matched with one through /proc. All that's at or
+  below one is marked, apart from links, and a link is marked only if its app is skipped. Looking PATH
+  up, matching it through /proc, and that the marks are passed on unchanged, is only tested.
+- A marked part gets no finding, and every other keeps its own, or a worse one for the same path.
+- Given the same facts about a process, the marks bring no finding and no restart that there wouldn't
+  be without them. That they have no bearing on those facts is only tested.
+- As with any app, the code, the deleted files and the recorded failures are left alone.
 
 *Failures:*
 - A failure is recorded if the process's status, memory map, program, namespace or mount table
@@ -194,12 +234,11 @@ no other program, and uses no network.
 - Starting again when code changes during an inspection, that an ordinary process does come out
   CURRENT, that only deleted files are listed, and the table of deleted files.
 
-src/model.tests plays drawn histories of three processes on a fake /proc, with upgrades, renames,
-links and execs. It compares the verdicts, the table and the totals with a model's, and then fails
-each call in turn. src/upgrades.tests does the same for upgrades that keep the old file, with forks,
-and judges by the path that the code was loaded from. The scripts in test/ try real processes, with
-root's access to mappings and without, and need `cc`, `python3` and `setpriv`. Among them,
-test/deployments.py compares `--app` with a model on drawn deployments, and test/stress.py checks 300
-processes against an app of 50,000 files. Containers, bind mounts, btrfs and reused process ids are
-tested only against the fake, and so are open files on NFS. For mapped ones, the scripts make NFS's
-rename by hand.
+src/model.tests plays drawn histories of three processes on a fake /proc, with upgrades, renames, links
+and execs. It compares the verdicts, the table and the totals with a model's, and then fails each call
+in turn. src/upgrades.tests does the same for upgrades that keep the old file, with forks, and judges by
+the path that the code was loaded from. The scripts in test/ try real processes, with root's access to
+mappings and without, and need `cc`, `python3` and `setpriv`. Among them, test/deployments.py compares
+`--app` and `--skip` with a model on drawn deployments, and test/stress.py checks 300 processes against
+an app of 50,000 files. Containers, bind mounts, btrfs and reused process ids are tested only against
+the fake, and so are open files on NFS. For mapped ones, the scripts make NFS's rename by hand.
