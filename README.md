@@ -154,11 +154,15 @@ code that's mapped shared is missed.
 **Proved,** whatever /proc and the disk answer, for runs that finish. "Code" is the program and its
 libraries, and "shared memory" can only be on a virtual device that isn't mounted.
 
+The proofs say what must be true before a process is called CURRENT or RESTART. That it isn't called
+UNKNOWN without cause is only tested.
+
 *Nothing is dropped:*
 - Each line of the memory map is parsed, or the process is UNKNOWN. Every file that's mapped
   executable gets judged, apart from shared memory, files that never had a name, and shared code
-  that's gone with nothing in its place. Nothing else is judged but the program, so without `--app` a
-  file that's only open, or mapped as data, never brings a restart.
+  that's gone with nothing in its place.
+- Without `--app`, only the program or a mapped file that was taken for code can bring a restart, and
+  never a file that's only open. That mapped data isn't taken for code is only tested.
 - Every mapped file that the kernel marks as deleted or that has a .nfs name, and every file in
   /proc/PID/fd with no links, is among the findings, apart from shared memory, devices and folders. A
   marked file that turns out to be on disk may be left out. This stops at the findings of a RESTART or
@@ -170,16 +174,16 @@ libraries, and "shared memory" can only be on a virtual device that isn't mounte
 *The verdict:*
 - A file whose identity was found on disk is never called replaced or deleted, unless it was taken
   for what a bind mount or NFS keeps of a deleted file. Telling those apart is only tested.
-- A file that wasn't found is never current. If it has no links left either, it's out of date, unless
-  it's shared code and nothing is seen in its place. (Without root, identity on btrfs, overlayfs and
-  the like is the inode alone.)
-- A process is told to restart exactly when some of its code or its app was judged out of date. It's
-  current only if its program was checked, all of its code is current, some path was seen to lead to
-  the inode of each privately mapped library, and no failure was recorded.
+- A file that wasn't found is never current. If it was also seen to have no links, which takes root
+  for a library, it's out of date, unless it's shared code and nothing is seen in its place. (Without
+  root, identity on btrfs, overlayfs and the like is the inode alone.)
+- A process is told to restart only if some of its code or its app was judged out of date.
+- It's current only if its program was checked, all of its code is current, some path was seen to lead
+  to the inode of each privately mapped library, and no failure was recorded.
 - It's current only if the program and each privately mapped library, when they were examined, had
   last changed no later than the start that was worked out for the process. Working out that start is
   only tested, and so is that a change alone brings no restart.
-- It gets either verdict only if a last check found a live process with the same id and start time.
+- It's RESTART or CURRENT only if a last check found a live process with the same id and start time.
 - The exit code that's worked out is 0 exactly when every process is current, and 1 exactly when one
   needs a restart.
 
@@ -192,18 +196,20 @@ libraries, and "shared memory" can only be on a virtual device that isn't mounte
   worked out for it, no folder had changed without its modification time, and there was no failure.
   That leaves out a file whose path was judged as its program or a library, and what's skipped.
 - Only a link or an app file that has changed can bring a restart, and showing just three lines never
-  hides one. Which of the five lines a change gets, and their order, is only tested.
+  hides one. Which of the five lines a change gets, their order, and the count in "and N more" are
+  only tested.
 - The app's findings never make a verdict milder. They leave alone the code, the deleted files and the
   recorded failures, which are what the table and the total are made from.
 
 *With `--skip`:*
-- Marking what's skipped changes nothing else that was seen in the app. Nothing is marked unless it's
-  at or below a skipped path, by whole names, or was matched with one through /proc. All that's at or
-  below one is marked, apart from links, and a link is marked only if its app is skipped. Looking PATH
-  up, matching it through /proc, and that the marks are passed on unchanged, is only tested.
-- A marked part gets no finding, and every other keeps its own, or a worse one for the same path.
-- Given the same facts about a process, the marks bring no finding and no restart that there wouldn't
-  be without them. That they have no bearing on those facts is only tested.
+- Every file and folder at or below a skipped path, by whole names, is skipped, if the way to the app
+  could be followed. A link on that way is skipped only if its whole app is.
+- Nothing else is skipped, unless it's taken for the same place under another path. That this happens
+  only through /proc, and only for the same file or folder, is only tested.
+- What's skipped gets no `app` line. Everything else is judged as usual, so skipping never makes a
+  verdict worse. That assumes that `--skip` doesn't alter what's read about the process.
+- That assumption is only tested. So are looking PATH up, and passing the choice of what's skipped on
+  to where the app is judged.
 - As with any app, the code, the deleted files and the recorded failures are left alone.
 
 *Failures:*
@@ -231,8 +237,9 @@ no other program, and uses no network.
 - Measuring what NFS keeps without root, and noticing that an open file on NFS couldn't be named.
 - Saying that a path is too long.
 - When a process's code was loaded, and whether a file may have been moved since then.
-- Starting again when code changes during an inspection, that an ordinary process does come out
-  CURRENT, that only deleted files are listed, and the table of deleted files.
+- Starting again when code changes during an inspection.
+- That only deleted files are listed, telling disk space from memory, and printing the table and the
+  totals' figures.
 
 src/model.tests plays drawn histories of three processes on a fake /proc, with upgrades, renames, links
 and execs. It compares the verdicts, the table and the totals with a model's, and then fails each call
