@@ -72,3 +72,63 @@ These give a RESTART that restarting won't cure:
 - A library that's loaded from a skipped folder and then deleted. NOTES.md asks about this one.
 - A deleted scratch file that's mapped private for reading, in a process with READ_IMPLIES_EXEC. It
   meets NOTES.md's definition of a library, but goes against rule 2.
+
+## 2027-01-06, a second review, at efb0f27
+I looked where the first review didn't, and didn't try its bugs again. Nothing was wrong with:
+- Java with a replaced JAR, Node with a git checkout, Python's multiprocessing, a program run through
+  ld.so, a stopped process, and one whose mappings keep changing.
+- 120 drawn odd names for a program, a library and an open file, open files in /proc and in a folder
+  that can't be searched, preallocated space, and dates at the ends of what ext4 and tmpfs allow.
+- Running the tool from a deleted, unsearchable or oddly named folder, with no environment, with
+  closed streams, or with few descriptors.
+- 2,000 processes (3 s), and 300 processes with 90,000 deleted files or 300,000 skipped ones (4 s each).
+
+I didn't try containers, bind mounts, NFS, btrfs or another user either. D and the timing are as above.
+
+### Bugs, worst first
+7. **A swapped app folder is CURRENT if it got an entry just before the swap.** Before the start, make
+   D/app/main.py, a different D/new/main.py, and the folder D/uploads. The process runs a program from
+   outside D, and works in /. Then, from D, run this in Python, and check with `--app app`:
+   `os.symlink("../uploads", "new/uploads"); os.rename("app", "app.old"); os.rename("new", "app")`.
+   - Right: UNKNOWN and exit code 3, with `app changed after the process started: D/app`, by
+     README.md's table and finding 4 of the ticket for `--app`. The folder's last change is its rename.
+     The limit that the owner accepted is for a *later* entry, and here there's none.
+   - Seen: CURRENT and exit code 0 in 50 of 50 runs, on ext4 and on tmpfs. With `ln -s` and `mv` in a
+     shell script, it was 6 of 90 runs on ext4. With a pause of 20 ms after the link, all are UNKNOWN.
+8. **The table gives one deleted file's size under another's name.** A process creates D/big, writes
+   1 MiB, deletes it, and closes it 100 ms later. It does the same with 4 KiB in D/small, and repeats.
+   - Right: `1.0 MiB  D/big` or `4.0 KiB  D/small`, or else no row, or one that's named /proc/PID/fd/N.
+     Neither file ever has the other's size.
+   - Seen: `1.0 MiB  D/small` or `4.0 KiB  D/big` in 21 of 2,000 runs, with no warning. If each file is
+     held for 10 ms, it's 252 of 2,000.
+
+### More gaps, for the owner to decide
+I saw each of these. The rules allow them or don't cover them, so I don't count them as bugs.
+
+These give CURRENT and exit code 0 after an upgrade:
+- **An app file that's replaced by a link.** A process has app/a.jar open. After
+  `ln -sfn ../a-2.jar app/a.jar` it's CURRENT with `--app app`, while the table lists app/a.jar as
+  deleted and held by it.
+- **A folder moved to a backup's name, when the new library has a new version in its name.** A process
+  has loaded lib/libfoo.so.1, a link to libfoo.so.1.2. Run `mv lib lib.old`, make a new lib where that
+  link leads to libfoo.so.1.3, and check without `--app`. README.md's limits read as if this were seen.
+- **`mv app app.old; mv new app` when app.old is left from last time,** so that the program ends up in
+  app.old/app. That's without `--app` too.
+
+These give UNKNOWN for a process that needs a restart:
+- **A process that keeps loading and unloading plugins,** one each millisecond or so, while a library
+  that it holds throughout is replaced. It was UNKNOWN in 272 of 300 runs, with no line for that library.
+- A process whose main thread has exited while another runs on. Its deleted library isn't shown.
+- After `current` is switched, an old process goes from RESTART to UNKNOWN once it loads one library
+  through that link, though it's still working in the old release.
+
+These give a needless RESTART:
+- **A skipped cache that's rebuilt during the check.** An app of 20,000 files removes data/cache once a
+  second, and 100 ms later makes it again and writes t.php there. With `--skip app/data/cache` it was
+  RESTART for t.php in 10 of 100 runs. The ticket says that a PATH that leads nowhere skips nothing.
+- `ln -sfn` that makes `current` again with the same target, for a process that works elsewhere.
+
+And two others:
+- A process with 19,000 deleted files open takes 0.7 s to check, but 14 to 27 s if it exits meanwhile.
+- A deleted 5 MB file whose descriptor is waiting in the process's own Unix socket isn't listed. The
+  total is 0 B, without "at least".
