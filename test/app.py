@@ -107,6 +107,34 @@ class App(AppCase):
         self.shell("rm app/b.jar; ln -f kept app/a.jar")
         self.assert_app(pid, ["app"], "UNKNOWN", f"{CHANGED}: D/app/a.jar")
 
+    def test_jar_replaced_by_a_release_that_was_staged_before_the_start(self):
+        self.shell("mkdir new; touch new/a.jar app/log")
+        jar = self.scratch("app/a.jar", 8192)
+        holder, logger = pids = self.launch("open", jar), self.launch("open", self.app / "log")
+        self.shell("rm -r app; mv new app; mkdir app/logs; touch app/log")
+        self.assert_app(holder, ["app"], "RESTART", "app file replaced: D/app/a.jar")
+        self.assert_app(logger, ["app"], "CURRENT")
+
+        report, plain = self.report(pids, "app")[1], self.report(pids)[1]
+        self.assertEqual(report[3:-2] + report[-1:], plain[2:-2] + plain[-1:])
+        self.assertIn("(8,192 bytes)", report[-1])
+        for pid in pids:
+            self.assert_app(pid, ["app"], "CURRENT", skip=["app/a.jar"])
+        self.assert_app(self.launch("open", jar), ["app"], "CURRENT")
+
+    def test_jar_replaced_by_a_link(self):
+        self.shell("touch app/a.jar app/notes.txt a-2.jar notes-2.txt")
+        pid = self.launch("open", self.app / "a.jar", "open", self.app / "notes.txt")
+        other = self.launch()
+        self.shell("ln -sfn ../a-2.jar app/a.jar; ln -sfn ../notes-2.txt app/notes.txt")
+        self.assert_app(pid, ["app"], "RESTART", "app file replaced: D/app/a.jar")
+        self.assert_app(other, ["app"], "CURRENT")
+        for target in "../none", "../a-2.jar/below", "a.jar", "..", "/dev/null":
+            self.shell(f"rm app/a.jar; ln -s {target} app/a.jar")
+            self.assert_app(pid, ["app"], "CURRENT")
+        self.shell("rm app/a.jar")
+        self.assert_app(pid, ["app"], "CURRENT")
+
     def test_real_name_that_ends_in_deleted(self):
         pid = self.launch("open", self.scratch("app/a.jar (deleted)", 1))
         self.install_old_jar()
