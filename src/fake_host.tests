@@ -36,6 +36,7 @@ pub data FakeProcess {
   program: Int,
   mappings: List<(Int, Text)> = [],  // Each is an inode and its permissions.
   descriptors: List<Int> = [],
+  opened_by: Map<Text, Text> = Map(),  // The path behind an entry such as fd/0, if it matters.
   state: Text = "S",
   start_ticks: Int = 500,
   parent: Int = 1,
@@ -172,6 +173,13 @@ pub fn FakeHost.open(edit self, path: Str, device: Device = disk) {
   @processes[pid].descriptors.push(inode)
 }
 
+// Opens a file that may have several names. The kernel remembers which one was used.
+pub fn FakeHost.open_by_name(edit self, path: Str) {
+  edit process = @processes[pid]
+  process.opened_by["fd/{process.descriptors.size}"] = path
+  process.descriptors.push(@paths[path])
+}
+
 // Has a process run the file at the path, and starts that process if there's none.
 pub fn FakeHost.exec(edit self, path: Str, process_id: Int = pid) {
   program = @paths[path]
@@ -221,6 +229,14 @@ fn FakeHost.kernel_name(self, process: FakeProcess, inode: Int) -> Text {
   file = @files[inode]
   name = file.name.trim_prefix(process.container else "")
   if file.is_unlinked { "{name} (deleted)" } else { name }
+}
+
+fn FakeHost.read_link(self, link: Str) -> Text? {
+  (process, entry) = try @find_entry(link)
+  inode = try @resolve(link)
+  path = process.opened_by.get(entry) else return @kernel_name(process, inode)
+  name = path.trim_prefix(process.container else "")
+  if @paths.get(path) == inode { name } else { "{name} (deleted)" }
 }
 
 fn FakeProcess.status_text(self) -> Text {
@@ -314,7 +330,7 @@ pub FakeHost is Host {
 
   fn read_links(edit self, links: [Text]) -> Host.read_links {
     if @begin_call("readlink") is not none { return :failed }
-    targets = links.filter_map(link => @kernel_name((try @find_entry(link)).0, try @resolve(link)))
+    targets = links.filter_map(link => @read_link(link))
     if @has_readlink and targets.size == links.size { :ok(targets) } else { :failed }
   }
 
@@ -355,7 +371,7 @@ pub FakeHost is Host {
   }
 
   fn stat_entry(edit self, path: Str) -> Host.stat_entry {
-    if @paths.get(path) is some(inode) and @files[inode].kind is :link {
+    if @resolve(path) is some(inode) and @files[inode].kind is :link {
       return if @begin_call(path) is some(reason) { :failed(reason) } else { :ok(@describe(inode)) }
     }
 
