@@ -5,6 +5,8 @@
   with `--app deploy/current --skip deploy`? Rule 10 forbids that, so the link is judged as usual.
 - **Should it hide a library that the app compiles into a skipped folder, and then loads?** Rules 1
   and 7 forbid that, so a program or a library keeps its own rules there.
+- **Should `--skip app/a.jar` hide that an open a.jar was replaced by a link?** What's skipped is where
+  a path's links lead, so today it doesn't, and the process is RESTART. Skipping its folder does.
 
 ## Rules that must always hold
 1. A process whose program or library was replaced or deleted is told to restart, and I'm shown
@@ -26,6 +28,8 @@
 11. `--app` never makes a verdict milder, and never alters the deleted files' table or total.
 12. A change outside every skipped path counts just as it does without `--skip`.
 13. `--skip` never makes a verdict worse, and never alters the deleted files' table or total.
+14. With `--app`, a process is never called current while it's seen to hold open a deleted file, with
+    no links left, whose path is now an app file's that isn't skipped.
 
 ## Other rules
 - Processes are named by id. One that's named twice is reported once.
@@ -93,7 +97,10 @@
 - Every named process gets code from each PATH, which is looked up as the tool sees it. One that leads
   to no regular file or folder, or that can't be looked up, exits with 2 and no report.
 - App files are the file at PATH, or the regular files below it that have any execute bit, have ".so."
-  in their name or end in a code suffix. Links below PATH are neither followed nor judged.
+  in their name or end in a code suffix.
+- A link below PATH is only judged if it has a code name, and the path of an open file with no links
+  left. It's "replaced" if it leads to a regular file, and "couldn't be examined" if that can't be told.
+  A link on the way to an app of one file is judged in that way too.
 - A path that's judged as the process's program or library isn't an app file, unless that was a
   container's path and ours leads to another file.
 - An app file that's the program or a library under another path, as a hard link or a container's
@@ -103,9 +110,11 @@
   RESTART, and then any other change and a part that couldn't be examined, which give UNKNOWN.
 - A switched link is only a change if the program, a library or the working folder is seen to be at
   or inside what PATH leads to. Code that was replaced or deleted isn't inside anything.
-- A file is "replaced" if the process has the old one open, even if that's still linked elsewhere. If
-  the old one is only mapped, or NFS keeps it, or its name can't be read, the new one goes by its
-  dates.
+- A file is "replaced" if the process has the old one open. If that's still linked elsewhere, the new
+  one must also have changed since the start. If the old one is only mapped, or NFS keeps it, or its
+  name can't be read, the new one goes by its dates.
+- In a container, or for a PATH through a link in /proc, what's now at the path of an open file with no
+  links is matched with the app by identity. If it can't be looked up, the paths alone are compared.
 - A folder counts if its ctime is after the start and differs from its modification time. Those on the
   way to PATH begin at /, even if PATH is relative.
 - A link in /proc, such as /proc/PID/root, is followed, but is neither judged nor resolved in the

@@ -77,13 +77,13 @@ folder, or you may not look it up, there's no report and the exit code is 2.
 
 App files are the file that PATH leads to, or the regular files below it that are executable, have
 ".so." in their name, or end in .so, .py, .js, .mjs, .cjs, .rb, .pl, .pm, .php, .sh, .jar, .war or
-.class. Links below PATH are neither followed nor judged. A process's program and libraries keep their
-own rules.
+.class. A link below PATH only counts if it has such a name, leads to a regular file, and has taken the
+place of an open file that has no links left. A process's program and libraries keep their own rules.
 
 | Line | What happened after the process started | Verdict |
 |-|-|-|
 | app link switched | A symbolic link on the way to PATH, or PATH itself, changed | RESTART |
-| app file replaced | An app file changed, and the process has open a deleted file that had its path | RESTART |
+| app file replaced | The process has open a deleted file, and an app file or such a link now has its path. Dates don't matter, unless the old file is still linked elsewhere, in which case the app file must have changed | RESTART |
 | app file written | An app file changed or was added, and its modification time is after the start too | RESTART |
 | app changed after the process started | An app file changed in another way, as by a chmod or an install that keeps old dates. Or a folder on the way to PATH, at it or below it did, as by a rename. Or a link did, but the program, a library or the working folder is at or inside what PATH now leads to | UNKNOWN |
 | app couldn't be examined | The reason follows | UNKNOWN |
@@ -120,8 +120,9 @@ files hold, and a link on the way to an app that isn't skipped.
   switched while the old file stayed, or a folder that was renamed to something other than a backup's
   name.
 - With `--app`, a code file that's only removed isn't seen.
-- A later entry hides a folder's rename. Once a name is added to the folder or removed, or the folder
-  is touched, only the changes to its files are seen.
+- A later entry hides a folder's rename, and so does one that's made just before it, within a few
+  milliseconds. Once a name is added to the folder or removed, or the folder is touched, only the
+  changes to its files are seen, and the open files that were deleted from its path.
 - A relative PATH starts at your real working folder. So after `cd current`, `--app .` doesn't pass
   through the link.
 - If a worker's parent is gone or can't be read, a change from before the fork isn't seen, unless the
@@ -138,7 +139,9 @@ needless RESTART too.
 a folder above the place that the link leads to. Begin it the same way as `--app` to skip such a file.
 
 **An app file that was replaced can be just UNKNOWN,** if the new one has an old date, and the old one
-is only mapped, or is kept by NFS, or has no name because there's no `readlink`.
+is only mapped, or is kept by NFS, or has no name because there's no `readlink`. If the new one hasn't
+changed since the start, as in a folder that was staged earlier, those cases give no line for it. Nor
+does an old file that's still linked elsewhere, or that was moved away before it was deleted.
 
 **A doubt outside a container doesn't make a process UNKNOWN.** So if a service entered its jail after
 loading our files, a real "X (deleted)" that can't be looked up outside gives RESTART, and replaced

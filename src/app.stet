@@ -14,12 +14,27 @@ const code_suffixes: List<Text> = [
 // isn't judged. It's kept because it may be a process's working folder, which bears on a link.
 pub data Part { path: Text, seen: Seen, is_skipped: Bool = false }
 
-// A link's `destination` is what the operator's whole path leads to.
+// - A `link` is on the way to the app, and its `destination` is what the operator's whole path
+//   leads to.
+// - A `code_link` has a name like code's. It leads to a regular file, or else `failure` says why it
+//   couldn't be followed. It only matters if it has taken an open file's place. `id` is its own.
 pub type Seen =
   | file(FileStat)
   | folder(FileStat)
   | link(changed: Moment, destination: FileId)
+  | code_link(id: FileId, failure: FsError?)
   | unexamined(FsError)
+
+// Returns none unless it's an app file, or a link that may stand for one.
+pub fn Part.code_id(self) -> FileId? {
+  match @seen {
+    :file(stat) => stat.id
+    :code_link(id, _) => id
+    :folder(_) | :link(_, _) | :unexamined(_) => none
+  }
+}
+
+pub fn Part.is_through_proc(self) -> Bool { @path.starts_with("/proc/") }
 
 // A path that leads to no regular file or folder.
 pub data NoApp { path: Text, reason: FsError }
@@ -93,7 +108,7 @@ fn read_one(given: Str, skipped: [Skip]) -> List<Part> {
         :file(stat) => any Host.stat(asked) returned :ok(top) { asked == given and stat == top }
         :folder(_) =>
           last add_route(_, _, _) returned path and part.path == path and read_tree(path) called
-        :link(_, _) => false
+        :link(_, _) | :code_link(_, _) => false
         :unexamined(_) => true
       }
     }
@@ -112,6 +127,7 @@ fn read_one(given: Str, skipped: [Skip]) -> List<Part> {
   }
 
   if top.is_regular() {
+    parts.append(code_links(parts))
     parts.push(Part { path, seen: :file(top) })
   } else {
     parts.push(Part { path, seen: :folder(top) })
@@ -120,6 +136,13 @@ fn read_one(given: Str, skipped: [Skip]) -> List<Part> {
 
   skips.mark(edit parts, path, skipped)
   parts
+}
+
+// A link that leads to an app of one file may have taken an open file's place too.
+fn code_links(route: [Part]) -> List<Part> {
+  route
+    .filter(part => part.seen is :link(_, _))
+    .filter_map(link => Part { path: link.path, seen: try examine(link.path) })
 }
 
 // Looks a path up as an app's is, but doesn't mind if its file is replaced meanwhile.
@@ -201,7 +224,7 @@ fn link_target(path: Str) -> Text? {
   }
 }
 
-// Links aren't followed, and whatever vanishes below `top` is passed over.
+// Links to folders aren't entered, and whatever vanishes below `top` is passed over.
 fn read_tree(top: Str) -> List<Part> {
   claim has_all_found(result)
 
@@ -266,6 +289,8 @@ fn examine(path: Str) -> Seen? {
     :ok(stat) if stat.kind is :folder => result == :folder(stat)
     :ok(stat) if stat.kind is :file and (stat.is_executable or has_code_name(path)) =>
       result == :file(stat)
+    :ok(stat) if stat.kind is :link and has_code_name(path) =>
+      last examine_link(path, _) returned seen and result == seen
     :ok(_) | :failed(:missing) => result is none
     :failed(reason) => result == :unexamined(reason)
   }
@@ -273,8 +298,17 @@ fn examine(path: Str) -> Seen? {
   match Host.stat_entry(path) {
     :ok(stat) if stat.kind is :folder => :folder(stat)
     :ok(stat) if stat.is_regular() and (stat.is_executable or has_code_name(path)) => :file(stat)
+    :ok(stat) if stat.kind is :link and has_code_name(path) => examine_link(path, stat.id)
     :ok(_) | :failed(:missing) => none
     :failed(reason) => :unexamined(reason)
+  }
+}
+
+fn examine_link(path: Str, id: FileId) -> Seen? {
+  match Host.stat(path) {
+    :ok(target) if target.is_regular() => :code_link(id, none)
+    :ok(_) | :failed(:missing | :invalid) => none  // A loop is invalid.
+    :failed(reason) => :code_link(id, reason)
   }
 }
 

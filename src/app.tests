@@ -7,6 +7,7 @@ fn stock(paths: [Text]) -> List<Text> {
     :file(_) => "file {part.path}"
     :folder(_) => "folder {part.path}"
     :link(_, _) => "link {part.path}"
+    :code_link(_, _) => "code link {part.path}"
     :unexamined(reason) => "{reason.name} {part.path}"
   })
 

@@ -10,12 +10,14 @@ import ./skips
 const max_shown = 3
 
 // What's known of the process. `loaded` has the files of its program and its private libraries.
+// `vacated` has the paths of the files that it has open, and that have no links left.
 // `surroundings` are only looked for if a link has changed, and `successors` if a file has.
 type Facts {
   started: Moment,
   code: [CodeFile],
   code_paths: Set<Text>,
   loaded: Set<FileId>,
+  vacated: Set<Text>,
   surroundings: Set<FileId>,
   successors: Successors,
 }
@@ -25,14 +27,24 @@ type Facts {
 type Found { path: Str, problem: AppProblem }
 
 // `parts` are in the order of their paths, and `code` is what was judged without them.
-pub fn judge(pid: Pid, started: Moment, code: [CodeFile], parts: [Part]) -> AppFindings {
-  claim result.worst.is_empty() == is_untouched(parts, started, code)
+pub fn judge(
+  pid: Pid,
+  started: Moment,
+  code: [CodeFile],
+  vacated: Set<Text>,
+  parts: [Part],
+) -> AppFindings {
+  claim result.worst.is_empty()
+    == (is_untouched(parts, started, code) and not has_replacement(parts, vacated, code))
 
-  // Only a link or a file that has changed brings a restart, and never the process's own code.
+  // Only a link or a file that has changed, or has taken an open file's place, brings a restart,
+  // and never the process's own code.
   claim every found in result.worst {
     if found.is_outdated() {
       any part in parts {
-        not part.is_skipped and part.path == found.path and may_be_outdated(part, started, code)
+        not part.is_skipped
+          and part.path == found.path
+          and may_be_outdated(part, started, vacated, code)
       }
     }
   }
@@ -53,6 +65,7 @@ pub fn judge(pid: Pid, started: Moment, code: [CodeFile], parts: [Part]) -> AppF
     code,
     code_paths: Set.of(code.map(file => file.path)),
     loaded: Set.of(code.filter(file => not file.is_shared).filter_map(file => file.id)),
+    vacated,
     surroundings: if has_new_link { holdings.surroundings(pid, code, parts) } else { Set() },
     successors: if has_new_file { Successors.find(pid) } else { Successors.empty() },
   }
@@ -76,16 +89,29 @@ spec fn is_unchanged(part: Part, started: Moment, code: [CodeFile]) -> Bool {
   match part.seen {
     :file(stat) => stat.changed <= started or is_own_code(part.path, stat.id, code)
     :link(changed, _) => changed <= started
+    :code_link(_, _) => true
     :folder(stat) => stat.changed <= started or stat.changed == stat.modified
     :unexamined(_) => false
   }
 }
 
-spec fn may_be_outdated(part: Part, started: Moment, code: [CodeFile]) -> Bool {
-  match part.seen {
+pub spec fn has_replacement(parts: [Part], vacated: Set<Text>, code: [CodeFile]) -> Bool {
+  any part in parts { not part.is_skipped and is_replacement(part, vacated, code) }
+}
+
+spec fn is_replacement(part: Part, vacated: Set<Text>, code: [CodeFile]) -> Bool {
+  vacated.has(part.path) and match part.seen {
+    :file(stat) => not is_own_code(part.path, stat.id, code)
+    :code_link(id, _) => not is_own_code(part.path, id, code)
+    :link(_, _) | :folder(_) | :unexamined(_) => false
+  }
+}
+
+spec fn may_be_outdated(part: Part, started: Moment, vacated: Set<Text>, code: [CodeFile]) -> Bool {
+  is_replacement(part, vacated, code) or match part.seen {
     :file(stat) => stat.changed > started and not is_own_code(part.path, stat.id, code)
     :link(changed, _) => changed > started
-    :folder(_) | :unexamined(_) => false
+    :code_link(_, _) | :folder(_) | :unexamined(_) => false
   }
 }
 
@@ -106,11 +132,14 @@ spec fn has_restart(found: [Found]) -> Bool {
 }
 
 fn Facts.worst_of_each_path(self, parts: [Part]) -> List<Found> {
-  claim result.is_empty() == is_untouched(parts, @started, @code)
+  claim result.is_empty()
+    == (is_untouched(parts, @started, @code) and not has_replacement(parts, @vacated, @code))
   claim every entry in result {
     if entry.problem is :link_switched | :file_replaced | :file_written {
       any part in parts {
-        not part.is_skipped and part.path == entry.path and may_be_outdated(part, @started, @code)
+        not part.is_skipped
+          and part.path == entry.path
+          and may_be_outdated(part, @started, @vacated, @code)
       }
     }
   }
@@ -163,21 +192,34 @@ pub proof fn skipping_is_never_worse(facts: Facts, marked: [Part], plain: [Part]
 }
 
 fn Facts.problem(self, part: Part) -> AppProblem? {
-  claim (result is none) == is_unchanged(part, @started, @code)
+  claim (result is none)
+    == (is_unchanged(part, @started, @code) and not is_replacement(part, @vacated, @code))
   claim if result is some(:link_switched | :file_replaced | :file_written) {
-    may_be_outdated(part, @started, @code)
+    may_be_outdated(part, @started, @vacated, @code)
   }
 
   match part.seen {
     :link(changed, _) if changed <= @started => none
     :link(_, destination) => if @surroundings.has(destination) { :changed } else { :link_switched }
+    :file(stat) if @is_in_vacated_place(part.path, stat.id) => :file_replaced
     :file(stat) => @file_problem(part.path, stat)
+    :code_link(id, _) if not @is_in_vacated_place(part.path, id) => none
+    :code_link(_, failure) => if failure is some(reason) {
+      :unexamined(reason)
+    } else {
+      :file_replaced
+    }
 
     // Adding or removing an entry sets both times, and a rename only the one.
     :folder(stat) if stat.changed > @started and stat.changed != stat.modified => :changed
     :folder(_) => none
     :unexamined(reason) => :unexamined(reason)
   }
+}
+
+// Dates play no part in this, since a release may have been staged long before the start.
+fn Facts.is_in_vacated_place(self, path: Str, id: FileId) -> Bool {
+  @vacated.has(path) and not @is_judged(path, id)
 }
 
 fn Facts.file_problem(self, path: Str, stat: FileStat) -> AppProblem? {

@@ -155,6 +155,65 @@ test "without its name, an open file that was replaced still isn't current" {
   expect section() == unknown([changed("/app/a.jar")])
 }
 
+// Puts a link in place of a file that the process has open. Both are older than the process.
+fn FakeHost.replace_with_link(edit self, path: Str) {
+  @install([path, "/store/new"])
+  @open(path)
+  @link(path, to: "/store/new")
+}
+
+test "a link that has taken an open file's place counts if it's named itself" {
+  Host.replace_with_link("/app/a.jar")
+  expect section(["/app/a.jar"]) == restart(["app file replaced: /app/a.jar"])
+}
+
+test "such a link leaves a doubt if it can't be followed, but only for the file's holder" {
+  Host.replace_with_link("/app/a.jar")
+  Host.failures["/store/new"] = :denied
+  expect section() == unknown(["app couldn't be examined: /app/a.jar: access is denied"])
+  Host.processes[pid].descriptors.clear()
+  expect section() == current
+}
+
+test "such a link is skipped with its folder, and not with the file that it leads to" {
+  Host.replace_with_link("/app/var/a.jar")
+  expect section(skipped: ["/app/var"]) == current
+  expect section(skipped: [each("/store", "/app/var/a.jar")])
+    == restart(["app file replaced: /app/var/a.jar"])
+}
+
+test "a library that's also open keeps its own rules when it's replaced" {
+  Host.install(["/app/lib.so", "/store/new"])
+  Host.load("/app/lib.so")
+  Host.open_by_name("/app/lib.so")
+  if each(true, false) {
+    Host.link("/app/lib.so", to: "/store/new")
+  } else {
+    _ = Host.create("/app/lib.so")
+  }
+
+  expect section() == restart(["library replaced: /app/lib.so"])
+}
+
+test "a container's deleted file isn't ours, unless its path can't be looked up there" {
+  Host.install(["/app/a.jar"])
+  Host.processes[pid].container = "/box"
+  Host.open("/box/app/a.jar")
+  Host.remove("/box/app/a.jar")
+  expect section() == current
+  Host.failures["/proc/7/root/app/a.jar"] = :other
+  expect section() == restart(["app file replaced: /app/a.jar"])
+}
+
+test "the other hard links of what has replaced a container's file aren't replacements" {
+  Host.install(["/box/app/a.jar", "/box/app/lib/log"])
+  Host.processes[pid].container = "/box"
+  Host.open("/box/app/a.jar")
+  successor = Host.create("/box/app/a.jar")
+  for path in ["/box/app/b.jar", "/box/app/lib/a.jar"] { Host.paths[path] = successor }
+  expect section(["/box/app"]) == restart(["app file replaced: /box/app/a.jar"])
+}
+
 test "whichever call fails, a process whose app has changed isn't current" {
   var machine = FakeHost.new()
   machine.install(["/releases/1/sub/a.jar"])

@@ -359,6 +359,7 @@ pub FakeHost is Host {
     }
 
     if path.size > longest_path { return :failed(:invalid) }
+    if @failures.get(@follow(path)) is some(reason) { return :failed(reason) }
     inode = @resolve(@follow(path)) else return :failed(:missing)
 
     // The runtime reads a link before it follows it, and calls any failure of that a denial.

@@ -58,11 +58,14 @@ pub fn AppFinding.is_outdated(self) -> Bool {
 // The worst few findings, and how many others there are.
 pub data AppFindings { worst: List<AppFinding> = [], others: Int = 0 }
 
-// `has_nameless_nfs_file` is true if a file that's open on NFS may be deleted too, since its name
-// couldn't be read. Unlike a gap, that has no bearing on the verdict.
+// - `unlinked` has each path, as the process sees it, by which it opened a file that has no links
+//   left.
+// - `has_nameless_nfs_file` is true if a file that's open on NFS may be deleted too, since its name
+//   couldn't be read. Unlike a gap, that has no bearing on the verdict.
 pub data Findings {
   code: List<CodeFile> = [],
   deleted: List<DeletedFile> = [],
+  unlinked: List<Text> = [],
   gaps: List<Gap> = [],
   has_nameless_nfs_file: Bool = false,
   app: AppFindings = AppFindings {},

@@ -38,6 +38,41 @@ fn add_with_folders(root: Str, path: Str, edit paths: Set<Text>) {
   }
 }
 
+// Returns the paths in `unlinked` as the app's parts would spell them. A container's paths aren't
+// ours, and a link in /proc isn't resolved, so there it takes identity to match the two. Where that
+// can't be read, a path is taken as it stands.
+pub fn vacated_paths(pid: Pid, unlinked: [Text], parts: [Part]) -> Set<Text> {
+  if unlinked.is_empty() or parts.is_empty() { return Set() }
+  root = view.find_root(pid) catch _ { none }
+  if root is none and not parts.any(part => part.is_through_proc()) { return Set.of(unlinked) }
+
+  var paths = Set<Text>(), places = Map<FileId, List<Text>>()
+  for path in unlinked {
+    place = "{root else ""}{path}"
+    answer = Host.stat_entry(place)
+    if answer is :ok(occupant) { places.get_or_insert(occupant.id, []).push(place) }
+    if root is none or answer is not :ok(_) | :failed(:missing) { paths.add(path) }
+  }
+
+  for part in parts {
+    if root is none and not part.is_through_proc() { continue }
+    candidates = places.get(part.code_id() else continue) else continue
+    if candidates.any(place => not are_separate_links(place, part.path)) { paths.add(part.path) }
+  }
+
+  paths
+}
+
+// Two paths to one file are separate hard links if their names or their folders differ.
+fn are_separate_links(first: Str, second: Str) -> Bool {
+  (first_folder, first_name) = first.cut_last('/')
+  (second_folder, second_name) = second.cut_last('/')
+  first_name != second_name
+    or (identify("{first_folder}/") is some(one)
+      and identify("{second_folder}/") is some(other)
+      and one != other)
+}
+
 // The files that now have the paths of deleted ones that the process has open. A container's paths
 // aren't ours, so there the file alone tells.
 pub type Successors { paths: Map<FileId, List<Text>>, is_contained: Bool }

@@ -3,6 +3,7 @@ import ./app { Part }
 import ./app_changes
 import ./findings { Findings, Gap, Pid, Process }
 import ./examine { Image }
+import ./holdings
 import ./host { Host }
 import ./origin { Origin }
 import ./status { Status }
@@ -87,7 +88,8 @@ fn examine_with_app(pid: Pid, loaded: Origin, app_parts: [Part]) -> Findings {
   }
 
   var found = examine_settled(pid, loaded)
-  found.app = app_changes.judge(pid, loaded.latest, found.code, app_parts)
+  vacated = holdings.vacated_paths(pid, found.unlinked, app_parts)
+  found.app = app_changes.judge(pid, loaded.latest, found.code, vacated, app_parts)
   found
 }
 

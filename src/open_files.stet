@@ -1,4 +1,5 @@
-// Finds the deleted files that a process has open. They hold space, and never call for a restart.
+// Finds the deleted files that a process has open. They hold space, and only call for a restart if
+// an app's code has taken their place.
 import ./findings { Findings, Gap, Pid }
 import ./host { FileStat, Host }
 import ./identity { FileId }
@@ -8,8 +9,14 @@ import ./space { DeletedFile }
 
 const max_retries = 8
 
-// `link` is the descriptor's path in /proc.
-type Descriptor { link: Text, stat: FileStat }
+// `link` is the descriptor's path in /proc, and `name` is the link's target, if that has been read.
+type Descriptor { link: Text, stat: FileStat, name: Text? = none }
+
+// A name without the mark belongs to another file, which has been given the same descriptor.
+fn Descriptor.unlinked_path(self) -> Text? {
+  name = try @name
+  if @stat.links == 0 and names.is_marked_deleted(name) { names.without_mark(name) } else { none }
+}
 
 pub fn examine(pid: Pid, mounts: Mounts, edit found: Findings) {
   claim found.code == old found.code
@@ -17,14 +24,15 @@ pub fn examine(pid: Pid, mounts: Mounts, edit found: Findings) {
   claim is_all_counted(found.deleted, mounts)
   claim if found.gaps.is_empty() { were_all_examined(pid) and (old found.gaps).is_empty() }
 
-  descriptors = find_suspects(pid, mounts, edit found.gaps)
-  targets = host.link_targets(descriptors.map(descriptor => descriptor.link))
+  suspects = with_names(find_suspects(pid, mounts, edit found.gaps))
+  found.unlinked = suspects.filter_map(suspect => suspect.unlinked_path())
+
+  descriptors = distinct(suspects)
   for index, descriptor in descriptors {
     invariant every done in descriptors[..index] { is_counted(done.stat, found.deleted) }
 
-    target = targets[index]
-    if describe(descriptor, target, mounts) is some(file) { found.deleted.push(file) }
-    if target is none and descriptor.stat.links != 0 and may_be_still_open(descriptor) {
+    if describe(descriptor, mounts) is some(file) { found.deleted.push(file) }
+    if descriptor.name is none and descriptor.stat.links != 0 and may_be_still_open(descriptor) {
       found.has_nameless_nfs_file = true
     }
   }
@@ -49,14 +57,14 @@ spec fn is_suspect(stat: FileStat, mounts: Mounts) -> Bool {
 }
 
 spec fn is_counted(stat: FileStat, deleted: [DeletedFile]) -> Bool {
-  any describe(descriptor, _, _) returned described {
+  any describe(descriptor, _) returned described {
     descriptor.stat.id == stat.id
       and descriptor.stat.links == stat.links
       and if described is some(file) { deleted.has(file) }
   }
 }
 
-// Returns one descriptor for each file that has no links left, and each one on NFS whose only link
+// Returns each descriptor whose file has no links left, and each one on NFS whose only link
 // may be a .nfs name. Names are slow to read, so they play no part in this.
 fn find_suspects(pid: Pid, mounts: Mounts, edit gaps: List<Gap>) -> List<Descriptor> {
   claim if gaps.is_empty() { were_all_examined(pid) and (old gaps).is_empty() }
@@ -76,10 +84,8 @@ fn find_suspects(pid: Pid, mounts: Mounts, edit gaps: List<Gap>) -> List<Descrip
     return []
   }
 
-  var deleted = Map<FileId, Descriptor>(), on_nfs = List<Descriptor>()
+  var suspects = List<Descriptor>()
   for number in numbers {
-    invariant every id, kept in deleted { kept.stat.id == id and kept.stat.links == 0 }
-
     link = "{folder}/{number}"
     open_file = stat_descriptor(link) catch gap {
       gaps.push(gap)
@@ -88,8 +94,30 @@ fn find_suspects(pid: Pid, mounts: Mounts, edit gaps: List<Gap>) -> List<Descrip
 
     stat = open_file else continue  // It has been closed since it was listed.
     if not stat.is_regular() { continue }
-    if stat.links == 0 { deleted[stat.id] = Descriptor { link, stat } }
-    if stat.links == 1 and mounts.is_nfs(stat.id.device) { on_nfs.push(Descriptor { link, stat }) }
+    if stat.links == 0 or (stat.links == 1 and mounts.is_nfs(stat.id.device)) {
+      suspects.push(Descriptor { link, stat })
+    }
+  }
+
+  suspects
+}
+
+fn with_names(descriptors: [Descriptor]) -> List<Descriptor> {
+  targets = host.link_targets(descriptors.map(descriptor => descriptor.link))
+  List.filled_by(descriptors.size, at => Descriptor { ..descriptors[at], name: targets[at] })
+}
+
+// Keeps one descriptor for each file that has no links, which is one that names it if any does.
+fn distinct(descriptors: [Descriptor]) -> List<Descriptor> {
+  var deleted = Map<FileId, Descriptor>(), on_nfs = List<Descriptor>()
+  for descriptor in descriptors {
+    invariant every id, kept in deleted { kept.stat.id == id and kept.stat.links == 0 }
+
+    if descriptor.stat.links != 0 {
+      on_nfs.push(descriptor)
+    } else if descriptor.unlinked_path() is not none or not deleted.has(descriptor.stat.id) {
+      deleted[descriptor.stat.id] = descriptor
+    }
   }
 
   deleted.values() + on_nfs
@@ -122,23 +150,24 @@ fn stat_descriptor(link: Str) -> FileStat? {
 }
 
 // Returns none for shared memory, and for a file that has a name of its own.
-fn describe(descriptor: Descriptor, target: Text?, mounts: Mounts) -> DeletedFile? {
+fn describe(descriptor: Descriptor, mounts: Mounts) -> DeletedFile? {
   claim if descriptor.stat.links == 0 {
     match result {
       some(file) => file.id == descriptor.stat.id
         and (file.space == space.measure(0, descriptor.stat.blocks)
           or (file.space is :unknown and mounts.may_be_internal(file.id.device)))
-      none => target is some(name) and mounts.is_shared_memory(descriptor.stat.id.device, name)
+      none =>
+        descriptor.name is some(name) and mounts.is_shared_memory(descriptor.stat.id.device, name)
     }
   }
 
   // A file that has a link is listed just if that's a .nfs name, and it's still open.
   claim if descriptor.stat.links == 1 {
-    is_kept = target is some(name) and names.is_nfs_remnant(name)
+    is_kept = descriptor.name is some(name) and names.is_nfs_remnant(name)
     match result {
       some(file) => is_kept
         and file.id == descriptor.stat.id
-        and file.path == target
+        and file.path == descriptor.name
         and file.space == space.measure(0, descriptor.stat.blocks)
       none => not is_kept or last may_be_still_open(descriptor) returned false
     }
@@ -153,7 +182,9 @@ fn describe(descriptor: Descriptor, target: Text?, mounts: Mounts) -> DeletedFil
     space: space.measure(stat.links, stat.blocks),
   }
 
-  if target is some(name) and names.is_nfs_remnant(name) and may_be_still_open(descriptor) {
+  if descriptor.name is some(name)
+      and names.is_nfs_remnant(name)
+      and may_be_still_open(descriptor) {
     file.path = name
     file.space = space.measure(stat.links, stat.blocks, is_kept_by_nfs: true)
     file.is_kept_by_nfs = true
@@ -162,10 +193,9 @@ fn describe(descriptor: Descriptor, target: Text?, mounts: Mounts) -> DeletedFil
 
   if stat.links != 0 { return none }
 
-  // A name without the mark belongs to another file, which has been given the same descriptor.
-  if target is some(name) and names.is_marked_deleted(name) {
+  if descriptor.name is some(name) and descriptor.unlinked_path() is some(path) {
     if mounts.is_shared_memory(device, name) { return none }
-    file.path = names.without_mark(name)
+    file.path = path
   } else if mounts.may_be_internal(device) {
     file.space = :unknown  // It may take no disk space at all.
   }

@@ -70,10 +70,10 @@ fn Skip.has_alias(self, part: Part) -> Bool {
   is_same = match part.seen {
     :folder(stat) => stat.id == @id
     :file(stat) => stat.id == @id and stat.links == 1
-    :link(_, _) | :unexamined(_) => false
+    :link(_, _) | :code_link(_, _) | :unexamined(_) => false
   }
 
-  is_same and (@path.starts_with("/proc/") or part.path.starts_with("/proc/"))
+  is_same and (@path.starts_with("/proc/") or part.is_through_proc())
 }
 
 fn covers(roots: [Text], path: Str) -> Bool { roots.any(root => is_within(path, root)) }

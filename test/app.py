@@ -135,6 +135,14 @@ class App(AppCase):
         self.shell("rm app/a.jar")
         self.assert_app(pid, ["app"], "CURRENT")
 
+    def test_replaced_jars_in_an_app_that_is_named_through_proc(self):
+        self.shell("mkdir new; touch new/a.jar app/a.jar; ln -s a.jar new/b.jar; ln app/a.jar app/b.jar")
+        pid = self.launch("open", self.app / "a.jar", "open", self.app / "b.jar")
+        self.shell("rm -r app; mv new app; mkdir app/logs")
+        for root in "", f"/proc/{pid}/root":
+            self.assert_app(pid, [f"{root}{self.app}"], "RESTART",
+                            f"app file replaced: {root}D/app/a.jar", f"app file replaced: {root}D/app/b.jar")
+
     def test_real_name_that_ends_in_deleted(self):
         pid = self.launch("open", self.scratch("app/a.jar (deleted)", 1))
         self.install_old_jar()
