@@ -195,6 +195,18 @@ class App(AppCase):
         self.assert_app(pid, ["app"], "RESTART", "library replaced: D/app/lib.so")
         self.assertEqual(self.report([pid], "app"), self.report([pid]))
 
+    def test_threads_that_began_after_the_upgrade(self):
+        self.shell("touch app/main.py")
+        library, log = self.install(LIBRARY, "lib.so"), self.scratch("log", 8192)
+        pid = self.launch("load", library, "open", log)
+        self.shell("rm log; echo new > app/main.py; dd if=$LIBRARY of=lib.so conv=notrunc status=none; sleep 0.05")
+        first, second = self.start_thread(pid), self.start_thread(pid)
+        for apps, code, counts in (["app"], 1, "1 to restart, 0 unknown"), ([], 3, "0 to restart, 1 unknown"):
+            own = self.report([pid], *apps)
+            self.assertEqual((own[0], own[1][-2]), (code, f"{counts}, 0 current."))
+            for ids in [first], [first, second], [first, pid, second]:
+                self.assertEqual(self.report(ids, *apps), own)
+
     def test_path_that_leads_to_no_file_or_folder(self):
         self.shell("ln -s none dangling; ln -s loop loop; mkfifo pipe; touch file")
         for name in "none", "dangling", "loop", "pipe", "file/", "file/below":

@@ -13,7 +13,7 @@ LIBRARY = Path("library.so").resolve()
 CHANGED = "app changed after the process started"
 EXIT_CODES = {"CURRENT": 0, "RESTART": 1, "UNKNOWN": 3}
 
-subprocess.run(["cc", "-o", HOLDER, Path(__file__).with_name("holder.c"), "-ldl"], check=True)
+subprocess.run(["cc", "-o", HOLDER, Path(__file__).with_name("holder.c"), "-ldl", "-pthread"], check=True)
 subprocess.run(["cc", "-shared", "-o", LIBRARY, "-xc", "-"], input=b"int f() { return 1; }", check=True)
 
 # Only a privileged user may examine a file through its mapping.
@@ -77,11 +77,17 @@ class Case(unittest.TestCase):
         self.processes[process.pid] = process
         return process.pid
 
-    def fork(self, pid):
-        """Has a process that was started here fork, and returns its child's id."""
+    def command(self, pid, letter):
+        """Gives one of holder.c's commands to a process that was started here, and returns the answer."""
         process = self.processes[pid]
-        os.write(process.stdin.fileno(), b"f")
-        return int(process.stdout.readline())
+        os.write(process.stdin.fileno(), letter)
+        return process.stdout.readline()
+
+    def fork(self, pid):
+        return int(self.command(pid, b"f"))
+
+    def start_thread(self, pid):
+        return int(self.command(pid, b"t"))
 
     def assert_verdict(self, pid, code, *lines):
         """Checks a process's section of the report, with root's privileges and without."""

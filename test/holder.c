@@ -1,9 +1,11 @@
 // A process to inspect. It holds what its arguments say, prints "ready", and waits for its standard
-// input to close. Each action is a word followed by a path. A byte of input makes it fork, and the
-// child prints its id.
+// input to close. Each action is a word followed by a path. Each byte of input is a command, which
+// is answered by a line.
 #define _GNU_SOURCE
 #include <dlfcn.h>
 #include <fcntl.h>
+#include <poll.h>
+#include <pthread.h>
 #include <stdio.h>
 #include <string.h>
 #include <sys/mman.h>
@@ -52,6 +54,13 @@ static int hold(const char *action, const char *path) {
   return 0;
 }
 
+// Prints the caller's id, and waits for the input to close without taking any commands from it.
+static void *idle(void *unused) {
+  dprintf(1, "%d\n", gettid());
+  poll(&(struct pollfd){.fd = 0}, 1, -1);
+  _exit(0);
+}
+
 int main(int count, char **arguments) {
   for (int at = 1; at + 1 < count; at += 2) {
     if (!hold(arguments[at], arguments[at + 1])) {
@@ -62,7 +71,8 @@ int main(int count, char **arguments) {
 
   puts("ready");
   fflush(stdout);
-  if (getchar() == EOF) return 0;
-  if (fork() == 0) dprintf(1, "%d\n", getpid());
-  return getchar() != EOF;
+  for (int command; (command = getchar()) != EOF;) {
+    if (command == 'f' && fork() == 0) idle(NULL);
+    if (command == 't') pthread_create(&(pthread_t){0}, NULL, idle, NULL);
+  }
 }
