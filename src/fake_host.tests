@@ -34,6 +34,7 @@ pub data File {
 
 pub data FakeProcess {
   program: Int,
+  command: Text = "app",
   mappings: List<(Int, Text)> = [],  // Each is an inode and its permissions.
   descriptors: List<Int> = [],
   opened_by: Map<Text, Text> = Map(),  // The path behind an entry such as fd/0, if it matters.
@@ -44,6 +45,8 @@ pub data FakeProcess {
   stack: Int = 0,           // Each exec puts the stack at a new address.
   container: Text? = none,  // The folder that it has as its root, in a mount namespace.
 }
+
+pub data FakeThread { process: Int, start_ticks: Int }
 
 // Those that happen to a process happen to `pid`.
 pub type Event =
@@ -60,6 +63,7 @@ pub data FakeHost {
   paths: Map<Text, Int> = Map(),
   bind_mounts: Map<Text, Int> = Map(),  // These lead to a file without being links to it.
   processes: Map<Int, FakeProcess> = Map(),
+  threads: Map<Int, FakeThread> = Map(),
   is_root: Bool = true,
   has_readlink: Bool = true,
   failures: Map<Text, FsError> = Map(),
@@ -219,10 +223,20 @@ fn FakeHost.begin_call(edit self, asked: Str) -> FsError? {
   @failures.get(asked)
 }
 
-// Splits /proc/PID/ENTRY, if there's such a process.
+// Splits /proc/ID/ENTRY, if there's such a process. A thread shows its process's entries, with a
+// name and a start of its own.
 fn FakeHost.find_entry(self, path: Str) -> (FakeProcess, Text)? {
   (number, entry) = (try path.strip_prefix("/proc/")).cut('/')
-  (try @processes.get(try number.to_int()), try entry)
+  id = try number.to_int()
+  thread = @threads.get(id) else return (try @processes.get(id), try entry)
+  process = try @processes.get(thread.process)
+  (FakeProcess { ..process, command: "thread", start_ticks: thread.start_ticks }, try entry)
+}
+
+// The start of /proc/ID/status.
+fn FakeHost.ids_text(self, path: Str) -> Text {
+  id = path.trim_prefix("/proc/").cut('/').0.to_int() else panic("it's in a process's folder")
+  "Name:\tapp\nTgid:\t{@threads.get(id)?.process else id}\nNgid:\t0\nPid:\t{id}\n"
 }
 
 fn FakeHost.kernel_name(self, process: FakeProcess, inode: Int) -> Text {
@@ -241,7 +255,7 @@ fn FakeHost.read_link(self, link: Str) -> Text? {
 
 fn FakeProcess.status_text(self) -> Text {
   flags = if @is_forked { 0x40 } else { 0 }
-  "7 (app) {@state} {@parent} 7 7 0 -1 {flags} 0 0 0 0 0 0 0 0 20 0 1 0 {@start_ticks} "
+  "7 ({@command}) {@state} {@parent} 7 7 0 -1 {flags} 0 0 0 0 0 0 0 0 20 0 1 0 {@start_ticks} "
     + "0 0 0 0 0 {@stack} 0\n"
 }
 
@@ -310,6 +324,7 @@ pub FakeHost is Host {
     (process, entry) = @find_entry(path) else return :failed(:missing)
     match entry[..] {
       "stat" => :ok(process.status_text())
+      "status" => :ok(@ids_text(path))
       "maps" => :ok(if process.state == "S" { @maps_text(process) } else { "" })
       else => :failed(:missing)
     }

@@ -1,6 +1,7 @@
-// These run the real main on a simulated machine, which has no processes. The scripts in test/ try
-// real ones.
+// Most of these run the real main on a simulated machine, which has no processes. The scripts in
+// test/ try real ones.
 import server/scenarios { CommandResult, run_command, start_command }
+import ./fake_host { FakeHost, FakeThread }
 
 fn with_tool(scene: fn()) { scenarios.run(main, autostart: false, scene) }
 
@@ -50,4 +51,57 @@ test "a lost report isn't mistaken for a verdict" with scenarios {
     process.close_output()
     expect process.wait_for_exit(1m) == 4
   })
+}
+
+table Task            | id: Pid | process: Pid {
+  server              | 7       | 7
+  server_thread       | 17      | 7
+  other_server_thread | 27      | 7
+  worker              | 8       | 8
+  worker_thread       | 18      | 8
+  restarted           | 9       | 9
+  restarted_thread    | 19      | 9
+  missing             | 10      | 10
+}
+
+type Upgrade = write_app | write_library | replace_library | move_program_aside
+
+// Only the server is older than the upgrades.
+fn upgraded_machine(upgrades: [Upgrade]) -> FakeHost {
+  var machine = FakeHost.new()
+  machine.install(["/app/main.py"])
+  machine.processes[7].stack = 99
+  machine.open("/tmp/log")
+  machine.remove("/tmp/log")
+  for upgrade in upgrades {
+    match upgrade {
+      :write_app => machine.write("/app/main.py")
+      :write_library => machine.write("/lib/libc.so")
+      :replace_library => _ = machine.create("/lib/libc.so")
+      :move_program_aside => {
+        machine.rename("/bin/app", "/bin/app.old")
+        _ = machine.create("/bin/app")
+      }
+    }
+  }
+
+  machine.fork(7, 8, start_ticks: 7000)
+  machine.exec("/bin/app", 9)
+  machine.processes[9].start_ticks = 7000
+  for task in Task.all.filter(task => task.id != task.process) {
+    machine.threads[task.id] = FakeThread { process: task.process, start_ticks: 8000 }
+  }
+
+  machine
+}
+
+test "any of a process's ids give the report that its own does" (
+  upgrades: List<Upgrade>,
+  named: List<Task>,
+) {
+  with Host = upgraded_machine(upgrades) {
+    parts = app.read(["/app"])
+    own = Set.of(named.map(task => task.process)).map(pid => inspect.inspect(pid, parts))
+    expect report.render(inspect_each(named.map(task => task.id), parts)) == report.render(own)
+  }
 }
