@@ -30,9 +30,10 @@
 13. `--skip` never makes a verdict worse, and never alters the deleted files' table or total.
 14. With `--app`, a process is never called current while it's seen to hold open a deleted file, with
     no links left, whose path is now an app file's that isn't skipped.
+15. A process gets the same verdict by a thread's id as by its own.
 
 ## Other rules
-- Processes are named by id. One that's named twice is reported once.
+- Processes are named by id. One that's named twice, by any of its ids, is reported once.
 - A library is any file that's mapped private and executable. If it's deleted, that calls for a
   restart even when nothing takes its name, as after an upgrade from libfoo.so.1.2 to libfoo.so.1.3.
 - So a library that a process unpacked, loaded and deleted is RESTART.

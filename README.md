@@ -37,6 +37,9 @@ Deleted files hold 2.9 MiB (3,047,424 bytes) of disk space.
 The report is in that order, and then by disk space held. A wrong command line exits with 2, and a
 report that couldn't be written with 4.
 
+A thread's id, such as `top -H` shows, stands for its process. That's reported once, under its own id
+and name. If the process can't be found out, the id that you gave is UNKNOWN.
+
 Without root you can check your own processes, but the size of a file that's only mapped, such as a
 library, is unknown. The names of deleted open files come from GNU `readlink`, and without that
 they're shown as /proc/PID/fd/N. Space comes back only when every holder lets go, including any

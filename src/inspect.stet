@@ -11,6 +11,18 @@ import ./status { Status }
 // How many times to start again on a process whose code changes under us.
 const max_attempts = 3
 
+// Returns the process that an id stands for. /proc takes a thread's id too, but then gives that
+// thread's start, which says nothing of when the code was loaded.
+pub fn find_process(id: Pid) -> Pid {
+  path = "/proc/{id}/status"
+  status.parse_process_id(host.read(path)) else fail Gap.malformed(path)
+}
+
+pub fn unidentified(id: Pid, failure: Gap) -> Process {
+  gap: Gap = if failure is :unreadable(_, :missing) { :no_such_process } else { failure }
+  Process { pid: id, command: none, findings: Findings { gaps: [gap] } }
+}
+
 pub fn inspect(pid: Pid, app_parts: [Part] = []) -> Process {
   claim result.pid == pid
 
@@ -41,11 +53,7 @@ pub fn inspect(pid: Pid, app_parts: [Part] = []) -> Process {
   // Each examination is of the memory map that has just been read.
   claim before examine.all_files(_, _, image) { last Image.read(pid) returned image }
 
-  before = read_status(pid) catch e {
-    gap: Gap = if e is :unreadable(_, :missing) { :no_such_process } else { e }
-    return Process { pid, command: none, findings: Findings { gaps: [gap] } }
-  }
-
+  before = read_status(pid) catch e { return unidentified(pid, e) }
   Process { pid, command: before.command, findings: examine_live(pid, before, app_parts) }
 }
 

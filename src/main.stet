@@ -44,16 +44,31 @@ fn exit_code(processes: [Process]) -> u8 {
   if processes.any(process => process.findings.verdict() is :unknown) { 3 } else { 0 }
 }
 
-fn inspect_each(pids: [Pid], app_parts: [Part]) -> List<Process> {
-  // No process is left out of the report or the exit code.
-  claim every pid in pids {
-    any process in result { process.pid == pid }
-  }
+fn inspect_each(ids: [Pid], app_parts: [Part]) -> List<Process> {
+  // No process is left out of the report or the exit code. Nor is an id whose process wasn't found.
+  claim every id in ids { inspect.find_process(id) called }
+  claim not any inspect.find_process(_) returned pid { not is_reported(pid, result) }
+  claim not any inspect.find_process(id) failed _ { not is_reported(id, result) }
 
   // Each one is checked against the whole app.
   claim before inspect.inspect(_, parts) { parts == app_parts }
 
-  Set.of(pids).map(pid => inspect.inspect(pid, app_parts))
+  var pids = Set<Pid>(), unidentified = List<Process>()
+  for id in Set.of(ids) {
+    pid = inspect.find_process(id) catch e {
+      unidentified.push(inspect.unidentified(id, e))
+      continue
+    }
+
+    pids.add(pid)
+  }
+
+  pids.map(pid => inspect.inspect(pid, app_parts))
+    + unidentified.filter(process => not pids.has(process.pid))
+}
+
+spec fn is_reported(pid: Pid, processes: [Process]) -> Bool {
+  any process in processes { process.pid == pid }
 }
 
 fn main() -> u8 {

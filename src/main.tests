@@ -2,6 +2,7 @@
 // test/ try real ones.
 import server/scenarios { CommandResult, run_command, start_command }
 import ./fake_host { FakeHost, FakeThread }
+import ./findings { Gap }
 
 fn with_tool(scene: fn()) { scenarios.run(main, autostart: false, scene) }
 
@@ -103,5 +104,26 @@ test "any of a process's ids give the report that its own does" (
     parts = app.read(["/app"])
     own = Set.of(named.map(task => task.process)).map(pid => inspect.inspect(pid, parts))
     expect report.render(inspect_each(named.map(task => task.id), parts)) == report.render(own)
+  }
+}
+
+test "an id whose process can't be found out is unknown" with Host = upgraded_machine([]) {
+  path = "/proc/17/status"
+  gap = each(Gap.unreadable(path, :denied), Gap.malformed(path), Gap.no_such_process)
+  match gap {
+    :unreadable(_, reason) => Host.failures[path] = reason
+    :malformed(_) => Host.texts[path] = "Name:\tapp\n"
+    else => Host.threads.clear()
+  }
+
+  expect inspect_each([17, 17], []).map(process => (process.pid, process.findings.gaps))
+    == [(17, [gap])]
+}
+
+test "a process that's found by only one of its ids is still reported once"
+    with Host = upgraded_machine([]) {
+  Host.failures["/proc/7/status"] = :other
+  for ids in [[7, 17], [17, 7]] {
+    expect inspect_each([ids[0], ids[1]], []) == [inspect.inspect(7)]
   }
 }

@@ -1,4 +1,5 @@
-// Reads /proc/PID/stat.
+// Reads /proc/PID/stat and /proc/PID/status.
+import ./findings { Pid }
 
 const forked_flag = 0x40              // PF_FORKNOEXEC
 const kernel_thread_flag = 0x20_0000  // PF_KTHREAD
@@ -47,6 +48,20 @@ pub fn parse(text: Str) -> Status? {
     stack: try (try fields.get(stack_field)).to_u64(),
   }
 }
+
+// Finds the id of a thread's process in its status file, where a line feed in a name is escaped.
+pub fn parse_process_id(text: Str) -> Pid? {
+  (_, some(rest)) = text.cut_text("\nTgid:") else return none
+  Pid.of(try rest.cut('\n').0.trim().parse_digits(10))
+}
+
+test "a thread's name can't pose as its process's id" {
+  name = each("a", "Tgid:\t1", `\nTgid:` + "\t1", "\rTgid:\t1")
+  expect parse_process_id("Name:\t{name}\nUmask:\t0022\nTgid:\t7\nNgid:\t0\nPid:\t9\n") == 7
+}
+
+// The kernel says this of a thread that has just gone.
+expect parse_process_id("Name:\ta\nTgid:\t0\n") is none
 
 fn sample(command: Str = "a", state: Str = "S", flags: Int = 4_194_304) -> Status? {
   parse(
