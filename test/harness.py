@@ -36,6 +36,16 @@ def check(*processes, prefix=()):
     return result.returncode, result.stdout.splitlines()
 
 
+def refusal(*arguments, prefix=()):
+    """Returns what the tool says on standard error when it exits with 2 and no report, or else None."""
+    result = subprocess.run([*prefix, PROGRAM, *map(str, arguments)], capture_output=True, text=True)
+    return result.stderr if (result.returncode, result.stdout) == (2, "") else None
+
+
+def all_skipped(app, skip):
+    return f"what-needs-restarting: --skip {skip} leaves out all of --app {app}\n"
+
+
 def outlast_clock_tick():
     """A process's start is only known to 10 ms, and a file's times are nearly as coarse."""
     time.sleep(0.05)

@@ -5,7 +5,7 @@ import re
 import subprocess
 import unittest
 
-from harness import CHANGED, LIBRARY, PROGRAM, AppCase, check, outlast_clock_tick, replace, without
+from harness import CHANGED, LIBRARY, PROGRAM, AppCase, all_skipped, check, outlast_clock_tick, refusal, replace, without
 
 
 def written(*names):
@@ -13,6 +13,33 @@ def written(*names):
 
 
 class Skip(AppCase):
+    def assert_refused(self, pid, app, skip, *others):
+        app, skip = os.path.join(self.folder, app), os.path.join(self.folder, skip)
+        self.assertEqual(refusal(*others, "--app", app, "--skip", skip, pid), all_skipped(app, skip))
+
+    def test_whole_app(self):
+        self.shell("touch app/main.py; ln -s app alias")
+        pid = self.launch(cwd=self.app)
+        for change in "true", "echo new > app/main.py":
+            self.shell(change)
+            for path in "app", "app/", self.folder, "/", "alias", f"/proc/{pid}/cwd", f"/proc/{pid}/root":
+                self.assert_refused(pid, "app", path)
+            self.assert_refused(pid, f"/proc/{pid}/cwd", "app")
+            self.assert_refused(pid, "app/main.py", "alias/main.py")
+            self.assert_app(pid, ["app"], "CURRENT", skip=["app/main.py"])
+
+    def test_one_whole_app_among_others(self):
+        self.shell("mkdir app/var; touch app/main.py app/var/b.py")
+        self.assert_refused(self.launch(), "app/var/b.py", "app/var", "--app", self.app, "--skip", self.app / "main.py")
+
+    def test_whole_app_behind_a_switched_link(self):
+        self.shell("mkdir -p var r/1 r/2; ln -s ../r/1 var/current")
+        pid = self.launch()
+        self.shell("ln -sfn ../r/2 var/current")
+        self.assert_app(pid, ["var/current"], "RESTART", "app link switched: D/var/current", skip=["var"])
+        for path in "r", "var/current":
+            self.assert_refused(pid, "var/current", path)
+
     def test_cache_and_uploads(self):
         self.shell("mkdir -p app/var/cache app/uploads")
         pid = self.launch()
