@@ -8,7 +8,7 @@ import random
 import time
 import unittest
 
-from harness import HOLDER, UNPRIVILEGED, Case, check, outlast_clock_tick
+from harness import HOLDER, UNPRIVILEGED, Case, all_skipped, check, outlast_clock_tick, refusal
 
 FILES = ["a.py", "lib.jar", "notes", "sub/b.js", "sub/c.so.1", "sub/log"]
 CODE = {"a.py", "lib.jar", "sub/b.js", "sub/c.so.1"}
@@ -74,6 +74,9 @@ class Model:
     def is_skipped(self, path, skips):
         places = [skip.replace("current", f"releases/{self.current}").split("/") for skip in skips]
         return any(path.split("/")[:len(place)] == place for place in places)
+
+    def leaves_out_all(self, skip, app):
+        return self.is_skipped(os.path.normpath(app.replace("current", f"releases/{self.current}")), [skip])
 
     def answer(self, apps, folder, skips=()):
         found = sorted((kind, path) for app in apps for kind, path in self.findings(app)
@@ -152,6 +155,13 @@ class Deployments(Case):
             self.assertEqual(report[end:-2] + report[-1:], plain[1:-2] + plain[-1:])
 
             skips = draw_skips.sample(SKIPS, draw_skips.randint(1, 2))
+            clashes = [(app, skip) for app in apps for skip in skips if model.leaves_out_all(skip, app)]
+            if clashes:
+                message = refusal(*options, *[f"--skip={folder}/{skip}" for skip in skips], pid, prefix=prefix)
+                self.assertEqual(message, all_skipped(*[f"{folder}/{path}" for path in clashes[0]]))
+                partial = [skip for skip in SKIPS if not any(model.leaves_out_all(skip, app) for app in apps)]
+                skips = draw_skips.sample(partial, len(skips))
+
             skip_code, report = check(*options, *[f"--skip={folder}/{skip}" for skip in skips], pid, prefix=prefix)
             end = report.index("")
             self.assertEqual((skip_code, report[1:end]), model.answer(apps, folder, skips), (apps, skips))
