@@ -31,6 +31,7 @@
 14. With `--app`, a process is never called current while it's seen to hold open a deleted file, with
     no links left, whose path is now an app file's that isn't skipped.
 15. A process gets the same verdict by a thread's id as by its own.
+16. I never get a report if a whole `--app` was skipped.
 
 ## Other rules
 - Processes are named by id. One that's named twice, by any of its ids, is reported once.
@@ -123,11 +124,12 @@
 - Each path comes once, under its worst finding. Three are shown, by finding and then by path.
 
 ### With `--skip PATH`
-- What's at or below PATH is left out of every app, even if that's all of one. It gives no line, isn't
-  counted in "and N more", and needn't be readable.
+- What's at or below PATH is left out of every app. It gives no line, isn't counted in "and N more",
+  and needn't be readable.
+- If several apps are wholly skipped, only the first is named, with the first `--skip` that covers it.
 - PATH is looked up as an app's is, and covers whole names, with no wildcards. One that's empty, leads
   nowhere or can't be looked up skips nothing, and is no error. Without `--app` it exits with 2.
-- What's skipped is where PATH's links lead, so `--skip current` doesn't hide a switch of that link.
+- What's skipped is where PATH's links lead, and not the links themselves.
 - It goes by path, so a skipped file still counts under a hard link or a bind mount elsewhere.
 - A link in /proc isn't resolved, so a path through one is matched by identity. That doesn't find a
   file that has several names, or a folder above the place that the link leads to.

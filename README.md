@@ -115,7 +115,10 @@ that leads nowhere, or that can't be looked up, skips nothing and is no error. A
 be readable.
 
 These still count in a skipped folder: the process's program and libraries, the space that deleted
-files hold, and a link on the way to an app that isn't skipped.
+files hold, and a link on the way to an app.
+
+If what any `--app` leads to is itself skipped, as with `--app app --skip app/`, standard error names
+both paths. There's no report, and the exit code is 2.
 
 ## Limits
 **CURRENT can miss an upgrade.**

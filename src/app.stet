@@ -39,6 +39,9 @@ pub fn Part.is_through_proc(self) -> Bool { @path.starts_with("/proc/") }
 // A path that leads to no regular file or folder.
 pub data NoApp { path: Text, reason: FsError }
 
+// An app of which nothing would be judged. Both paths are as they were given.
+pub data AllSkipped { path: Text, skip: Text }
+
 // Where the way to an app couldn't be followed any further.
 data DeadEnd { path: Text, reason: FsError }
 
@@ -97,7 +100,7 @@ fn read_one(given: Str, skipped: [Skip]) -> List<Part> {
     has_all_found(result) and has_all_links(result) and has_all_dead_ends(result)
   }
 
-  claim if fails {
+  claim if fails NoApp(_) {
     examine never called and list never called and add_route never called
   }
 
@@ -134,7 +137,11 @@ fn read_one(given: Str, skipped: [Skip]) -> List<Part> {
     parts.append(read_tree(path))
   }
 
-  skips.mark(edit parts, path, skipped)
+  if skips.covering(path, parts, skipped) is some(skip) {
+    fail AllSkipped { path: given, skip: skip.given }
+  }
+
+  skips.mark(edit parts, skipped)
   parts
 }
 

@@ -78,7 +78,12 @@ fn main() -> u8 {
   with Host = Linux {} {
     skipped = skips.find(options.skips)
     app_parts = app.read(options.apps.map(path => "{path.text()}"), skipped) catch e {
-      io.print_error("what-needs-restarting: {report.describe_no_app(e)}")
+      reason = match e {
+        app.NoApp(refusal) => report.describe_no_app(refusal)
+        app.AllSkipped(refusal) => report.describe_all_skipped(refusal)
+      }
+
+      io.print_error("what-needs-restarting: {reason}")
       return no_app
     }
 

@@ -2,19 +2,29 @@
 import ./app { Part }
 import ./identity { FileId }
 
-// Where a `--skip` leads. The links in `path` are resolved.
-pub data Skip { path: Text, id: FileId }
+// A `--skip` as it was `given`, and where it leads. The links in `path` are resolved.
+pub data Skip { given: Text, path: Text, id: FileId }
 
 // A path that leads nowhere skips nothing, since a cache may not exist yet.
 pub fn find(paths: [Text]) -> List<Skip> {
   paths.filter_map(given => {
     (path, id) = try app.resolve(given)
-    Skip { path, id }
+    Skip { given, path, id }
   })
 }
 
-// `parts` are those of the one app that's at `top`.
-pub fn mark(edit parts: List<Part>, top: Str, skips: [Skip]) {
+// Finds a skip that leaves out all of the app that's at `top`, whose parts these are.
+pub fn covering(top: Str, parts: [Part], skips: [Skip]) -> Skip? {
+  claim (result is not none) == is_skipped_path(top, parts, skips)
+
+  skips.first_where(skip => {
+    is_within(top, skip.path)
+      or parts.any(part => skip.has_alias(part) and is_within(top, part.path))
+  })
+}
+
+// `parts` are those of one app.
+pub fn mark(edit parts: List<Part>, skips: [Skip]) {
   // Only the marks change.
   claim is_same_but_for_marks(parts, old parts)
 
@@ -29,16 +39,15 @@ pub fn mark(edit parts: List<Part>, top: Str, skips: [Skip]) {
     }
   }
 
-  // No link on the way to an app is hidden, unless that app is.
+  // No link on the way to an app is hidden.
   claim every part in parts {
-    if part.is_skipped and part.seen is :link(_, _) { is_skipped_path(top, old parts, skips) }
+    if part.seen is :link(_, _) { not part.is_skipped }
   }
 
   roots = skips.map(skip => skip.path) + aliases(parts, skips)
-  is_app_skipped = covers(roots, top)
   for edit part in parts {
     // Wherever a link is, it chooses which code the app has.
-    part.is_skipped = covers(roots, part.path) and (is_app_skipped or part.seen is not :link(_, _))
+    part.is_skipped = covers(roots, part.path) and part.seen is not :link(_, _)
   }
 }
 

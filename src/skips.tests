@@ -14,10 +14,11 @@ test "a skip covers whole names, however it's spelled" {
   expect skipped([path]) == ["/app/var", "/app/var/a.py"]
 }
 
-test "a skip may cover the whole app" {
+test "a skip that covers the whole app is refused, but one for its only file isn't" {
   Host.install(["/app/a.py"])
-  expect skipped(["/app"]) == ["/app", "/app/a.py"]
-  expect skipped(["/"]) == ["/", "/app", "/app/a.py"]
+  expect skipped(["app/"]) fails app.AllSkipped { path: "/app", skip: "app/" }
+  expect skipped(["/app/a.py", "/"]) fails app.AllSkipped { path: "/app", skip: "/" }
+  expect skipped(["/app/a.py"]) == ["/app/a.py"]
 }
 
 test "a path that leads nowhere, or can't be looked up, skips nothing" {
@@ -40,13 +41,17 @@ test "nor does a skipped folder stand for a bind mount of it" {
   expect skipped(["/app/var"]) == ["/app/var", "/app/var/a.py"]
 }
 
-test "a link is skipped only along with the app that it leads to" {
+test "a link that leads to the app is never skipped" {
   Host.install(["/deploy/1/a.py", "/2/a.py"])
   Host.link("/deploy/inner", to: "1")
   Host.link("/deploy/outer", to: "../2")
-  expect skipped(["/deploy"], ["/deploy/inner", "/deploy/outer"])
-    == ["/deploy", "/deploy/1", "/deploy/1/a.py", "/deploy/inner"]
-  expect skipped(["/deploy/outer"], ["/deploy/outer"]) == ["/2", "/2/a.py"]
+  expect skipped(["/deploy"], ["/deploy/outer"]) == ["/deploy"]
+  expect skipped(["/deploy"], ["/deploy/outer", "/deploy/inner"]) fails app.AllSkipped {
+    path: "/deploy/inner",
+    ..,
+  }
+
+  expect skipped(["/deploy/outer"], ["/deploy/outer"]) fails app.AllSkipped { .. }
 }
 
 test "an app that couldn't be reached isn't skipped, since it may be anywhere" {

@@ -147,15 +147,16 @@ class Skip(AppCase):
         self.shell("mkdir -p releases/1/var/cache; ln -s releases/1 current")
         pid = self.launch(cwd=self.folder / "current/var/cache")
         self.shell("ln -s releases/1 t; mv -T t current")
-        for skip in [], ["current/var"], ["current"]:
+        for skip in [], ["current/var"]:
             self.assert_app(pid, ["current"], "UNKNOWN", f"{CHANGED}: D/current", skip=skip)
+        self.assert_refused(pid, "current", "current")
 
     def test_link_out_of_a_skipped_folder_is_still_judged(self):
         self.shell("mkdir deploy")
         pid = self.launch()
         self.shell("ln -s ../app deploy/current")
         self.assert_app(pid, ["deploy/current"], "RESTART", "app link switched: D/deploy/current", skip=["deploy"])
-        self.assert_app(pid, ["deploy/current"], "CURRENT", skip=["deploy", "app"])
+        self.assert_refused(pid, "deploy/current", "app", "--skip", self.folder / "deploy")
 
     def test_library_keeps_its_own_rules(self):
         self.shell("mkdir app/var")
