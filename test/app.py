@@ -1,12 +1,15 @@
 #!/usr/bin/env -S python3 -B
 """Deploys applications under real processes, and checks what --app says."""
+import ctypes
 import os
 import re
 import subprocess
 import sys
 import unittest
 
-from harness import CHANGED, LIBRARY, PROGRAM, UNPRIVILEGED, AppCase, check, replace, without
+from harness import CHANGED, HOLDER, LIBRARY, PROGRAM, UNPRIVILEGED, AppCase, check, replace, without
+
+PR_SET_CHILD_SUBREAPER = 36
 
 MAIN = """
 import os, sys, shop
@@ -206,6 +209,41 @@ class App(AppCase):
             self.assertEqual((own[0], own[1][-2]), (code, f"{counts}, 0 current."))
             for ids in [first], [first, second], [first, pid, second]:
                 self.assertEqual(self.report(ids, *apps), own)
+
+    def launch_server(self):
+        self.shell("touch app/main.py")
+        return self.launch(program=self.install(HOLDER, "server"))
+
+    def test_worker_whose_parent_executes_itself_again(self):
+        parent = self.launch_server()
+        early = self.fork(parent)
+        self.reexec(parent)
+        for pid in parent, early:
+            self.assert_app(pid, ["app"], "CURRENT")
+
+        self.shell("echo new > app/main.py; sleep 0.05")
+        worker = self.fork(parent)
+        self.reexec(parent)
+        for pid in parent, worker:
+            self.assert_app(pid, ["app"], "RESTART", "app file written: D/app/main.py")
+
+        replace(self.folder / "server")
+        for _ in range(2):
+            self.assert_app(worker, ["app"], "RESTART", "program replaced: D/server", "app file written: D/app/main.py")
+            self.reexec(parent)
+
+    def test_child_that_executes_the_same_program(self):
+        parent = self.launch_server()
+        self.shell("echo new > app/main.py; sleep 0.05")
+        self.assert_app(self.fork_and_exec(parent), ["app"], "CURRENT")
+
+    def test_daemon_that_an_older_program_adopts(self):
+        ctypes.CDLL(None).prctl(PR_SET_CHILD_SUBREAPER, 1)  # Unlike init, this script can be inspected.
+        parent = self.launch_server()
+        daemon = self.fork(parent)
+        self.processes[parent].kill()
+        self.processes[parent].wait()
+        self.assert_app(daemon, ["app"], "CURRENT")
 
     def test_path_that_leads_to_no_file_or_folder(self):
         self.shell("ln -s none dangling; ln -s loop loop; mkfifo pipe; touch file")

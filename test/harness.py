@@ -96,6 +96,12 @@ class Case(unittest.TestCase):
     def fork(self, pid):
         return int(self.command(pid, b"f"))
 
+    def reexec(self, pid):
+        self.assertEqual(self.command(pid, b"e"), b"ready\n")
+
+    def fork_and_exec(self, pid):
+        return int(self.command(pid, b"s").split()[0])
+
     def start_thread(self, pid):
         return int(self.command(pid, b"t"))
 

@@ -74,5 +74,10 @@ int main(int count, char **arguments) {
   for (int command; (command = getchar()) != EOF;) {
     if (command == 'f' && fork() == 0) idle(NULL);
     if (command == 't') pthread_create(&(pthread_t){0}, NULL, idle, NULL);
+    if (command == 'e') execv(arguments[0], arguments);
+    if (command == 's' && fork() == 0) {
+      dprintf(1, "%d ", getpid());  // The new program ends the line.
+      _exit(execv(arguments[0], arguments));
+    }
   }
 }
