@@ -61,8 +61,11 @@
 - A forked process has its parent's code, so it counts as starting when the ancestor that ran the
   program did. If that one is gone, as a daemon's is, code that was moved aside between boot and the
   start of the oldest ancestor that's left gives UNKNOWN.
-- A worker whose parent is gone or can't be read is CURRENT if its code or its app changed before the
-  fork, unless the code has a backup's name. Nothing tells it from a daemon that started afterwards.
+- A forked process that hasn't run a program of its own also counts from its parent's start when their
+  programs have the same path, whether or not either was replaced. A renamed one has its new path.
+- A worker whose parent is gone, can't be read or has run a program with another path is CURRENT if
+  its code or its app changed before the fork, unless the code has a backup's name. Nothing tells it
+  from a daemon that started afterwards.
 - A start is only known to 10 ms, and by today's clock. A move or a change within that time isn't
   noticed. Setting the clock forward can hide a later one, and setting it back can show an earlier one.
 - "Changed after the process started" follows the inode's ctime, so `cp -p` doesn't hide a change.

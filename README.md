@@ -131,13 +131,18 @@ both paths. There's no report, and the exit code is 2.
   changes to its files are seen, and the open files that were deleted from its path.
 - A relative PATH starts at your real working folder. So after `cd current`, `--app .` doesn't pass
   through the link.
-- If a worker's parent is gone or can't be read, a change from before the fork isn't seen, unless the
-  code has a backup's name.
+- If a worker's parent is gone, can't be read or has since run a program with another path, a change
+  from before the fork isn't seen, unless the code has a backup's name.
 
 **RESTART can be needless.** A library that a process unpacked, loaded and deleted, as Java's often
 do, is RESTART even straight after a restart. So is a JIT compiler's file whose name was reused. With
 `--app`, a graceful reload, or code that the app writes itself outside every `--skip`, can give a
 needless RESTART too.
+
+**An adopted daemon can be mistaken for a worker.** A forked process that hasn't run a program of its
+own counts from its parent's start if their programs have the same path, so that an old worker is still
+found after its server has reloaded. If that parent only adopted it, a change from before the daemon
+started can give a needless RESTART or UNKNOWN.
 
 **`--skip` saves no time.** A skipped folder is still listed, since a process may be working in it.
 

@@ -51,6 +51,18 @@ fn Image.find_program(self) -> Int? {
   if @files[best].id.inode == @program.id.inode { best } else { none }
 }
 
+// Returns the path that a process's program has, or last had, as a memory map would write it.
+pub fn program_path(pid: Pid) -> Text? {
+  image = Image.read(pid)
+  name = image.files[try image.find_program()].name
+  if not names.is_marked_deleted(name) { return name }
+
+  root = view.find_root(pid) else ""
+  is_real =
+    names.spellings(name).any(path => view.look_up("{root}{path}") == :found(image.program.id))
+  if is_real { name } else { names.without_mark(name) }
+}
+
 pub fn all_files(pid: Pid, loaded: Origin, image: Image) -> Findings {
   // All of the code is judged, and nothing else is.
   claim if succeeds {

@@ -38,16 +38,14 @@ pub fn inspect(pid: Pid, app_parts: [Part] = []) -> Process {
 
   // It's current only if nothing in the app was seen to have changed since it started.
   claim if result.findings.verdict() is :current {
-    last origin.find(_) returned loaded
+    last origin.find(pid, _) returned loaded
       and app_changes.is_untouched(app_parts, loaded.latest, result.findings.code)
   }
 
   // A read that failed leaves a gap, whatever was found besides, unless it was an ancestor's
-  // status.
+  // status or program.
   claim if result.findings.gaps.is_empty() {
-    origin.only_ancestors_were_unread()
-      and Image.read never failed
-      and examine.all_files never failed
+    origin.only_ancestors_were_unread() and examine.all_files never failed
   }
 
   // Each examination is of the memory map that has just been read.
@@ -61,7 +59,9 @@ fn examine_live(pid: Pid, before: Status, app_parts: [Part]) -> Findings {
   if before.is_zombie { return Findings { gaps: [:zombie] } }
   if before.is_kernel_thread { return Findings { gaps: [:kernel_thread] } }
 
-  found = examine_with_app(pid, origin.find(before), app_parts) catch e { Findings { gaps: [e] } }
+  found = examine_with_app(pid, origin.find(pid, before), app_parts) catch e {
+    Findings { gaps: [e] }
+  }
 
   is_running = is_still_running(pid, before) catch e { return Findings { gaps: [e] } }
   if is_running { found } else { Findings { gaps: [:vanished] } }

@@ -1,4 +1,6 @@
 // Dates a process's code. A fork inherits its parent's, so that may be older than the process.
+import ./examine
+import ./findings { Pid }
 import ./host { Host }
 import ./status { Status }
 
@@ -6,15 +8,20 @@ import ./status { Status }
 // process can't be found any more, as a daemon's can't.
 pub data Origin { earliest: Moment, latest: Moment }
 
-pub fn find(process: Status) -> Origin {
-  claim only_ancestors_were_unread()
+pub fn find(pid: Pid, process: Status) -> Origin {
+  claim if succeeds { only_ancestors_were_unread() }
 
   var oldest = process
   while oldest.is_forked {
     parent = read_ancestor(oldest.parent) else break
 
-    // This parent has adopted it, or has gone on to another program.
-    if parent.stack == 0 or parent.stack != oldest.stack { break }
+    // A parent with another stack has adopted it, or has called exec since the fork. If its program
+    // has the same path, it's taken for a server that has reloaded.
+    if parent.stack == 0 or parent.stack != oldest.stack {
+      path = read_ancestor_program(oldest.parent) else break
+      if path != examine.program_path(pid) { break }
+    }
+
     oldest = parent
   }
 
@@ -29,8 +36,14 @@ fn read_ancestor(pid: Int) -> Status? {
   status.parse(text)
 }
 
+fn read_ancestor_program(pid: Int) -> Text? {
+  examine.program_path(try Pid.of(pid)) catch _ { none }
+}
+
 pub spec fn only_ancestors_were_unread() -> Bool {
-  not any Host.read(path) returned answer {
-    answer is not :ok(_) and not any read_ancestor(id) returned none { path == "/proc/{id}/stat" }
-  }
+  (not any Host.read(path) returned answer {
+    answer is not :ok(_)
+      and (not any read_ancestor(id) returned none { path == "/proc/{id}/stat" })
+      and (not any read_ancestor_program(id) returned none { path == "/proc/{id}/maps" })
+  }) and (not any examine.Image.read(id) failed _ { not read_ancestor_program(id) returned none })
 }

@@ -103,3 +103,17 @@ test "a change counts from the start of the oldest ancestor whose code a process
     expect check_after_write(edit family.machine, who.pid, start + 500ms).app.worst.size == 1
   }
 }
+
+test "a parent whose program can't be read is no gap, but the worker's own is" {
+  var family = play(Setup { program: :server, is_contained: false }, [:exec(:first, :server)])
+  written = family.counts_from(8) + 500ms
+  entry = each("maps", "exe")
+  family.machine.failures["/proc/7/{entry}"] = :denied
+  expect check_after_write(edit family.machine, 8, written).verdict() == :current
+
+  family.machine.failures = Map.of_pairs([("/proc/8/{entry}", :other)])
+  with Host = edit family.machine {
+    worker = status.parse(host.read("/proc/8/stat")) else panic("the fake's status is valid")
+    expect find(8, worker) fails :unreadable(_, :other)
+  }
+}

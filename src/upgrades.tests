@@ -149,13 +149,25 @@ fn History.started(self, pid: Pid) -> Moment {
   Moment.epoch() + 10ms * @machine.processes[pid].start_ticks
 }
 
+fn History.counts_from(self, pid: Pid) -> Moment {
+  process = @machine.processes[pid]
+  is_worker = process.is_forked
+    and @machine.processes.get(process.parent) is some(parent)
+    and @machine.files[parent.program].name == @machine.files[process.program].name
+  if is_worker { @counts_from(process.parent) } else { @started(pid) }
+}
+
 // A program that has changed is never current. Only an orphan may miss a change from before its
-// fork.
-fn History.fair_verdicts(self, pid: Pid, code: Loaded) -> List<Verdict> {
+// fork, and only a daemon that's mistaken for a worker may count one from before it was loaded.
+fn History.fair_verdicts(self, pid: Pid, code: Loaded, is_all_read: Bool = true) -> List<Verdict> {
   verdicts = @fair_verdicts_by_name(code)
   changed = @machine.files[code.inode].changed
-  if changed <= code.loader_started or not verdicts.has(:current) { return verdicts }
-  if code.is_orphan and changed <= @started(pid) { return verdicts + [:unknown] }
+  if changed <= min(code.loader_started, @counts_from(pid)) or not verdicts.has(:current) {
+    return verdicts
+  }
+
+  known_start = if is_all_read { @counts_from(pid) } else { @started(pid) }
+  if code.is_orphan and changed <= known_start { return verdicts + [:unknown] }
   verdicts.map(verdict => if verdict is :current { :unknown } else { verdict })
 }
 
@@ -187,6 +199,20 @@ test "a process needs a restart when the path that its code came from leads to a
   }
 }
 
+test "a daemon is mistaken for a worker if it's adopted by a program with the same path" {
+  daemonize: List<Step> = [
+    :fork(:first, :second),
+    :exec_newest(:second),
+    :fork(:second, :third),
+    :exit(:second),
+  ]
+  earlier: List<Step> = [:start(:first, :newest), :chmod(:newest)]
+  history = play(Style { moved: :program, suffix: :bak }, true, earlier + daemonize)
+  verdict = with Host = copy history.machine { inspect.inspect(9).findings.verdict() }
+  expect verdict == :unknown
+  expect history.fair_verdicts(9, history.loaded[9]).has(verdict)
+}
+
 test "a call that fails never brings the wrong verdict" (
   style: Style,
   is_root: Bool,
@@ -204,6 +230,7 @@ test "a call that fails never brings the wrong verdict" (
     // The ancestors are read straight after the process's own status.
     is_ancestor_unread = 2 <= call <= 1 + code.ancestors.size
     seen = Loaded { ..code, is_orphan: code.is_orphan or is_ancestor_unread }
-    expect verdict is :unknown or history.fair_verdicts(who.pid, seen).has(verdict)
+    expect verdict is :unknown
+      or history.fair_verdicts(who.pid, seen, is_all_read: false).has(verdict)
   }
 }
