@@ -43,6 +43,17 @@ static int generate(const char *path) {
   return code != MAP_FAILED && strcpy(code, "code");
 }
 
+// Opens and closes up to 20 descriptors every 10 ms, as a busy worker does.
+static void *churn(void *path) {
+  for (int count = 1;; count = count % 20 + 1) {
+    int fds[20];
+    for (int at = 0; at < count; at++) fds[at] = open(path, O_RDONLY);
+    usleep(5000);
+    for (int at = 0; at < count; at++) close(fds[at]);
+    usleep(5000);
+  }
+}
+
 static int hold(const char *action, const char *path) {
   if (strcmp(action, "load") == 0) return dlopen(path, RTLD_NOW) != NULL;
   if (strcmp(action, "open") == 0) return open(path, O_RDONLY) >= 0;
@@ -51,6 +62,7 @@ static int hold(const char *action, const char *path) {
   if (strcmp(action, "generate") == 0) return generate(path);
   if (strcmp(action, "unnamed") == 0) return hold_unnamed(path);
   if (strcmp(action, "memory") == 0) return hold_memory(path);
+  if (strcmp(action, "churn") == 0) return !pthread_create(&(pthread_t){0}, NULL, churn, (void *)path);
   return 0;
 }
 
