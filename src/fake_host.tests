@@ -66,6 +66,7 @@ pub data FakeHost {
   threads: Map<Int, FakeThread> = Map(),
   is_root: Bool = true,
   has_readlink: Bool = true,
+  fleeting: Set<Text> = Set(),  // These descriptors are closed whenever readlink looks.
   failures: Map<Text, FsError> = Map(),
   texts: Map<Text, Text> = Map(),  // These files read as given, and not as the processes are.
 
@@ -246,6 +247,7 @@ fn FakeHost.kernel_name(self, process: FakeProcess, inode: Int) -> Text {
 }
 
 fn FakeHost.read_link(self, link: Str) -> Text? {
+  if @fleeting.has(link) { return none }
   (process, entry) = try @find_entry(link)
   inode = try @resolve(link)
   path = process.opened_by.get(entry) else return @kernel_name(process, inode)
