@@ -11,7 +11,8 @@ const max_shown = 3
 
 // What's known of the process. `loaded` has the files of its program and its private libraries.
 // `vacated` has the paths of the files that it has open, and that have no links left.
-// `surroundings` are only looked for if a link has changed, and `successors` if a file has.
+// `surroundings` are only looked for if a link has changed, and `successors` if a file has
+// that isn't skipped.
 type Facts {
   started: Moment,
   code: [CodeFile],
@@ -59,7 +60,8 @@ pub fn judge(
   claim before holdings.surroundings(_, _, searched) { searched == parts }
 
   has_new_link = parts.any(part => part.seen is :link(changed, _) and changed > started)
-  has_new_file = parts.any(part => part.seen is :file(stat) and stat.changed > started)
+  has_new_file =
+    parts.any(part => not part.is_skipped and part.seen is :file(stat) and stat.changed > started)
   facts = Facts {
     started,
     code,

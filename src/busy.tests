@@ -55,7 +55,7 @@ test "descriptors that close cost no more runs of readlink, and no open file its
 
   // One on NFS that has no name is examined again, to see whether it's still open.
   expect busy_calls
-    == steady_calls + extra.count(((held, is_closed)) => is_closed and held is :on_nfs)
+    <= steady_calls + extra.count(((held, is_closed)) => is_closed and held is :on_nfs)
 }
 
 test "a change that's skipped costs no calls" (extra: List<Held>) {

@@ -347,8 +347,7 @@ pub FakeHost is Host {
 
   fn read_links(edit self, links: [Text]) -> Host.read_links {
     if @begin_call("readlink") is not none { return :failed }
-    targets = links.filter_map(link => @read_link(link))
-    if @has_readlink and targets.size == links.size { :ok(targets) } else { :failed }
+    if @has_readlink { :ok(links.map(link => @read_link(link))) } else { :failed }
   }
 
   fn link_target(edit self, path: Str) -> Host.link_target {

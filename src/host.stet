@@ -11,6 +11,10 @@ import ./identity { Device, FileId }
 const links_per_command = 1000  // This keeps well within the kernel's limit on arguments.
 const execute_bits = 0o111
 
+// readlink prints nothing for a link that it can't read, so each is followed by this one, to show
+// which those were. Its target is a number, which a descriptor's never is.
+const separator_link = "/proc/self"
+
 // `changed` is the ctime, which a write or a rename moves on, and which nobody can put back.
 // A rename leaves `modified` alone.
 pub data FileStat {
@@ -30,8 +34,8 @@ pub port Host {
   read(path: Str) within forever -> ok(Text) | failed(FsError)
   boot_time() -> Moment
   list(folder: Str) within forever -> ok(List<Text>) | failed(FsError)
-  read_links(links: [Text]) within forever -> ok(List<Text>) | failed  // It reads all or none.
-  link_target(path: Str) -> ok(Text) | failed(FsError)                 // In /proc, this is denied.
+  read_links(links: [Text]) within forever -> ok(List<Text?>) | failed  // These are descriptors.
+  link_target(path: Str) -> ok(Text) | failed(FsError)                  // In /proc, this is denied.
   working_folder() -> ok(Text) | failed(FsError)
   stat(path: Str) -> ok(FileStat) | failed(FsError)        // This follows links.
   stat_entry(path: Str) -> ok(FileStat) | failed(FsError)  // This describes a link itself.
@@ -58,9 +62,9 @@ pub fn link_targets(links: [Text]) -> List<Text?> {
   var targets = List<Text?>()
   for batch in links.chunks(links_per_command) {
     if Host.read_links(batch) is :ok(names) {
-      for name in names { targets.push(name) }
+      targets.append(names)
     } else {
-      // One descriptor that has just been closed shouldn't cost the others their names.
+      // It didn't finish. That shouldn't cost every descriptor its name.
       for link in batch {
         targets.push(if Host.read_links([link]) is :ok([name]) { name } else { none })
       }
@@ -110,11 +114,9 @@ pub Linux is Host {
   }
 
   fn read_links(self, links: [Text]) -> Host.read_links {
-    output = run_readlink(links) else return :failed
-    targets = output.split(0).map(target => system.decode_file_name(target))
-
-    // Each target ends in a zero byte, so there's an empty part after the last.
-    if targets.size == links.size + 1 { :ok(targets[..links.size]) } else { :failed }
+    output = run_readlink(links.flat_map(link => [link, separator_link])) else return :failed
+    targets = parse_targets(output)
+    if targets.size == links.size { :ok(targets) } else { :failed }
   }
 
   fn link_target(self, path: Str) -> Host.link_target {
@@ -170,8 +172,25 @@ fn describe(metadata: unix.Metadata) -> FileStat {
 // here, so the tool still gives its verdicts on a machine that has no readlink.
 fn run_readlink(links: [Text]) -> List<u8>? {
   result = exec.run("readlink -z -- {exec.any_argument(links)}") catch _ { return none }
-  copy result.output_if_ok()
+  result.unchecked_output  // It exits with 1 if any link was unreadable.
 }
+
+// Returns what came before each separator. Each target ends in a zero byte.
+fn parse_targets(output: [u8]) -> List<Text?> {
+  var targets = List<Text?>(), latest: Text? = none
+  for target in output.split(0) {
+    if target.parse_digits(10) is none {
+      latest = system.decode_file_name(target)
+    } else {
+      targets.push(latest.take())
+    }
+  }
+
+  targets
+}
+
+expect parse_targets("9\0/1\09\09\0pipe:[2]\09\09\0") == [none, "/1", none, "pipe:[2]", none]
+expect parse_targets("/a\09\0/cut sho") == ["/a"]
 
 // A process or an app may have a file anywhere. Such a file is only examined, and never opened.
 fn to_path(path: Str) -> Path { system.any_path(path) }

@@ -71,6 +71,12 @@ test "one link that can't be read doesn't shift the others' names" {
   expect host.link_targets(["/proc/7/fd/9", "/proc/7/fd/0"]) == [none, "/tmp/scratch"]
 }
 
+test "nor does a run of readlink that doesn't finish" {
+  Host.open("/tmp/scratch")
+  Host.read_links.answer_next(:failed)
+  expect host.link_targets(["/proc/7/fd/9", "/proc/7/fd/0"]) == [none, "/tmp/scratch"]
+}
+
 const kept = "/srv/.nfs00000000009840e10000002b"
 
 test "a file that NFS keeps open is listed once, with its holders" {
