@@ -1,10 +1,6 @@
 # Notes
 
 ## Open questions about the spec
-- **Should `--skip` hide a link that's inside a skipped folder, but leads to an app outside it,** as
-  with `--app deploy/current --skip deploy`? Rule 10 forbids that, so the link is judged as usual.
-- **Should it hide a library that the app compiles into a skipped folder, and then loads?** Rules 1
-  and 7 forbid that, so a program or a library keeps its own rules there.
 - **Should `--skip app/a.jar` hide that an open a.jar was replaced by a link?** What's skipped is where
   a path's links lead, so today it doesn't, and the process is RESTART. Skipping its folder does.
 
@@ -24,7 +20,8 @@
 9. A file that NFS keeps for a process is counted once, and for nothing if it's still linked
    elsewhere.
 10. With `--app`, a process is never called current if an app file, or a link on the way to it, was
-    seen to have changed after the process started, or if part of the app couldn't be examined.
+    seen to have changed after the process started, or if part of the app couldn't be examined. That
+    leaves out what's skipped.
 11. `--app` never makes a verdict milder, and never alters the deleted files' table or total.
 12. A change outside every skipped path counts just as it does without `--skip`.
 13. `--skip` never makes a verdict worse, and never alters the deleted files' table or total.
@@ -133,6 +130,9 @@
 - PATH is looked up as an app's is, and covers whole names, with no wildcards. One that's empty, leads
   nowhere or can't be looked up skips nothing, and is no error. Without `--app` it exits with 2.
 - What's skipped is where PATH's links lead, and not the links themselves.
+- A link in a skipped folder still counts if it leads to the app, as with
+  `--app deploy/current --skip deploy`.
+- A program or a library in a skipped folder keeps its own rules, even if the app compiled it there.
 - It goes by path, so a skipped file still counts under a hard link or a bind mount elsewhere.
 - A link in /proc isn't resolved, so a path through one is matched by identity. That doesn't find a
   file that has several names, or a folder above the place that the link leads to.
