@@ -117,6 +117,17 @@ fn read_one(given: Str, skipped: [Skip]) -> List<Part> {
     }
   }
 
+  // An app is refused if what it leads to would be skipped, and only for a skip that covers that.
+  claim if succeeds {
+    not any add_route(_, _, _) returned end {
+      any part in result { part.path == end and part.is_skipped }
+    }
+  }
+
+  claim if fails AllSkipped(_) {
+    last add_route(_, _, _) returned end and last skips.covering(end, _, skipped) returned some(_)
+  }
+
   top = match Host.stat(given) {
     :ok(found) if found.kind is :file | :folder => found
     :ok(_) => fail NoApp { path: given, reason: :not_file }
@@ -147,9 +158,16 @@ fn read_one(given: Str, skipped: [Skip]) -> List<Part> {
 
 // A link that leads to an app of one file may have taken an open file's place too.
 fn code_links(route: [Part]) -> List<Part> {
-  route
-    .filter(part => part.seen is :link(_, _))
-    .filter_map(link => Part { path: link.path, seen: try examine(link.path) })
+  claim has_all_found(result)
+
+  var parts = List<Part>()
+  for step in route {
+    if step.seen is :link(_, _) and examine(step.path) is some(seen) {
+      parts.push(Part { path: step.path, seen })
+    }
+  }
+
+  parts
 }
 
 // Looks a path up as an app's is, but doesn't mind if its file is replaced meanwhile.

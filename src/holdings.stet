@@ -42,6 +42,12 @@ fn add_with_folders(root: Str, path: Str, edit paths: Set<Text>) {
 // ours, and a link in /proc isn't resolved, so there it takes identity to match the two. Where that
 // can't be read, a path is taken as it stands.
 pub fn vacated_paths(pid: Pid, unlinked: [Text], parts: [Part]) -> Set<Text> {
+  claim if not view.find_root(pid) returned some(_) {
+    every part in parts {
+      if unlinked.has(part.path) { result.has(part.path) }
+    }
+  }
+
   if unlinked.is_empty() or parts.is_empty() { return Set() }
   root = view.find_root(pid) catch _ { none }
   if root is none and not parts.any(part => part.is_through_proc()) { return Set.of(unlinked) }

@@ -7,6 +7,7 @@ import ./holdings
 import ./host { Host }
 import ./origin { Origin }
 import ./status { Status }
+import ./view
 
 // How many times to start again on a process whose code changes under us.
 const max_attempts = 3
@@ -40,6 +41,16 @@ pub fn inspect(pid: Pid, app_parts: [Part] = []) -> Process {
   claim if result.findings.verdict() is :current {
     last origin.find(pid, _) returned loaded
       and app_changes.is_untouched(app_parts, loaded.latest, result.findings.code)
+  }
+
+  // Outside a container, it's not current while an app file has the path of an open file with no
+  // links, unless that path is skipped or was judged as its own code.
+  claim if result.findings.verdict() is :current and not view.find_root(pid) returned some(_) {
+    every part in app_parts {
+      if part.seen is :file(_) | :code_link(_, _) and result.findings.unlinked.has(part.path) {
+        part.is_skipped or any file in result.findings.code { file.path == part.path }
+      }
+    }
   }
 
   // A read that failed leaves a gap, whatever was found besides, unless it was an ancestor's

@@ -50,11 +50,21 @@ fn inspect_each(ids: [Pid], app_parts: [Part]) -> List<Process> {
   claim not any inspect.find_process(_) returned pid { not is_reported(pid, result) }
   claim not any inspect.find_process(id) failed _ { not is_reported(id, result) }
 
+  // An id is never judged as it was given, since it may be a thread's.
+  claim before inspect.inspect(pid, _) { inspect.find_process(_) returned pid }
+  claim every process in result {
+    process.findings.verdict() is :unknown or inspect.inspect(_, _) returned process
+  }
+
   // Each one is checked against the whole app.
   claim before inspect.inspect(_, parts) { parts == app_parts }
 
   var pids = Set<Pid>(), unidentified = List<Process>()
   for id in Set.of(ids) {
+    invariant not any inspect.find_process(_) returned found { not pids.has(found) }
+    invariant not any inspect.find_process(asked) failed _ { not is_reported(asked, unidentified) }
+    invariant every process in unidentified { process.findings.verdict() is :unknown }
+
     pid = inspect.find_process(id) catch e {
       unidentified.push(inspect.unidentified(id, e))
       continue

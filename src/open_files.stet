@@ -24,6 +24,11 @@ pub fn examine(pid: Pid, mounts: Mounts, edit found: Findings) {
   claim is_all_counted(found.deleted, mounts)
   claim if found.gaps.is_empty() { were_all_examined(pid) and (old found.gaps).is_empty() }
 
+  // A file that's open by several names has each of them noted.
+  claim last with_names(_) returned named and every descriptor in named {
+    if descriptor.unlinked_path() is some(path) { found.unlinked.has(path) }
+  }
+
   suspects = with_names(find_suspects(pid, mounts, edit found.gaps))
   found.unlinked = suspects.filter_map(suspect => suspect.unlinked_path())
 
@@ -69,11 +74,7 @@ spec fn is_counted(stat: FileStat, deleted: [DeletedFile]) -> Bool {
 fn find_suspects(pid: Pid, mounts: Mounts, edit gaps: List<Gap>) -> List<Descriptor> {
   claim if gaps.is_empty() { were_all_examined(pid) and (old gaps).is_empty() }
   claim every stat_descriptor(_) returned open_file {
-    if open_file is some(stat) and is_suspect(stat, mounts) {
-      any descriptor in result {
-        descriptor.stat.id == stat.id and descriptor.stat.links == stat.links
-      }
-    }
+    if open_file is some(stat) and is_suspect(stat, mounts) { has_file(result, stat) }
   }
 
   claim every descriptor in result { is_suspect(descriptor.stat, mounts) }
@@ -102,13 +103,23 @@ fn find_suspects(pid: Pid, mounts: Mounts, edit gaps: List<Gap>) -> List<Descrip
   suspects
 }
 
+spec fn has_file(descriptors: [Descriptor], stat: FileStat) -> Bool {
+  any descriptor in descriptors {
+    descriptor.stat.id == stat.id and descriptor.stat.links == stat.links
+  }
+}
+
 fn with_names(descriptors: [Descriptor]) -> List<Descriptor> {
+  claim every descriptor in descriptors { has_file(result, descriptor.stat) }
+
   targets = host.link_targets(descriptors.map(descriptor => descriptor.link))
   List.filled_by(descriptors.size, at => Descriptor { ..descriptors[at], name: targets[at] })
 }
 
 // Keeps one descriptor for each file that has no links, which is one that names it if any does.
 fn distinct(descriptors: [Descriptor]) -> List<Descriptor> {
+  claim every descriptor in descriptors { has_file(result, descriptor.stat) }
+
   var deleted = Map<FileId, Descriptor>(), on_nfs = List<Descriptor>()
   for descriptor in descriptors {
     invariant every id, kept in deleted { kept.stat.id == id and kept.stat.links == 0 }
