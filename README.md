@@ -182,8 +182,11 @@ UNKNOWN without cause is only tested.
   marked file that turns out to be on disk may be left out. This stops at the findings of a RESTART or
   CURRENT process. That an UNKNOWN one keeps those that it has is only tested, and so is pairing an
   open file on NFS with its name.
-- Each process that you name gets a heading, and a line that names each piece of its code that isn't
-  current. Choosing the path that's shown, and wording and printing those lines, is only tested.
+- The process that's found for each id that you give gets a heading, and a line that names each piece
+  of its code that isn't current. If none is found, the id gets a heading itself. Choosing the path
+  that's shown, and wording and printing those lines, is only tested.
+- Only a process that was found in that way is inspected, or can be RESTART or CURRENT. That a thread's
+  id finds the right process, and that it's reported once, is only tested.
 
 *The verdict:*
 - A file whose identity was found on disk is never called replaced or deleted, unless it was taken
@@ -209,15 +212,21 @@ UNKNOWN without cause is only tested.
 - A process is current only if none of those files and links had changed since the start that was
   worked out for it, no folder had changed without its modification time, and there was no failure.
   That leaves out a file whose path was judged as its program or a library, and what's skipped.
-- Only a link or an app file that has changed can bring a restart, and showing just three lines never
-  hides one. Which of the five lines a change gets, their order, and the count in "and N more" are
-  only tested.
+- With the same exceptions, a process outside a container isn't current if an app file has a path that
+  was read for one of its open files with no links left. Nor is it if a link that was taken for code
+  has. Reading those paths, which links are taken for code, and matching a path in a container or
+  through /proc are only tested.
+- A link or an app file can only bring a restart if it has changed, or was matched with such a path, and
+  nothing else in the app can. Showing just three lines never hides one. Which of the five lines a
+  change gets, their order, and the count in "and N more" are only tested.
 - The app's findings never make a verdict milder. They leave alone the code, the deleted files and the
   recorded failures, which are what the table and the total are made from.
 
 *With `--skip`:*
 - Every file and folder at or below a skipped path, by whole names, is skipped, if the way to the app
-  could be followed. A link on that way is skipped only if its whole app is.
+  could be followed. A link on that way is never skipped.
+- There's a report only if the place that each `--app` was followed to isn't skipped. The refusal's
+  message and exit code are only tested.
 - Nothing else is skipped, unless it's taken for the same place under another path. That this happens
   only through /proc, and only for the same file or folder, is only tested.
 - What's skipped gets no `app` line. Everything else is judged as usual, so skipping never makes a
@@ -232,8 +241,9 @@ UNKNOWN without cause is only tested.
 - A path on disk that can't be looked up is noted as unreadable, unless it's too long for any file.
   A file isn't current if a name that it may have been moved from was noted so.
 - These failures aren't recorded: `readlink`'s, that of examining a mapping, which leaves its size
-  unknown, that of reading a parent's status or dating a rename, and that of a second search for a
-  container's file, outside the container. Nor is a failure to tell which line an app's change gets.
+  unknown, that of reading a parent's status or program or of dating a rename, and that of a second
+  search for a container's file, outside the container. Nor is a failure to tell which line an app's
+  change gets, or to look up an open file's old path.
 
 *Space:*
 - The total counts each file that was found once, by its allocated blocks, with nothing for one that
@@ -252,14 +262,21 @@ no other program, and uses no network.
 - Saying that a path is too long.
 - When a process's code was loaded, and whether a file may have been moved since then.
 - Starting again when code changes during an inspection.
+- That descriptors that close, and changes that are skipped, don't slow a check, and that a file that
+  stays open keeps its name.
 - That only deleted files are listed, telling disk space from memory, and printing the table and the
   totals' figures.
 
 src/model.tests plays drawn histories of three processes on a fake /proc, with upgrades, renames, links
 and execs. It compares the verdicts, the table and the totals with a model's, and then fails each call
 in turn. src/upgrades.tests does the same for upgrades that keep the old file, with forks, and judges by
-the path that the code was loaded from. The scripts in test/ try real processes, with root's access to
-mappings and without, and need `cc`, `python3` and `setpriv`. Among them, test/deployments.py compares
-`--app` and `--skip` with a model on drawn deployments, and test/stress.py checks 300 processes against
-an app of 50,000 files. Containers, bind mounts, btrfs and reused process ids are tested only against
-the fake, and so are open files on NFS. For mapped ones, the scripts make NFS's rename by hand.
+the path that the code was loaded from. Other drawn tests cover files that take an open one's path
+(src/replacements.tests), forks and reloads (src/origin.tests), threads (src/main.tests) and the calls
+that a busy worker costs (src/busy.tests).
+
+The scripts in test/ try real processes, with root's access to mappings and without, and need `cc`,
+`python3` and `setpriv`. Among them, test/deployments.py compares `--app` and `--skip` with a model on
+drawn deployments, test/stress.py checks 300 processes against an app of 50,000 files, and test/busy.py
+times 30 workers with 900 open files each. Containers, bind mounts, btrfs and reused process ids are
+tested only against the fake, and so are open files on NFS. For mapped ones, the scripts make NFS's
+rename by hand.

@@ -11,8 +11,8 @@ const max_shown = 3
 
 // What's known of the process. `loaded` has the files of its program and its private libraries.
 // `vacated` has the paths of the files that it has open, and that have no links left.
-// `surroundings` are only looked for if a link has changed, and `successors` if a file has
-// that isn't skipped.
+// `surroundings` are only looked for if a link has changed, and `successors` if a file that isn't
+// skipped has.
 type Facts {
   started: Moment,
   code: [CodeFile],

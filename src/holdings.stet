@@ -79,8 +79,9 @@ fn are_separate_links(first: Str, second: Str) -> Bool {
       and one != other)
 }
 
-// The files that now have the paths of deleted ones that the process has open. A container's paths
-// aren't ours, so there the file alone tells.
+// The files that now have the paths of deleted ones that the process has open, even if those are
+// still linked elsewhere. Unlike `vacated_paths`, that takes every open file's name, which is slow.
+// A container's paths aren't ours, so there the file alone tells.
 pub type Successors { paths: Map<FileId, List<Text>>, is_contained: Bool }
 
 pub fn Successors.empty() -> Successors { Successors { paths: Map(), is_contained: false } }

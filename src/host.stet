@@ -169,7 +169,8 @@ fn describe(metadata: unix.Metadata) -> FileStat {
 }
 
 // `file_details.link_target` doesn't work in /proc. Only the names of deleted open files come from
-// here, so the tool still gives its verdicts on a machine that has no readlink.
+// here, so the tool still runs on a machine that has no readlink. An app's files then go by their
+// dates alone.
 fn run_readlink(links: [Text]) -> List<u8>? {
   result = exec.run("readlink -z -- {exec.any_argument(links)}") catch _ { return none }
   result.unchecked_output  // It exits with 1 if any link was unreadable.
