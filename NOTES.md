@@ -1,9 +1,5 @@
 # Notes
 
-## Open questions about the spec
-- **Should `--skip app/a.jar` hide that an open a.jar was replaced by a link?** What's skipped is where
-  a path's links lead, so today it doesn't, and the process is RESTART. Skipping its folder does.
-
 ## Rules that must always hold
 1. A process whose program or library was replaced or deleted is told to restart, and I'm shown
    that file.
@@ -129,7 +125,8 @@
 - If several apps are wholly skipped, only the first is named, with the first `--skip` that covers it.
 - PATH is looked up as an app's is, and covers whole names, with no wildcards. One that's empty, leads
   nowhere or can't be looked up skips nothing, and is no error. Without `--app` it exits with 2.
-- What's skipped is where PATH's links lead, and not the links themselves.
+- What's skipped is where PATH's links lead, and not the links themselves. So `--skip app/a.jar` doesn't
+  hide that an open a.jar was replaced by a link. Skipping its folder does.
 - A link in a skipped folder still counts if it leads to the app, as with
   `--app deploy/current --skip deploy`.
 - A program or a library in a skipped folder keeps its own rules, even if the app compiled it there.
