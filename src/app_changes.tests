@@ -214,6 +214,17 @@ test "the other hard links of what has replaced a container's file aren't replac
   expect section(["/box/app"]) == restart(["app file replaced: /box/app/a.jar"])
 }
 
+test "if a container's old file is still linked, each link of the new one is a replacement" {
+  Host.install(["/box/app/a.jar"])
+  Host.processes[pid].container = "/box"
+  Host.open("/box/app/a.jar")
+  Host.paths["/kept"] = Host.paths["/box/app/a.jar"]
+  Host.redeploy("/box/app/a.jar")
+  Host.paths["/box/app/b.jar"] = Host.paths["/box/app/a.jar"]
+  expect section(["/box/app"])
+    == restart(["app file replaced: /box/app/a.jar", "app file replaced: /box/app/b.jar"])
+}
+
 test "whichever call fails, a process whose app has changed isn't current" {
   var machine = FakeHost.new()
   machine.install(["/releases/1/sub/a.jar"])

@@ -72,6 +72,13 @@ class App(AppCase):
         for apps in ["current", "current/work"], ["current/work", "current"]:
             self.assert_app(pid, apps, "RESTART", "app link switched: D/current")
 
+    def test_link_switched_below_the_app_counts_only_if_it_is_named(self):
+        self.shell("mkdir app/1 app/2; ln -s 2 app/current")
+        pid = self.launch()
+        self.shell("ln -sfn 1 app/current")
+        self.assert_app(pid, ["app"], "CURRENT")
+        self.assert_app(pid, ["app", "app/current"], "RESTART", "app link switched: D/app/current")
+
     def test_library_link_switched(self):
         self.shell("cp $LIBRARY libfoo.so.1.2; ln -s libfoo.so.1.2 libfoo.so.1")
         pid = self.launch("load", self.folder / "libfoo.so.1")
@@ -109,6 +116,28 @@ class App(AppCase):
         self.assert_app(pid, ["app"], "RESTART", "app file replaced: D/app/a.jar", f"{CHANGED}: D/app/b.jar")
         self.shell("rm app/b.jar; ln -f kept app/a.jar")
         self.assert_app(pid, ["app"], "UNKNOWN", f"{CHANGED}: D/app/a.jar")
+
+    def test_unlinked_and_linked_jars_replaced_with_readlink_and_without(self):
+        jars = [self.scratch(f"app/{name}", 8192) for name in ("a.jar", "b.jar")]
+        self.shell("ln app/b.jar kept")
+        pid = self.launch("open", jars[0], "open", jars[1])
+        self.shell("for jar in app/*.jar; do echo new > staged; touch -d 2020-01-01 staged; mv staged $jar; done")
+        for prefix, verdict, finding, listed in [
+            ([], "RESTART", "app file replaced", "D/app/a.jar"),
+            (["env", f"PATH={self.folder}"], "UNKNOWN", CHANGED, f"/proc/{pid}/fd/3"),
+        ]:
+            self.assert_app(pid, ["app"], verdict, f"{finding}: D/app/a.jar", f"{finding}: D/app/b.jar", prefix=prefix)
+            _, report = self.report([pid], "app", prefix=prefix)
+            self.assertEqual([row.split() for row in report[5:-3]], [["8.0", "KiB", listed, str(pid)]])
+            self.assertEqual(report[-1], "Deleted files hold 8.0 KiB (8,192 bytes) of disk space.")
+
+    def test_jar_that_was_moved_away_before_it_was_deleted(self):
+        self.shell("mkdir new; touch app/a.jar new/a.jar")
+        pid = self.launch("open", self.app / "a.jar")
+        self.shell("mv app app.old; mv new app; rm -r app.old")
+        self.assert_app(pid, ["app"], "UNKNOWN", f"{CHANGED}: D/app")
+        self.shell("mkdir app/logs")
+        self.assert_app(pid, ["app"], "CURRENT")
 
     def test_jar_replaced_by_a_release_that_was_staged_before_the_start(self):
         self.shell("mkdir new; touch new/a.jar app/log")
@@ -197,6 +226,11 @@ class App(AppCase):
         replace(library)
         self.assert_app(pid, ["app"], "RESTART", "library replaced: D/app/lib.so")
         self.assertEqual(self.report([pid], "app"), self.report([pid]))
+
+    def test_program_that_nfs_keeps_gets_no_app_line(self):
+        pid = self.launch(program=self.install(HOLDER, "app/server"))
+        self.shell("mv app/server app/.nfs00000000009840e10000002a")
+        self.assert_app(pid, ["app"], "RESTART", "program deleted: D/app/.nfs00000000009840e10000002a")
 
     def test_threads_that_began_after_the_upgrade(self):
         self.shell("touch app/main.py")

@@ -133,7 +133,7 @@ class AppCase(Case):
         """Returns the exit code and the lines, which are the same with root's privileges and without."""
         options = [word for app in apps for word in ("--app", os.path.join(self.folder, app))]
         options += [word for path in skip for word in ("--skip", os.path.join(self.folder, path))]
-        answers = [check(*options, *pids, prefix=[*prefix, *rights]) for rights in ([], UNPRIVILEGED)]
+        answers = [check(*options, *pids, prefix=[*rights, *prefix]) for rights in ([], UNPRIVILEGED)]
         sections = [(code, lines[:lines.index("")]) for code, lines in answers]
         self.assertEqual(sections[0], sections[1])
         code, lines = answers[0]

@@ -32,6 +32,14 @@ class Skip(AppCase):
         self.shell("mkdir app/var; touch app/main.py app/var/b.py")
         self.assert_refused(self.launch(), "app/var/b.py", "app/var", "--app", self.app, "--skip", self.app / "main.py")
 
+    def test_first_refused_app_is_named_with_the_first_skip_that_covers_it(self):
+        self.shell("mkdir a b")
+        pid = self.launch()
+        a, b, top = self.folder / "a", self.folder / "b", f"{self.folder}/"
+        self.assertEqual(refusal("--app", b, "--app", a, "--skip", a, "--skip", top, "--skip", b, pid),
+                         all_skipped(b, top))
+        self.assertEqual(refusal("--app", a, "--app", self.folder / "none", "--skip", a, pid), all_skipped(a, a))
+
     def test_whole_app_behind_a_switched_link(self):
         self.shell("mkdir -p var r/1 r/2; ln -s ../r/1 var/current")
         pid = self.launch()
