@@ -233,7 +233,7 @@ fn steps(path: Str) -> List<Text> {
 }
 
 fn stat_on_route(path: Str) -> FileStat {
-  match Host.stat_entry(path) {
+  match Host.stat_unfollowed(path) {
     :ok(stat) => stat
     :failed(reason) => fail DeadEnd { path, reason }
   }
@@ -310,7 +310,7 @@ fn list(folder: Str) -> List<Text> {
 // Returns none for what has no bearing on the code.
 fn examine(path: Str) -> Seen? {
   // A failure isn't taken to mean that there's no file.
-  claim last Host.stat_entry(path) returned answer and match answer {
+  claim last Host.stat_unfollowed(path) returned answer and match answer {
     :ok(stat) if stat.kind is :folder => result == :folder(stat)
     :ok(stat) if stat.kind is :file and (stat.is_executable or has_code_name(path)) =>
       result == :file(stat)
@@ -320,7 +320,7 @@ fn examine(path: Str) -> Seen? {
     :failed(reason) => result == :unexamined(reason)
   }
 
-  match Host.stat_entry(path) {
+  match Host.stat_unfollowed(path) {
     :ok(stat) if stat.kind is :folder => :folder(stat)
     :ok(stat) if stat.is_regular() and (stat.is_executable or has_code_name(path)) => :file(stat)
     :ok(stat) if stat.kind is :link and has_code_name(path) => examine_link(path, stat.id)

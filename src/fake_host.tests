@@ -1,7 +1,7 @@
 // A machine in memory, with just enough of /proc. It starts with one process, `pid`, which runs
 // /bin/app and has /lib/libc.so loaded.
 import system { FileKind, FsError }
-import ./host { FileStat, Host }
+import ./host { FileStat, Host, StatAnswer }
 import ./identity { Device, FileId }
 
 pub const pid = 7
@@ -345,7 +345,7 @@ pub FakeHost is Host {
     :ok(List.filled_by(process.descriptors.size, number => "{number}"))
   }
 
-  fn read_links(edit self, links: [Text]) -> Host.read_links {
+  fn descriptor_names(edit self, links: [Text]) -> Host.descriptor_names {
     if @begin_call("readlink") is not none { return :failed }
     if @has_readlink { :ok(links.map(link => @read_link(link))) } else { :failed }
   }
@@ -357,7 +357,7 @@ pub FakeHost is Host {
 
   fn working_folder(self) -> Host.working_folder { :ok("/") }
 
-  fn stat(edit self, path: Str) -> Host.stat {
+  fn stat(edit self, path: Str) -> StatAnswer {
     if @begin_call(path) is some(reason) { return :failed(reason) }
     if path.contains("/map_files/") and not @is_root { return :failed(:denied) }
     if path.ends_with("/ns/mnt") {
@@ -387,14 +387,11 @@ pub FakeHost is Host {
     :ok(@describe(inode))
   }
 
-  fn stat_entry(edit self, path: Str) -> Host.stat_entry {
+  fn stat_unfollowed(edit self, path: Str) -> StatAnswer {
     if @resolve(path) is some(inode) and @files[inode].kind is :link {
       return if @begin_call(path) is some(reason) { :failed(reason) } else { :ok(@describe(inode)) }
     }
 
-    match @stat(path) {
-      :ok(found) => :ok(found)
-      :failed(reason) => :failed(reason)
-    }
+    @stat(path)
   }
 }

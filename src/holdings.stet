@@ -55,7 +55,7 @@ pub fn vacated_paths(pid: Pid, unlinked: [Text], parts: [Part]) -> Set<Text> {
   var paths = Set<Text>(), places = Map<FileId, List<Text>>()
   for path in unlinked {
     place = "{root else ""}{path}"
-    answer = Host.stat_entry(place)
+    answer = Host.stat_unfollowed(place)
     if answer is :ok(occupant) { places.get_or_insert(occupant.id, []).push(place) }
     if root is none or answer is not :ok(_) | :failed(:missing) { paths.add(path) }
   }
@@ -128,7 +128,7 @@ fn open_names(pid: Pid) -> List<(Text, FileId)> {
   }
 
   var named = List<(Text, FileId)>()
-  for index, target in host.link_targets(links) {
+  for index, target in host.descriptor_names(links) {
     if target is some(name) { named.push((name, ids[index])) }
   }
 

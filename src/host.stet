@@ -29,16 +29,23 @@ pub data FileStat {
 
 pub fn FileStat.is_regular(self) -> Bool { @kind is :file }
 
+pub type StatAnswer = ok(FileStat) | failed(FsError)
+
 // Text is decoded as file names are, so bytes that aren't UTF-8 survive.
 pub port Host {
   read(path: Str) within forever -> ok(Text) | failed(FsError)
   boot_time() -> Moment
   list(folder: Str) within forever -> ok(List<Text>) | failed(FsError)
-  read_links(links: [Text]) within forever -> ok(List<Text?>) | failed  // These are descriptors.
-  link_target(path: Str) -> ok(Text) | failed(FsError)                  // In /proc, this is denied.
   working_folder() -> ok(Text) | failed(FsError)
-  stat(path: Str) -> ok(FileStat) | failed(FsError)        // This follows links.
-  stat_entry(path: Str) -> ok(FileStat) | failed(FsError)  // This describes a link itself.
+
+  // Gives the kernel's name for the file behind each of these links in /proc/PID/fd.
+  descriptor_names(links: [Text]) within forever -> ok(List<Text?>) | failed
+
+  // Reads an ordinary symbolic link. For one of /proc's own, this is denied.
+  link_target(path: Str) -> ok(Text) | failed(FsError)
+
+  stat(path: Str) -> StatAnswer             // This describes what a link leads to.
+  stat_unfollowed(path: Str) -> StatAnswer  // This describes the link itself.
 }
 
 pub fn read(path: Str) -> Text {
@@ -57,16 +64,16 @@ pub fn list(folder: Str) -> List<Text> {
   }
 }
 
-// Returns each link's target, or none if it can't be read.
-pub fn link_targets(links: [Text]) -> List<Text?> {
+// Returns none in place of each name that can't be read.
+pub fn descriptor_names(links: [Text]) -> List<Text?> {
   var targets = List<Text?>()
   for batch in links.chunks(links_per_command) {
-    if Host.read_links(batch) is :ok(names) {
+    if Host.descriptor_names(batch) is :ok(names) {
       targets.append(names)
     } else {
       // It didn't finish. That shouldn't cost every descriptor its name.
       for link in batch {
-        targets.push(if Host.read_links([link]) is :ok([name]) { name } else { none })
+        targets.push(if Host.descriptor_names([link]) is :ok([name]) { name } else { none })
       }
     }
   }
@@ -113,7 +120,7 @@ pub Linux is Host {
     :ok(io.list_names(to_path(folder)) catch e { return :failed(e.reason) })
   }
 
-  fn read_links(self, links: [Text]) -> Host.read_links {
+  fn descriptor_names(self, links: [Text]) -> Host.descriptor_names {
     output = run_readlink(links.flat_map(link => [link, separator_link])) else return :failed
     targets = parse_targets(output)
     if targets.size == links.size { :ok(targets) } else { :failed }
@@ -128,32 +135,28 @@ pub Linux is Host {
     :ok(io.real_path(".") catch e { return :failed(e.reason) })
   }
 
-  fn stat(self, path: Str) -> Host.stat {
-    // A failure isn't taken to mean that there's no file.
-    claim if result is :failed(reason) {
-      (reason is :missing and last file_details.metadata returned none)
-        or any file_details.metadata failed e { e.reason == reason }
-    }
+  fn stat(self, path: Str) -> StatAnswer {
+    claim if result is :failed(reason) { is_real_reason(reason) }
 
-    metadata = file_details.metadata(to_path(path), follow: true) catch e {
-      return :failed(e.reason)
-    }
-
-    :ok(describe(metadata else return :failed(:missing)))
+    read_metadata(path, follow: true)
   }
 
-  fn stat_entry(self, path: Str) -> Host.stat_entry {
-    claim if result is :failed(reason) {
-      (reason is :missing and last file_details.metadata returned none)
-        or any file_details.metadata failed e { e.reason == reason }
-    }
+  fn stat_unfollowed(self, path: Str) -> StatAnswer {
+    claim if result is :failed(reason) { is_real_reason(reason) }
 
-    metadata = file_details.metadata(to_path(path), follow: false) catch e {
-      return :failed(e.reason)
-    }
-
-    :ok(describe(metadata else return :failed(:missing)))
+    read_metadata(path, follow: false)
   }
+}
+
+// A failure is passed on as it came, and isn't taken to mean that there's no file.
+spec fn is_real_reason(reason: FsError) -> Bool {
+  (reason is :missing and last file_details.metadata returned none)
+    or any file_details.metadata failed e { e.reason == reason }
+}
+
+fn read_metadata(path: Str, follow: Bool) -> StatAnswer {
+  metadata = file_details.metadata(to_path(path), follow) catch e { return :failed(e.reason) }
+  :ok(describe(metadata else return :failed(:missing)))
 }
 
 fn describe(metadata: unix.Metadata) -> FileStat {
@@ -168,9 +171,9 @@ fn describe(metadata: unix.Metadata) -> FileStat {
   }
 }
 
-// `file_details.link_target` doesn't work in /proc. Only the names of deleted open files come from
-// here, so the tool still runs on a machine that has no readlink. An app's files then go by their
-// dates alone.
+// `file_details.link_target` doesn't work in /proc, so every open file's name comes from here.
+// The tool still runs on a machine that has no readlink. It then can't name a deleted open file,
+// tell whether NFS keeps one, or see that an app file has replaced one.
 fn run_readlink(links: [Text]) -> List<u8>? {
   result = exec.run("readlink -z -- {exec.any_argument(links)}") catch _ { return none }
   result.unchecked_output  // It exits with 1 if any link was unreadable.

@@ -112,7 +112,7 @@ spec fn has_file(descriptors: [Descriptor], stat: FileStat) -> Bool {
 fn with_names(descriptors: [Descriptor]) -> List<Descriptor> {
   claim every descriptor in descriptors { has_file(result, descriptor.stat) }
 
-  targets = host.link_targets(descriptors.map(descriptor => descriptor.link))
+  targets = host.descriptor_names(descriptors.map(descriptor => descriptor.link))
   List.filled_by(descriptors.size, at => Descriptor { ..descriptors[at], name: targets[at] })
 }
 

@@ -38,7 +38,7 @@ test "without names, a file is shown by its descriptor, and shared memory isn't 
 test "a file isn't given the name of another that has taken its descriptor" {
   Host.open("/tmp/scratch")
   Host.remove("/tmp/scratch")
-  Host.read_links.answer_next(:ok(["/etc/passwd"]))
+  Host.descriptor_names.answer_next(:ok(["/etc/passwd"]))
   expect held_space() == [("/proc/7/fd/0", :bytes(4096))]
 }
 
@@ -68,13 +68,13 @@ test "descriptors that can't be read leave the verdict unknown, but don't hide o
 
 test "one link that can't be read doesn't shift the others' names" {
   Host.open("/tmp/scratch")
-  expect host.link_targets(["/proc/7/fd/9", "/proc/7/fd/0"]) == [none, "/tmp/scratch"]
+  expect host.descriptor_names(["/proc/7/fd/9", "/proc/7/fd/0"]) == [none, "/tmp/scratch"]
 }
 
 test "nor does a run of readlink that doesn't finish" {
   Host.open("/tmp/scratch")
-  Host.read_links.answer_next(:failed)
-  expect host.link_targets(["/proc/7/fd/9", "/proc/7/fd/0"]) == [none, "/tmp/scratch"]
+  Host.descriptor_names.answer_next(:failed)
+  expect host.descriptor_names(["/proc/7/fd/9", "/proc/7/fd/0"]) == [none, "/tmp/scratch"]
 }
 
 const kept = "/srv/.nfs00000000009840e10000002b"
@@ -112,7 +112,7 @@ test "it isn't listed with a second link or another name, or if it's a folder" {
 test "off NFS, a linked file's name isn't even read" {
   Host.open("/tmp/.nfs00000000009840e10000002b")
   expect held_space().is_empty()
-  expect Host.read_links.calls.is_empty()
+  expect Host.descriptor_names.calls.is_empty()
 }
 
 test "without names, a file on NFS isn't called deleted, but the total isn't exact" {

@@ -105,8 +105,8 @@ fn View.search_below(self, root: Str, file: MappedFile, held: FileStat?) -> Evid
 // Returns none if the move can't have happened since the code was loaded.
 fn View.sight_former_path(self, move: Move) -> FormerPath? {
   // It would have changed both what was moved and what took its place.
-  moved = stat_entry(move.to)
-  times = [moved?.changed, stat_entry(move.from)?.changed]
+  moved = stat_unfollowed(move.to)
+  times = [moved?.changed, stat_unfollowed(move.from)?.changed]
   since = if move.is_backup { @loaded.earliest } else { @loaded.latest }
   if times.any(time => time is some(changed) and changed <= since) { return none }
 
@@ -119,8 +119,8 @@ fn View.sight_former_path(self, move: Move) -> FormerPath? {
   }
 }
 
-fn stat_entry(path: Str) -> FileStat? {
-  if Host.stat_entry(path) is :ok(found) { found } else { none }
+fn stat_unfollowed(path: Str) -> FileStat? {
+  if Host.stat_unfollowed(path) is :ok(found) { found } else { none }
 }
 
 spec fn is_about(evidence: Evidence, file: MappedFile, held: FileStat?) -> Bool {
