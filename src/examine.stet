@@ -7,6 +7,7 @@ import ./maps { Access, MappedFile }
 import ./names
 import ./open_files
 import ./origin { Origin }
+import ./root { Root }
 import ./space { DeletedFile }
 import ./view { View, was_seen, was_unchanged }
 
@@ -57,9 +58,9 @@ pub fn program_path(pid: Pid) -> Text? {
   name = image.files[try image.find_program()].name
   if not names.is_marked_deleted(name) { return name }
 
-  root = view.find_root(pid) else ""
-  is_real =
-    names.spellings(name).any(path => view.look_up("{root}{path}") == :found(image.program.id))
+  root = Root.find(pid)
+  is_real = names.spellings(name)
+    .any(path => view.look_up(root.outer_path(path)) == :found(image.program.id))
   if is_real { name } else { names.without_mark(name) }
 }
 

@@ -5,6 +5,7 @@ import ./findings { CodeFile, Pid }
 import ./host { Host }
 import ./identity { FileId }
 import ./names
+import ./root { Root }
 import ./view
 
 // Returns the process's program and libraries, its working folder if that's one of the app's, and
@@ -15,8 +16,10 @@ pub fn surroundings(pid: Pid, code: [CodeFile], parts: [Part]) -> Set<FileId> {
     id = file.id else continue
 
     // The path may be ours or a container's. Code that has lost it isn't inside any folder.
-    for root in ["", "/proc/{pid}/root"] {
-      if identify("{root}{file.path}") == id { add_with_folders(root, file.path, edit paths) }
+    for root in [Root.ours, Root.container(pid)] {
+      if identify(root.outer_path(file.path)) == id {
+        add_with_folders(root, file.path, edit paths)
+      }
     }
   }
 
@@ -24,17 +27,17 @@ pub fn surroundings(pid: Pid, code: [CodeFile], parts: [Part]) -> Set<FileId> {
   working = identify("/proc/{pid}/cwd")
   for part in parts {
     if part.seen is :folder(stat) and stat.id == working {
-      add_with_folders("", part.path, edit paths)
+      add_with_folders(:ours, part.path, edit paths)
     }
   }
 
   Set.of(paths.filter_map(path => identify(path)))
 }
 
-fn add_with_folders(root: Str, path: Str, edit paths: Set<Text>) {
-  paths.add("{root}{path}")
+fn add_with_folders(root: Root, path: Str, edit paths: Set<Text>) {
+  paths.add(root.outer_path(path))
   for end, byte in path.bytes {
-    if byte == '/' { paths.add("{root}{path[..=end]}") }
+    if byte == '/' { paths.add(root.outer_path(path[..=end])) }
   }
 }
 
@@ -42,26 +45,26 @@ fn add_with_folders(root: Str, path: Str, edit paths: Set<Text>) {
 // ours, and a link in /proc isn't resolved, so there it takes identity to match the two. Where that
 // can't be read, a path is taken as it stands.
 pub fn vacated_paths(pid: Pid, unlinked: [Text], parts: [Part]) -> Set<Text> {
-  claim if not view.find_root(pid) returned some(_) {
+  claim if not Root.find(pid) returned :container(_) {
     every part in parts {
       if unlinked.has(part.path) { result.has(part.path) }
     }
   }
 
   if unlinked.is_empty() or parts.is_empty() { return Set() }
-  root = view.find_root(pid) catch _ { none }
-  if root is none and not parts.any(part => part.is_through_proc()) { return Set.of(unlinked) }
+  root = Root.find(pid) catch _ { Root.ours }
+  if root is :ours and not parts.any(part => part.is_through_proc()) { return Set.of(unlinked) }
 
   var paths = Set<Text>(), places = Map<FileId, List<Text>>()
   for path in unlinked {
-    place = "{root else ""}{path}"
+    place = root.outer_path(path)
     answer = Host.stat_unfollowed(place)
     if answer is :ok(occupant) { places.get_or_insert(occupant.id, []).push(place) }
-    if root is none or answer is not :ok(_) | :failed(:missing) { paths.add(path) }
+    if root is :ours or answer is not :ok(_) | :failed(:missing) { paths.add(path) }
   }
 
   for part in parts {
-    if root is none and not part.is_through_proc() { continue }
+    if root is :ours and not part.is_through_proc() { continue }
     candidates = places.get(part.code_id() else continue) else continue
     if candidates.any(place => not are_separate_links(place, part.path)) { paths.add(part.path) }
   }
@@ -91,18 +94,18 @@ pub fn Successors.has(self, path: Str, id: FileId) -> Bool {
 }
 
 pub fn Successors.find(pid: Pid) -> Successors {
-  root = view.find_root(pid) catch _ { return Successors.empty() }
+  root = Root.find(pid) catch _ { return Successors.empty() }
   var paths = Map<FileId, List<Text>>()
   for (name, held) in open_names(pid) {
     if not names.is_marked_deleted(name) { continue }
     path = names.without_mark(name)
-    :found(id) = view.look_up("{root else ""}{path}") else continue
-    if id != held and is_gone("{root else ""}{name}", held) {
+    :found(id) = view.look_up(root.outer_path(path)) else continue
+    if id != held and is_gone(root.outer_path(name), held) {
       paths.get_or_insert(id, []).push(path)
     }
   }
 
-  Successors { paths, is_contained: root is not none }
+  Successors { paths, is_contained: root is :container(_) }
 }
 
 // A real name may end in "(deleted)" too.

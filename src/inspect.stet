@@ -6,8 +6,8 @@ import ./examine { Image }
 import ./holdings
 import ./host { Host }
 import ./origin { Origin }
+import ./root { Root }
 import ./status { Status }
-import ./view
 
 // How many times to start again on a process whose code changes under us.
 const max_attempts = 3
@@ -45,7 +45,7 @@ pub fn inspect(pid: Pid, app_parts: [Part] = []) -> Process {
 
   // Outside a container, it's not current while an app file has the path of an open file with no
   // links, unless that path is skipped or was judged as its own code.
-  claim if result.findings.verdict() is :current and not view.find_root(pid) returned some(_) {
+  claim if result.findings.verdict() is :current and not Root.find(pid) returned :container(_) {
     every part in app_parts {
       if part.seen is :file(_) | :code_link(_, _) and result.findings.unlinked.has(part.path) {
         part.is_skipped or any file in result.findings.code { file.path == part.path }

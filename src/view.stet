@@ -7,12 +7,11 @@ import ./maps { MappedFile }
 import ./mounts { Mounts }
 import ./names { Move }
 import ./origin { Origin }
+import ./root { Root }
 
 const max_name_bytes = 255  // NAME_MAX
 
-// `root` is the way into the process's mount namespace, or none if that's ours. The kernel's names
-// start at our own root then, even if the process has changed its root with chroot.
-pub type View { root: Text?, pub readonly loaded: Origin, pub readonly mounts: Mounts }
+pub type View { root: Root, pub readonly loaded: Origin, pub readonly mounts: Mounts }
 
 // What's at a path.
 type Lookup { path: Text, sighting: Sighting, stat: FileStat? = none }
@@ -20,19 +19,13 @@ type Lookup { path: Text, sighting: Sighting, stat: FileStat? = none }
 pub fn View.read(pid: Pid, loaded: Origin) -> View {
   claim if succeeds { host.stat never failed }
 
-  root = find_root(pid)
+  root = Root.find(pid)
 
   // A process's own table leaves out whatever is outside its root, where it may still hold files.
   path = "/proc/{pid}/mountinfo"
   both_tables = host.read(path) + host.read("/proc/self/mountinfo")
 
   View { root, loaded, mounts: mounts.parse(both_tables) else fail Gap.malformed(path) }
-}
-
-pub fn find_root(pid: Pid) -> Text? {
-  // A kernel without mount namespaces gives none for both.
-  shares_mounts = host.stat("/proc/{pid}/ns/mnt")?.id == host.stat("/proc/self/ns/mnt")?.id
-  if shares_mounts { none } else { "/proc/{pid}/root" }
 }
 
 // `held` describes the mapped file itself, if that could be examined.
@@ -44,17 +37,17 @@ pub fn View.gather_evidence(self, file: MappedFile, held: FileStat?) -> Evidence
   // A file that has lost its name and has no links is out of date, whatever path leads to it.
   claim if result.is_marked_deleted and result.links == 0 { result.freshness().is_outdated }
 
-  inside = @search_below(@root else "", file, held)
-  if @root is none or inside.is_on_disk() { return inside }
+  inside = @search_below(@root, file, held)
+  if @root is :ours or inside.is_on_disk() { return inside }
 
   // A service with private mounts may also have changed its root after it loaded our libraries.
   // But if a file has lost its name in a container, a link of ours by that name doesn't count.
-  outside = @search_below("", file, held)
+  outside = @search_below(:ours, file, held)
   is_only_linked = outside.is_marked_deleted and outside.is_same_file(outside.at_path)
   if outside.is_on_disk() and not is_only_linked { outside } else { inside }
 }
 
-fn View.search_below(self, root: Str, file: MappedFile, held: FileStat?) -> Evidence {
+fn View.search_below(self, root: Root, file: MappedFile, held: FileStat?) -> Evidence {
   claim is_about(result, file, held)
   claim if result.is_on_disk() { was_seen(result.id.inode) }
   claim if result.is_on_disk() and not result.has_changed { was_unchanged(file, held, @loaded) }
@@ -77,7 +70,7 @@ fn View.search_below(self, root: Str, file: MappedFile, held: FileStat?) -> Evid
   evidence = Evidence {
     id: held?.id else file.id,
     path: if occupant is some(other) {
-      other.path.trim_prefix(root)
+      root.inner_path(other.path)
     } else {
       names.likely_path(file.name)
     },
@@ -93,7 +86,7 @@ fn View.search_below(self, root: Str, file: MappedFile, held: FileStat?) -> Evid
   moves = if home is some(found) { names.possible_moves(found.path) } else { [] }
   Evidence {
     ..evidence,
-    path: if home is some(found) { found.path.trim_prefix(root) } else { evidence.path },
+    path: if home is some(found) { root.inner_path(found.path) } else { evidence.path },
     // A bind mount still leads to a file that has been deleted.
     is_remnant: (is_marked_deleted and stat?.links == 0) or names.is_nfs_remnant(file.name),
     stat,
@@ -147,7 +140,7 @@ pub spec fn was_unchanged(file: MappedFile, held: FileStat?, loaded: Origin) -> 
   }
 }
 
-fn sight_spellings(root: Str, name: Str) -> List<Lookup> {
+fn sight_spellings(root: Root, name: Str) -> List<Lookup> {
   claim every lookup in result {
     if lookup.sighting is :found(id) { lookup.stat is some(stat) and stat.id == id }
   }
@@ -162,7 +155,7 @@ fn sight_spellings(root: Str, name: Str) -> List<Lookup> {
     any lookup in result { lookup.sighting == seen.sighting }
   }
 
-  names.spellings(name).map(path => sight("{root}{path}"))
+  names.spellings(name).map(path => sight(root.outer_path(path)))
 }
 
 pub fn look_up(path: Str) -> Sighting { sight(path).sighting }
