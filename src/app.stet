@@ -69,7 +69,7 @@ pub fn read(paths: [Text], skipped: [Skip] = []) -> List<Part> {
 }
 
 spec fn has_all_found(parts: [Part]) -> Bool {
-  (not any examine(path) returned some(seen) { not has_part(parts, path, seen) })
+  (not any classify(path) returned some(seen) { not has_part(parts, path, seen) })
     and (not any list(folder) failed reason {
       reason is not :missing | :not_folder and not has_part(parts, folder, :unexamined(reason))
     })
@@ -101,7 +101,7 @@ fn read_one(given: Str, skipped: [Skip]) -> List<Part> {
   }
 
   claim if fails NoApp(_) {
-    examine never called and list never called and add_route never called
+    classify never called and list never called and add_route never called
   }
 
   // What the path leads to is among the parts, or else the reason why it couldn't be reached.
@@ -162,7 +162,7 @@ fn code_links(route: [Part]) -> List<Part> {
 
   var parts = List<Part>()
   for step in route {
-    if step.seen is :link(_, _) and examine(step.path) is some(seen) {
+    if step.seen is :link(_, _) and classify(step.path) is some(seen) {
       parts.push(Part { path: step.path, seen })
     }
   }
@@ -272,7 +272,7 @@ fn read_tree(top: Str) -> List<Part> {
       invariant were_examined(folder, names[..at])
 
       path = join(folder, name)
-      seen = examine(path) else continue
+      seen = classify(path) else continue
       if seen is :folder(_) { pending.push(path) }
       parts.push(Part { path, seen })
     }
@@ -282,7 +282,7 @@ fn read_tree(top: Str) -> List<Part> {
 }
 
 spec fn is_listed_or_pending(pending: [Text]) -> Bool {
-  not any examine(path) returned some(:folder(_)) {
+  not any classify(path) returned some(:folder(_)) {
     list(path) never called and not pending.has(path)
   }
 }
@@ -290,7 +290,7 @@ spec fn is_listed_or_pending(pending: [Text]) -> Bool {
 spec fn were_examined(folder: Str, names: [Text]) -> Bool {
   every name in names {
     any join(above, below) returned path {
-      above == folder and below == name and examine(path) called
+      above == folder and below == name and classify(path) called
     }
   }
 }
@@ -308,14 +308,14 @@ fn list(folder: Str) -> List<Text> {
 }
 
 // Returns none for what has no bearing on the code.
-fn examine(path: Str) -> Seen? {
+fn classify(path: Str) -> Seen? {
   // A failure isn't taken to mean that there's no file.
   claim last Host.stat_unfollowed(path) returned answer and match answer {
     :ok(stat) if stat.kind is :folder => result == :folder(stat)
     :ok(stat) if stat.kind is :file and (stat.is_executable or has_code_name(path)) =>
       result == :file(stat)
     :ok(stat) if stat.kind is :link and has_code_name(path) =>
-      last examine_link(path, _) returned seen and result == seen
+      last classify_link(path, _) returned seen and result == seen
     :ok(_) | :failed(:missing) => result is none
     :failed(reason) => result == :unexamined(reason)
   }
@@ -323,13 +323,13 @@ fn examine(path: Str) -> Seen? {
   match Host.stat_unfollowed(path) {
     :ok(stat) if stat.kind is :folder => :folder(stat)
     :ok(stat) if stat.is_regular() and (stat.is_executable or has_code_name(path)) => :file(stat)
-    :ok(stat) if stat.kind is :link and has_code_name(path) => examine_link(path, stat.id)
+    :ok(stat) if stat.kind is :link and has_code_name(path) => classify_link(path, stat.id)
     :ok(_) | :failed(:missing) => none
     :failed(reason) => :unexamined(reason)
   }
 }
 
-fn examine_link(path: Str, id: FileId) -> Seen? {
+fn classify_link(path: Str, id: FileId) -> Seen? {
   match Host.stat(path) {
     :ok(target) if target.is_regular() => :code_link(id, none)
     :ok(_) | :failed(:missing | :invalid) => none  // A loop is invalid.

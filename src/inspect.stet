@@ -1,10 +1,11 @@
 // Inspects one process, which may exit, or load other code, while we look.
 import ./app { Part }
 import ./app_changes
+import ./examine
 import ./findings { Findings, Gap, Pid, Process }
-import ./examine { Image }
 import ./holdings
 import ./host { Host }
+import ./image { Image }
 import ./origin { Origin }
 import ./root { Root }
 import ./status { Status }

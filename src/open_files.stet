@@ -18,7 +18,7 @@ fn Descriptor.unlinked_path(self) -> Text? {
   if @stat.links == 0 and names.is_marked_deleted(name) { names.without_mark(name) } else { none }
 }
 
-pub fn examine(pid: Pid, mounts: Mounts, edit found: Findings) {
+pub fn add_deleted(pid: Pid, mounts: Mounts, edit found: Findings) {
   claim found.code == old found.code
   claim every earlier in old found.deleted { found.deleted.has(earlier) }
   claim is_all_counted(found.deleted, mounts)

@@ -138,6 +138,6 @@ test "a file on NFS that's closed before its name is read leaves nothing to coun
   Host.list.answer_next(:ok(["0"]))
   Host.stat.answer_next(:ok(log))
   var seen = Findings {}
-  examine(pid, mounted, edit seen)
+  add_deleted(pid, mounted, edit seen)
   expect seen == Findings {}
 }

@@ -1,7 +1,7 @@
 // Dates a process's code. A fork inherits its parent's, so that may be older than the process.
-import ./examine
 import ./findings { Pid }
 import ./host { Host }
+import ./image { Image }
 import ./status { Status }
 
 // The code was loaded by a process that started between these moments. They differ only if that
@@ -19,7 +19,7 @@ pub fn find(pid: Pid, process: Status) -> Origin {
     // has the same path, it's taken for a server that has reloaded.
     if parent.stack == 0 or parent.stack != oldest.stack {
       path = read_ancestor_program(oldest.parent) else break
-      if path != examine.program_path(pid) { break }
+      if path != image.program_path(pid) { break }
     }
 
     oldest = parent
@@ -37,7 +37,7 @@ fn read_ancestor(pid: Int) -> Status? {
 }
 
 fn read_ancestor_program(pid: Int) -> Text? {
-  examine.program_path(try Pid.of(pid)) catch _ { none }
+  image.program_path(try Pid.of(pid)) catch _ { none }
 }
 
 pub spec fn only_ancestors_were_unread() -> Bool {
@@ -45,5 +45,5 @@ pub spec fn only_ancestors_were_unread() -> Bool {
     answer is not :ok(_)
       and (not any read_ancestor(id) returned none { path == "/proc/{id}/stat" })
       and (not any read_ancestor_program(id) returned none { path == "/proc/{id}/maps" })
-  }) and (not any examine.Image.read(id) failed _ { not read_ancestor_program(id) returned none })
+  }) and (not any Image.read(id) failed _ { not read_ancestor_program(id) returned none })
 }
