@@ -1,49 +1,20 @@
 // Takes stock of the application that the operator names. That's done once, for all the processes.
 import system { FsError }
-import ./host { FileStat, Host }
+import ./app_part { Part, Seen, has_part }
+import ./host { Host }
 import ./identity { FileId }
+import ./route { has_all_dead_ends, has_all_links, join }
 import ./skips { Skip }
-
-const max_links = 40  // The kernel follows no more in one path.
 
 const code_suffixes: List<Text> = [
   ".so", ".py", ".js", ".mjs", ".cjs", ".rb", ".pl", ".pm", ".php", ".sh", ".jar", ".war", ".class",
 ]
-
-// Something that bears on the app's code. The links above `path` are resolved. One that's skipped
-// isn't judged. It's kept because it may be a process's working folder, which bears on a link.
-pub data Part { path: Text, seen: Seen, is_skipped: Bool = false }
-
-// - A `link` is on the way to the app, and its `destination` is what the operator's whole path
-//   leads to.
-// - A `code_link` has a name like code's. It leads to a regular file, or else `failure` says why it
-//   couldn't be followed. It only matters if it has taken an open file's place. `id` is its own.
-pub type Seen =
-  | file(FileStat)
-  | folder(FileStat)
-  | link(changed: Moment, destination: FileId)
-  | code_link(id: FileId, failure: FsError?)
-  | unexamined(FsError)
-
-// Returns none unless it's an app file, or a link that may stand for one.
-pub fn Part.code_id(self) -> FileId? {
-  match @seen {
-    :file(stat) => stat.id
-    :code_link(id, _) => id
-    :folder(_) | :link(_, _) | :unexamined(_) => none
-  }
-}
-
-pub fn Part.is_through_proc(self) -> Bool { @path.starts_with("/proc/") }
 
 // A path that leads to no regular file or folder.
 pub data NoApp { path: Text, reason: FsError }
 
 // An app of which nothing would be judged. Both paths are as they were given.
 pub data AllSkipped { path: Text, skip: Text }
-
-// Where the way to an app couldn't be followed any further.
-data DeadEnd { path: Text, reason: FsError }
 
 // Returns the parts in the order of their paths. One that was reached twice comes twice.
 pub fn read(paths: [Text], skipped: [Skip] = []) -> List<Part> {
@@ -75,33 +46,13 @@ spec fn has_all_found(parts: [Part]) -> Bool {
     })
 }
 
-spec fn has_all_links(parts: [Part]) -> Bool {
-  not any link_target(path) returned some(_) {
-    not any part in parts {
-      part.path == path
-        and part.seen is :link(changed, _)
-        and any stat_on_route(asked) returned stat { asked == path and stat.changed == changed }
-    }
-  }
-}
-
-spec fn has_all_dead_ends(parts: [Part]) -> Bool {
-  not any add_route(_, _, _) failed stop {
-    not has_part(parts, stop.path, :unexamined(stop.reason))
-  }
-}
-
-spec fn has_part(parts: [Part], path: Str, seen: Seen) -> Bool {
-  any part in parts { part.path == path and part.seen == seen }
-}
-
 fn read_one(given: Str, skipped: [Skip]) -> List<Part> {
   claim if succeeds {
     has_all_found(result) and has_all_links(result) and has_all_dead_ends(result)
   }
 
   claim if fails NoApp(_) {
-    classify never called and list never called and add_route never called
+    classify never called and list never called and route.add_parts never called
   }
 
   // What the path leads to is among the parts, or else the reason why it couldn't be reached.
@@ -109,8 +60,9 @@ fn read_one(given: Str, skipped: [Skip]) -> List<Part> {
     any part in result {
       match part.seen {
         :file(stat) => any Host.stat(asked) returned :ok(top) { asked == given and stat == top }
-        :folder(_) =>
-          last add_route(_, _, _) returned path and part.path == path and read_tree(path) called
+        :folder(_) => last route.add_parts(_, _, _) returned path
+          and part.path == path
+          and read_tree(path) called
         :link(_, _) | :code_link(_, _) => false
         :unexamined(_) => true
       }
@@ -119,13 +71,14 @@ fn read_one(given: Str, skipped: [Skip]) -> List<Part> {
 
   // An app is refused if what it leads to would be skipped, and only for a skip that covers that.
   claim if succeeds {
-    not any add_route(_, _, _) returned end {
+    not any route.add_parts(_, _, _) returned end {
       any part in result { part.path == end and part.is_skipped }
     }
   }
 
   claim if fails AllSkipped(_) {
-    last add_route(_, _, _) returned end and last skips.covering(end, _, skipped) returned some(_)
+    last route.add_parts(_, _, _) returned end
+      and last skips.covering(end, _, skipped) returned some(_)
   }
 
   top = match Host.stat(given) {
@@ -135,7 +88,7 @@ fn read_one(given: Str, skipped: [Skip]) -> List<Part> {
   }
 
   var parts = List<Part>()
-  path = add_route(absolute(given), top.id, edit parts) catch stop {
+  path = route.add_parts(given, top.id, edit parts) catch stop {
     parts.push(Part { path: stop.path, seen: :unexamined(stop.reason) })
     return parts
   }
@@ -157,96 +110,17 @@ fn read_one(given: Str, skipped: [Skip]) -> List<Part> {
 }
 
 // A link that leads to an app of one file may have taken an open file's place too.
-fn code_links(route: [Part]) -> List<Part> {
+fn code_links(way: [Part]) -> List<Part> {
   claim has_all_found(result)
 
   var parts = List<Part>()
-  for step in route {
+  for step in way {
     if step.seen is :link(_, _) and classify(step.path) is some(seen) {
       parts.push(Part { path: step.path, seen })
     }
   }
 
   parts
-}
-
-// Looks a path up as an app's is, but doesn't mind if its file is replaced meanwhile.
-pub fn resolve(given: Str) -> (Text, FileId)? {
-  if given.is_empty() { return none }
-  :ok(found) = Host.stat(given) else return none
-  var route = List<Part>()
-  path = follow(absolute(given), found.id, edit route) catch _ { return none }
-  (path, found.id)
-}
-
-fn absolute(given: Str) -> Text {
-  if given.starts_with("/") { return given }
-  match Host.working_folder() {
-    :ok(folder) => join(folder, given)
-    :failed(reason) => fail DeadEnd { path: given, reason }
-  }
-}
-
-fn add_route(start: Str, destination: FileId, edit parts: List<Part>) -> Text {
-  claim has_all_links(parts)
-
-  path = follow(start, destination, edit parts)
-
-  // A deployment that's under way may have sent us to another place than the kernel found.
-  if Host.stat(path) is :ok(end) and end.id == destination { return path }
-  fail DeadEnd { path, reason: :changed }
-}
-
-// Follows a path one name at a time, as the kernel has just done, and adds each link and folder on
-// the way. Returns the path with its links resolved.
-fn follow(start: Str, destination: FileId, edit parts: List<Part>) -> Text {
-  claim has_all_links(parts)
-
-  var here = "/", pending = steps(start), link_count = 0
-  parts.push(Part { path: here, seen: :folder(stat_on_route(here)) })
-  while pending.pop() is some(name) {
-    if name == ".." {
-      here = parent(here)
-      continue
-    }
-
-    path = join(here, name)
-    stat = stat_on_route(path)
-    if stat.kind is :link and link_target(path) is some(target) {
-      parts.push(Part { path, seen: :link(stat.changed, destination) })
-      link_count += 1
-      if link_count > max_links { fail DeadEnd { path, reason: :invalid } }
-      if target.starts_with("/") { here = "/" }
-      pending.append(steps(target))
-    } else {
-      if stat.kind is :folder { parts.push(Part { path, seen: :folder(stat) }) }
-      here = path
-    }
-  }
-
-  here
-}
-
-// Returns a path's names, with the first one last.
-fn steps(path: Str) -> List<Text> {
-  path.split('/').filter(name => name is not "" | ".").map(name => "{name}").reversed()
-}
-
-fn stat_on_route(path: Str) -> FileStat {
-  match Host.stat_unfollowed(path) {
-    :ok(stat) => stat
-    :failed(reason) => fail DeadEnd { path, reason }
-  }
-}
-
-// Returns none for one of /proc's own links, such as /proc/PID/root. It may lead where no other
-// path does, and its times mean nothing, so it's passed through like a folder.
-fn link_target(path: Str) -> Text? {
-  match Host.link_target(path) {
-    :ok(target) => target
-    :failed(:denied) if path.starts_with("/proc/") => none
-    :failed(reason) => fail DeadEnd { path, reason }
-  }
 }
 
 // Links to folders aren't entered, and whatever vanishes below `top` is passed over.
@@ -340,11 +214,4 @@ fn classify_link(path: Str, id: FileId) -> Seen? {
 fn has_code_name(path: Str) -> Bool {
   name = path.cut_last('/').1 else path
   name.contains(".so.") or code_suffixes.any(suffix => name.ends_with(suffix))
-}
-
-fn join(folder: Str, name: Str) -> Text { "{folder.trim_suffix("/")}/{name}" }
-
-fn parent(path: Str) -> Text {
-  (above, _) = path.cut_last('/')
-  if above.is_empty() { "/" } else { above }
 }

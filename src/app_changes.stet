@@ -1,5 +1,5 @@
 // Judges the parts of the app against one process.
-import ./app { Part }
+import ./app_part { Part }
 import ./findings { AppFinding, AppFindings, AppProblem, CodeFile, Pid }
 import ./holdings { Successors }
 import ./host { FileStat }

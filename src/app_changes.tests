@@ -1,4 +1,5 @@
 // What real processes can't easily show. test/app.py has the rest.
+import ./app
 import ./fake_host { FakeHost, libc, pid }
 import ./host { Host }
 import ./inspect

@@ -1,6 +1,6 @@
 // What a process holds that bears on how a change to its app is judged. Whatever can't be read here
 // is left out, which is no gap, since the change is reported either way.
-import ./app { Part }
+import ./app_part { Part }
 import ./findings { CodeFile, Pid }
 import ./host { Host }
 import ./identity { FileId }

@@ -1,6 +1,6 @@
 // Inspects one process, which may exit, or load other code, while we look.
-import ./app { Part }
 import ./app_changes
+import ./app_part { Part }
 import ./examine
 import ./findings { Findings, Gap, Pid, Process }
 import ./holdings

@@ -2,7 +2,8 @@
 import cli
 import io
 import unix { ProcessControl }
-import ./app { Part }
+import ./app
+import ./app_part { Part }
 import ./findings { Pid, Process }
 import ./host { Host, Linux }
 import ./inspect

@@ -1,16 +1,21 @@
 // Marks the parts of an app that the application writes for itself.
-import ./app { Part }
+import ./app_part { Part }
+import ./host { Host }
 import ./identity { FileId }
+import ./route
 
 // A `--skip` as it was `given`, and where it leads. The links in `path` are resolved.
 pub data Skip { given: Text, path: Text, id: FileId }
 
 // A path that leads nowhere skips nothing, since a cache may not exist yet.
-pub fn find(paths: [Text]) -> List<Skip> {
-  paths.filter_map(given => {
-    (path, id) = try app.resolve(given)
-    Skip { given, path, id }
-  })
+pub fn find(paths: [Text]) -> List<Skip> { paths.filter_map(given => look_up(given)) }
+
+// Unlike an app's, a skip's file may be replaced while its path is being followed.
+fn look_up(given: Str) -> Skip? {
+  if given.is_empty() { return none }
+  :ok(found) = Host.stat(given) else return none
+  path = route.resolve(given) catch _ { return none }
+  Skip { given, path, id: found.id }
 }
 
 // Finds a skip that leaves out all of the app that's at `top`, whose parts these are.

@@ -1,5 +1,5 @@
+import ./app
 import ./fake_host { FakeHost }
-import ./host { Host }
 
 with Host = FakeHost.new()
 
