@@ -6,11 +6,10 @@ import ./host { Host }
 import ./route { has_all_dead_ends, has_all_links }
 import ./skips { Skip }
 
-// A path that leads to no regular file or folder.
-pub data NoApp { path: Text, reason: FsError }
-
-// An app of which nothing would be judged. Both paths are as they were given.
-pub data AllSkipped { path: Text, skip: Text }
+// Why an `--app` gets no report. The paths are as they were given.
+pub type Refusal =
+  | not_found(path: Text, reason: FsError)  // It leads to no regular file or folder.
+  | all_skipped(path: Text, skip: Text)
 
 // Returns the parts in the order of their paths. One that was reached twice comes twice.
 pub fn read(paths: [Text], skipped: [Skip] = []) -> List<Part> {
@@ -40,7 +39,7 @@ fn read_one(given: Str, skipped: [Skip]) -> List<Part> {
     has_all_found(result) and has_all_links(result) and has_all_dead_ends(result)
   }
 
-  claim if fails NoApp(_) {
+  claim if fails Refusal.not_found(_, _) {
     app_files.classify never called and app_files.list never called and route.add_parts never called
   }
 
@@ -65,15 +64,15 @@ fn read_one(given: Str, skipped: [Skip]) -> List<Part> {
     }
   }
 
-  claim if fails AllSkipped(_) {
+  claim if fails Refusal.all_skipped(_, _) {
     last route.add_parts(_, _, _) returned end
       and last skips.covering(end, _, skipped) returned some(_)
   }
 
   top = match Host.stat(given) {
     :ok(found) if found.kind is :file | :folder => found
-    :ok(_) => fail NoApp { path: given, reason: :not_file }
-    :failed(reason) => fail NoApp { path: given, reason }
+    :ok(_) => fail Refusal.not_found(given, :not_file)
+    :failed(reason) => fail Refusal.not_found(given, reason)
   }
 
   var parts = List<Part>()
@@ -82,18 +81,13 @@ fn read_one(given: Str, skipped: [Skip]) -> List<Part> {
     return parts
   }
 
-  parts.append(
-    if top.is_regular() {
-      app_files.of_file(path, top, way: parts)
-    } else {
-      app_files.of_folder(path, top)
-    }
-  )
-
-  if skips.covering(path, parts, skipped) is some(skip) {
-    fail AllSkipped { path: given, skip: skip.given }
+  contents = if top.is_regular() {
+    app_files.of_file(path, top, way: parts)
+  } else {
+    app_files.of_folder(path, top)
   }
 
-  skips.mark(edit parts, skipped)
+  parts.append(contents)
+  skips.apply(path, edit parts, skipped) catch skip { fail Refusal.all_skipped(given, skip.given) }
   parts
 }

@@ -48,9 +48,9 @@ test "a path that leads to no regular file or folder is refused" {
   Host.install(["/app/pipe", "/app/private"])
   Host.files[Host.paths["/app/pipe"]].kind = :pipe
   Host.failures["/app/private"] = :denied
-  expect read(["/app", "/none"]) fails NoApp { path: "/none", reason: :missing }
-  expect read(["/app/pipe"]) fails NoApp { reason: :not_file, .. }
-  expect read(["/app/private"]) fails NoApp { reason: :denied, .. }
+  expect read(["/app", "/none"]) fails :not_found("/none", :missing)
+  expect read(["/app/pipe"]) fails :not_found(_, :not_file)
+  expect read(["/app/private"]) fails :not_found(_, :denied)
 }
 
 test "what can't be examined is noted, and what vanishes is passed over" {

@@ -33,7 +33,7 @@ type Pids = List<Pid> where it.size > 0, "name at least one process"
 
 Options is cli.Cli { pids as "PID", apps as "--app PATH", skips as "--skip PATH" }
 
-const no_app: u8 = 2
+const app_refused: u8 = 2
 const output_lost: u8 = 4
 
 fn exit_code(processes: [Process]) -> u8 {
@@ -88,14 +88,9 @@ fn main() -> u8 {
   options = cli.read<Options>("what-needs-restarting") catch e { return cli.report(e) }
   with Host = Linux {} {
     skipped = skips.find(options.skips)
-    app_parts = app.read(options.apps.map(path => "{path.text()}"), skipped) catch e {
-      reason = match e {
-        app.NoApp(refusal) => report.describe_no_app(refusal)
-        app.AllSkipped(refusal) => report.describe_all_skipped(refusal)
-      }
-
-      io.print_error("what-needs-restarting: {reason}")
-      return no_app
+    app_parts = app.read(options.apps.map(path => "{path.text()}"), skipped) catch refusal {
+      io.print_error("what-needs-restarting: {report.describe_refusal(refusal)}")
+      return app_refused
     }
 
     processes = inspect_each(options.pids, app_parts)

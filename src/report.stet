@@ -2,7 +2,7 @@
 import printf
 import system
 import unicode
-import ./app { AllSkipped, NoApp }
+import ./app { Refusal }
 import ./findings { AppFinding, AppFindings, CodeFile, Gap, Pid, Process, Verdict }
 import ./identity { FileId }
 import ./names
@@ -99,12 +99,12 @@ fn describe_app_finding(found: AppFinding) -> Text {
   }
 }
 
-pub fn describe_no_app(refusal: NoApp) -> Text {
-  "--app {printable(refusal.path)} leads to no regular file or folder: {refusal.reason}"
-}
-
-pub fn describe_all_skipped(refusal: AllSkipped) -> Text {
-  "--skip {printable(refusal.skip)} leaves out all of --app {printable(refusal.path)}"
+pub fn describe_refusal(refusal: Refusal) -> Text {
+  match refusal {
+    :not_found(path, reason) =>
+      "--app {printable(path)} leads to no regular file or folder: {reason}"
+    :all_skipped(path, skip) => "--skip {printable(skip)} leaves out all of --app {printable(path)}"
+  }
 }
 
 // Lists each file once, largest first, with all of the processes that hold it.

@@ -18,8 +18,14 @@ fn look_up(given: Str) -> Skip? {
   Skip { given, path, id: found.id }
 }
 
-// Finds a skip that leaves out all of the app that's at `top`, whose parts these are.
-pub fn covering(top: Str, parts: [Part], skips: [Skip]) -> Skip? {
+// Marks what's skipped among the parts of the app that's at `top`. If that would be the whole app,
+// it fails with the first skip that covers it.
+pub fn apply(top: Str, edit parts: List<Part>, skips: [Skip]) {
+  if covering(top, parts, skips) is some(skip) { fail skip }
+  mark(edit parts, skips)
+}
+
+fn covering(top: Str, parts: [Part], skips: [Skip]) -> Skip? {
   claim (result is not none) == is_skipped_path(top, parts, skips)
 
   skips.first_where(skip => {
@@ -28,8 +34,7 @@ pub fn covering(top: Str, parts: [Part], skips: [Skip]) -> Skip? {
   })
 }
 
-// `parts` are those of one app.
-pub fn mark(edit parts: List<Part>, skips: [Skip]) {
+fn mark(edit parts: List<Part>, skips: [Skip]) {
   // Only the marks change.
   claim is_same_but_for_marks(parts, old parts)
 

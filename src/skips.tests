@@ -16,8 +16,8 @@ test "a skip covers whole names, however it's spelled" {
 
 test "a skip that covers the whole app is refused, but one for its only file isn't" {
   Host.install(["/app/a.py"])
-  expect skipped(["app/"]) fails app.AllSkipped { path: "/app", skip: "app/" }
-  expect skipped(["/app/a.py", "/"]) fails app.AllSkipped { path: "/app", skip: "/" }
+  expect skipped(["app/"]) fails :all_skipped("/app", "app/")
+  expect skipped(["/app/a.py", "/"]) fails :all_skipped("/app", "/")
   expect skipped(["/app/a.py"]) == ["/app/a.py"]
 }
 
@@ -46,12 +46,10 @@ test "a link that leads to the app is never skipped" {
   Host.link("/deploy/inner", to: "1")
   Host.link("/deploy/outer", to: "../2")
   expect skipped(["/deploy"], ["/deploy/outer"]) == ["/deploy"]
-  expect skipped(["/deploy"], ["/deploy/outer", "/deploy/inner"]) fails app.AllSkipped {
-    path: "/deploy/inner",
-    ..,
-  }
 
-  expect skipped(["/deploy/outer"], ["/deploy/outer"]) fails app.AllSkipped { .. }
+  both: List<Text> = ["/deploy/outer", "/deploy/inner"]
+  expect skipped(["/deploy"], both) fails :all_skipped("/deploy/inner", _)
+  expect skipped(["/deploy/outer"], ["/deploy/outer"]) fails :all_skipped(_, _)
 }
 
 test "an app that couldn't be reached isn't skipped, since it may be anywhere" {
