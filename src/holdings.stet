@@ -5,6 +5,7 @@ import ./findings { CodeFile, Pid }
 import ./host { Host }
 import ./identity { FileId }
 import ./names
+import ./open_files
 import ./root { Root }
 import ./view
 
@@ -96,7 +97,9 @@ pub fn Successors.has(self, path: Str, id: FileId) -> Bool {
 pub fn Successors.find(pid: Pid) -> Successors {
   root = Root.find(pid) catch _ { return Successors.empty() }
   var paths = Map<FileId, List<Text>>()
-  for (name, held) in open_names(pid) {
+  for descriptor in open_files.list_named(pid) {
+    name = descriptor.name else continue
+    held = descriptor.stat.id
     if not names.is_marked_deleted(name) { continue }
     path = names.without_mark(name)
     :found(id) = view.look_up(root.outer_path(path)) else continue
@@ -115,27 +118,6 @@ fn is_gone(marked_path: Str, held: FileId) -> Bool {
     :found(id) => id != held
     :unreadable => false
   }
-}
-
-// The findings won't do for this, since they leave out an open file that's still linked elsewhere.
-fn open_names(pid: Pid) -> List<(Text, FileId)> {
-  folder = "/proc/{pid}/fd"
-  numbers = host.list(folder) catch _ { return [] }
-  var links = List<Text>(), ids = List<FileId>()
-  for number in numbers {
-    link = "{folder}/{number}"
-    :ok(stat) = Host.stat(link) else continue
-    if not stat.is_regular() { continue }
-    links.push(link)
-    ids.push(stat.id)
-  }
-
-  var named = List<(Text, FileId)>()
-  for index, target in host.descriptor_names(links) {
-    if target is some(name) { named.push((name, ids[index])) }
-  }
-
-  named
 }
 
 fn identify(path: Str) -> FileId? {

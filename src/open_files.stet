@@ -9,13 +9,21 @@ import ./space { DeletedFile }
 
 const max_retries = 8
 
-// `link` is the descriptor's path in /proc, and `name` is the link's target, if that has been read.
-type Descriptor { link: Text, stat: FileStat, name: Text? = none }
+// A regular file that's open. `link` is the descriptor's path in /proc, and `name` is the link's
+// target, if that has been read.
+pub data Descriptor { link: Text, stat: FileStat, name: Text? = none }
 
 // A name without the mark belongs to another file, which has been given the same descriptor.
 fn Descriptor.unlinked_path(self) -> Text? {
   name = try @name
   if @stat.links == 0 and names.is_marked_deleted(name) { names.without_mark(name) } else { none }
+}
+
+// Returns every regular file that a process has open, and reads all their names, which is slow.
+// What can't be examined at the first try is left out.
+pub fn list_named(pid: Pid) -> List<Descriptor> {
+  var ignored = List<Gap>()
+  with_names(list_regular(pid, retries: 0, edit ignored))
 }
 
 pub fn add_deleted(pid: Pid, mounts: Mounts, edit found: Findings) {
@@ -79,28 +87,39 @@ fn find_suspects(pid: Pid, mounts: Mounts, edit gaps: List<Gap>) -> List<Descrip
 
   claim every descriptor in result { is_suspect(descriptor.stat, mounts) }
 
+  list_regular(pid, retries: max_retries, edit gaps).filter(descriptor => {
+    stat = descriptor.stat
+    stat.links == 0 or (stat.links == 1 and mounts.is_nfs(stat.id.device))
+  })
+}
+
+fn list_regular(pid: Pid, retries: Int, edit gaps: List<Gap>) -> List<Descriptor> {
+  claim if gaps.is_empty() { were_all_examined(pid) and (old gaps).is_empty() }
+  claim every stat_descriptor(_) returned open_file {
+    if open_file is some(stat) and stat.is_regular() { has_file(result, stat) }
+  }
+
+  claim every descriptor in result { descriptor.stat.is_regular() }
+
   folder = "/proc/{pid}/fd"
   numbers = host.list(folder) catch gap {
     gaps.push(gap)
     return []
   }
 
-  var suspects = List<Descriptor>()
+  var descriptors = List<Descriptor>()
   for number in numbers {
     link = "{folder}/{number}"
-    open_file = stat_descriptor(link) catch gap {
+    open_file = stat_descriptor(link, retries) catch gap {
       gaps.push(gap)
       continue
     }
 
     stat = open_file else continue  // It has been closed since it was listed.
-    if not stat.is_regular() { continue }
-    if stat.links == 0 or (stat.links == 1 and mounts.is_nfs(stat.id.device)) {
-      suspects.push(Descriptor { link, stat })
-    }
+    if stat.is_regular() { descriptors.push(Descriptor { link, stat }) }
   }
 
-  suspects
+  descriptors
 }
 
 spec fn has_file(descriptors: [Descriptor], stat: FileStat) -> Bool {
@@ -144,7 +163,7 @@ fn may_be_still_open(descriptor: Descriptor) -> Bool {
 
 // If a descriptor is closed while its link is being followed, the runtime says that access is
 // denied. A busy server does that all the time, so only a refusal that lasts counts.
-fn stat_descriptor(link: Str) -> FileStat? {
+fn stat_descriptor(link: Str, retries: Int = max_retries) -> FileStat? {
   // A descriptor is only taken to be closed if the kernel said so.
   claim if succeeds {
     match result {
@@ -153,7 +172,7 @@ fn stat_descriptor(link: Str) -> FileStat? {
     }
   }
 
-  for _ in 0..max_retries {
+  for _ in 0..retries {
     return host.stat_held(link) catch _ { continue }
   }
 
