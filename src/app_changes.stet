@@ -1,26 +1,24 @@
 // Judges the parts of the app against one process.
 import ./app_part { Part }
 import ./findings { AppFinding, AppFindings, AppProblem, CodeFile, Pid }
-import ./holdings { Successors }
 import ./host { FileStat }
 import ./identity { FileId }
 import ./names
+import ./replacements { Replacements }
 import ./skips
+import ./surroundings
 
 const max_shown = 3
 
 // What's known of the process. `loaded` has the files of its program and its private libraries.
-// `vacated` has the paths of the files that it has open, and that have no links left.
-// `surroundings` are only looked for if a link has changed, and `successors` if a file that isn't
-// skipped has.
+// `surroundings` are only looked for if a link has changed.
 type Facts {
   started: Moment,
   code: [CodeFile],
   code_paths: Set<Text>,
   loaded: Set<FileId>,
-  vacated: Set<Text>,
+  replaced: Replacements,
   surroundings: Set<FileId>,
-  successors: Successors,
 }
   claim every file in @code { @code_paths.has(file.path) }
 
@@ -32,11 +30,11 @@ pub fn judge(
   pid: Pid,
   started: Moment,
   code: [CodeFile],
-  vacated: Set<Text>,
+  replaced: Replacements,
   parts: [Part],
 ) -> AppFindings {
   claim result.worst.is_empty()
-    == (is_untouched(parts, started, code) and not has_replacement(parts, vacated, code))
+    == (is_untouched(parts, started, code) and not any_replaces_unlinked(parts, replaced, code))
 
   // Only a link or a file that has changed, or has taken an open file's place, brings a restart,
   // and never the process's own code.
@@ -45,7 +43,7 @@ pub fn judge(
       any part in parts {
         not part.is_skipped
           and part.path == found.path
-          and may_be_outdated(part, started, vacated, code)
+          and may_be_outdated(part, started, replaced, code)
       }
     }
   }
@@ -57,19 +55,16 @@ pub fn judge(
     }
 
   // A working folder is inside the app even if it's skipped, or `--skip` could bring a restart.
-  claim before holdings.surroundings(_, _, searched) { searched == parts }
+  claim before surroundings.find(_, _, searched) { searched == parts }
 
   has_new_link = parts.any(part => part.seen is :link(changed, _) and changed > started)
-  has_new_file =
-    parts.any(part => not part.is_skipped and part.seen is :file(stat) and stat.changed > started)
   facts = Facts {
     started,
     code,
     code_paths: Set.of(code.map(file => file.path)),
     loaded: Set.of(code.filter(file => not file.is_shared).filter_map(file => file.id)),
-    vacated,
-    surroundings: if has_new_link { holdings.surroundings(pid, code, parts) } else { Set() },
-    successors: if has_new_file { Successors.find(pid) } else { Successors.empty() },
+    replaced,
+    surroundings: if has_new_link { surroundings.find(pid, code, parts) } else { Set() },
   }
 
   var found = facts.worst_of_each_path(parts)
@@ -97,20 +92,27 @@ spec fn is_unchanged(part: Part, started: Moment, code: [CodeFile]) -> Bool {
   }
 }
 
-pub spec fn has_replacement(parts: [Part], vacated: Set<Text>, code: [CodeFile]) -> Bool {
-  any part in parts { not part.is_skipped and is_replacement(part, vacated, code) }
+pub spec fn any_replaces_unlinked(parts: [Part], replaced: Replacements, code: [CodeFile]) -> Bool {
+  any part in parts {
+    not part.is_skipped and replaces_unlinked(part, replaced, code)
+  }
 }
 
-spec fn is_replacement(part: Part, vacated: Set<Text>, code: [CodeFile]) -> Bool {
-  vacated.has(part.path) and match part.seen {
+spec fn replaces_unlinked(part: Part, replaced: Replacements, code: [CodeFile]) -> Bool {
+  replaced.of_unlinked.has(part.path) and match part.seen {
     :file(stat) => not is_own_code(part.path, stat.id, code)
     :code_link(id, _) => not is_own_code(part.path, id, code)
     :link(_, _) | :folder(_) | :unexamined(_) => false
   }
 }
 
-spec fn may_be_outdated(part: Part, started: Moment, vacated: Set<Text>, code: [CodeFile]) -> Bool {
-  is_replacement(part, vacated, code) or match part.seen {
+spec fn may_be_outdated(
+  part: Part,
+  started: Moment,
+  replaced: Replacements,
+  code: [CodeFile],
+) -> Bool {
+  replaces_unlinked(part, replaced, code) or match part.seen {
     :file(stat) => stat.changed > started and not is_own_code(part.path, stat.id, code)
     :link(changed, _) => changed > started
     :code_link(_, _) | :folder(_) | :unexamined(_) => false
@@ -135,13 +137,13 @@ spec fn has_restart(found: [Found]) -> Bool {
 
 fn Facts.worst_of_each_path(self, parts: [Part]) -> List<Found> {
   claim result.is_empty()
-    == (is_untouched(parts, @started, @code) and not has_replacement(parts, @vacated, @code))
+    == (is_untouched(parts, @started, @code) and not any_replaces_unlinked(parts, @replaced, @code))
   claim every entry in result {
     if entry.problem is :link_switched | :file_replaced | :file_written {
       any part in parts {
         not part.is_skipped
           and part.path == entry.path
-          and may_be_outdated(part, @started, @vacated, @code)
+          and may_be_outdated(part, @started, @replaced, @code)
       }
     }
   }
@@ -195,22 +197,24 @@ pub proof fn skipping_is_never_worse(facts: Facts, marked: [Part], plain: [Part]
 
 fn Facts.problem(self, part: Part) -> AppProblem? {
   claim (result is none)
-    == (is_unchanged(part, @started, @code) and not is_replacement(part, @vacated, @code))
+    == (is_unchanged(part, @started, @code) and not replaces_unlinked(part, @replaced, @code))
   claim if result is some(:link_switched | :file_replaced | :file_written) {
-    may_be_outdated(part, @started, @vacated, @code)
+    may_be_outdated(part, @started, @replaced, @code)
+  }
+
+  if @is_replacement(part) {
+    return if part.seen is :code_link(_, some(reason)) {
+      :unexamined(reason)
+    } else {
+      :file_replaced
+    }
   }
 
   match part.seen {
     :link(changed, _) if changed <= @started => none
     :link(_, destination) => if @surroundings.has(destination) { :changed } else { :link_switched }
-    :file(stat) if @is_in_vacated_place(part.path, stat.id) => :file_replaced
     :file(stat) => @file_problem(part.path, stat)
-    :code_link(id, _) if not @is_in_vacated_place(part.path, id) => none
-    :code_link(_, failure) => if failure is some(reason) {
-      :unexamined(reason)
-    } else {
-      :file_replaced
-    }
+    :code_link(_, _) => none
 
     // Adding or removing an entry sets both times, and a rename only the one.
     :folder(stat) if stat.changed > @started and stat.changed != stat.modified => :changed
@@ -219,14 +223,12 @@ fn Facts.problem(self, part: Part) -> AppProblem? {
   }
 }
 
-// Dates play no part in this, since a release may have been staged long before the start.
-fn Facts.is_in_vacated_place(self, path: Str, id: FileId) -> Bool {
-  @vacated.has(path) and not @is_judged(path, id)
+fn Facts.is_replacement(self, part: Part) -> Bool {
+  @replaced.has(part, @started) and part.code_id() is some(id) and not @is_judged(part.path, id)
 }
 
 fn Facts.file_problem(self, path: Str, stat: FileStat) -> AppProblem? {
   if stat.changed <= @started or @is_judged(path, stat.id) { return none }
-  if @successors.has(path, stat.id) { return :file_replaced }
   if stat.modified <= @started { return :changed }
 
   // Neither a change to loaded code, by whatever name, nor a deleted file may bring a restart.

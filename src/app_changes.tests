@@ -210,8 +210,8 @@ test "the other hard links of what has replaced a container's file aren't replac
   Host.install(["/box/app/a.jar", "/box/app/lib/log"])
   Host.processes[pid].container = "/box"
   Host.open("/box/app/a.jar")
-  successor = Host.create("/box/app/a.jar")
-  for path in ["/box/app/b.jar", "/box/app/lib/a.jar"] { Host.paths[path] = successor }
+  replacement = Host.create("/box/app/a.jar")
+  for path in ["/box/app/b.jar", "/box/app/lib/a.jar"] { Host.paths[path] = replacement }
   expect section(["/box/app"]) == restart(["app file replaced: /box/app/a.jar"])
 }
 

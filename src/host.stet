@@ -92,6 +92,11 @@ pub fn stat(path: Str) -> FileStat? {
   }
 }
 
+// Returns none if there's nothing at the path, or if it can't be looked up.
+pub fn identify(path: Str) -> FileId? {
+  if Host.stat(path) is :ok(found) { found.id } else { none }
+}
+
 // Examines the file that a link in /proc stands for. If its path is too long for the kernel to
 // give, the runtime says that access is denied, just as it does for a real refusal.
 pub fn stat_held(link: Str) -> FileStat? {

@@ -3,10 +3,10 @@ import ./app_changes
 import ./app_part { Part }
 import ./examine
 import ./findings { Findings, Gap, Pid, Process }
-import ./holdings
 import ./host { Host }
 import ./image { Image }
 import ./origin { Origin }
+import ./replacements { Replacements }
 import ./root { Root }
 import ./status { Status }
 
@@ -108,8 +108,8 @@ fn examine_with_app(pid: Pid, loaded: Origin, app_parts: [Part]) -> Findings {
   }
 
   var found = examine_settled(pid, loaded)
-  vacated = holdings.vacated_paths(pid, found.unlinked, app_parts)
-  found.app = app_changes.judge(pid, loaded.latest, found.code, vacated, app_parts)
+  replaced = Replacements.find(pid, loaded.latest, found.unlinked, app_parts)
+  found.app = app_changes.judge(pid, loaded.latest, found.code, replaced, app_parts)
   found
 }
 

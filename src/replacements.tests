@@ -4,7 +4,6 @@
 import ./app
 import ./fake_host { FakeHost, pid }
 import ./findings { Findings }
-import ./host { Host }
 import ./inspect
 import ./skips
 
