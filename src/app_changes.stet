@@ -232,7 +232,7 @@ fn Facts.file_problem(self, path: Str, stat: FileStat) -> AppProblem? {
   if stat.modified <= @started { return :changed }
 
   // Neither a change to loaded code, by whatever name, nor a deleted file may bring a restart.
-  if @loaded.has(stat.id) or names.is_nfs_remnant(path) { :changed } else { :file_written }
+  if @loaded.has(stat.id) or names.is_nfs_name(path) { :changed } else { :file_written }
 }
 
 // A container's library may be current at a path where we have another file.

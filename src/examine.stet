@@ -4,7 +4,6 @@ import ./freshness { Evidence, Freshness }
 import ./host { FileStat, Host }
 import ./image { Image }
 import ./maps { Access, MappedFile }
-import ./names
 import ./open_files
 import ./origin { Origin }
 import ./space { DeletedFile }
@@ -72,8 +71,8 @@ fn mapped_files(pid: Pid, image: Image, view: View) -> Findings {
 
     if view.mounts.is_shared_memory(file.id.device, file.name) { continue }
     role: Role = if index == program_index { :program } else { :library }
-    may_be_deleted = names.is_marked_deleted(file.name) or names.is_nfs_remnant(file.name)
-    if role is :library and file.access is :not_executable and not may_be_deleted { continue }
+    is_data = role is :library and file.access is :not_executable
+    if is_data and not file.may_be_deleted() { continue }
 
     held = if role is :program { image.program } else { stat_mapping(pid, file) }
     evidence = view.gather_evidence(file, held)
@@ -90,7 +89,7 @@ fn mapped_files(pid: Pid, image: Image, view: View) -> Findings {
       })
     }
 
-    if may_be_deleted and (evidence.is_remnant or not evidence.is_on_disk()) {
+    if file.may_be_deleted() and (evidence.is_known_deleted or not evidence.is_on_disk()) {
       if describe_deleted(file, held, evidence, view) is some(listed) { found.deleted.push(listed) }
     }
   }
@@ -107,17 +106,16 @@ fn describe_deleted(
   view: View,
 ) -> DeletedFile? {
   // What NFS keeps still has a name, so it can be measured without root.
-  is_kept_by_nfs = names.is_nfs_remnant(file.name)
-  measured = if is_kept_by_nfs { evidence.stat } else { held }
+  measured = if file.is_kept_by_nfs { evidence.stat } else { held }
   if measured?.is_regular() == false { return none }
 
   DeletedFile {
     id: measured?.id else file.id,
     path: evidence.path,
     medium: view.mounts.medium(file.id.device),
-    space: measured.map(stat => space.measure(stat.links, stat.blocks, is_kept_by_nfs))
+    space: measured.map(stat => space.measure(stat.links, stat.blocks, file.is_kept_by_nfs))
       else :unknown,
-    is_kept_by_nfs,
+    is_kept_by_nfs: file.is_kept_by_nfs,
   }
 }
 
@@ -188,13 +186,12 @@ spec fn is_all_code(image: Image, code: [CodeFile]) -> Bool {
 // couldn't be examined.
 spec fn is_all_counted(files: [MappedFile], view: View, deleted: [DeletedFile]) -> Bool {
   every file in files {
-    if (file.name.ends_with(" (deleted)") or names.is_nfs_remnant(file.name))
+    if (file.name.ends_with(" (deleted)") or file.is_kept_by_nfs)
         and not view.mounts.is_shared_memory(file.id.device, file.name) {
       any View.gather_evidence(_, asked, held) returned evidence {
-        is_intact = evidence.is_on_disk() and held?.links != 0 and not evidence.is_remnant
-        stat = if names.is_nfs_remnant(file.name) { evidence.stat } else { held }
-        is_exempt =
-          stat?.is_regular() == false or (is_intact and not names.is_nfs_remnant(file.name))
+        is_intact = evidence.is_on_disk() and held?.links != 0 and not evidence.is_known_deleted
+        stat = if file.is_kept_by_nfs { evidence.stat } else { held }
+        is_exempt = stat?.is_regular() == false or (is_intact and not file.is_kept_by_nfs)
         asked == file and (is_exempt or any listed in deleted { describes(listed, file, stat) })
       }
     }
@@ -202,7 +199,7 @@ spec fn is_all_counted(files: [MappedFile], view: View, deleted: [DeletedFile]) 
 }
 
 spec fn describes(listed: DeletedFile, file: MappedFile, measured: FileStat?) -> Bool {
-  listed.is_kept_by_nfs == names.is_nfs_remnant(file.name) and match measured {
+  listed.is_kept_by_nfs == file.is_kept_by_nfs and match measured {
     some(stat) => listed.id == stat.id
       and listed.space == space.measure(stat.links, stat.blocks, listed.is_kept_by_nfs)
     none => listed.id == file.id and listed.space is :unknown

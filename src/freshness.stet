@@ -15,7 +15,8 @@ pub data FormerPath { sighting: Sighting, is_certain: Bool }
 // - `links` is none if the file itself couldn't be examined, which takes root for a library. Its
 //   `id` is then the memory map's.
 // - `at_path` is what's at its likely path, and `elsewhere` at any that its name may mean.
-// - `is_remnant` is true if it's known to be deleted, even though a path may still lead to it.
+// - `is_known_deleted` is true if it has lost its name and all its links, or if NFS keeps it. A
+//   path may still lead to it then, through a bind mount or by its .nfs name.
 // - `stat` describes the file, as it was seen through its mapping or else where it was found.
 // - `has_changed` is true if its inode has changed since the process started.
 pub data Evidence {
@@ -25,7 +26,7 @@ pub data Evidence {
   is_marked_deleted: Bool,
   at_path: Sighting,
   elsewhere: List<Sighting> = [],
-  is_remnant: Bool = false,
+  is_known_deleted: Bool = false,
   stat: FileStat? = none,
   has_changed: Bool = false,
   former_paths: List<FormerPath> = [],
@@ -40,9 +41,9 @@ pub table Freshness | is_outdated: Bool {
 }
 
 pub fn Evidence.freshness(self) -> Freshness {
-  // Whatever its name says, a file that's on disk is called deleted only if it's a remnant.
+  // Whatever its name says, a file that's on disk is called deleted only if it's known to be.
   claim if is_intact(self) { result is not :replaced and result is not :deleted }
-  claim if was_found(self) and @is_remnant { result is :deleted }
+  claim if was_found(self) and @is_known_deleted { result is :deleted }
 
   // A file is current only if each of its former paths could be looked up, and leads to no other.
   claim (result is :current)
@@ -68,7 +69,7 @@ pub fn Evidence.freshness(self) -> Freshness {
   }
 
   if @is_on_disk() {
-    if @is_remnant { return :deleted }
+    if @is_known_deleted { return :deleted }
 
     rivals = @former_paths.filter(
       former => former.sighting is not :missing and not @is_same_file(former.sighting)
@@ -107,7 +108,9 @@ spec fn was_found(evidence: Evidence) -> Bool {
   shows(evidence, evidence.at_path) or any other in evidence.elsewhere { shows(evidence, other) }
 }
 
-spec fn is_intact(evidence: Evidence) -> Bool { was_found(evidence) and not evidence.is_remnant }
+spec fn is_intact(evidence: Evidence) -> Bool {
+  was_found(evidence) and not evidence.is_known_deleted
+}
 
 spec fn is_not_taken(evidence: Evidence, sighting: Sighting) -> Bool {
   sighting is :missing or shows(evidence, sighting)

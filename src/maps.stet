@@ -1,5 +1,6 @@
 // Reads /proc/PID/maps.
 import ./identity { Device, FileId }
+import ./names
 
 // How a file is mapped. The dynamic loader maps code privately, while a JIT compiler shares a
 // scratch file between a writable mapping and an executable one.
@@ -7,7 +8,18 @@ pub type Access = not_executable | shared_code | private_code
 
 // A file that's mapped at least once. `name` is as the kernel prints it, so it may end in
 // " (deleted)". `link` is the name in /proc/PID/map_files of one of its mappings.
-pub data MappedFile { id: FileId, name: Text, access: Access, link: Text }
+// `is_kept_by_nfs` is true if it has been deleted, and `name` is the one that NFS keeps it under.
+pub type MappedFile {
+  pub readonly id: FileId,
+  pub readonly name: Text,
+  pub readonly access: Access,
+  pub readonly link: Text,
+  pub readonly is_kept_by_nfs: Bool,
+}
+  claim @is_kept_by_nfs == names.is_nfs_name(@name)
+
+// Only the disk can tell for sure, since a real name may end in " (deleted)".
+pub fn MappedFile.may_be_deleted(self) -> Bool { names.is_marked_deleted(@name) or @is_kept_by_nfs }
 
 // The kernel calls a file that was made with O_TMPFILE by its inode number. No upgrade can touch
 // it.
@@ -77,14 +89,16 @@ fn parse_line(line: Str) -> MappedFile? {
   (permissions, some(after_permissions)) = after_range.cut(' ') else return none
   (_, some(after_offset)) = after_permissions.cut(' ') else return none
   (device, some(after_device)) = after_offset.cut(' ') else return none
-  (inode, name) = after_device.cut(' ')
+  (inode, padded_name) = after_device.cut(' ')
   (start, some(end)) = range.cut('-') else return none
+  name = (padded_name else "").trim_start()
 
   MappedFile {
     id: FileId { device: try Device.parse(device, 16), inode: try parse_inode(inode) },
-    name: (name else "").trim_start(),
+    name,
     access: try parse_access(permissions),
     link: "{without_padding(start)}-{without_padding(end)}",
+    is_kept_by_nfs: names.is_nfs_name(name),
   }
 }
 

@@ -16,7 +16,7 @@ pub fn without_mark(name: Str) -> Str { name.trim_suffix(deleted_mark) }
 pub fn is_too_long(path: Str) -> Bool { system.raw_name_bytes(path).size > max_path_bytes }
 
 // In place of deleting a file that's in use, an NFS client renames it to .nfs and 24 hex digits.
-pub fn is_nfs_remnant(name: Str) -> Bool {
+pub fn is_nfs_name(name: Str) -> Bool {
   (_, some(last)) = name.cut_last('/') else return false
   digits = last.strip_prefix(".nfs") else return false
   digits.size == 24 and digits.bytes.all(digit => digit.to_digit(16) is not none)
@@ -75,10 +75,10 @@ expect likely_path("/lib/a.so (deleted)") == "/lib/a.so"
 expect likely_path("/a (deleted) (deleted)") == "/a (deleted)"
 expect likely_path(`/a\012b`) == "/a\nb"
 
-expect is_nfs_remnant("/lib/.nfs00000000009840e10000002a")
-expect not is_nfs_remnant("/lib/.nfs00000000009840e10000002a/a.so")
-expect not is_nfs_remnant("/lib/.nfs00000000009840e10000.so1")
-expect not is_nfs_remnant("/lib/.nfs4")
+expect is_nfs_name("/lib/.nfs00000000009840e10000002a")
+expect not is_nfs_name("/lib/.nfs00000000009840e10000002a/a.so")
+expect not is_nfs_name("/lib/.nfs00000000009840e10000.so1")
+expect not is_nfs_name("/lib/.nfs4")
 
 expect spellings("/a (deleted)") == ["/a (deleted)"]
 expect spellings(`/a\012b`) == ["/a\nb", `/a\012b`]

@@ -13,10 +13,23 @@ const max_retries = 8
 // target, if that has been read.
 pub data Descriptor { link: Text, stat: FileStat, name: Text? = none }
 
+fn Descriptor.is_unlinked(self) -> Bool { @stat.links == 0 }
+
+// Its only link may be a .nfs name, and it takes the descriptor's name to tell.
+fn Descriptor.may_be_kept_by_nfs(self, mounts: Mounts) -> Bool {
+  @stat.links == 1 and mounts.is_nfs(@stat.id.device)
+}
+
 // A name without the mark belongs to another file, which has been given the same descriptor.
 fn Descriptor.unlinked_path(self) -> Text? {
   name = try @name
-  if @stat.links == 0 and names.is_marked_deleted(name) { names.without_mark(name) } else { none }
+  if @is_unlinked() and names.is_marked_deleted(name) { names.without_mark(name) } else { none }
+}
+
+// Returns none unless it's still open, under the name that NFS keeps a deleted file by.
+fn Descriptor.nfs_path(self) -> Text? {
+  name = try @name
+  if names.is_nfs_name(name) and may_be_still_open(self) { name } else { none }
 }
 
 // Returns every regular file that a process has open, and reads all their names, which is slow.
@@ -40,15 +53,15 @@ pub fn add_deleted(pid: Pid, mounts: Mounts, edit found: Findings) {
   suspects = with_names(find_suspects(pid, mounts, edit found.gaps))
   found.unlinked = suspects.filter_map(suspect => suspect.unlinked_path())
 
-  descriptors = distinct(suspects)
+  on_nfs = suspects.filter(suspect => suspect.may_be_kept_by_nfs(mounts))
+  descriptors = one_for_each_unlinked(suspects) + on_nfs
   for index, descriptor in descriptors {
     invariant every done in descriptors[..index] { is_counted(done.stat, found.deleted) }
 
     if describe(descriptor, mounts) is some(file) { found.deleted.push(file) }
-    if descriptor.name is none and descriptor.stat.links != 0 and may_be_still_open(descriptor) {
-      found.has_nameless_nfs_file = true
-    }
   }
+
+  found.has_nameless_nfs_file = on_nfs.any(file => file.name is none and may_be_still_open(file))
 }
 
 // The descriptors were listed, and each one was examined or found to be closed.
@@ -87,10 +100,8 @@ fn find_suspects(pid: Pid, mounts: Mounts, edit gaps: List<Gap>) -> List<Descrip
 
   claim every descriptor in result { is_suspect(descriptor.stat, mounts) }
 
-  list_regular(pid, retries: max_retries, edit gaps).filter(descriptor => {
-    stat = descriptor.stat
-    stat.links == 0 or (stat.links == 1 and mounts.is_nfs(stat.id.device))
-  })
+  list_regular(pid, retries: max_retries, edit gaps)
+    .filter(descriptor => descriptor.is_unlinked() or descriptor.may_be_kept_by_nfs(mounts))
 }
 
 fn list_regular(pid: Pid, retries: Int, edit gaps: List<Gap>) -> List<Descriptor> {
@@ -136,21 +147,22 @@ fn with_names(descriptors: [Descriptor]) -> List<Descriptor> {
 }
 
 // Keeps one descriptor for each file that has no links, which is one that names it if any does.
-fn distinct(descriptors: [Descriptor]) -> List<Descriptor> {
-  claim every descriptor in descriptors { has_file(result, descriptor.stat) }
+fn one_for_each_unlinked(descriptors: [Descriptor]) -> List<Descriptor> {
+  claim every descriptor in descriptors {
+    if descriptor.stat.links == 0 { has_file(result, descriptor.stat) }
+  }
 
-  var deleted = Map<FileId, Descriptor>(), on_nfs = List<Descriptor>()
+  var chosen = Map<FileId, Descriptor>()
   for descriptor in descriptors {
-    invariant every id, kept in deleted { kept.stat.id == id and kept.stat.links == 0 }
+    invariant every id, kept in chosen { kept.stat.id == id and kept.stat.links == 0 }
 
-    if descriptor.stat.links != 0 {
-      on_nfs.push(descriptor)
-    } else if descriptor.unlinked_path() is not none or not deleted.has(descriptor.stat.id) {
-      deleted[descriptor.stat.id] = descriptor
+    if not descriptor.is_unlinked() { continue }
+    if descriptor.unlinked_path() is not none or not chosen.has(descriptor.stat.id) {
+      chosen[descriptor.stat.id] = descriptor
     }
   }
 
-  deleted.values() + on_nfs
+  chosen.values()
 }
 
 // A name is read later than the rest, when the descriptor may be closed or lead to another file.
@@ -193,7 +205,7 @@ fn describe(descriptor: Descriptor, mounts: Mounts) -> DeletedFile? {
 
   // A file that has a link is listed just if that's a .nfs name, and it's still open.
   claim if descriptor.stat.links == 1 {
-    is_kept = descriptor.name is some(name) and names.is_nfs_remnant(name)
+    is_kept = descriptor.name is some(name) and names.is_nfs_name(name)
     match result {
       some(file) => is_kept
         and file.id == descriptor.stat.id
@@ -212,16 +224,14 @@ fn describe(descriptor: Descriptor, mounts: Mounts) -> DeletedFile? {
     space: space.measure(stat.links, stat.blocks),
   }
 
-  if descriptor.name is some(name)
-      and names.is_nfs_remnant(name)
-      and may_be_still_open(descriptor) {
-    file.path = name
+  if descriptor.nfs_path() is some(path) {
+    file.path = path
     file.space = space.measure(stat.links, stat.blocks, is_kept_by_nfs: true)
     file.is_kept_by_nfs = true
     return file
   }
 
-  if stat.links != 0 { return none }
+  if not descriptor.is_unlinked() { return none }
 
   if descriptor.name is some(name) and descriptor.unlinked_path() is some(path) {
     if mounts.is_shared_memory(device, name) { return none }

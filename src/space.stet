@@ -67,13 +67,19 @@ pub fn distinct(sightings: [DeletedFile]) -> Map<FileId, DeletedFile> {
   files
 }
 
-// A process that holds a file by a name that's gone takes its .nfs name for a link.
+// How far a sighting is believed, from least to most. A link outweighs a size. But a process that
+// holds a file by a name that's gone takes its .nfs name for a link, so one that saw that name
+// knows better.
+type Weight = unmeasured | measured | linked | measured_by_nfs_name | linked_besides_nfs_name
+
 fn weight(file: DeletedFile) -> Int {
-  match file.space {
-    :unknown => 0
-    :bytes(_) => if file.is_kept_by_nfs { 3 } else { 1 }
-    :still_linked => if file.is_kept_by_nfs { 4 } else { 2 }
-  }
+  Int(match file.space {
+    :unknown => Weight.unmeasured
+    :bytes(_) if file.is_kept_by_nfs => Weight.measured_by_nfs_name
+    :bytes(_) => Weight.measured
+    :still_linked if file.is_kept_by_nfs => Weight.linked_besides_nfs_name
+    :still_linked => Weight.linked
+  })
 }
 
 pub fn total(sightings: [DeletedFile]) -> Total {

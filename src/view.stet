@@ -87,8 +87,8 @@ fn View.search_below(self, root: Root, file: MappedFile, held: FileStat?) -> Evi
   Evidence {
     ..evidence,
     path: if home is some(found) { root.inner_path(found.path) } else { evidence.path },
-    // A bind mount still leads to a file that has been deleted.
-    is_remnant: (is_marked_deleted and stat?.links == 0) or names.is_nfs_remnant(file.name),
+    // A bind mount or a .nfs name still leads to a file that has been deleted.
+    is_known_deleted: (is_marked_deleted and stat?.links == 0) or file.is_kept_by_nfs,
     stat,
     has_changed: stat?.changed is some(changed) and changed > @loaded.latest,
     former_paths: moves.filter_map(move => @sight_former_path(move)),
@@ -120,8 +120,8 @@ spec fn is_about(evidence: Evidence, file: MappedFile, held: FileStat?) -> Bool 
   evidence.id == (held?.id else file.id)
     and evidence.links == held?.links
     and evidence.is_marked_deleted == file.name.ends_with(" (deleted)")
-    and (evidence.is_remnant or not evidence.is_marked_deleted or evidence.links != 0)
-    and (evidence.is_remnant or not names.is_nfs_remnant(file.name))
+    and (evidence.is_known_deleted or not evidence.is_marked_deleted or evidence.links != 0)
+    and (evidence.is_known_deleted or not file.is_kept_by_nfs)
     and (held is none or evidence.stat == held)
 }
 
