@@ -1,6 +1,6 @@
 // Judges the parts of the app against one process.
 import ./app_part { Part }
-import ./findings { AppFinding, AppFindings, AppProblem, CodeFile, Pid }
+import ./findings { AppFinding, AppFindings, AppProblem, CodeFile, Pid, gives_restart }
 import ./host { FileStat }
 import ./identity { FileId }
 import ./names
@@ -39,19 +39,13 @@ pub fn judge(
   // Only a link or a file that has changed, or has taken an open file's place, brings a restart,
   // and never the process's own code.
   claim every found in result.worst {
-    if found.is_outdated() {
-      any part in parts {
-        not part.is_skipped
-          and part.path == found.path
-          and may_be_outdated(part, started, replaced, code)
-      }
-    }
+    if gives_restart(found.problem) { has_cause(found.path, parts, started, replaced, code) }
   }
 
   // Showing only a few never hides a restart.
   claim last Facts.worst_of_each_path(facts, _) returned _
     and if any part in parts { facts.calls_for_restart(part) } {
-      any found in result.worst { found.is_outdated() }
+      any found in result.worst { gives_restart(found.problem) }
     }
 
   // A working folder is inside the app even if it's skipped, or `--skip` could bring a restart.
@@ -92,7 +86,7 @@ spec fn is_unchanged(part: Part, started: Moment, code: [CodeFile]) -> Bool {
   }
 }
 
-pub spec fn any_replaces_unlinked(parts: [Part], replaced: Replacements, code: [CodeFile]) -> Bool {
+spec fn any_replaces_unlinked(parts: [Part], replaced: Replacements, code: [CodeFile]) -> Bool {
   any part in parts {
     not part.is_skipped and replaces_unlinked(part, replaced, code)
   }
@@ -103,6 +97,19 @@ spec fn replaces_unlinked(part: Part, replaced: Replacements, code: [CodeFile]) 
     :file(stat) => not is_own_code(part.path, stat.id, code)
     :code_link(id, _) => not is_own_code(part.path, id, code)
     :link(_, _) | :folder(_) | :unexamined(_) => false
+  }
+}
+
+// A part at this path isn't skipped, and is one that may bring a restart.
+spec fn has_cause(
+  path: Str,
+  parts: [Part],
+  started: Moment,
+  replaced: Replacements,
+  code: [CodeFile],
+) -> Bool {
+  any part in parts {
+    not part.is_skipped and part.path == path and may_be_outdated(part, started, replaced, code)
   }
 }
 
@@ -126,26 +133,18 @@ spec fn is_own_code(path: Str, id: FileId, code: [CodeFile]) -> Bool {
 }
 
 spec fn Facts.calls_for_restart(self, part: Part) -> Bool {
-  not part.is_skipped and @problem(part) is some(:link_switched | :file_replaced | :file_written)
+  not part.is_skipped and @problem(part) is some(problem) and gives_restart(problem)
 }
 
 spec fn has_restart(found: [Found]) -> Bool {
-  any entry in found {
-    entry.problem is :link_switched | :file_replaced | :file_written
-  }
+  any entry in found { gives_restart(entry.problem) }
 }
 
 fn Facts.worst_of_each_path(self, parts: [Part]) -> List<Found> {
   claim result.is_empty()
     == (is_untouched(parts, @started, @code) and not any_replaces_unlinked(parts, @replaced, @code))
   claim every entry in result {
-    if entry.problem is :link_switched | :file_replaced | :file_written {
-      any part in parts {
-        not part.is_skipped
-          and part.path == entry.path
-          and may_be_outdated(part, @started, @replaced, @code)
-      }
-    }
+    if gives_restart(entry.problem) { has_cause(entry.path, parts, @started, @replaced, @code) }
   }
 
   claim if any part in parts { @calls_for_restart(part) } { has_restart(result) }
@@ -198,7 +197,7 @@ pub proof fn skipping_is_never_worse(facts: Facts, marked: [Part], plain: [Part]
 fn Facts.problem(self, part: Part) -> AppProblem? {
   claim (result is none)
     == (is_unchanged(part, @started, @code) and not replaces_unlinked(part, @replaced, @code))
-  claim if result is some(:link_switched | :file_replaced | :file_written) {
+  claim if result is some(problem) and gives_restart(problem) {
     may_be_outdated(part, @started, @replaced, @code)
   }
 

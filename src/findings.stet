@@ -40,6 +40,11 @@ pub type Gap =
 
 pub type AppProblem = link_switched | file_replaced | file_written | changed | unexamined(FsError)
 
+// The claims' own list of the problems that give RESTART. The code's is `AppFinding.is_outdated`.
+pub spec fn gives_restart(problem: AppProblem) -> Bool {
+  problem is :link_switched | :file_replaced | :file_written
+}
+
 // The worst is the lowest.
 pub table rank(problem: AppProblem) -> Int {
   :link_switched => 1
@@ -80,9 +85,7 @@ pub fn Findings.verdict(self) -> Verdict {
   // One outdated file is enough for a restart, even if there are gaps, and nothing else causes one.
   claim (result is :restart)
     == ((any file in @code { file.freshness is :replaced | :deleted | :moved_aside })
-      or any found in @app.worst {
-        found.problem is :link_switched | :file_replaced | :file_written
-      })
+      or any found in @app.worst { gives_restart(found.problem) })
 
   // A process is current only if its program was checked, and nothing was left in doubt.
   claim (result is :current)

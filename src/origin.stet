@@ -40,10 +40,21 @@ fn read_ancestor_program(pid: Int) -> Text? {
   image.program_path(try Pid.of(pid)) catch _ { none }
 }
 
+// Each file or image that couldn't be read was an ancestor's, which is no gap.
 pub spec fn only_ancestors_were_unread() -> Bool {
-  (not any Host.read(path) returned answer {
-    answer is not :ok(_)
-      and (not any read_ancestor(id) returned none { path == "/proc/{id}/stat" })
-      and (not any read_ancestor_program(id) returned none { path == "/proc/{id}/maps" })
-  }) and (not any Image.read(id) failed _ { not read_ancestor_program(id) returned none })
+  not has_other_unread_file() and not has_other_unread_image()
+}
+
+spec fn has_other_unread_file() -> Bool {
+  any Host.read(path) returned answer { answer is not :ok(_) and not is_of_unread_ancestor(path) }
+}
+
+spec fn has_other_unread_image() -> Bool {
+  any Image.read(id) failed _ { not read_ancestor_program(id) returned none }
+}
+
+// It's the status or the memory map of an ancestor that `find` gave up on.
+spec fn is_of_unread_ancestor(path: Str) -> Bool {
+  (any read_ancestor(id) returned none { path == "/proc/{id}/stat" })
+    or any read_ancestor_program(id) returned none { path == "/proc/{id}/maps" }
 }
