@@ -1,6 +1,7 @@
 // What real processes can't easily show. test/app.py has the rest.
 import ./app
 import ./fake_host { FakeHost, libc, pid }
+import ./helpers { fail_each_call }
 import ./host { Host }
 import ./inspect
 import ./report
@@ -239,11 +240,7 @@ test "whichever call fails, a process whose app has changed isn't current" {
   }
 
   // The first call looks the path up, and if that fails there's no report.
-  for call in 2..1000 {
-    var failing = copy machine
-    failing.events[call] = :fail_once
-    process = with Host = edit failing { inspect.inspect(pid, app.read(["/app"])) }
+  for (_, process) in fail_each_call(machine, pid, ["/app"], first_call: 2) {
     expect process.findings.verdict() is not :current
-    if failing.call_count < call { break }
   }
 }

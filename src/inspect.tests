@@ -1,9 +1,10 @@
 import ./fake_host { FakeHost, app, kernel_memory, libc, pid, tmpfs }
 import ./findings { CodeFile, Verdict }
+import ./helpers { held_space }
 import ./host { Host }
 import ./identity { Device }
 import ./report
-import ./space { Space }
+import ./space
 
 with Host = FakeHost.new()
 
@@ -14,10 +15,6 @@ fn suspects() -> List<Text> {
   inspect(pid).findings.code
     .filter(file => file.freshness is not :current)
     .map(file => "{file.role.name} {file.freshness.name} {file.path}")
-}
-
-fn held_space() -> List<(Text, Space)> {
-  inspect(pid).findings.deleted.map(file => (file.path, file.space))
 }
 
 test "an untouched process is current" {

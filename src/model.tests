@@ -4,16 +4,11 @@
 import ./fake_host { FakeHost, disk, nfs, tmpfs }
 import ./findings { Pid, Process, Verdict }
 import ./freshness { Freshness }
+import ./helpers { Who, fail_each_call }
 import ./host { Host }
 import ./inspect
 import ./report
 import ./space { Space }
-
-table Who | pid: Pid {
-  first   | 7
-  second  | 8
-  third   | 9
-}
 
 // A history's names share one stem, so that its steps often meet.
 table Stem  | path: Str {
@@ -365,12 +360,7 @@ test "a call that fails never brings a wrong verdict, or a wrong total that look
 ) {
   model = play(setup, steps)
   held_bytes = model.held_bytes([who.pid], false)
-  for call in 1..1000 {
-    var machine = copy model.machine
-    machine.events[call] = :fail_once
-    process = with Host = edit machine { inspect.inspect(who.pid) }
-    if machine.call_count < call { break }
-
+  for (_, process) in fail_each_call(model.machine, who.pid) {
     expect [model.verdict(who.pid), :unknown].has(process.findings.verdict())
     expect_honest_total(process, held_bytes)
   }

@@ -1,13 +1,11 @@
 import ./fake_host { FakeHost, kernel_memory, nfs, pid }
+import ./helpers { held_space }
 import ./inspect
 import ./report
-import ./space { Space }
 
 with Host = FakeHost.new()
 
 fn found() -> Findings { inspect.inspect(pid).findings }
-
-fn held_space() -> List<(Text, Space)> { found().deleted.map(file => (file.path, file.space)) }
 
 test "a deleted open file holds space once, and needs no restart" {
   Host.is_root = each(true, false)

@@ -3,13 +3,8 @@
 import ./app
 import ./fake_host { FakeHost, FakeProcess }
 import ./findings { Findings, Pid }
+import ./helpers { Who }
 import ./inspect
-
-table Who | pid: Pid {
-  first   | 7
-  second  | 8
-  third   | 9
-}
 
 table Program | path: Str {
   server      | "/bin/a\nb"

@@ -3,14 +3,9 @@
 // process is outdated if that now leads to another file.
 import ./fake_host { FakeHost, FakeProcess }
 import ./findings { Pid, Verdict }
+import ./helpers { Who, fail_each_call }
 import ./host { Host }
 import ./inspect
-
-table Who | pid: Pid {
-  first   | 7
-  second  | 8
-  third   | 9
-}
 
 const program_path = "/opt/app/bin/run"
 
@@ -221,11 +216,8 @@ test "a call that fails never brings the wrong verdict" (
 ) {
   history = play(style, is_root, steps)
   code = history.loaded.get(who.pid) else return
-  for call in 1..1000 {
-    var machine = copy history.machine
-    machine.events[call] = :fail_once
-    verdict = with Host = edit machine { inspect.inspect(who.pid).findings.verdict() }
-    if machine.call_count < call { break }
+  for (call, process) in fail_each_call(history.machine, who.pid) {
+    verdict = process.findings.verdict()
 
     // The ancestors are read straight after the process's own status.
     is_ancestor_unread = 2 <= call <= 1 + code.ancestors.size
