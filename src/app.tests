@@ -24,13 +24,13 @@ test "a file with a code name is found at any depth" {
   expect files(["/app"]) == ["/app/{name}", "/app/x/y/{name}"].sorted()
 }
 
-test "so are the other kinds of code" {
+test "Java's files, shell scripts and executables are code" {
   Host.install(["/app/a.class", "/app/a.jar", "/app/a.sh", "/app/a.war", "/app/run"])
   Host.files[Host.paths["/app/run"]].is_executable = true
   expect files(["/app"]) == ["/app/a.class", "/app/a.jar", "/app/a.sh", "/app/a.war", "/app/run"]
 }
 
-test "any other file counts only if it's named itself" {
+test "a file that doesn't look like code counts only if --app names it" {
   path = "/app/" + each("log", "a.pyc", "a.json", "a.sock", "py", "a.PY", "a.so.d/notes")
   Host.install([path])
   expect files(["/app"]).is_empty()

@@ -23,11 +23,11 @@ fn unknown(lines: [Text]) -> List<Text> { ["UNKNOWN  7  app"] + lines }
 
 fn changed(path: Str) -> Text { "app changed after the process started: {path}" }
 
-test "a file counts from the tick after the start" {
+test "an app file's change counts from the tick after the start" {
   Host.install(["/app/a.py"])
   Host.write("/app/a.py", 5010ms)
   expect section() == current
-  Host.overwrite("/app/a.py", 5011ms)
+  Host.set_ctime("/app/a.py", 5011ms)
   expect section() == unknown([changed("/app/a.py")])
   Host.write("/app/a.py", 5011ms)
   expect section() == restart(["app file written: /app/a.py"])
@@ -49,15 +49,15 @@ test "a worker dates from the server that it was forked from" {
 
 test "a folder that has changed and can't be listed comes once, under the worse finding" {
   Host.install(["/app/a.py"])
-  Host.overwrite("/app")
+  Host.set_ctime("/app")
   Host.list.answer_next(:failed(:denied))
   expect section() == unknown([changed("/app")])
 }
 
-test "the worst three come first, and the rest are counted" {
+test "an app's worst three findings come first, and the rest are counted" {
   Host.install(["/app/a.py", "/app/b.py", "/app/c.py", "/app/d.py"])
   Host.failures["/app/a.py"] = :denied
-  Host.overwrite("/app/b.py")
+  Host.set_ctime("/app/b.py")
   Host.write("/app/d.py")
   expect section() == restart([
     "app file written: /app/d.py",
@@ -73,7 +73,7 @@ test "what's skipped gets no line, and isn't counted" {
   code: List<Text> = ["/app/a.py", "/app/b.py", "/app/c.py", "/app/var/d.py"]
   Host.install(code + ["/app/var/private"])
   Host.failures["/app/var/private"] = :denied
-  Host.overwrite("/app/var")
+  Host.set_ctime("/app/var")
   for path in code { Host.write(path) }
   expect section().last() == "and 3 more"
   expect section(skipped: ["/app/var"])
@@ -103,7 +103,7 @@ test "a library that's written through another of its links brings no restart" {
   ])
 }
 
-test "nor does a deleted file that NFS keeps" {
+test "an executable that NFS keeps brings no restart when it's written" {
   kept = "/app/.nfs00000000009840e10000002b"
   Host.install([kept])
   Host.files[Host.paths[kept]].is_executable = true
@@ -169,7 +169,7 @@ test "a link that has taken an open file's place counts if it's named itself" {
   expect section(["/app/a.jar"]) == restart(["app file replaced: /app/a.jar"])
 }
 
-test "such a link leaves a doubt if it can't be followed, but only for the file's holder" {
+test "a link in an open file's place that can't be followed leaves only the holder in doubt" {
   Host.replace_with_link("/app/a.jar")
   Host.failures["/store/new"] = :denied
   expect section() == unknown(["app couldn't be examined: /app/a.jar: access is denied"])
@@ -177,7 +177,7 @@ test "such a link leaves a doubt if it can't be followed, but only for the file'
   expect section() == current
 }
 
-test "such a link is skipped with its folder, and not with the file that it leads to" {
+test "a link in an open file's place is skipped with its folder, and not with what it leads to" {
   Host.replace_with_link("/app/var/a.jar")
   expect section(skipped: ["/app/var"]) == current
   expect section(skipped: [each("/store", "/app/var/a.jar")])
@@ -236,7 +236,7 @@ test "whichever call fails, a process whose app has changed isn't current" {
   match each("link", "file", "folder") {
     "link" => machine.link("/app", to: "releases/1")
     "file" => machine.redeploy("/releases/1/sub/a.jar")
-    else => machine.overwrite("/releases")
+    else => machine.set_ctime("/releases")
   }
 
   // The first call looks the path up, and if that fails there's no report.

@@ -42,7 +42,7 @@ test "descriptors that close cost no more runs of readlink, and no open file its
   extra: List<(Held, Bool)>,
 ) {
   var machine = worker(extra.map(((held, _)) => held))
-  machine.overwrite(Held.linked_jar.path)
+  machine.set_ctime(Held.linked_jar.path)
   (steady, steady_calls) = check(machine)
   for at, (_, is_closed) in extra {
     if is_closed { machine.fleeting.add("/proc/{pid}/fd/{Held.all.size + at}") }

@@ -74,7 +74,7 @@ pub data FakeHost {
   events: Map<Int, Event> = Map(),
   call_count: Int = 0,
   exec_count: Int = 0,
-  now: Moment = Moment.epoch(),  // When a file was last overwritten or renamed.
+  now: Moment = Moment.epoch(),  // The ctime that was set last. A new file gets it too.
 }
 
 pub fn FakeHost.new(device: Device = disk, mapped_device: Device = disk) -> FakeHost {
@@ -130,20 +130,21 @@ pub fn FakeHost.remove(edit self, path: Str) {
   if @files[inode].name == path { @files[inode].is_unlinked = true }
 }
 
-// The machine boots at the epoch, and the process starts 5 s later.
-pub fn FakeHost.overwrite(edit self, path: Str, after_boot: Duration = 1m) {
+// Leaves the modification time alone, as a chmod, a rename or `cp -p` may. The machine boots at the
+// epoch, and the process starts 5 s later.
+pub fn FakeHost.set_ctime(edit self, path: Str, after_boot: Duration = 1m) {
   @now = Moment.epoch() + after_boot
   @files[@paths[path]].changed = @now
 }
 
-// Unlike `overwrite`, this moves the modification time too.
+// Sets both the ctime and the modification time.
 pub fn FakeHost.write(edit self, path: Str, after_boot: Duration = 1m) {
-  @overwrite(path, after_boot)
+  @set_ctime(path, after_boot)
   @files[@paths[path]].modified = @now
 }
 
 pub fn FakeHost.rename(edit self, from: Str, to: Str) {
-  @overwrite(from)
+  @set_ctime(from)
   @remove(to)
   inode = @paths.swap_remove(from) else panic("there's no such file")
   @paths[to] = inode

@@ -32,7 +32,7 @@ test "a real name that ends in (deleted) fools nobody" {
   expect marked_name(each(1, none), each(:missing, :found(id(2))), :found(id(1))) == :current
 }
 
-test "nor does a decoy with that name" {
+test "a decoy whose name ends in (deleted) doesn't hide a deletion" {
   expect marked_name(each(0, 1, none), :missing, :found(id(2))) == :deleted
 }
 

@@ -46,10 +46,10 @@ test "a hard link elsewhere doesn't hide a replacement" {
   expect suspects() == ["library replaced /lib/libc.so"]
 }
 
-test "a library that's overwritten in place is in doubt" {
+test "a library is in doubt if its ctime is after the start" {
   Host.is_root = each(true, false)
   (after_boot, has_changed) = each((5009ms, false), (5011ms, true))
-  Host.overwrite("/lib/libc.so", after_boot)
+  Host.set_ctime("/lib/libc.so", after_boot)
   expect verdict() == if has_changed { :unknown } else { :current }
   expect inspect(pid).findings.code.map(file => file.has_changed) == [false, has_changed]
 }
@@ -64,7 +64,7 @@ test "a library that's renamed to a backup is outdated once another takes its na
   expect held_space().is_empty()
 }
 
-test "so is one that has an odd name" {
+test "a library with an odd name is outdated once it's moved aside" {
   Host.is_root = each(true, false)
   path = each("/lib/a\nb", `/lib/a\012b`, "/lib/a (deleted)")
   Host.load(path)
@@ -73,7 +73,7 @@ test "so is one that has an odd name" {
   expect verdict() == :restart
 }
 
-test "any other rename leaves it in doubt" {
+test "a library that's renamed to anything but a backup is in doubt" {
   Host.is_root = each(true, false)
   Host.rename("/lib/libc.so", "/lib/libc.so" + each(".1", ".older", "old", ".old.1"))
   _ = Host.create("/lib/libc.so")
@@ -96,7 +96,7 @@ test "a backup that was loaded on purpose is current" {
 
 test "a forked worker gets its parent's caution" {
   Host.exec("/bin/app")
-  Host.overwrite("/bin/app")
+  Host.set_ctime("/bin/app")
   Host.fork(pid, 8, start_ticks: 7000)
   expect inspect(8).findings.code.map(file => file.has_changed) == [true]
 }
@@ -105,14 +105,14 @@ test "a change to the program counts however it's mapped" {
   Host.is_root = each(true, false)
   permissions = each("r-xp", "r-xs", "r--p")
   Host.processes[pid].mappings[0] = (app, permissions)
-  Host.overwrite("/bin/app")
+  Host.set_ctime("/bin/app")
   expect verdict() == :unknown
 }
 
 test "a change to a shared file counts only if it's also mapped as private code" {
   Host.is_root = each(true, false)
   Host.load("/tmp/jit", "r-xs")
-  Host.overwrite("/tmp/jit")
+  Host.set_ctime("/tmp/jit")
   expect verdict() == :current
   Host.processes[pid].mappings.push((Host.paths["/tmp/jit"], "r-xp"))
   expect verdict() == :unknown
@@ -122,7 +122,7 @@ test "a daemon is current, though the process that loaded its code is gone" {
   Host.exec("/bin/app")
   Host.load("/lib/a (deleted)")
   _ = Host.create("/lib/a")
-  for path in ["/bin/app", "/lib/a", "/lib/a (deleted)"] { Host.overwrite(path, 1s) }
+  for path in ["/bin/app", "/lib/a", "/lib/a (deleted)"] { Host.set_ctime(path, 1s) }
   Host.fork(pid, 8, start_ticks: 501)
   Host.exit(pid)
   found = inspect(8).findings
@@ -148,7 +148,7 @@ test "odd names are current until their files are replaced" {
   expect verdict() == :restart
 }
 
-test "a name with too many spellings to try isn't believed either" {
+test "a library whose name has too many spellings to try is in doubt" {
   Host.is_root = each(true, false)
   Host.load("/lib/" + "\n".repeat(6) + `\012 (deleted)`)
   expect verdict() == :unknown
@@ -184,7 +184,7 @@ test "code that's mapped shared is outdated once it's replaced" {
   expect suspects() == ["library replaced /lib/plugin"]
 }
 
-test "even if its name looks like it has a line feed" {
+test "replaced shared code is outdated even if its name looks like it has a line feed" {
   Host.load(`/lib/a\012b`, "r-xs")
   _ = Host.create(`/lib/a\012b`)
   expect verdict() == :restart
@@ -242,7 +242,7 @@ test "a program that runs from memory can't be compared with anything" {
   expect inspect(pid).findings == Findings { gaps: [:program_not_on_disk] }
 }
 
-test "nor can one that runs from an unnamed file" {
+test "a program that runs from an unnamed file can't be compared with anything" {
   _ = Host.create("/tmp/#3")
   Host.exec("/tmp/#3")
   Host.remove("/tmp/#3")
@@ -293,7 +293,7 @@ test "a jailed service's library is outdated once it's moved aside outside the j
   expect suspects() == ["library moved_aside /lib/libc.so.old"]
 }
 
-test "a real name that ends in (deleted) fools nobody outside a jail either" {
+test "a real name that ends in (deleted) fools nobody when it's outside a service's jail" {
   Host.is_root = each(true, false)
   Host.processes[pid].container = "/jail"
   Host.load("/lib/a (deleted)")
@@ -320,14 +320,14 @@ test "a file in /proc that can't be read is named in a gap" {
   expect inspect(pid).findings.gaps == [:unreadable(path, :denied)]
 }
 
-test "so is the program, whose path may be too long if access is denied" {
+test "a program that can't be examined is a gap, and a denial may mean that its path is too long" {
   Host.failures["/proc/7/exe"] = :denied
   expect inspect(pid).findings.gaps == [:too_long_or_denied("/proc/7/exe")]
   Host.failures["/proc/7/exe"] = :other
   expect inspect(pid).findings.gaps == [:unreadable("/proc/7/exe", :other)]
 }
 
-test "so is one that can't be understood" {
+test "a file in /proc that can't be understood is named in a gap" {
   path = each("/proc/7/stat", "/proc/7/maps", "/proc/7/mountinfo")
   Host.texts[path] = "7 (nonsense\n"
   expect inspect(pid).findings == Findings { gaps: [:malformed(path)] }
@@ -360,7 +360,7 @@ test "a kernel thread has no program to judge" {
   expect inspect(pid).findings == Findings { gaps: [:kernel_thread] }
 }
 
-test "says why there's nothing to inspect" {
+test "a missing process and a zombie each say why there's nothing to inspect" {
   expect inspect(8).findings.gaps == [:no_such_process]
   Host.processes[pid].state = "Z"
   expect inspect(pid).findings.gaps == [:zombie]
@@ -382,7 +382,7 @@ test "deleted mappings hold space, unless they're linked elsewhere" {
 test "a file that's on disk isn't listed as deleted, even if its name is in doubt" {
   Host.is_root = each(true, false)
   Host.load("/lib/libc.so (deleted)", each("r--p", "r-xp"))
-  Host.overwrite("/lib/libc.so (deleted)")
+  Host.set_ctime("/lib/libc.so (deleted)")
   expect held_space().is_empty()
 }
 
@@ -393,7 +393,7 @@ test "a deleted file holds space even if a bind mount still leads to it" {
   expect held_space() == [("/data", :bytes(4096))]
 }
 
-test "and it's out of date, with root's access or without" {
+test "deleted code is out of date even if a bind mount still leads to it" {
   Host.is_root = each(true, false)
   (role, path) = each(("program", "/bin/app"), ("library", "/lib/libc.so"))
   Host.bind_mounts[path] = Host.paths[path]
@@ -402,7 +402,7 @@ test "and it's out of date, with root's access or without" {
   expect held_space().map(((listed, _)) => listed) == [path]
 }
 
-test "but not if it never lost its name, on a file system that doesn't count links" {
+test "code that never lost its name is current on a file system that doesn't count links" {
   Host.bind_mounts["/lib/libc.so"] = libc
   _ = Host.paths.swap_remove("/lib/libc.so")
   expect verdict() == :current
@@ -419,14 +419,14 @@ test "a mapped file that NFS keeps has an unknown size if it can't be reached" {
   expect verdict() == :current
 }
 
-test "it's measured inside its container" {
+test "a mapped file that NFS keeps is measured inside its container" {
   Host.is_root = each(true, false)
   Host.processes[pid].container = "/box"
   Host.load("/box{kept}", "r--p")
   expect held_space() == [(kept, :bytes(4096))]
 }
 
-test "it counts once, though its map and `stat` give different devices"
+test "a file that NFS keeps counts once, though its map and `stat` give different devices"
     with Host = FakeHost.new(Device { major: 0, minor: 41 }, Device { major: 0, minor: 33 }) {
   Host.is_root = each(true, false)
   Host.exec("/lib/libc.so", 8)
@@ -435,7 +435,7 @@ test "it counts once, though its map and `stat` give different devices"
   expect space.distinct(sightings).values().map(file => file.space) == [:bytes(4096)]
 }
 
-test "its .nfs name isn't a link for a process that loaded it by another name either" {
+test "a .nfs name isn't a link, even for a process that loaded the file by another name" {
   Host.is_root = each(true, false)
   Host.rename("/lib/libc.so", kept)
   by_nfs_name = inspect(pid).findings.deleted
@@ -449,7 +449,7 @@ test "its .nfs name isn't a link for a process that loaded it by another name ei
   expect files.map(file => (file.path, file.space)) == [(kept, :bytes(4096))]
 }
 
-test "a device with such a name holds no space" {
+test "a device with a .nfs name holds no space" {
   Host.is_root = each(true, false)
   Host.load(kept, "rw-s")
   Host.files[Host.paths[kept]].kind = :char_device
@@ -533,7 +533,7 @@ table Name     | path: Str {
 
 type Step = load(Name) | open(Name) | install(Name) | remove(Name) | back_up(Name)
 
-test "matches a model that remembers the path each library came from" (
+test "the verdict and the total match a model that remembers the path each library came from" (
   steps: List<Step>,
   is_root: Bool,
 ) {

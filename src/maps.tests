@@ -1,6 +1,6 @@
 fn on_disk(inode: Int) -> FileId { FileId { device: Device { major: 254, minor: 1 }, inode } }
 
-test "lists each file once, and leaves out anonymous memory" {
+test "each mapped file is listed once, and anonymous memory is left out" {
   text = """
     00400000-00402000 r--p 00000000 fe:01 11                     /usr/bin/app
     00402000-00409000 r-xp 00002000 fe:01 11                     /usr/bin/app
@@ -39,6 +39,6 @@ test "a line that can't be understood isn't skipped" {
   expect parse(line) fails Malformed {}
 }
 
-test "no text makes it panic" (text: Text) {
+test "no memory map brings a panic" (text: Text) {
   _ = parse(text) catch _ { return }
 }

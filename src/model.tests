@@ -37,7 +37,7 @@ type Step =
   | remove_as_nfs_does(Name)
   | rename(Name, Name)
   | move_aside
-  | overwrite(Name)
+  | set_ctime(Name)
   | link_elsewhere(Name)
 
 type Steps = List<Step> where it.size <= 30
@@ -159,7 +159,7 @@ fn Model.apply(edit self, step: Step) {
       @machine.files[inode].blocks = blocks(inode)
       @files[inode] = ModelFile { path, changed: @now, is_in_memory: name is :on_tmpfs }
       @paths[path] = inode
-      @apply(:overwrite(name))
+      @apply(:set_ctime(name))
     }
     :remove(name) => {
       _ = @paths.swap_remove(@path(name))
@@ -171,7 +171,7 @@ fn Model.apply(edit self, step: Step) {
       @files[inode].path = path
       @files[inode].is_kept_by_nfs = true
       @machine.rename(@path(name), path)
-      @machine.overwrite(path, 1s * @now)
+      @machine.set_ctime(path, 1s * @now)
     }
     :rename(from, to) => {
       if from == to or from is :on_tmpfs or to is :on_tmpfs { return }
@@ -179,22 +179,22 @@ fn Model.apply(edit self, step: Step) {
       @paths[@path(to)] = inode
       @files[inode].path = @path(to)
       @machine.rename(@path(from), @path(to))
-      @apply(:overwrite(to))
+      @apply(:set_ctime(to))
     }
     :move_aside => {
       @apply(:rename(:stem, :backup))
       @apply(:install(:stem))
     }
-    :overwrite(name) => {
+    :set_ctime(name) => {
       inode = @paths.get(@path(name)) else return
       @files[inode].changed = @now
-      @machine.overwrite(@path(name), 1s * @now)
+      @machine.set_ctime(@path(name), 1s * @now)
     }
     :link_elsewhere(name) => {
       inode = @paths.get(@path(name)) else return
       @files[inode].is_linked_elsewhere = true
       @machine.paths["/backup/{inode}"] = inode
-      @apply(:overwrite(name))
+      @apply(:set_ctime(name))
     }
   }
 }

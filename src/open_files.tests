@@ -46,7 +46,7 @@ test "a descriptor that's closed meanwhile is no gap" {
   expect found().verdict() == :current
 }
 
-test "nor is one that's closed at the very moment that it's followed" {
+test "a descriptor that's closed at the very moment that it's followed is no gap" {
   Host.stat.answer_next(:failed(:denied))
   expect stat_descriptor("/proc/7/fd/0") is none
 }
@@ -69,7 +69,7 @@ test "one link that can't be read doesn't shift the others' names" {
   expect host.descriptor_names(["/proc/7/fd/9", "/proc/7/fd/0"]) == [none, "/tmp/scratch"]
 }
 
-test "nor does a run of readlink that doesn't finish" {
+test "a run of readlink that doesn't finish costs no descriptor its name" {
   Host.open("/tmp/scratch")
   Host.descriptor_names.answer_next(:failed)
   expect host.descriptor_names(["/proc/7/fd/9", "/proc/7/fd/0"]) == [none, "/tmp/scratch"]
@@ -95,7 +95,7 @@ test "a file that NFS keeps open is listed once, with its holders" {
     """
 }
 
-test "it isn't listed with a second link or another name, or if it's a folder" {
+test "what's open on NFS isn't listed if it has a second link or no .nfs name, or is a folder" {
   Host.is_root = each(true, false)
   Host.open(kept, nfs)
   Host.paths["/srv/linked"] = Host.paths[kept]

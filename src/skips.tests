@@ -35,7 +35,7 @@ test "a skipped file doesn't stand for its other links" {
   expect skipped(["/app/b.py"]) == ["/app/b.py"]
 }
 
-test "nor does a skipped folder stand for a bind mount of it" {
+test "a skipped folder doesn't stand for a bind mount of it" {
   Host.install(["/app/lib/a.py", "/app/var/a.py"])
   Host.bind_mounts["/app/lib"] = Host.paths["/app/var"]
   expect skipped(["/app/var"]) == ["/app/var", "/app/var/a.py"]

@@ -86,11 +86,11 @@ fn History.apply(edit self, step: Step) {
   match step {
     :upgrade => {
       @machine.rename_folder(@style.entry(:newest), @style.entry(:backup))
-      @machine.overwrite(@style.entry(:backup), 1s * @now)
+      @machine.set_ctime(@style.entry(:backup), 1s * @now)
       @install()
     }
     :chmod(target) => {
-      @machine.overwrite(@style.entry(target), 1s * @now)
+      @machine.set_ctime(@style.entry(target), 1s * @now)
       for _, edit code in @loaded { code.had_chmod.add(target) }
     }
     :write_in_folder(target) => {
