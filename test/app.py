@@ -3,11 +3,10 @@
 import ctypes
 import os
 import re
-import subprocess
 import sys
 import unittest
 
-from harness import CHANGED, HOLDER, LIBRARY, PROGRAM, UNPRIVILEGED, AppCase, check, replace, without
+from harness import CHANGED, HOLDER, LIBRARY, UNPRIVILEGED, AppCase, check, refusal, replace, without
 
 PR_SET_CHILD_SUBREAPER = 36
 
@@ -284,10 +283,7 @@ class App(AppCase):
         for name in "none", "dangling", "loop", "pipe", "file/", "file/below":
             path = f"{self.folder}/{name}"
             for prefix in [], UNPRIVILEGED:
-                result = subprocess.run([*prefix, PROGRAM, "--app", self.app, "--app", path, "1"],
-                                        capture_output=True, text=True)
-                self.assertEqual((result.returncode, result.stdout), (2, ""))
-                self.assertIn(path, result.stderr)
+                self.assertIn(path, refusal("--app", self.app, "--app", path, 1, prefix=prefix))
 
     def test_folder_that_cannot_be_listed(self):
         (self.app / "private").mkdir(0)

@@ -3,7 +3,7 @@
 import resource
 import unittest
 
-from harness import HOLDER, AppCase, check, outlast_clock_tick, replace
+from harness import AppCase, check, outlast_clock_tick, replace
 
 WORKERS = 30
 
@@ -11,7 +11,7 @@ WORKERS = 30
 class Busy(AppCase):
     def start_workers(self, *actions):
         held = [word for number in range(900) for word in ("open", f"files/{number}")]
-        return [self.start("open", "app/a.jar", *held, *actions, program=HOLDER) for _ in range(WORKERS)]
+        return [self.start("open", "app/a.jar", *held, *actions) for _ in range(WORKERS)]
 
     def cost(self, pids, options, verdict, *lines):
         """Returns a check's processor time, which other work affects less than it does the clock."""

@@ -8,7 +8,7 @@ import random
 import time
 import unittest
 
-from harness import HOLDER, UNPRIVILEGED, Case, all_skipped, check, outlast_clock_tick, refusal
+from harness import UNPRIVILEGED, Case, all_skipped, check, outlast_clock_tick, refusal
 
 FILES = ["a.py", "lib.jar", "notes", "sub/b.js", "sub/c.so.1", "sub/log"]
 CODE = {"a.py", "lib.jar", "sub/b.js", "sub/c.so.1"}
@@ -136,7 +136,7 @@ class Deployments(Case):
         held, working = draw.choice(FILES), draw.choice([None, "", "sub"])
         model = Model(held, working)
         outlast_clock_tick()
-        pid = self.start("open", folder / "current" / held, program=HOLDER,
+        pid = self.start("open", folder / "current" / held,
                          cwd="/" if working is None else folder / "current" / working)
         outlast_clock_tick()
 

@@ -7,7 +7,7 @@ import time
 import unittest
 from pathlib import Path
 
-PROGRAM = os.environ["PROGRAM"]
+TOOL = os.environ["PROGRAM"]
 HOLDER = Path("holder").resolve()
 LIBRARY = Path("library.so").resolve()
 CHANGED = "app changed after the process started"
@@ -29,17 +29,22 @@ def without(*capabilities):
 UNPRIVILEGED = without("sys_admin", "checkpoint_restore")
 
 
+def run_tool(arguments, prefix):
+    return subprocess.run([*prefix, TOOL, *map(str, arguments)], capture_output=True, text=True)
+
+
 def check(*processes, prefix=()):
     """Returns the tool's exit code and the lines of its report."""
-    result = subprocess.run([*prefix, PROGRAM, *map(str, processes)], capture_output=True, text=True)
+    result = run_tool(processes, prefix)
     assert result.stderr == "", result.stderr
     return result.returncode, result.stdout.splitlines()
 
 
 def refusal(*arguments, prefix=()):
-    """Returns what the tool says on standard error when it exits with 2 and no report, or else None."""
-    result = subprocess.run([*prefix, PROGRAM, *map(str, arguments)], capture_output=True, text=True)
-    return result.stderr if (result.returncode, result.stdout) == (2, "") else None
+    """Checks that the tool exits with 2 and no report, and returns what it says on standard error."""
+    result = run_tool(arguments, prefix)
+    assert (result.returncode, result.stdout) == (2, ""), result
+    return result.stderr
 
 
 def all_skipped(app, skip):
@@ -58,12 +63,13 @@ def replace(path):
 
 
 class Case(unittest.TestCase):
+    """`self.program` is what a process runs, unless the test names another."""
     maxDiff = None
+    program = HOLDER
 
     def setUp(self):
         self.folder = Path(tempfile.mkdtemp(dir=".")).resolve()
         self.addCleanup(shutil.rmtree, self.folder)
-        self.app = self.install(HOLDER, "app")
         self.processes = {}
 
     def install(self, source, name):
@@ -79,7 +85,7 @@ class Case(unittest.TestCase):
 
     def start(self, *actions, program=None, cwd=None):
         process = subprocess.Popen(
-            [program or self.app, *actions], cwd=cwd or self.folder,
+            [program or self.program, *actions], cwd=cwd or self.folder,
             stdin=subprocess.PIPE, stdout=subprocess.PIPE, stderr=subprocess.STDOUT,
         )
         self.addCleanup(process.communicate)
@@ -112,17 +118,27 @@ class Case(unittest.TestCase):
             self.assertEqual((actual_code, report[:report.index("")]), (code, list(lines)))
 
 
-class AppCase(Case):
+class ProgramCase(Case):
+    """The program is the test's own copy, called app, so it can be upgraded."""
+
     def setUp(self):
         super().setUp()
-        self.app.unlink()
+        self.program = self.install(HOLDER, "app")
+
+
+class AppCase(Case):
+    """`self.app` is an empty folder for --app, and the program is outside it."""
+
+    def setUp(self):
+        super().setUp()
+        self.app = self.folder / "app"
         self.app.mkdir()
 
     def shell(self, script):
         subprocess.run(["sh", "-ec", script], cwd=self.folder, check=True,
                        env={**os.environ, "HOLDER": HOLDER, "LIBRARY": LIBRARY})
 
-    def launch(self, *actions, program=HOLDER, cwd="/"):
+    def launch(self, *actions, program=None, cwd="/"):
         """Starts a process well after the last change, and well before the next."""
         outlast_clock_tick()
         pid = self.start(*actions, program=program, cwd=cwd)

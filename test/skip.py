@@ -2,10 +2,9 @@
 """Writes below an application's folder under real processes, and checks what --skip leaves out."""
 import os
 import re
-import subprocess
 import unittest
 
-from harness import CHANGED, LIBRARY, PROGRAM, AppCase, all_skipped, check, outlast_clock_tick, refusal, replace, without
+from harness import CHANGED, LIBRARY, AppCase, all_skipped, check, outlast_clock_tick, refusal, replace, without
 
 
 def written(*names):
@@ -134,9 +133,7 @@ class Skip(AppCase):
             self.assertEqual(check("--app", self.app, "--skip", path, pid, prefix=["env", "-C", self.app]), plain, path)
 
     def test_no_app(self):
-        result = subprocess.run([PROGRAM, "--skip", self.app / "var", str(self.launch())], capture_output=True, text=True)
-        self.assertEqual((result.returncode, result.stdout), (2, ""))
-        self.assertIn("--skip needs --app", result.stderr)
+        self.assertIn("--skip needs --app", refusal("--skip", self.app / "var", self.launch()))
 
     def test_daemon(self):
         self.shell("mkdir app/var; touch app/main.py")

@@ -5,7 +5,7 @@ import re
 import tempfile
 import unittest
 
-from harness import LIBRARY, PRIVILEGED, UNPRIVILEGED, Case, check, replace
+from harness import LIBRARY, PRIVILEGED, UNPRIVILEGED, ProgramCase, check, replace
 
 
 def unlink(path):
@@ -20,7 +20,7 @@ def listed(report):
     return [re.split("  +", line.strip()) for line in report if re.search(r"  /.*  \d", line)]
 
 
-class Space(Case):
+class Space(ProgramCase):
     def assert_total(self, report, size):
         self.assertRegex(report[-1], rf"^Deleted files hold [\d.]+ .iB \({size:,} bytes\) of ")
 

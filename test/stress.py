@@ -7,7 +7,7 @@ import sys
 import time
 import unittest
 
-from harness import LIBRARY, PRIVILEGED, Case, check, outlast_clock_tick, replace
+from harness import LIBRARY, PRIVILEGED, ProgramCase, check, outlast_clock_tick, replace
 
 CHURN = """
 import os, select, sys, tempfile
@@ -18,7 +18,7 @@ while not select.select([sys.stdin], [], [], 0)[0]:
 """
 
 
-class Stress(Case):
+class Stress(ProgramCase):
     def test_many_deleted_files(self):
         _, most_files = resource.getrlimit(resource.RLIMIT_NOFILE)
         resource.setrlimit(resource.RLIMIT_NOFILE, (most_files, most_files))
@@ -87,14 +87,14 @@ class Stress(Case):
 
     def test_old_code_that_is_exiting_is_never_current(self):
         for delay in range(100):
-            self.app.unlink(missing_ok=True)
+            self.program.unlink(missing_ok=True)
             self.install("/bin/sh", "app")
             script = f"echo; read line; i=0; while [ $i -lt {delay * 20} ]; do i=$((i + 1)); done"
             with subprocess.Popen(
-                ["sh", "-c", script], executable=self.app, stdin=subprocess.PIPE, stdout=subprocess.PIPE,
+                ["sh", "-c", script], executable=self.program, stdin=subprocess.PIPE, stdout=subprocess.PIPE,
             ) as process:
                 process.stdout.readline()
-                os.unlink(self.app)
+                os.unlink(self.program)
                 process.stdin.close()
                 self.assertIn(check(process.pid)[0], (1, 3))
 

@@ -5,23 +5,23 @@ import os
 import subprocess
 import unittest
 
-from harness import HOLDER, LIBRARY, PRIVILEGED, UNPRIVILEGED, Case, check, outlast_clock_tick, replace, without
+from harness import HOLDER, LIBRARY, PRIVILEGED, UNPRIVILEGED, ProgramCase, check, outlast_clock_tick, replace, without
 
 CAUTION = "is the same file, but changed after the process started"
 
 
-class Verdicts(Case):
+class Verdicts(ProgramCase):
     def test_replaced_program(self):
         pid = self.start()
         self.assert_verdict(pid, 0, f"CURRENT  {pid}  app")
-        replace(self.app)
-        self.assert_verdict(pid, 1, f"RESTART  {pid}  app", f"  program replaced: {self.app}")
+        replace(self.program)
+        self.assert_verdict(pid, 1, f"RESTART  {pid}  app", f"  program replaced: {self.program}")
         restarted = self.start()
         self.assert_verdict(restarted, 0, f"CURRENT  {restarted}  app")
 
     def test_exit_code_covers_every_process(self):
         outdated = self.start()
-        replace(self.app)
+        replace(self.program)
         current = self.start()
         missing = 0x7fffffff
         for pids in itertools.permutations([outdated, current, missing]):
@@ -109,7 +109,7 @@ class Verdicts(Case):
     def test_program_moved_aside(self):
         pid = self.start()
         outlast_clock_tick()
-        backup = self.app.rename(self.folder / "app.old")
+        backup = self.program.rename(self.folder / "app.old")
         self.install(HOLDER, "app")
         self.assert_verdict(
             pid, 1, f"RESTART  {pid}  app", f"  program moved aside for a newer one: {backup}",
@@ -120,7 +120,7 @@ class Verdicts(Case):
     def test_worker_forked_after_the_upgrade(self):
         parent = self.start()
         outlast_clock_tick()
-        backup = self.app.rename(self.folder / "app.old")
+        backup = self.program.rename(self.folder / "app.old")
         self.install(HOLDER, "app")
         outlast_clock_tick()
         pid = self.fork(parent)
