@@ -49,9 +49,12 @@ pub fn Replacements.find(
 }
 
 pub fn Replacements.has(self, part: Part, started: Moment) -> Bool {
+  // This is asked of every part for every process, and usually nothing has been replaced.
+  if @of_unlinked.is_empty() and @of_linked.paths.is_empty() { return false }
+
   match part.seen {
-    :file(stat) =>
-      @of_unlinked.has(part.path) or (stat.changed > started and @replaces_linked(part))
+    :file(stat) => @of_unlinked.has(part.path)
+      or (stat.changed > started and @replaces_linked(part.path, stat.id))
     :code_link(_, _) => @of_unlinked.has(part.path)
     :folder(_) | :link(_, _) | :unexamined(_) => false
   }
@@ -79,15 +82,16 @@ fn match_unlinked(pid: Pid, unlinked: [Text], parts: [Part]) -> Set<Text> {
 
   for part in parts {
     if root is :ours and not part.is_through_proc() { continue }
-    if occupants.has(part, path => not are_separate_links(path, part.path)) { paths.add(part.path) }
+    id = part.code_id() else continue
+    if occupants.has(id, path => not are_separate_links(path, part.path)) { paths.add(part.path) }
   }
 
   paths
 }
 
 // The second rule. In a container, it takes each of a new file's hard links for the replacement.
-fn Replacements.replaces_linked(self, part: Part) -> Bool {
-  @of_linked.has(part, path => @of_linked.root is :container(_) or path == part.path)
+fn Replacements.replaces_linked(self, part_path: Str, id: FileId) -> Bool {
+  @of_linked.has(id, path => @of_linked.root is :container(_) or path == part_path)
 }
 
 // Finds what has taken the path of each open file that has lost it, whatever links that has left.
@@ -111,11 +115,9 @@ fn Occupants.add(edit self, path: Str, id: FileId) {
   @paths.get_or_insert(id, []).push(@root.outer_path(path))
 }
 
-// Whether the part's file was found at a path that `is_same_place` takes for the part's own.
-fn Occupants.has(self, part: Part, is_same_place: fn(Str) -> Bool) -> Bool {
-  part.code_id() is some(id)
-    and @paths.get(id) is some(paths)
-    and paths.any(path => is_same_place(path))
+// Whether the file was found at a path that `is_same_place` accepts.
+fn Occupants.has(self, id: FileId, is_same_place: fn(Str) -> Bool) -> Bool {
+  @paths.get(id) is some(paths) and paths.any(path => is_same_place(path))
 }
 
 // Two paths to one file are separate hard links if their names or their folders differ.
