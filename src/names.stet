@@ -7,6 +7,8 @@ const deleted_mark = " (deleted)"
 const escaped_line_feed = `\012`
 const max_escapes = 6        // Each one doubles the paths to look at.
 const max_path_bytes = 4095  // PATH_MAX, less the zero byte at the end.
+const nfs_prefix = "/.nfs"
+const nfs_digits = 24
 const backup_suffixes: List<Text> = [".old", ".bak", ".orig", ".prev", "~"]
 
 pub fn is_marked_deleted(name: Str) -> Bool { name.ends_with(deleted_mark) }
@@ -16,10 +18,12 @@ pub fn without_mark(name: Str) -> Str { name.trim_suffix(deleted_mark) }
 pub fn is_too_long(path: Str) -> Bool { system.raw_name_bytes(path).size > max_path_bytes }
 
 // In place of deleting a file that's in use, an NFS client renames it to .nfs and 24 hex digits.
+// Every changed file of an app is asked about, so this looks just where that name would begin.
 pub fn is_nfs_name(name: Str) -> Bool {
-  (_, some(last)) = name.cut_last('/') else return false
-  digits = last.strip_prefix(".nfs") else return false
-  digits.size == 24 and digits.bytes.all(digit => digit.to_digit(16) is not none)
+  start = name.size - nfs_prefix.size - nfs_digits
+  if start < 0 or name[start] != '/' { return false }
+  digits = name.bytes[start..].strip_prefix(nfs_prefix) else return false
+  digits.all(digit => digit.to_digit(16) is not none)
 }
 
 // The path that a name in a memory map most likely stands for.
@@ -79,6 +83,10 @@ expect is_nfs_name("/lib/.nfs00000000009840e10000002a")
 expect not is_nfs_name("/lib/.nfs00000000009840e10000002a/a.so")
 expect not is_nfs_name("/lib/.nfs00000000009840e10000.so1")
 expect not is_nfs_name("/lib/.nfs4")
+expect is_nfs_name("/.nfs00000000009840e10000002a")
+expect not is_nfs_name(".nfs00000000009840e10000002a")
+expect not is_nfs_name("/lib/a.nfs00000000009840e10000002a")
+expect not is_nfs_name("/lib/.nfs00000000009840e10000002a0")
 
 expect spellings("/a (deleted)") == ["/a (deleted)"]
 expect spellings(`/a\012b`) == ["/a\nb", `/a\012b`]
